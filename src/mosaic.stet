@@ -1,0 +1,137 @@
+// Where the strips lie, and so which raw sample is shown at each place and wavelength.
+// x counts pixels to the right, and y counts them down.
+import ./calibration { Calibration }
+import ./manifest { Count, Sweep }
+
+// (x, y) is where the strip's top left sample would lie if the instrument had no skew.
+pub data Strip { x: Int, y: Int, lines: Count, sweep: Sweep }
+
+// A sample's address in the raw files.
+pub data Source { strip: Int, line: Int, position: Int, band: Int }
+
+pub data Mosaic { calibration: Calibration, strips: List<Strip> }
+
+// The column of the painting that one sensor element saw during one strip: rows top..bottom.
+pub data Track { position: Int, band: Int, top: Int, bottom: Int }
+
+// Whether the sample exists, and measured this place at this band's wavelength. This is the meaning
+// of the calibration table. It goes from a sample to its place, while the code goes the other way.
+pub spec fn Mosaic.measured(self, sample: Source, x: Int, y: Int, band: Int) -> Bool {
+  strip = @strips.get(sample.strip) else return false
+  position = @calibration.positions.get(sample.position) else return false
+  true_band = @calibration.bands.get(band) else return false
+  row = if strip.sweep is :down { sample.line } else { strip.lines - 1 - sample.line }
+  0 <= sample.line < strip.lines
+    and 0 <= sample.band < @calibration.bands.size
+    and band == sample.band - position.band_shift
+    and x == strip.x + sample.position - true_band.position_shift
+    and y == strip.y + row - position.row_shift
+}
+
+// Returns none if the column, or this wavelength of it, fell off the sensor.
+pub fn Strip.track(self, calibration: Calibration, x: Int, band: Int) -> Track? {
+  position = x - @x + calibration.bands[band].position_shift
+  shifts = try calibration.positions.get(position)
+  raw_band = band + shifts.band_shift
+  if not (0 <= raw_band < calibration.bands.size) { return none }
+  top = @y - shifts.row_shift
+  Track { position, band: raw_band, top, bottom: top + @lines }
+}
+
+fn Mosaic.source_in(self, strip: Int, x: Int, y: Int, band: Int) -> Source? {
+  claim if result is some(sample) { sample.strip == strip and @measured(sample, x, y, band) }
+  claim every sample: Source {
+    if sample.strip == strip and @measured(sample, x, y, band) { result == sample }
+  }
+
+  track = try @strips[strip].track(@calibration, x, band)
+  if not (track.top <= y < track.bottom) { return none }
+  line = match @strips[strip].sweep {
+    :down => y - track.top
+    :up => track.bottom - 1 - y
+  }
+
+  Source { strip, line, position: track.position, band: track.band }
+}
+
+// How far a column is from the middle of a strip, in half pixels.
+fn Mosaic.off_center(self, strip: Int, x: Int) -> Int {
+  (2 * (x - @strips[strip].x) - (@calibration.positions.size - 1)).abs()
+}
+
+// Returns the sample to show, or none if the place is missing at this wavelength. Where strips
+// overlap, the one whose middle is nearest wins, and the earlier one wins a tie.
+pub fn Mosaic.source(self, x: Int, y: Int, band: Int) -> Source? {
+  claim if result is some(sample) { @measured(sample, x, y, band) }
+  claim if result is none {
+    every sample: Source { not @measured(sample, x, y, band) }
+  }
+
+  var best: Source? = none
+  for strip in 0..@strips.size {
+    invariant if best is some(sample) { @measured(sample, x, y, band) }
+    invariant if best is none {
+      every sample: Source {
+        if sample.strip < strip { not @measured(sample, x, y, band) }
+      }
+    }
+
+    found = @source_in(strip, x, y, band) else continue
+    if best is some(rival) and @off_center(rival.strip, x) <= @off_center(strip, x) { continue }
+    best = found
+  }
+
+  best
+}
+
+// No measurement is ever repeated, as it would be to fill a gap or to extend a spectrum.
+pub proof fn no_sample_is_shown_twice(
+  mosaic: Mosaic,
+  one: (Int, Int, Int),
+  other: (Int, Int, Int),
+) {
+  claim if mosaic.source(one.0, one.1, one.2) is some(sample)
+      and mosaic.source(other.0, other.1, other.2) == sample {
+    one == other
+  }
+}
+
+// The columns left..right of the rows top..bottom.
+pub data Bounds { left: Int, top: Int, right: Int, bottom: Int }
+
+fn extremes(numbers: [Int]) -> (Int, Int) {
+  (some(least), some(most)) =
+    (numbers.min(), numbers.max()) else panic("a scan has a strip, a band and a position")
+  (least, most)
+}
+
+// Returns a rectangle that holds every band of every strip, so that all pictures can share it.
+pub fn Mosaic.bounds(self) -> Bounds {
+  claim every sample: Source, x: Int, y: Int, band: Int {
+    if @measured(sample, x, y, band) {
+      result.left <= x < result.right and result.top <= y < result.bottom
+    }
+  }
+
+  (least_across, most_across) = extremes(@calibration.bands.map(band => Int(band.position_shift)))
+  (least_down, most_down) =
+    extremes(@calibration.positions.map(position => Int(position.row_shift)))
+  (leftmost, rightmost) = extremes(@strips.map(strip => strip.x))
+  (top, _) = extremes(@strips.map(strip => strip.y))
+  (_, bottom) = extremes(@strips.map(strip => strip.y + strip.lines))
+  Bounds {
+    left: leftmost - most_across,
+    top: top - most_down,
+    right: rightmost + @calibration.positions.size - least_across,
+    bottom: bottom - least_down,
+  }
+}
+
+// Moves all the strips together, so that (0, 0) is the top left pixel of the pictures.
+pub fn Mosaic.move_to_origin(edit self) {
+  bounds = @bounds()
+  for edit strip in @strips {
+    strip.x -= bounds.left
+    strip.y -= bounds.top
+  }
+}
