@@ -18,6 +18,13 @@ pub data Position {
 
 pub data Calibration { bands: List<Band>, positions: List<Position> }
 
+// Returns the raw band in which a position recorded a band's wavelength, or none if that
+// wavelength fell off the sensor there.
+pub fn Calibration.raw_band(self, position: Int, band: Int) -> Int? {
+  recorded = band + @positions[position].band_shift
+  if 0 <= recorded < @bands.size { recorded } else { none }
+}
+
 type Kind = band | position
 
 data Row {

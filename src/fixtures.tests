@@ -1,6 +1,7 @@
 // Made-up instruments and scans, which the tests of several modules share.
 import random
 import ./calibration { Band, Calibration, Position }
+import ./manifest { LineFormat }
 import ./mosaic { Mosaic, Strip }
 
 // Returns a number from -limit to limit.
@@ -33,4 +34,27 @@ pub fn jumbled_mosaic(edit rng: random.Rng) -> Mosaic {
   var mosaic = Mosaic { calibration, strips }
   mosaic.move_to_origin()
   mosaic
+}
+
+// Writes a strip's file, given the value at each line, position and raw band.
+pub fn raw_strip(format: LineFormat, lines: Int, value: fn(Int, Int, Int) -> u16) -> List<u8> {
+  var bytes = List<u8>()
+  for line in 0..lines {
+    match format.interleave {
+      :bil => for band in 0..format.bands {
+        for position in 0..format.positions { bytes.put_le16(value(line, position, band)) }
+      }
+      :bip => for position in 0..format.positions {
+        for band in 0..format.bands { bytes.put_le16(value(line, position, band)) }
+      }
+    }
+  }
+
+  bytes
+}
+
+// An arbitrary value that depends only on the three numbers.
+pub fn speckle(a: Int, b: Int, c: Int) -> u16 {
+  mixed = u64.wrap((a * 100_003 + b) * 100_003 + c) *% 0x9e37_79b9_7f4a_7c15
+  u16(((mixed ^ (mixed >> 31)) *% 0xbf58_476d_1ce4_e5b9) >> 48)
 }

@@ -32,8 +32,7 @@ pub spec fn Mosaic.measured(self, sample: Source, x: Int, y: Int, band: Int) -> 
 pub fn Strip.track(self, calibration: Calibration, x: Int, band: Int) -> Track? {
   position = x - @x + calibration.bands[band].position_shift
   shifts = try calibration.positions.get(position)
-  raw_band = band + shifts.band_shift
-  if not (0 <= raw_band < calibration.bands.size) { return none }
+  raw_band = try calibration.raw_band(position, band)
   top = @y - shifts.row_shift
   Track { position, band: raw_band, top, bottom: top + @lines }
 }

@@ -1,0 +1,35 @@
+// The vector loops. vectors.tests has a plain version of each.
+
+// Transposes go by square tiles of this side, each of which is turned in registers.
+pub const tile = 8
+
+// How many lines are transposed together. Their samples fill two cache lines of a column.
+pub const block_lines = 64
+
+// Gathers the first `tile` samples of each line of a block, whose lines start `stride` bytes apart.
+// Each of `columns` gets one sample from every line.
+pub simd fn transpose_samples(block: [u8], stride: Size, edit columns: [[u16; block_lines]; tile]) {
+  require (block_lines - 1) * stride + 2 * tile <= block.size
+
+  for group in 0..block_lines / tile {
+    first = group * tile
+    var rows = [[u16(0); tile]; tile], turned = [[u16(0); tile]; tile]
+    for r in 0..tile {
+      for k in 0..tile { rows[r][k] = block.load_le16((first + r) * stride + 2 * k) }
+    }
+
+    for r in 0..tile {
+      for k in 0..tile { turned[r][k] = rows[k][r] }
+    }
+
+    for r in 0..tile {
+      for k in 0..tile { columns[r][first + k] = turned[r][k] }
+    }
+  }
+}
+
+pub simd fn copy_reversed(from: [u16], edit to: [u16]) {
+  require from.size == to.size
+
+  for i in 0..to.size { to[i] = from[from.size - 1 - i] }
+}
