@@ -1,0 +1,112 @@
+// These tests run the real main on a simulated machine.
+import server/scenarios {
+  CommandResult, check_all_or_nothing, check_concurrent, read_file, run_command, write_file,
+}
+import ./fixtures
+import ./manifest { LineFormat }
+
+const small_manifest = `{"positions": 3, "bands": 2, "interleave": "bil", "first_sweep": "down",`
+  + `"strips": [{"file": "a.raw", "lines": 3, "x": 0}, {"file": "b.raw", "lines": 3, "x": 2}]}`
+
+const small_calibration = """
+  kind,index,wavelength,position_shift,band_shift,row_shift
+  band,0,500,0,,
+  band,1,600.5,-1,,
+  position,0,,,0,0
+  position,1,,,0,0
+  position,2,,,1,-1
+  """
+
+// The digits of each value are its strip plus one, and then its line, position and band.
+fn small_strip(strip: Int) -> List<u8> {
+  format = LineFormat { positions: 3, bands: 2, interleave: :bil }
+  fixtures.raw_strip(
+    format,
+    3,
+    (line, position, band) => u16(1000 * (strip + 1) + 100 * line + 10 * position + band),
+  )
+}
+
+// Runs a test's commands beside a scan whose pictures are 6 x 4.
+fn with_small_scan(scene: fn()) {
+  files: [(Str, [u8])] = [
+    ("scan/scan.json", small_manifest),
+    ("scan/calibration.csv", small_calibration),
+  ]
+  scenarios.run(main, autostart: false, files: files, () => {
+    write_file("scan/a.raw", small_strip(0))
+    write_file("scan/b.raw", small_strip(1))
+    scene()
+  })
+}
+
+fn expect_refusal(options: Str, message: Str) {
+  expect run_command("scan out {options}")
+    == CommandResult { exit_code: 1, stderr: "assemble: {message}\n" }
+}
+
+test "a spectrum gives each value's source, and marks what's missing" with scenarios {
+  with_small_scan(() => {
+    expect run_command("scan out --spot 3,1 -s 4,1 -s 0,0 -s 3,1").exit_code == 0
+    header = "wavelength,status,value,strip,line,position,band\n"
+    expect read_file("out/spectrum-3-1.csv")
+      == "{header}500,measured,2110,1,1,1,0\n600.5,measured,2101,1,1,0,1\n"
+    expect read_file("out/spectrum-4-1.csv")
+      == "{header}500,measured,2221,1,2,2,1\n600.5,measured,2111,1,1,1,1\n"
+    expect read_file("out/spectrum-0-0.csv")
+      == "{header}500,measured,1000,0,0,0,0\n600.5,missing,,,,,\n"
+  })
+}
+
+test "a spot has to be a pixel of the picture" with scenarios {
+  with_small_scan(() => {
+    for spot in ["6,0", "0,4", "-1,0", "0,-1"] {
+      expect_refusal("-s {spot}", "spot {spot} is outside the 6 x 4 picture")
+    }
+
+    expect run_command("scan out -s 1.5,2").exit_code == 2
+    expect run_command("scan out -s 5,3").exit_code == 0  // The refusals left no folder behind.
+  })
+}
+
+test "a strip of the wrong size is refused" with scenarios {
+  with_small_scan(() => {
+    for size in [0, 24, 35, 48] {
+      write_file("scan/b.raw", List.filled(size, u8(0)))
+      expect_refusal("", "b.raw has {size} bytes, but scan.json describes 36")
+    }
+  })
+}
+
+test "a strip has to be a file in the scan's folder" with scenarios {
+  with_small_scan(() => {
+    write_file("scan/scan.json", small_manifest.replace("b.raw", "c.raw"))
+    expect_refusal("", "scan/c.raw: no such file or folder")
+    write_file("scan/scan.json", small_manifest.replace("b.raw", "../b.raw"))
+    expect_refusal("", `scan.json: "../b.raw" isn't a plain path inside the scan's folder`)
+  })
+}
+
+test "neither the scan nor an earlier result is ever replaced" with scenarios {
+  with_small_scan(() => {
+    expect run_command("scan out -s 0,0").exit_code == 0
+    for taken in ["out", "scan", "scan/a.raw"] {
+      expect run_command("scan {taken} -s 1,1") == CommandResult {
+        exit_code: 3,
+        stderr: "assemble: can't create {taken}: it already exists\n",
+      }
+    }
+
+    expect read_file("out/spectrum-0-0.csv") is not none
+    expect read_file("out/spectrum-1-1.csv") is none
+    expect scenarios.read_file_bytes("scan/a.raw") == small_strip(0)
+  })
+}
+
+test "whatever fails, the results appear whole or not at all" with scenarios {
+  with_small_scan(() => check_all_or_nothing("scan out -s 0,0 -s 3,1"))
+}
+
+test "two runs at once don't mix their results" with scenarios {
+  with_small_scan(() => check_concurrent("scan out -s 0,0", "scan out -s 3,1", busy: ["busy"]))
+}

@@ -1,0 +1,67 @@
+// A scan's folder: scan.json, calibration.csv and the raw strips. It's only ever read.
+import io
+import ./calibration { Calibration }
+import ./manifest { Manifest, sample_bytes }
+import ./mosaic { Mosaic, Source, Strip }
+import ./refusal { Refusal }
+
+pub type Scan {
+  folder: Path,
+  pub readonly manifest: Manifest,
+  pub readonly calibration: Calibration,
+}
+
+pub fn Scan.open(folder: Path) -> Scan {
+  described = manifest.parse(io.read("{folder}/scan.json"))
+  shifts = io.read_text("{folder}/calibration.csv")
+  scan = Scan {
+    folder,
+    manifest: described,
+    calibration: calibration.parse(shifts, described.bands, described.positions),
+  }
+
+  // An upward strip that had lost or gained lines would be drawn in the wrong place.
+  for strip, entry in described.strips {
+    size = scan.open_strip(strip).size()
+    expected = described.line_format().file_size(entry.lines)
+    if size != expected {
+      fail Refusal { message: "{entry.file} has {size} bytes, but scan.json describes {expected}" }
+    }
+  }
+
+  scan
+}
+
+fn Scan.open_strip(self, strip: Int) -> io.File {
+  name = @manifest.strips[strip].file
+  path = @folder.inside(name) else fail Refusal {
+    message: "scan.json: \"{name}\" isn't a plain path inside the scan's folder",
+  }
+
+  io.open(path)
+}
+
+fn fill_from(file: io.File, at: Int, edit buffer: [u8]) {
+  if file.read_at(at, edit buffer) < buffer.size { fail file.error(:changed) }
+}
+
+// The strips where scan.json puts them.
+pub fn Scan.nominal_mosaic(self) -> Mosaic {
+  Mosaic {
+    calibration: @calibration,
+    strips: List.filled_by(@manifest.strips.size, strip => @nominal_strip(strip)),
+  }
+}
+
+fn Scan.nominal_strip(self, strip: Int) -> Strip {
+  entry = @manifest.strips[strip]
+  Strip { x: entry.x, y: entry.y, lines: entry.lines, sweep: @manifest.sweep(strip) }
+}
+
+pub fn Scan.read_sample(self, source: Source) -> u16 {
+  format = @manifest.line_format()
+  at = format.byte_offset(source.line, format.element(source.position, source.band))
+  var bytes = [u8(0); sample_bytes]
+  fill_from(@open_strip(source.strip), at, edit bytes)
+  bytes.load_le16(0)
+}

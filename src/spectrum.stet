@@ -1,0 +1,34 @@
+// The spectrum at a marked spot.
+import ./mosaic { Mosaic }
+import ./scan { Scan }
+
+// A pixel of the pictures, counted from their top left corner.
+pub data Spot { x: Int, y: Int }
+
+pub Spot is Shown {
+  fn text(self) -> Text { "{@x},{@y}" }
+}
+
+pub Spot is FromText {
+  misfit = "must be X,Y in whole pixels"
+
+  fn read(text: Str) -> Spot? {
+    (x, y) = text.cut(',')
+    Spot { x: try x.to_int(), y: try (try y).to_int() }
+  }
+}
+
+// Returns a CSV table with a row for every band, which has the value and where it came from.
+pub fn table_at(scan: Scan, mosaic: Mosaic, spot: Spot) -> Text {
+  var rows = "wavelength,status,value,strip,line,position,band\n"
+  for index, band in mosaic.calibration.bands {
+    if mosaic.source(spot.x, spot.y, index) is some(source) {
+      rows.add("{band.nanometers},measured,{scan.read_sample(source)},")
+      rows.add("{source.strip},{source.line},{source.position},{source.band}\n")
+    } else {
+      rows.add("{band.nanometers},missing,,,,,\n")
+    }
+  }
+
+  rows
+}
