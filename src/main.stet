@@ -1,22 +1,49 @@
 // The command line, and the folder of results.
 import cli
 import error
-import file_trees
+import file_trees { TreeWriter }
 import io
 import system
-import ./mosaic { Bounds }
+import ./calibration { Calibration }
+import ./manifest { Count }
+import ./mosaic { Bounds, Mosaic }
+import ./picture
+import ./png
 import ./refusal { Refusal }
+import ./runs
 import ./scan { Scan }
 import ./spectrum { Spot }
 
 // Joins a spectral scanner's strips into one picture per wavelength.
 data Options {
-  scan: cli.File,     // the folder with scan.json, calibration.csv and the strips
-  out: cli.File,      // a new folder for the results
-  spots: List<Spot>,  // write the spectrum at this pixel of the pictures
+  scan: cli.File,          // the folder with scan.json, calibration.csv and the strips
+  out: cli.File,           // a new folder for the results
+  wavelengths: List<F64>,  // write a picture of the band that's nearest to this wavelength
+  all: Bool,               // write a picture of every band
+  spots: List<Spot>,       // write the spectrum at this pixel of the pictures
+  memory: Count = 1024,    // read as many bands at once as fit in this many MiB
 }
 
-Options is cli.Cli { scan as "SCAN", out as "OUT", spots as "-s --spot X,Y" }
+Options is cli.Cli {
+  scan as "SCAN",
+  out as "OUT",
+  wavelengths as "-w --wavelength NM",
+  spots as "-s --spot X,Y",
+  memory as "--memory MIB"
+}
+
+fn chosen_bands(options: Options, calibration: Calibration) -> List<Int> {
+  named = Set.of(options.wavelengths.map(nanometers => calibration.nearest_band(nanometers)))
+  List
+    .filled_by(calibration.bands.size, band => band)
+    .filter(band => options.all or named.has(band))
+}
+
+fn check_size(bounds: Bounds) {
+  if max(bounds.right, bounds.bottom) > png.max_side {
+    fail Refusal { message: "a picture of {bounds.right} x {bounds.bottom} is too large for PNG" }
+  }
+}
 
 fn check_spots(spots: [Spot], bounds: Bounds) {
   for spot in spots {
@@ -28,11 +55,33 @@ fn check_spots(spots: [Spot], bounds: Bounds) {
   }
 }
 
-fn assemble(options: Options, edit results: file_trees.TreeWriter) {
+fn write_pictures(scan: Scan, mosaic: Mosaic, bands: [Int], edit results: TreeWriter) {
+  bounds = mosaic.bounds()
+  for index, planes in scan.read_bands(bands) {
+    name = "{mosaic.calibration.bands[bands[index]].nanometers}nm"
+    shown = runs.in_picture(mosaic, bands[index])
+    results.add_file("{name}-sources.csv", add => add(runs.sources_table(shown)))
+    results.add_file("{name}.png", add => {
+      png.write(
+        bounds.right,
+        bounds.bottom,
+        top => picture.draw_slab(shown, planes, bounds.right, top),
+        add,
+      )
+    })
+  }
+}
+
+fn assemble(options: Options, edit results: TreeWriter) {
   scan = Scan.open(options.scan.path())
+  bands = chosen_bands(options, scan.calibration)
   var mosaic = scan.nominal_mosaic()
   mosaic.move_to_origin()
+  check_size(mosaic.bounds())
   check_spots(options.spots, mosaic.bounds())
+
+  bands_at_once = max(1, (options.memory << 20) / scan.bytes_per_band())
+  for batch in bands.chunks(bands_at_once) { write_pictures(scan, mosaic, batch, edit results) }
 
   for spot in Set.of(options.spots) {
     rows = spectrum.table_at(scan, mosaic, spot)

@@ -45,6 +45,57 @@ fn expect_refusal(options: Str, message: Str) {
     == CommandResult { exit_code: 1, stderr: "assemble: {message}\n" }
 }
 
+// Returns the rows of one of the small scan's pictures, with dots for a missing pixel.
+fn picture_rows(name: Str) -> List<Text> {
+  file = scenarios.read_file_bytes(name) else panic("there's no such picture")
+  scanlines = file[60..file.size - 37]  // A picture this small has them all in one chunk.
+  scanlines.chunks(1 + 6 * 4).map(row => {
+    row[1..].chunks(4)
+      .map(pixel => if pixel.be16(2) == 0 { "...." } else { "{pixel.load_be16(0)}" })
+      .join(" ")
+  })
+}
+
+test "pictures are straightened and joined" with scenarios {
+  with_small_scan(() => {
+    expect run_command("scan out --all").exit_code == 0
+    expect picture_rows("out/500nm.png") == [
+      "1000 1010 2200 2210 .... ....",
+      "1100 1110 1021 2110 2221 ....",
+      "1200 1210 1121 2010 2121 ....",
+      ".... .... 1221 .... 2021 ....",
+    ]
+
+    // At the last position, this wavelength fell off the sensor.
+    expect picture_rows("out/600.5nm.png") == [
+      ".... 1001 1011 2201 2211 ....",
+      ".... 1101 1111 2101 2111 ....",
+      ".... 1201 1211 2001 2011 ....",
+      ".... .... .... .... .... ....",
+    ]
+
+    expect read_file("out/600.5nm-sources.csv")
+      == "x,y,pixels,strip,line,line_step,position,band\n"
+        + "1,0,3,0,0,1,0,1\n2,0,3,0,0,1,1,1\n3,0,3,1,2,-1,0,1\n4,0,3,1,2,-1,1,1\n"
+  })
+}
+
+test "only the chosen wavelengths are drawn, each once" with scenarios {
+  with_small_scan(() => {
+    expect_refusal("-w 700", "700 nm is outside the scan's 500 to 600.5 nm")
+    expect run_command("scan out -w 590 --wavelength 601").exit_code == 0
+    expect read_file("out/600.5nm-sources.csv") is not none
+    expect read_file("out/500nm-sources.csv") is none
+  })
+}
+
+test "strips too far apart for one picture are refused" with scenarios {
+  with_small_scan(() => {
+    write_file("scan/scan.json", small_manifest.replace(`"x": 2`, `"x": 2147483647`))
+    expect_refusal("--all", "a picture of 2147483651 x 4 is too large for PNG")
+  })
+}
+
 test "a spectrum gives each value's source, and marks what's missing" with scenarios {
   with_small_scan(() => {
     expect run_command("scan out --spot 3,1 -s 4,1 -s 0,0 -s 3,1").exit_code == 0
@@ -104,7 +155,7 @@ test "neither the scan nor an earlier result is ever replaced" with scenarios {
 }
 
 test "whatever fails, the results appear whole or not at all" with scenarios {
-  with_small_scan(() => check_all_or_nothing("scan out -s 0,0 -s 3,1"))
+  with_small_scan(() => check_all_or_nothing("scan out -w 500 -s 0,0 -s 3,1"))
 }
 
 test "two runs at once don't mix their results" with scenarios {

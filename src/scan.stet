@@ -1,8 +1,10 @@
 // A scan's folder: scan.json, calibration.csv and the raw strips. It's only ever read.
+import cores
 import io
 import ./calibration { Calibration }
 import ./manifest { Manifest, sample_bytes }
 import ./mosaic { Mosaic, Source, Strip }
+import ./planes { Plane }
 import ./refusal { Refusal }
 
 pub type Scan {
@@ -64,4 +66,32 @@ pub fn Scan.read_sample(self, source: Source) -> u16 {
   var bytes = [u8(0); sample_bytes]
   fill_from(@open_strip(source.strip), at, edit bytes)
   bytes.load_le16(0)
+}
+
+pub fn Scan.read_planes(self, strip: Int, bands: [Int]) -> List<Plane> {
+  file = @open_strip(strip)
+  planes.extract(
+    @manifest.line_format(),
+    @calibration,
+    @nominal_strip(strip),
+    bands,
+    (at, edit buffer) => fill_from(file, at, edit buffer),
+  )
+}
+
+// Returns every strip's plane for each of `bands`. The strips are read on all cores.
+pub fn Scan.read_bands(self, bands: [Int]) -> List<List<Plane>> {
+  strips = List.filled_by(@manifest.strips.size, strip => strip)
+  by_strip = cores.map(strips, strip => @read_planes(strip, bands))
+  var by_band = bands.map(_ => List<Plane>())
+  for of_strip in take by_strip {
+    for index, plane in take of_strip { by_band[index].push(plane) }
+  }
+
+  by_band
+}
+
+// How much memory `read_bands` returns for each band.
+pub fn Scan.bytes_per_band(self) -> Int {
+  @manifest.strips.sum(strip => Int(strip.lines)) * @manifest.positions * sample_bytes
 }
