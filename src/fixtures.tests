@@ -3,6 +3,7 @@ import random
 import ./calibration { Band, Calibration, Position }
 import ./manifest { LineFormat }
 import ./mosaic { Mosaic, Strip }
+import ./planes { Plane }
 
 // Returns a number from -limit to limit.
 pub fn jitter(edit rng: random.Rng, limit: Int) -> Int { rng.below(2 * limit + 1) - limit }
@@ -57,4 +58,34 @@ pub fn raw_strip(format: LineFormat, lines: Int, value: fn(Int, Int, Int) -> u16
 pub fn speckle(a: Int, b: Int, c: Int) -> u16 {
   mixed = u64.wrap((a * 100_003 + b) * 100_003 + c) *% 0x9e37_79b9_7f4a_7c15
   u16(((mixed ^ (mixed >> 31)) *% 0xbf58_476d_1ce4_e5b9) >> 48)
+}
+
+// Scans a strip of a painting, which gives the value at each x, y and band, and returns a plane for
+// each band.
+pub fn scanned_planes(
+  calibration: Calibration,
+  strip: Strip,
+  painting: fn(Int, Int, Int) -> u16,
+) -> List<Plane> {
+  format = LineFormat {
+    positions: calibration.positions.size,
+    bands: calibration.bands.size,
+    interleave: :bil,
+  }
+
+  raw = raw_strip(format, strip.lines, (line, position, raw_band) => {
+    shifts = calibration.positions[position]
+    band = raw_band - shifts.band_shift
+    true_band = calibration.bands.get(band) else return speckle(line, position, strip.x)
+    row = if strip.sweep is :down { line } else { strip.lines - 1 - line }
+    painting(strip.x + position - true_band.position_shift, strip.y + row - shifts.row_shift, band)
+  })
+
+  planes.extract(
+    format,
+    calibration,
+    strip,
+    List.filled_by(format.bands, band => band),
+    (at, edit buffer) => { buffer.copy_from(raw[at..at + buffer.size]) },
+  )
 }
