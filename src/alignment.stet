@@ -1,0 +1,118 @@
+// Decides whether an overlap shows where its strips meet, and places the strips accordingly.
+import ./calibration { Calibration }
+import ./correlation { Offset, Score, Side, unrelated }
+import ./manifest { Distance }
+import ./mosaic { Strip }
+
+// Why an overlap was left at its nominal position.
+pub table Flag | reason: Str {
+  too_small    | "they overlap too little"
+  no_match     | "their overlap has no detail that matches"
+  ambiguous    | "their overlap's detail fits more than one position"
+  out_of_reach | "their best match is beyond the search radius"
+}
+
+pub type Join = aligned(Offset) | flagged(Flag)
+
+// Real strips are seldom a whole number of pixels apart, so adjacent offsets may match equally
+// well. Offsets at least this far apart are rivals.
+const rival_distance = 2
+
+// A correlation of 0.5.
+const max_mismatch = unrelated / 2
+
+fn distance(one: Offset, other: Offset) -> Int {
+  max((one.x - other.x).abs(), (one.y - other.y).abs())
+}
+
+// How much worse than the best match every rival has to be. What's left of the best one's mismatch
+// is noise, and the lead has to stand clear of that. It also has to be comparable with the cost of
+// one step in the worst direction, or the strips could slide along a single straight edge.
+fn required_lead(best: Score, scores: [Score]) -> Int {
+  claim result >= best.mismatch / 2
+
+  var lead = best.mismatch / 2 + 1  // Rounding alone can make a difference of 1.
+  for score in scores {
+    if distance(score.offset, best.offset) == 1 {
+      lead = max(lead, (score.mismatch - best.mismatch) / 4)
+    }
+  }
+
+  lead
+}
+
+fn judge(scores: [Score], radius: Distance) -> Join {
+  claim if result is :aligned(offset) {
+    -radius <= offset.x <= radius and -radius <= offset.y <= radius
+  }
+
+  // A strip only moves to a good match, which every offset two or more pixels away is worse than.
+  claim if result is :aligned(offset) {
+    any chosen in scores {
+      chosen.offset == offset and chosen.mismatch <= 500_000 and every other in scores {
+        other.mismatch >= chosen.mismatch
+          and if (other.offset.x - offset.x).abs() > 1 or (other.offset.y - offset.y).abs() > 1 {
+            2 * other.mismatch > 3 * chosen.mismatch
+          }
+      }
+    }
+  }
+
+  best = scores.min_by(score => score.mismatch) else return :flagged(:too_small)
+  if best.mismatch > max_mismatch { return :flagged(:no_match) }
+
+  close = best.mismatch + required_lead(best, scores)
+  if scores.any(
+    score => distance(score.offset, best.offset) >= rival_distance and score.mismatch <= close
+  ) {
+    return :flagged(:ambiguous)
+  }
+
+  if distance(best.offset, Offset {}) > radius { return :flagged(:out_of_reach) }
+
+  // The best match has to have met rivals on every side.
+  nearby = scores.count(score => distance(score.offset, best.offset) <= rival_distance)
+  if nearby < (2 * rival_distance + 1).pow(2) { return :flagged(:too_small) }
+
+  :aligned(best.offset)
+}
+
+pub fn join(
+  calibration: Calibration,
+  bands: [Int],
+  first: Side,
+  second: Side,
+  radius: Distance,
+) -> Join {
+  judge(correlation.scores(calibration, bands, first, second, radius + rival_distance), radius)
+}
+
+// Returns the strips in their final places. `joins[i]` is between strips i and i + 1.
+pub fn place(nominal: [Strip], joins: [Join]) -> List<Strip> {
+  require nominal.size == joins.size + 1
+  claim result.size == nominal.size
+  claim every i, strip in result {
+    strip.lines == nominal[i].lines and strip.sweep == nominal[i].sweep
+  }
+
+  claim every i, between in joins {
+    moved_x = (result[i + 1].x - result[i].x) - (nominal[i + 1].x - nominal[i].x)
+    moved_y = (result[i + 1].y - result[i].y) - (nominal[i + 1].y - nominal[i].y)
+    match between {
+      :aligned(offset) => moved_x == offset.x and moved_y == offset.y
+      :flagged(_) => moved_x == 0 and moved_y == 0
+    }
+  }
+
+  var placed: List<Strip> = [nominal[0]], drift = Offset {}
+  for i, between in joins {
+    if between is :aligned(offset) {
+      drift = Offset { x: drift.x + offset.x, y: drift.y + offset.y }
+    }
+
+    strip = nominal[i + 1]
+    placed.push(Strip { ..strip, x: strip.x + drift.x, y: strip.y + drift.y })
+  }
+
+  placed
+}

@@ -1,0 +1,114 @@
+import random
+import ./fixtures { jitter, scanned_planes, speckle }
+
+// A scan of two strips. The second really lies `error` away from its nominal place.
+data Trial {
+  seed: u32 = 1,
+  error: Offset = Offset { x: 1, y: -2 },
+  overlap: Int = 14,
+  noise: Int = 0,
+  skew: Int = 1,
+}
+
+// Scans a painting whose values are at most 40,000, and searches 2 pixels each way.
+fn Trial.run(self, painting: fn(F64, F64) -> F64, subpixel: F64 = 0.0) -> Join {
+  var rng = random.new(@seed)
+  calibration = fixtures.instrument(edit rng, 20, 3, @skew)
+  first = Strip { x: 0, y: 0, lines: 48, sweep: :down }
+  second = Strip { x: 20 - @overlap, y: 0, lines: 48, sweep: :up }
+  first_planes = scanned_planes(
+    calibration,
+    first,
+    (x, y, _) => @record(painting(F64(x), F64(y)), speckle(x, y, 1)),
+  )
+  second_planes = scanned_planes(calibration, second, (x, y, _) => {
+    @record(
+      painting(F64(x + @error.x) + subpixel, F64(y + @error.y)),
+      speckle(x, y, 2 + Int(@seed)),
+    )
+  })
+
+  join(
+    calibration,
+    [1],
+    Side { strip: first, planes: first_planes[1..2] },
+    Side { strip: second, planes: second_planes[1..2] },
+    radius: 2,
+  )
+}
+
+fn Trial.record(self, light: F64, chance: u16) -> u16 {
+  u16(light.to_int_clamped(0, 40_000) + Int(chance) * @noise / 65_536)
+}
+
+fn grain(x: F64, y: F64) -> F64 {
+  F64(speckle(x.to_int_clamped(-99, 99), y.to_int_clamped(-99, 99), 0) / 2)
+}
+
+fn brushwork(x: F64, y: F64) -> F64 {
+  20_000.0
+    + 8000.0 * (0.6 * x + 2.0 * (0.21 * y).sin()).sin()
+    + 8000.0 * (0.5 * y + (0.3 * x).sin()).sin()
+}
+
+test "an overlap with detail is aligned exactly, through noise" (seed: u32, is_smooth: Bool) {
+  var rng = random.new(seed)
+  trial = Trial {
+    seed,
+    error: Offset { x: jitter(edit rng, 2), y: jitter(edit rng, 2) },
+    noise: 4000,
+  }
+
+  expect trial.run((x, y) => if is_smooth { brushwork(x, y) } else { grain(x, y) })
+    == :aligned(trial.error)
+}
+
+test "strips that are half a pixel out go to one of the two nearest pixels" {
+  expect Trial {}.run(brushwork, subpixel: 0.5) is :aligned(Offset { x: 1 | 2, y: -2 })
+}
+
+test "a blank overlap is flagged" (seed: u32, is_noisy: Bool) {
+  trial = Trial { seed, noise: if is_noisy { 500 } else { 0 } }
+  expect trial.run((_, _) => 9000.0) == :flagged(:no_match)
+}
+
+test "stripes along the sweep aren't detail" {
+  expect Trial { noise: each(0, 500) }.run((x, _) => grain(x, 0.0)) == :flagged(:no_match)
+}
+
+test "stripes across the sweep, a gradient and a regular weave fit many positions" {
+  trial = Trial { noise: each(0, 500) }
+  expect trial.run((_, y) => grain(0.0, y)) == :flagged(:ambiguous)
+  expect trial.run((x, y) => 9000.0 + 70.3 * x + 210.7 * y) == :flagged(:ambiguous)
+  expect trial.run((x, y) => grain((x + 30.0) % 3.0, (y + 30.0) % 4.0)) == :flagged(:ambiguous)
+}
+
+test "strips could slide along one straight edge" {
+  slope = each(0.0, 0.15, 0.4, 1.0, -1.7)
+  found = Trial { noise: 50 }.run(
+    (x, y) => 20_000.0 + 9000.0 * (y - 24.0 - slope * (x - 13.0)).tanh(),
+    subpixel: 0.4,
+  )
+  expect found == :flagged(:ambiguous)
+}
+
+test "a strip that's farther out than the search radius isn't moved" {
+  expect Trial { error: Offset { y: each(3, -4) } }.run(grain) == :flagged(:out_of_reach)
+  expect Trial { error: Offset { y: 6 } }.run(grain) == :flagged(:no_match)
+  expect Trial { error: Offset { y: 6 } }.run(brushwork) is :flagged(_)
+}
+
+test "a gap or a sliver of an overlap is flagged" {
+  expect Trial { overlap: each(-9, 0, 7), error: Offset {} }.run(grain) == :flagged(:too_small)
+}
+
+test "a flagged strip keeps its nominal place beside a neighbor that moved" {
+  nominal = [0, 10, 20, 30].map(x => Strip { x, y: 0, lines: 5, sweep: :down })
+  joins: List<Join> = [
+    :aligned(Offset { x: 1, y: -2 }),
+    :flagged(:no_match),
+    :aligned(Offset { y: 3 }),
+  ]
+  expect place(nominal, joins).map(strip => (strip.x, strip.y))
+    == [(0, 0), (11, -2), (21, -2), (31, 1)]
+}
