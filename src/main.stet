@@ -5,6 +5,7 @@ import file_trees { TreeWriter }
 import io
 import system
 import ./calibration { Calibration }
+import ./layout { Layout }
 import ./manifest { Count }
 import ./mosaic { Bounds, Mosaic }
 import ./picture
@@ -72,14 +73,16 @@ fn write_pictures(scan: Scan, mosaic: Mosaic, bands: [Int], edit results: TreeWr
   }
 }
 
-fn assemble(options: Options, edit results: TreeWriter) {
+// Fills the folder of results, and returns a summary for the terminal.
+fn assemble(options: Options, edit results: TreeWriter) -> Text {
   scan = Scan.open(options.scan.path())
   bands = chosen_bands(options, scan.calibration)
-  var mosaic = scan.nominal_mosaic()
-  mosaic.move_to_origin()
+  layout = Layout.of(scan)
+  mosaic = layout.mosaic
   check_size(mosaic.bounds())
   check_spots(options.spots, mosaic.bounds())
 
+  results.add_file("strips.csv", add => add(layout.strips_table(scan)))
   bands_at_once = max(1, (options.memory << 20) / scan.bytes_per_band())
   for batch in bands.chunks(bands_at_once) { write_pictures(scan, mosaic, batch, edit results) }
 
@@ -87,6 +90,8 @@ fn assemble(options: Options, edit results: TreeWriter) {
     rows = spectrum.table_at(scan, mosaic, spot)
     results.add_file("spectrum-{spot.x}-{spot.y}.csv", add => add(rows))
   }
+
+  layout.summary()
 }
 
 fn report(exit_code: u8, message: Str) -> u8 {
@@ -103,10 +108,11 @@ fn main() -> u8 {
     mode: 0o666,
   }
 
+  var summary = ""
   file_trees.save_tree_with(
     options.out.path(),
     tree,
-    (edit results) => assemble(options, edit results),
+    (edit results) => summary = assemble(options, edit results),
   ) catch e {
     return match e {
       Refusal(refusal) => report(1, refusal.message)
@@ -115,5 +121,6 @@ fn main() -> u8 {
     }
   }
 
+  Console.print(summary)
   0
 }

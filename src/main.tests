@@ -96,6 +96,26 @@ test "strips too far apart for one picture are refused" with scenarios {
   })
 }
 
+test "a flagged overlap is reported on the terminal and in the results" with scenarios {
+  with_small_scan(() => {
+    expect run_command("scan out") == CommandResult {
+      stdout: "6 x 4 pixels\n"
+        + "strips 0 and 1: FLAGGED and left at nominal, since they overlap too little\n",
+    }
+
+    expect read_file("out/strips.csv")
+      == "strip,file,sweep,x,y,join,moved_x,moved_y,reason\n"
+        + "0,a.raw,down,0,0,first,0,0,\n1,b.raw,up,2,0,flagged,0,0,too_small\n"
+  })
+}
+
+test "a single strip has nothing to join" with scenarios {
+  with_small_scan(() => {
+    write_file("scan/scan.json", small_manifest.cut_text(`, {"file": "b.raw"`).0 + `]}`)
+    expect run_command("scan out --all") == CommandResult { stdout: "4 x 4 pixels\n" }
+  })
+}
+
 test "a spectrum gives each value's source, and marks what's missing" with scenarios {
   with_small_scan(() => {
     expect run_command("scan out --spot 3,1 -s 4,1 -s 0,0 -s 3,1").exit_code == 0

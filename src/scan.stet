@@ -3,7 +3,7 @@ import cores
 import io
 import ./calibration { Calibration }
 import ./manifest { Manifest, sample_bytes }
-import ./mosaic { Mosaic, Source, Strip }
+import ./mosaic { Source, Strip }
 import ./planes { Plane }
 import ./refusal { Refusal }
 
@@ -48,11 +48,8 @@ fn fill_from(file: io.File, at: Int, edit buffer: [u8]) {
 }
 
 // The strips where scan.json puts them.
-pub fn Scan.nominal_mosaic(self) -> Mosaic {
-  Mosaic {
-    calibration: @calibration,
-    strips: List.filled_by(@manifest.strips.size, strip => @nominal_strip(strip)),
-  }
+pub fn Scan.nominal_strips(self) -> List<Strip> {
+  List.filled_by(@manifest.strips.size, strip => @nominal_strip(strip))
 }
 
 fn Scan.nominal_strip(self, strip: Int) -> Strip {

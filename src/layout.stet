@@ -1,0 +1,75 @@
+// Lays out a whole scan. The layout depends on the scan alone, and not on the wavelengths or spots
+// that were asked for, so the results of different runs line up.
+import csv
+import ./alignment { Join }
+import ./correlation { Side }
+import ./mosaic { Mosaic }
+import ./scan { Scan }
+
+const max_compared_bands = 8
+
+// `joins[i]` is between strips i and i + 1.
+pub data Layout { mosaic: Mosaic, joins: List<Join> }
+
+// The bands are spread over the spectrum, since some detail only shows in part of it.
+fn compared_bands(bands: Int) -> List<Int> {
+  count = min(bands, max_compared_bands)
+  List.filled_by(count, i => (2 * i + 1) * bands / (2 * count))
+}
+
+pub fn Layout.of(scan: Scan) -> Layout {
+  nominal = scan.nominal_strips()
+  bands = compared_bands(scan.manifest.bands)
+  var joins = List<Join>(), previous = scan.read_planes(0, bands)
+  for strip in 1..nominal.size {
+    current = scan.read_planes(strip, bands)
+    first = Side { strip: nominal[strip - 1], planes: previous }
+    second = Side { strip: nominal[strip], planes: current }
+    joins.push(alignment.join(scan.calibration, bands, first, second, scan.manifest.search_radius))
+    previous = current
+  }
+
+  var mosaic = Mosaic { calibration: scan.calibration, strips: alignment.place(nominal, joins) }
+  mosaic.move_to_origin()
+  Layout { mosaic, joins }
+}
+
+// Returns a CSV table of where each strip lies, and how it was joined to the one before it.
+pub fn Layout.strips_table(self, scan: Scan) -> Text {
+  var sheet = csv.Writer.for_people(',', line_ending: :lf)
+  sheet.write_row(["strip", "file", "sweep", "x", "y", "join", "moved_x", "moved_y", "reason"])
+  for index, strip in @mosaic.strips {
+    place: List<Text> = [
+      "{index}",
+      scan.manifest.strips[index].file,
+      strip.sweep.name,
+      "{strip.x}",
+      "{strip.y}",
+    ]
+    join: List<Text> = match @joins.get(index - 1) {
+      none => ["first", "0", "0", ""]
+      some(:aligned(offset)) => ["aligned", "{offset.x}", "{offset.y}", ""]
+      some(:flagged(flag)) => ["flagged", "0", "0", flag.name]
+    }
+
+    sheet.write_row(place + join)
+  }
+
+  sheet.take_text()
+}
+
+// Returns the pictures' size, and then a line for each overlap.
+pub fn Layout.summary(self) -> Text {
+  bounds = @mosaic.bounds()
+  var lines = "{bounds.right} x {bounds.bottom} pixels"
+  for index, join in @joins {
+    outcome = match join {
+      :aligned(offset) => "aligned, {offset.x},{offset.y} from nominal"
+      :flagged(flag) => "FLAGGED and left at nominal, since {flag.reason}"
+    }
+
+    lines.add("\nstrips {index} and {index + 1}: {outcome}")
+  }
+
+  lines
+}
