@@ -4,21 +4,36 @@ import ./png { Slab, slab_rows }
 import ./runs { Run }
 import ./vectors { tile }
 
-// Returns a run's values from top to bottom. `planes` has one for each strip.
-fn values_of(run: Run, planes: [Plane]) -> [u16] {
+// Each column's part of a slab is far from the last one's in memory, so it's fetched this many runs
+// ahead of its use.
+const prefetch_distance = 12
+
+// Returns the values that a run has in the slab that starts at row `top`, from top to bottom.
+fn values_in_slab(run: Run, planes: [Plane], top: Int) -> [u16] {
   column = planes[run.first.strip].column(run.first.position)
+  (from, to) = (max(run.top, top), min(run.bottom, top + slab_rows))
+  if from >= to { return column[..0] }
   start = if run.line_step > 0 { run.first.line } else { column.size - 1 - run.first.line }
-  column[start..start + run.bottom - run.top]
+  column[start + from - run.top..start + to - run.top]
 }
 
+// `planes` has one for each strip.
 pub fn draw_slab(runs: [Run], planes: [Plane], width: Int, top: Int) -> Slab {
   stride = width.round_up(tile)
   var columns = List.filled(stride, [png.missing; slab_rows])
-  for run in runs {
-    (from, to) = (max(run.top, top), min(run.bottom, top + slab_rows))
-    if from >= to { continue }
-    values = values_of(run, planes)[from - run.top..to - run.top]
-    vectors.paste(values, edit columns[run.x][from - top..to - top])
+  for index, run in runs {
+    if runs.get(index + prefetch_distance) is some(later) {
+      ahead = values_in_slab(later, planes, top)
+      if not ahead.is_empty() {
+        ahead.prefetch(0)
+        ahead.prefetch(ahead.size - 1)
+      }
+    }
+
+    values = values_in_slab(run, planes, top)
+    if values.is_empty() { continue }
+    row = max(run.top - top, 0)
+    vectors.paste(values, edit columns[run.x][row..row + values.size])
   }
 
   var pixels = List.filled(slab_rows * stride, png.missing)
