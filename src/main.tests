@@ -181,3 +181,26 @@ test "whatever fails, the results appear whole or not at all" with scenarios {
 test "two runs at once don't mix their results" with scenarios {
   with_small_scan(() => check_concurrent("scan out -s 0,0", "scan out -s 3,1", busy: ["busy"]))
 }
+
+test "a damaged description is used or refused, and never crashes" (
+  is_manifest: Bool,
+  position: u16,
+  new_byte: u8?,
+) with scenarios {
+  var text = copy (if is_manifest { small_manifest } else { small_calibration }).bytes
+  at = Int(position) % text.size
+  likely = "0123456789-,.\"\n"
+  if new_byte is some(byte) {
+    text[at] = likely.get(byte % 32) else byte
+  } else {
+    text.truncate(at)
+  }
+
+  with_small_scan(() => {
+    write_file(if is_manifest { "scan/scan.json" } else { "scan/calibration.csv" }, text)
+    outcome = run_command("scan out --all")
+    has_results = read_file("out/strips.csv") is not none
+    expect outcome.exit_code == if has_results { 0 } else { 1 }
+    expect outcome.stderr.is_empty() == has_results
+  })
+}
