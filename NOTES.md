@@ -20,3 +20,21 @@
    I'm told.
 5. All my pictures and spectra of one scan line up, whichever wavelengths and spots I ask for.
 6. A run never harms my scan or my earlier results, and never leaves half of a result.
+
+## Other rules
+- Where strips overlap, a pixel comes from the one whose middle is nearest, among those that measured
+  it. A tie goes to the earlier strip. So near a strip's edge, one spectrum can come from two strips.
+- Each strip is aligned with the one listed before it, by one whole-pixel offset for its whole length.
+- Overlaps are compared in up to eight bands that are spread evenly over the spectrum.
+- In strips.csv, a flag's reason is `no_match` (blank or unlike), `ambiguous` (several positions
+  fit), `out_of_reach` (the best is beyond the search radius) or `too_small` (the strips would share
+  fewer than 256 pixels, at the best offset or within two pixels of it).
+- Detail that repeats at a distance beyond the search can't be told from detail that doesn't. So the
+  search radius has to cover the scanner's real error.
+- A wavelength midway between two bands takes the shorter. One that's more than half a band's
+  spacing beyond either end is refused.
+- Where the smile pushes a wavelength off the sensor, it's missing. Samples that the smile puts
+  beyond the table's first or last wavelength aren't used.
+- A spot outside the picture is refused. One on an unscanned pixel gets a spectrum that's all missing.
+- A strip's file has to be exactly the size that scan.json describes, and inside the scan's folder.
+  A link that leads out of the folder is refused.
