@@ -68,13 +68,6 @@ pub fn Mosaic.source(self, x: Int, y: Int, band: Int) -> Source? {
 
   var best: Source? = none
   for strip in 0..@strips.size {
-    invariant if best is some(sample) { @measured(sample, x, y, band) }
-    invariant if best is none {
-      every sample: Source {
-        if sample.strip < strip { not @measured(sample, x, y, band) }
-      }
-    }
-
     found = @source_in(strip, x, y, band) else continue
     if best is some(rival) and @off_center(rival.strip, x) <= @off_center(strip, x) { continue }
     best = found

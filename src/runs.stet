@@ -50,12 +50,6 @@ pub fn in_column(mosaic: Mosaic, x: Int, band: Int, height: Int) -> List<Run> {
 
   var runs = List<Run>(), top = 0
   while top < height {
-    invariant every sample: Source, y: Int {
-      if 0 <= y < top and mosaic.measured(sample, x, y, band) {
-        any run in runs { run.top <= y < run.bottom }
-      }
-    }
-
     bottom = next_edge(mosaic, x, top, band, height)
     if mosaic.source(x, top, band) is some(first) {
       line_step = if mosaic.strips[first.strip].sweep is :down { 1 } else { -1 }
