@@ -1,6 +1,7 @@
 // Decides whether an overlap shows where its strips meet, and places the strips accordingly.
 import ./calibration { Calibration }
 import ./correlation { Offset, Score, Side, unrelated }
+import ./lines { Span }
 import ./manifest { Distance }
 import ./mosaic { Strip }
 
@@ -75,6 +76,20 @@ fn judge(scores: [Score], radius: Distance) -> Join {
   if nearby < (2 * rival_distance + 1).pow(2) { return :flagged(:too_small) }
 
   :aligned(best.offset)
+}
+
+// Returns the positions of `strip` that `join` may lay over `other`. Its planes need no others.
+pub fn compared_positions(
+  calibration: Calibration,
+  strip: Strip,
+  other: Strip,
+  radius: Distance,
+) -> Span {
+  (width, reach) = (calibration.positions.size, radius + rival_distance)
+  Span {
+    from: (other.x - strip.x - reach).clamp(0, width),
+    to: (other.x - strip.x + width + reach).clamp(0, width),
+  }
 }
 
 pub fn join(

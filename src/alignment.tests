@@ -1,5 +1,6 @@
 import random
 import ./fixtures { jitter, scanned_planes, speckle }
+import ./planes { Plane }
 
 // A scan of two strips. The second really lies `error` away from its nominal place.
 data Trial {
@@ -111,4 +112,30 @@ test "a flagged strip keeps its nominal place beside a neighbor that moved" {
   ]
   expect place(nominal, joins).map(strip => (strip.x, strip.y))
     == [(0, 0), (11, -2), (21, -2), (31, 1)]
+}
+
+test "the compared positions are all that the scores depend on" {
+  var rng = random.new(1)
+  calibration = fixtures.instrument(edit rng, 16, 3, skew: 1)
+  first = Strip { x: 0, y: 0, lines: 70, sweep: :down }
+  second = Strip { x: each(-30, -11, 0, 9, 17), y: 1, lines: 70, sweep: :up }
+  whole = [first, second].map(strip => scanned_planes(calibration, strip, speckle)[1])
+  cut = [(0, first, second), (1, second, first)].map(((side, strip, other)) => {
+    positions = compared_positions(calibration, strip, other, radius: 0)
+    Plane {
+      first_position: positions.from,
+      columns: whole[side].columns[positions.from..positions.to],
+    }
+  })
+
+  found = [whole, cut].map(
+    planes => correlation.scores(
+      calibration,
+      [1],
+      Side { strip: first, planes: planes[..1] },
+      Side { strip: second, planes: planes[1..] },
+      rival_distance,
+    )
+  )
+  expect found[0] == found[1]
 }

@@ -1,6 +1,7 @@
 // Made-up instruments and scans, which the tests of several modules share.
 import random
 import ./calibration { Band, Calibration, Position }
+import ./lines { Span }
 import ./manifest { LineFormat }
 import ./mosaic { Mosaic, Strip }
 import ./planes { Plane }
@@ -86,6 +87,7 @@ pub fn scanned_planes(
     calibration,
     strip,
     List.filled_by(format.bands, band => band),
+    Span { from: 0, to: format.positions },
     (at, edit buffer) => { buffer.copy_from(raw[at..at + buffer.size]) },
   )
 }

@@ -4,7 +4,7 @@ import csv
 import ./alignment { Join }
 import ./correlation { Side }
 import ./mosaic { Mosaic }
-import ./scan { Scan }
+import ./scan { Area, Scan }
 
 const max_compared_bands = 8
 
@@ -20,13 +20,26 @@ fn compared_bands(bands: Int) -> List<Int> {
 pub fn Layout.of(scan: Scan) -> Layout {
   nominal = scan.nominal_strips()
   bands = compared_bands(scan.manifest.bands)
-  var joins = List<Join>(), previous = scan.read_planes(0, bands)
+  radius = scan.manifest.search_radius
+  var joins = List<Join>()
   for strip in 1..nominal.size {
-    current = scan.read_planes(strip, bands)
-    first = Side { strip: nominal[strip - 1], planes: previous }
-    second = Side { strip: nominal[strip], planes: current }
-    joins.push(alignment.join(scan.calibration, bands, first, second, scan.manifest.search_radius))
-    previous = current
+    (before, after) = (nominal[strip - 1], nominal[strip])
+    planes = scan.read_planes(
+      [
+        Area {
+          strip: strip - 1,
+          positions: alignment.compared_positions(scan.calibration, before, after, radius),
+        },
+        Area {
+          strip,
+          positions: alignment.compared_positions(scan.calibration, after, before, radius),
+        },
+      ],
+      bands,
+    )
+    first = Side { strip: before, planes: planes[0] }
+    second = Side { strip: after, planes: planes[1] }
+    joins.push(alignment.join(scan.calibration, bands, first, second, radius))
   }
 
   var mosaic = Mosaic { calibration: scan.calibration, strips: alignment.place(nominal, joins) }

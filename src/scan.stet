@@ -2,6 +2,7 @@
 import cores
 import io
 import ./calibration { Calibration }
+import ./lines { Span }
 import ./manifest { Manifest, sample_bytes }
 import ./mosaic { Source, Strip }
 import ./planes { Plane }
@@ -65,21 +66,59 @@ pub fn Scan.read_sample(self, source: Source) -> u16 {
   bytes.load_le16(0)
 }
 
-pub fn Scan.read_planes(self, strip: Int, bands: [Int]) -> List<Plane> {
+fn Scan.extract(self, strip: Int, bands: [Int], positions: Span) -> List<Plane> {
   file = @open_strip(strip)
   planes.extract(
     @manifest.line_format(),
     @calibration,
     @nominal_strip(strip),
     bands,
+    positions,
     (at, edit buffer) => fill_from(file, at, edit buffer),
   )
+}
+
+// Some positions of a strip, for its whole length.
+pub data Area { strip: Int, positions: Span }
+
+// One core's job in `read_planes`. `planes` are indexes into its bands.
+data Share { area: Int, planes: Span, positions: Span }
+
+// Divides an area so that no two shares read the same bytes.
+fn Scan.shares(self, area: Int, bands: Int, positions: Span) -> List<Share> {
+  match @manifest.interleave {
+    :bil =>
+      List.filled_by(bands, from => Share { area, planes: Span { from, to: from + 1 }, positions })
+    :bip => positions.divided(cores.count().ceil_div(2))
+      .map(part => Share { area, planes: Span { from: 0, to: bands }, positions: part })
+  }
+}
+
+// Returns each area's plane for each of `bands`. They're read on all cores.
+pub fn Scan.read_planes(self, areas: [Area], bands: [Int]) -> List<List<Plane>> {
+  var shares = List<Share>()
+  for index, area in areas { shares.append(@shares(index, bands.size, area.positions)) }
+  parts = cores.map(shares, share => {
+    @extract(areas[share.area].strip, bands[share.planes.from..share.planes.to], share.positions)
+  })
+
+  var whole =
+    areas.map(area => bands.map(_ => Plane { first_position: area.positions.from, columns: [] }))
+  for index, of_share in take parts {
+    share = shares[index]
+    for k, plane in take of_share {
+      whole[share.area][share.planes.from + k].columns.append(take plane.columns)
+    }
+  }
+
+  whole
 }
 
 // Returns every strip's plane for each of `bands`. The strips are read on all cores.
 pub fn Scan.read_bands(self, bands: [Int]) -> List<List<Plane>> {
   strips = List.filled_by(@manifest.strips.size, strip => strip)
-  by_strip = cores.map(strips, strip => @read_planes(strip, bands))
+  by_strip =
+    cores.map(strips, strip => @extract(strip, bands, Span { from: 0, to: @manifest.positions }))
   var by_band = bands.map(_ => List<Plane>())
   for of_strip in take by_strip {
     for index, plane in take of_strip { by_band[index].push(plane) }

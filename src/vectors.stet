@@ -29,6 +29,38 @@ pub simd fn transpose_samples(block: [u8], stride: Size, edit columns: [[u16; bl
   }
 }
 
+// Gathers `tile` samples from each of the byte offsets `starts`. Each of `tile` rows, which lie
+// `stride` bytes apart, gets one sample from every offset.
+pub simd fn transpose_spectra(spectra: [u8], starts: [Int], edit rows: [u8], stride: Size) {
+  require starts.size >= tile, (tile - 1) * stride + 2 * starts.size <= rows.size
+
+  for next in 0..starts.size by tile {
+    first = min(next, starts.size - tile)  // The last tile may overlap the one before it.
+    var loaded = [[u16(0); tile]; tile], turned = [[u16(0); tile]; tile]
+    for r in 0..tile {
+      samples = spectra[starts[first + r]..][..2 * tile]
+      for k in 0..tile { loaded[r][k] = samples.load_le16(2 * k) }
+    }
+
+    for r in 0..tile {
+      for k in 0..tile { turned[r][k] = loaded[k][r] }
+    }
+
+    for r in 0..tile {
+      for k in 0..tile {
+        rows.store_le16(r * stride + 2 * first + 2 * k, turned[r][k])
+      }
+    }
+  }
+}
+
+// Like `transpose_spectra`, for a single row.
+pub fn gather(spectra: [u8], starts: [Int], edit row: [u8]) {
+  require 2 * starts.size <= row.size
+
+  for i, start in starts { row.store_le16(2 * i, spectra.load_le16(start)) }
+}
+
 pub simd fn copy_reversed(from: [u16], edit to: [u16]) {
   require from.size == to.size
 
