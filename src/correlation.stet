@@ -7,6 +7,7 @@ import parallel
 import ./calibration { Calibration }
 import ./mosaic { Strip }
 import ./planes { Plane }
+import ./products
 
 // With fewer pixels than this in common, noise could pass for a match.
 const min_shared_pixels = 256
@@ -22,7 +23,7 @@ pub data Score { offset: Offset, mismatch: Size }
 // A strip at its nominal position, with a plane for each of the bands that are compared.
 pub data Side { strip: Strip, planes: [Plane] }
 
-// A column has fewer than 2^31 samples, so none of the sums in the next two functions can wrap.
+// A column has fewer than 2^31 samples, so neither sum can wrap.
 simd fn sum_and_squares(values: [u16]) -> (Int, Int) {
   var sum: u64 = 0, squares: u64 = 0
   for value in values {
@@ -33,29 +34,41 @@ simd fn sum_and_squares(values: [u16]) -> (Int, Int) {
   (Int(sum), Int(squares))
 }
 
-simd fn sum_of_products(first: [u16], second: [u16]) -> Int {
-  require first.size == second.size
+// Sums over the rows from..to of a column.
+data Part { from: Int, to: Int, sum: Int, squares: Int }
 
-  var sum: u64 = 0
-  for i, value in first { sum = sum +% u64(u32(value) * u32(second[i])) }
-  Int(sum)
+fn Part.whole(column: [u16]) -> Part {
+  (sum, squares) = sum_and_squares(column)
+  Part { from: 0, to: column.size, sum, squares }
 }
 
-data Column { values: [u16], sum: Int, squares: Int }
-
-fn Column.of(values: [u16]) -> Column {
-  (sum, squares) = sum_and_squares(values)
-  Column { values, sum, squares }
+inline fn Part.include(edit self, value: u16, sign: Int) {
+  @sum += sign * Int(value)
+  @squares += sign * Int(value) * Int(value)
 }
 
-// The ends that are cut off are usually short, so it's quicker to subtract them than to start over.
-fn Column.part(self, from: Int, to: Int) -> Column {
-  (above, below) = (Column.of(@values[..from]), Column.of(@values[to..]))
-  Column {
-    values: @values[from..to],
-    sum: @sum - above.sum - below.sum,
-    squares: @squares - above.squares - below.squares,
+// The ends usually move by a row or so, so it's quicker to follow them than to start over.
+inline fn Part.move(edit self, column: [u16], from: Int, to: Int) {
+  for row in from..@from { @include(column[row], 1) }
+  for row in @to..to { @include(column[row], 1) }
+  for row in @from..from { @include(column[row], -1) }
+  for row in to..@to { @include(column[row], -1) }
+  (@from, @to) = (from, to)
+}
+
+// A side, with the sums over each whole column of each plane.
+data Summed { side: Side, wholes: List<List<Part>> }
+
+fn Summed.of(side: Side) -> Summed {
+  Summed {
+    side,
+    wholes: parallel.map(side.planes, plane => plane.columns.map(column => Part.whole(column))),
   }
+}
+
+fn Summed.column(self, plane: Int, position: Int) -> ([u16], Part) {
+  index = position - @side.planes[plane].first_position
+  (@side.planes[plane].column(position), @wholes[plane][index])
 }
 
 // Sums over all the pairs of columns that one offset lays over each other.
@@ -67,19 +80,17 @@ data Tally {
 }
 
 // The subtraction is exact, so a column of one value has no variance at all.
-fn about_means(products: Int, first_sum: Int, second_sum: Int, count: Int) -> F64 {
-  F64(i128(products) * count - i128(first_sum) * second_sum) / F64(count)
+inline fn about_means(product: Int, first_sum: Int, second_sum: Int, count: Int) -> F64 {
+  exact = i128(product) * count - i128(first_sum) * second_sum
+  rounded = if Int.of(exact) is some(narrow) { F64(narrow) } else { F64(exact) }  // For speed.
+  rounded / F64(count)
 }
 
-fn Tally.add(edit self, first: Column, second: Column) {
-  count = first.values.size
+// `product` is the sum of the products of the two parts' values.
+inline fn Tally.add(edit self, first: Part, second: Part, product: Int) {
+  count = first.to - first.from
   @samples += count
-  @covariance += about_means(
-    sum_of_products(first.values, second.values),
-    first.sum,
-    second.sum,
-    count,
-  )
+  @covariance += about_means(product, first.sum, second.sum, count)
   @first_variance += about_means(first.squares, first.sum, first.sum, count)
   @second_variance += about_means(second.squares, second.sum, second.sum, count)
 }
@@ -108,27 +119,35 @@ fn moves_within(
 fn scores_across(
   calibration: Calibration,
   bands: [Int],
-  first: Side,
-  second: Side,
+  first: Summed,
+  second: Summed,
   across: Int,
-  reach: Int,
+  downs: [Int],
 ) -> List<Score> {
-  downs = moves_within(reach, first.strip.y, first.strip.lines, second.strip.y, second.strip.lines)
   var tallies = downs.map(_ => Tally {})
   for plane, band in bands {
-    left = first.strip.x - calibration.bands[band].position_shift
+    left = first.side.strip.x - calibration.bands[band].position_shift
     for x in left..left + calibration.positions.size {
-      fixed = first.strip.track(calibration, x, band) else continue
-      moving = second.strip.track(calibration, x - across, band) else continue
-      fixed_column = Column.of(first.planes[plane].column(fixed.position))
-      moving_column = Column.of(second.planes[plane].column(moving.position))
+      fixed = first.side.strip.track(calibration, x, band) else continue
+      moving = second.side.strip.track(calibration, x - across, band) else continue
+      (fixed_column, fixed_whole) = first.column(plane, fixed.position)
+      (moving_column, moving_whole) = second.column(plane, moving.position)
+
+      // The lower the second strip is moved, the earlier its rows that meet the first's.
+      last = downs.size - 1
+      sums = products.at_shifts(
+        fixed_column,
+        moving_column,
+        fixed.top - moving.top - downs[last],
+        downs.size,
+      )
+      var fixed_part = copy fixed_whole, moving_part = copy moving_whole
       for index, down in downs {
         (top, bottom) = (max(fixed.top, moving.top + down), min(fixed.bottom, moving.bottom + down))
         if top >= bottom { continue }
-        tallies[index].add(
-          fixed_column.part(top - fixed.top, bottom - fixed.top),
-          moving_column.part(top - moving.top - down, bottom - moving.top - down),
-        )
+        fixed_part.move(fixed_column, top - fixed.top, bottom - fixed.top)
+        moving_part.move(moving_column, top - moving.top - down, bottom - moving.top - down)
+        tallies[index].add(fixed_part, moving_part, sums[last - index])
       }
     }
   }
@@ -152,7 +171,11 @@ pub fn scores(
 ) -> List<Score> {
   width = calibration.positions.size
   moves = moves_within(reach, first.strip.x, width, second.strip.x, width)
+  downs = moves_within(reach, first.strip.y, first.strip.lines, second.strip.y, second.strip.lines)
+  if downs.is_empty() { return [] }
+
+  (fixed, moving) = (Summed.of(first), Summed.of(second))
   parallel
-    .map(moves, across => scores_across(calibration, bands, first, second, across, reach))
+    .map(moves, across => scores_across(calibration, bands, fixed, moving, across, downs))
     .flat_map(found => found)
 }

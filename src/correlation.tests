@@ -1,17 +1,63 @@
 import random
 import ./fixtures { jitter, scanned_planes, speckle }
 
-test "the vector sums match plain ones" (pairs: List<(u16, u16)>) {
-  (first, second) = (pairs.map(pair => pair.0), pairs.map(pair => pair.1))
-  expect sum_of_products(first, second) == pairs.sum(pair => Int(pair.0) * pair.1)
-  expect sum_and_squares(first)
-    == (first.sum(value => Int(value)), first.sum(value => Int(value) * value))
+test "the vector sums match plain ones" (values: List<u16>) {
+  expect sum_and_squares(values)
+    == (values.sum(value => Int(value)), values.sum(value => Int(value) * value))
+}
+
+fn plain_covariance(first: [u16], second: [u16]) -> F64 {
+  var product = 0
+  for i, value in first { product += Int(value) * second[i] }
+  means = i128(first.sum(value => Int(value))) * second.sum(value => Int(value))
+  F64(i128(product) * first.size - means) / F64(first.size)
+}
+
+// Scores one offset from scratch, in every band.
+fn plain_score(calibration: Calibration, first: Side, second: Side, offset: Offset) -> Score? {
+  moved = Strip { ..second.strip, x: second.strip.x + offset.x, y: second.strip.y + offset.y }
+  var tally = Tally {}
+  for band, shifts in calibration.bands {
+    for position in 0..calibration.positions.size {
+      x = first.strip.x + position - shifts.position_shift
+      fixed = first.strip.track(calibration, x, band) else continue
+      moving = moved.track(calibration, x, band) else continue
+      (top, bottom) = (max(fixed.top, moving.top), min(fixed.bottom, moving.bottom))
+      if top >= bottom { continue }
+      one = first.planes[band].column(fixed.position)[top - fixed.top..bottom - fixed.top]
+      other = second.planes[band].column(moving.position)[top - moving.top..bottom - moving.top]
+      tally.samples += one.size
+      tally.covariance += plain_covariance(one, other)
+      tally.first_variance += plain_covariance(one, one)
+      tally.second_variance += plain_covariance(other, other)
+    }
+  }
+
+  if tally.samples < 256 * calibration.bands.size { return none }
+  Score { offset, mismatch: tally.mismatch() }
+}
+
+test "the scores match ones that are worked out an offset at a time" (seed: u32) {
+  var rng = random.new(seed)
+  calibration = fixtures.instrument(edit rng, 14, 3, skew: 1)
+  strips = [
+    Strip { x: 0, y: 0, lines: 40 + rng.below(30), sweep: :down },
+    Strip { x: jitter(edit rng, 4), y: jitter(edit rng, 9), lines: 40 + rng.below(30), sweep: :up },
+  ]
+  planes = strips.map(strip => scanned_planes(calibration, strip, speckle))
+  first = Side { strip: strips[0], planes: planes[0] }
+  second = Side { strip: strips[1], planes: planes[1] }
+  offsets = List.filled_by(9, i => Offset { x: i / 3 - 1, y: i % 3 - 1 })
+  expect scores(calibration, [0, 1, 2], first, second, reach: 1)
+    == offsets.filter_map(offset => plain_score(calibration, first, second, offset))
 }
 
 test "a long column of the brightest value has no detail" {
   values = List.filled(70_000, u16(65_535))
-  var tally = Tally {}
-  tally.add(Column.of(values).part(3, 70_000), Column.of(values).part(0, 69_997))
+  var tally = Tally {}, first = Part.whole(values), second = Part.whole(values)
+  first.move(values, 3, 70_000)
+  second.move(values, 0, 69_997)
+  tally.add(first, second, products.at_shifts(values, values, -3, 1)[0])
   expect tally == Tally { samples: 69_997 }
   expect tally.mismatch() == unrelated
 }
