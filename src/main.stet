@@ -1,5 +1,6 @@
 // The command line, and the folder of results.
 import cli
+import cores
 import error
 import file_trees { TreeWriter }
 import io
@@ -11,6 +12,7 @@ import ./mosaic { Bounds, Mosaic }
 import ./picture
 import ./png
 import ./refusal { Refusal }
+import ./results { Results }
 import ./runs
 import ./scan { Scan }
 import ./spectrum { Spot }
@@ -56,13 +58,13 @@ fn check_spots(spots: [Spot], bounds: Bounds) {
   }
 }
 
-fn write_pictures(scan: Scan, mosaic: Mosaic, bands: [Int], edit results: TreeWriter) {
+fn write_pictures(scan: Scan, mosaic: Mosaic, bands: [Int], edit tree: TreeWriter) {
   bounds = mosaic.bounds()
   for index, planes in scan.read_bands(bands) {
     name = "{mosaic.calibration.bands[bands[index]].nanometers}nm"
     shown = runs.in_picture(mosaic, bands[index])
-    results.add_file("{name}-sources.csv", add => add(runs.sources_table(shown)))
-    results.add_file("{name}.png", add => {
+    tree.add_file("{name}-sources.csv", add => add(runs.sources_table(shown)))
+    tree.add_file("{name}.png", add => {
       png.write(
         bounds.right,
         bounds.bottom,
@@ -74,7 +76,7 @@ fn write_pictures(scan: Scan, mosaic: Mosaic, bands: [Int], edit results: TreeWr
 }
 
 // Fills the folder of results, and returns a summary for the terminal.
-fn assemble(options: Options, edit results: TreeWriter) -> Text {
+fn assemble(options: Options, edit tree: TreeWriter) -> Text {
   scan = Scan.open(options.scan.path())
   bands = chosen_bands(options, scan.calibration)
   layout = Layout.of(scan)
@@ -82,14 +84,13 @@ fn assemble(options: Options, edit results: TreeWriter) -> Text {
   check_size(mosaic.bounds())
   check_spots(options.spots, mosaic.bounds())
 
-  results.add_file("strips.csv", add => add(layout.strips_table(scan)))
+  folder = Results.begin(edit tree, "strips.csv", layout.strips_table(scan))
   bands_at_once = max(1, (options.memory << 20) / scan.bytes_per_band())
-  for batch in bands.chunks(bands_at_once) { write_pictures(scan, mosaic, batch, edit results) }
+  for batch in bands.chunks(bands_at_once) { write_pictures(scan, mosaic, batch, edit tree) }
 
-  for spot in Set.of(options.spots) {
-    rows = spectrum.table_at(scan, mosaic, spot)
-    results.add_file("spectrum-{spot.x}-{spot.y}.csv", add => add(rows))
-  }
+  _ = cores.map(Set.of(options.spots).keys(), spot => {
+    folder.add("spectrum-{spot.x}-{spot.y}.csv", spectrum.table_at(scan, mosaic, spot))
+  })
 
   layout.summary()
 }
@@ -102,7 +103,7 @@ fn main() -> u8 {
   options = cli.read<Options>("assemble") catch e { return cli.report(e) }
 
   // The folder appears whole or not at all, and never replaces anything.
-  tree = system.TreeOptions {
+  limits = system.TreeOptions {
     max_total_bytes: Size.largest(),
     max_entries: Size.largest(),
     mode: 0o666,
@@ -111,8 +112,8 @@ fn main() -> u8 {
   var summary = ""
   file_trees.save_tree_with(
     options.out.path(),
-    tree,
-    (edit results) => summary = assemble(options, edit results),
+    limits,
+    (edit tree) => summary = assemble(options, edit tree),
   ) catch e {
     return match e {
       Refusal(refusal) => report(1, refusal.message)

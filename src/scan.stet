@@ -58,12 +58,19 @@ fn Scan.nominal_strip(self, strip: Int) -> Strip {
   Strip { x: entry.x, y: entry.y, lines: entry.lines, sweep: @manifest.sweep(strip) }
 }
 
-pub fn Scan.read_sample(self, source: Source) -> u16 {
+pub fn Scan.read_samples(self, sources: [Source]) -> List<u16> {
   format = @manifest.line_format()
-  at = format.byte_offset(source.line, format.element(source.position, source.band))
-  var bytes = [u8(0); sample_bytes]
-  fill_from(@open_strip(source.strip), at, edit bytes)
-  bytes.load_le16(0)
+  var values = List<u16>(), bytes = [u8(0); sample_bytes]
+  for of_strip in sources.chunks_by(source => source.strip) {
+    file = @open_strip(of_strip[0].strip)
+    for source in of_strip {
+      at = format.byte_offset(source.line, format.element(source.position, source.band))
+      fill_from(file, at, edit bytes)
+      values.push(bytes.load_le16(0))
+    }
+  }
+
+  values
 }
 
 fn Scan.extract(self, strip: Int, bands: [Int], positions: Span) -> List<Plane> {

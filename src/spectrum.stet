@@ -20,10 +20,14 @@ pub Spot is FromText {
 
 // Returns a CSV table with a row for every band, which has the value and where it came from.
 pub fn table_at(scan: Scan, mosaic: Mosaic, spot: Spot) -> Text {
-  var rows = "wavelength,status,value,strip,line,position,band\n"
+  sources =
+    List.filled_by(mosaic.calibration.bands.size, band => mosaic.source(spot.x, spot.y, band))
+  values = scan.read_samples(sources.filter_map(source => source))
+  var rows = "wavelength,status,value,strip,line,position,band\n", used = 0
   for index, band in mosaic.calibration.bands {
-    if mosaic.source(spot.x, spot.y, index) is some(source) {
-      rows.add("{band.nanometers},measured,{scan.read_sample(source)},")
+    if sources[index] is some(source) {
+      rows.add("{band.nanometers},measured,{values[used]},")
+      used += 1
       rows.add("{source.strip},{source.line},{source.position},{source.band}\n")
     } else {
       rows.add("{band.nanometers},missing,,,,,\n")

@@ -1,0 +1,65 @@
+// The folder of results, which appears whole or not at all, and never replaces anything.
+//
+// file_trees locks, syncs and publishes the folder, but its writer only takes one whole file at a
+// time. Pictures are written side by side on all cores, so this opens the unfinished folder itself.
+import error
+import file_details
+import file_trees { TreeWriter }
+import io
+import system { At, FileAccess, OpenFile, OpenMode }
+
+// Its calls fail with an `error.Error`, as file_trees does, and only reading with an `io.Error`.
+pub type Results { folder: io.Folder }
+
+// Passes every call on to the disk, and opens the folder in which a file is created.
+type FolderFinder { found: OpenFile? = none }
+
+FolderFinder is Disk {
+  fn open(edit self, at: At, mode: OpenMode, access: FileAccess) -> Disk.open {
+    if mode is :create_new and at is :below(folder, _) {
+      match Disk.open(:below(folder, []), :read, :default) {
+        :ok(handle) => @found = handle
+        :failed(reason) => return :failed(reason)
+      }
+    }
+
+    Disk.open(at, mode, access)
+  }
+
+  forward open_like, open_to_change, open_above, save_target, draft, draft_in_turn, draft_like
+  forward create_to_replace, publish, copy_range, read_at, read_at_yielding, write_at, sync
+  forward sync_yielding, resize, reserve, truncate_and_reopen, size, stat_file, lock, is_locked
+  forward sync_parent, unlink, keep_open, free_space, close, real_path
+}
+
+// Adds the tree's first file, and returns the folder that it went in.
+// allow(bypassed-provider): the finder only watches for one call, and isn't meant to stop any.
+pub fn Results.begin(edit tree: TreeWriter, name: Str, contents: [u8]) -> Results {
+  var finder = FolderFinder {}
+  with Disk = edit finder { tree.add_file(name, add => add(contents)) }
+  handle = finder.found.take() else panic("file_trees creates a file below its open folder")
+  Results { folder: file_details.folder_of(io.File.of(handle, "")) catch e { fail unsaved(e) } }
+}
+
+fn unsaved(cause: io.Error) -> error.Error { cause.reason.error() }
+
+// A file of the results that's still being written.
+pub type Output { file: io.File }
+
+pub fn Results.create(self, name: Str) -> Output {
+  Output { file: @folder.create_new(name, none) catch e { fail unsaved(e) } }
+}
+
+pub fn Output.write_at(self, at: Size, bytes: [u8]) {
+  @file.write_at(at, bytes) catch e { fail unsaved(e) }
+}
+
+pub fn Output.close(take self) {
+  @file.close() catch e { fail unsaved(e) }
+}
+
+pub fn Results.add(self, name: Str, contents: [u8]) {
+  output = @create(name)
+  output.write_at(0, contents)
+  output.close()
+}
