@@ -1,12 +1,12 @@
-// Reads the chosen bands out of one line of a raw strip.
+// Reads the chosen bands out of one line of a raw strip, and undoes its smile.
 //
 // A strip can be many gigabytes, so only the parts of a line that hold those bands are read.
 import ./calibration { Calibration }
 import ./manifest { LineFormat, sample_bytes }
 import ./vectors { tile }
 
-// Reading past this many unwanted samples costs about as much as starting another read.
-const max_skipped_samples = 2048
+// Reading past this many unwanted bytes costs about as much as starting another read.
+const max_skipped_bytes = 4096
 
 // A `bip` line is transposed this many positions at a time, so that they stay in the nearest cache.
 const block_positions = 64
@@ -25,17 +25,16 @@ pub fn Span.divided(self, count: Int) -> List<Span> {
   })
 }
 
-// Consecutive samples of a line, which take one read. `element` is the first one's index in a line
-// of the file, and `slot` is its index among the samples that are kept.
-data Piece { element: Int, slot: Int, size: Int }
+// Consecutive bytes that are read or copied together.
+data Move { from: Int, to: Int, size: Int }
 
-// How to read some bands at some positions. In what it keeps of a line, a band's samples lie side
-// by side, at least for as long as the smile stays the same.
+// How to read some bands at some positions. A line comes out as a row of little-endian samples for
+// each band. Where a wavelength fell off the sensor, the sample is meaningless.
 pub type Plan { format: LineFormat, bands: List<Int>, positions: Span, method: Method }
 
-type Method =
-  | in_pieces(List<Piece>)         // A `bil` line has that order already.
-  | transposed(starts: List<Int>)  // Each position's byte offset of band 0, in the scratch space.
+// A `bil` line is read into scratch space in pieces, and copied from there in stretches. A `bip`
+// line is read whole, and `starts` has each position's offset of band 0 in that space.
+type Method = shifted(reads: List<Move>, copies: List<Move>) | transposed(starts: List<Int>)
 
 pub fn Plan.of(
   format: LineFormat,
@@ -44,7 +43,7 @@ pub fn Plan.of(
   positions: Span,
 ) -> Plan {
   method: Method = match format.interleave {
-    :bil => :in_pieces(pieces_to_read(format, calibration, bands, positions))
+    :bil => plan_shifts(format, calibration, bands, positions)
     :bip => :transposed(spectrum_starts(format, calibration, positions))
   }
 
@@ -65,40 +64,45 @@ fn stretches(calibration: Calibration, positions: Span) -> List<Span> {
   found
 }
 
-fn pieces_to_read(
+fn plan_shifts(
   format: LineFormat,
   calibration: Calibration,
   bands: [Int],
   positions: Span,
-) -> List<Piece> {
-  var wanted = List<Span>()
+) -> Method {
+  var copies = List<Move>()
   for stretch in stretches(calibration, positions) {
-    for band in bands {
+    for index, band in bands {
       raw_band = calibration.raw_band(stretch.from, band) else continue
-      from = format.element(stretch.from, raw_band)
-      wanted.push(Span { from, to: from + stretch.size() })
+      copies.push(Move {
+        from: format.element(stretch.from, raw_band) * sample_bytes,
+        to: (index * positions.size() + stretch.from - positions.from) * sample_bytes,
+        size: stretch.size() * sample_bytes,
+      })
     }
   }
 
-  wanted.sort_by_int(elements => elements.from)
-  var pieces = List<Piece>(), slots = 0, end = 0
-  for elements in wanted {
-    if pieces.is_empty() or elements.from - end > max_skipped_samples {
-      pieces.push(Piece { element: elements.from, slot: slots, size: 0 })
+  // So far they start at offsets in the line. Each is given its place in a read instead.
+  copies.sort_by_int(wanted => wanted.from)
+  var reads = List<Move>(), end = 0, filled = 0
+  for edit wanted in copies {
+    if reads.is_empty() or wanted.from - end > max_skipped_bytes {
+      reads.push(Move { from: wanted.from, to: filled, size: 0 })
     }
 
-    edit piece = pieces[pieces.size - 1]
-    end = elements.to
-    piece.size = end - piece.element
-    slots = piece.slot + piece.size
+    edit piece = reads[reads.size - 1]
+    end = wanted.from + wanted.size
+    piece.size = end - piece.from
+    filled = piece.to + piece.size
+    wanted.from = filled - wanted.size
   }
 
-  pieces
+  :shifted(reads, copies)
 }
 
 // The smile is undone by where each position's spectrum is taken to start. A wavelength that fell
-// off the sensor picks up a neighbor's sample or the scratch space's margin, and has no `slot`. A
-// shift of a whole spectrum loses every wavelength, so that's all the margin there needs to be.
+// off the sensor picks up a neighbor's sample or the scratch space's margin. A shift of a whole
+// spectrum loses every wavelength, so that's all the margin there needs to be.
 fn spectrum_starts(format: LineFormat, calibration: Calibration, positions: Span) -> List<Int> {
   List.filled_by(positions.size(), i => {
     smile = Int(calibration.positions[positions.from + i].band_shift)
@@ -106,49 +110,39 @@ fn spectrum_starts(format: LineFormat, calibration: Calibration, positions: Span
   })
 }
 
-// The size of what `read` keeps of a line.
-pub fn Plan.kept_bytes(self) -> Int {
-  sample_bytes * match @method {
-    :in_pieces(pieces) => pieces.last().map(piece => piece.slot + piece.size) else 0
-    :transposed(_) => @bands.size * @positions.size()
-  }
-}
+// The size of the rows that one line gives.
+pub fn Plan.line_bytes(self) -> Int { @bands.size * @positions.size() * sample_bytes }
 
 // Returns the space that `read` works in.
 pub fn Plan.new_scratch(self) -> List<u8> {
-  match @method {
-    :in_pieces(_) => []
-    :transposed(_) => List.filled((@positions.size() + 2) * @format.bands * sample_bytes, u8(0))
+  size = match @method {
+    :shifted(reads, _) => reads.sum(piece => piece.size)
+    :transposed(_) => (@positions.size() + 2) * @format.bands * sample_bytes
   }
+
+  List.filled(size, u8(0))
 }
 
-// Returns the index among the kept samples of the plan's band number `index`, at a position that
-// recorded it in `raw_band`.
-pub fn Plan.slot(self, index: Int, position: Int, raw_band: Int) -> Int {
-  require @positions.from <= position < @positions.to
-
-  match @method {
-    :in_pieces(pieces) => {
-      element = @format.element(position, raw_band)
-      holder = pieces[pieces.partition_point(piece => piece.element <= element) - 1]
-      holder.slot + element - holder.element
-    }
-    :transposed(_) => index * @positions.size() + position - @positions.from
-  }
-}
-
-// Reads one line into `kept`. `fill` fills a buffer from an offset in the strip's file.
+// Reads one line into `rows`. `fill` fills a buffer from an offset in the strip's file.
 pub fn Plan.read<E>(
   self,
   line: Int,
   edit scratch: [u8],
-  edit kept: [u8],
+  edit rows: [u8],
   fill: fn(Int, edit [u8]) fails E,
 ) {
   match @method {
-    :in_pieces(pieces) => for piece in pieces {
-      at = piece.slot * sample_bytes
-      fill(@format.byte_offset(line, piece.element), edit kept[at..at + piece.size * sample_bytes])
+    :shifted(reads, copies) => {
+      start = @format.byte_offset(line, 0)
+      for piece in reads {
+        fill(start + piece.from, edit scratch[piece.to..piece.to + piece.size])
+      }
+
+      for stretch in copies {
+        rows[stretch.to..stretch.to + stretch.size].copy_from(
+          scratch[stretch.from..stretch.from + stretch.size]
+        )
+      }
     }
     :transposed(starts) => {
       margin = @format.bands * sample_bytes
@@ -157,7 +151,7 @@ pub fn Plan.read<E>(
         @format.byte_offset(line, @format.element(@positions.from, 0)),
         edit scratch[margin..end],
       )
-      transpose(scratch, starts, @bands, edit kept)
+      transpose(scratch, starts, @bands, edit rows)
     }
   }
 }

@@ -6,6 +6,11 @@ import ./manifest { Count, Sweep }
 // (x, y) is where the strip's top left sample would lie if the instrument had no skew.
 pub data Strip { x: Int, y: Int, lines: Count, sweep: Sweep }
 
+// Turns a line's number into that of its row, counted from the strip's top, or the other way round.
+pub fn Strip.flip(self, index: Int) -> Int {
+  if @sweep is :down { index } else { @lines - 1 - index }
+}
+
 // A sample's address in the raw files.
 pub data Source { strip: Int, line: Int, position: Int, band: Int }
 

@@ -13,9 +13,6 @@ pub data Plane { first_position: Int, columns: List<List<u16>> }
 // Returns what one position saw, from top to bottom.
 pub fn Plane.column(self, position: Int) -> [u16] { @columns[position - @first_position] }
 
-// A sample that's wanted from every line. `slot` is its index among those kept of that line.
-data Pick { plane: Int, column: Int, slot: Int }
-
 // Returns a plane for each of `bands`. `fill` fills a buffer from an offset in the strip's file.
 pub fn extract<E>(
   format: LineFormat,
@@ -26,17 +23,8 @@ pub fn extract<E>(
   fill: fn(Int, edit [u8]) fails E,
 ) -> List<Plane> {
   plan = Plan.of(format, calibration, bands, positions)
-  var picks = List<Pick>()
-  for plane, band in bands {
-    for position in positions.from..positions.to {
-      raw_band = calibration.raw_band(position, band) else continue
-      slot = plan.slot(plane, position, raw_band)
-      picks.push(Pick { plane, column: position - positions.from, slot })
-    }
-  }
-
   height = strip.lines
-  stride = plan.kept_bytes() + tile * sample_bytes  // A tile may start at a line's last slot.
+  stride = plan.line_bytes() + tile * sample_bytes  // A tile may start at a line's last sample.
   var block = List.filled(block_lines * stride, u8(0)), scratch = plan.new_scratch()
   var turned = [[u16(0); block_lines]; tile]
   var planes = bands.map(_ => Plane {
@@ -50,15 +38,13 @@ pub fn extract<E>(
       plan.read(first + line, edit scratch, edit block[line * stride..], fill)
     }
 
-    var tile_start = -tile
-    for pick in picks {
-      if not (tile_start <= pick.slot < tile_start + tile) {
-        tile_start = pick.slot
-        vectors.transpose_samples(block[tile_start * sample_bytes..], stride, edit turned)
+    for slot in 0..bands.size * positions.size() {
+      if slot % tile == 0 {
+        vectors.transpose_samples(block[slot * sample_bytes..], stride, edit turned)
       }
 
-      piece = turned[pick.slot - tile_start][..count]
-      edit column = planes[pick.plane].columns[pick.column]
+      piece = turned[slot % tile][..count]
+      edit column = planes[slot / positions.size()].columns[slot % positions.size()]
       match strip.sweep {
         :down => column[first..first + count].copy_from(piece)
         :up => vectors.copy_reversed(piece, edit column[height - first - count..height - first])
