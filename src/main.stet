@@ -8,12 +8,11 @@ import system
 import ./calibration { Calibration }
 import ./layout { Layout }
 import ./manifest { Count }
-import ./mosaic { Bounds, Mosaic }
+import ./mosaic { Bounds }
 import ./picture
 import ./png
 import ./refusal { Refusal }
 import ./results { Results }
-import ./runs
 import ./scan { Scan }
 import ./spectrum { Spot }
 
@@ -58,36 +57,19 @@ fn check_spots(spots: [Spot], bounds: Bounds) {
   }
 }
 
-fn write_pictures(scan: Scan, mosaic: Mosaic, bands: [Int], edit tree: TreeWriter) {
-  bounds = mosaic.bounds()
-  for index, planes in scan.read_bands(bands) {
-    name = "{mosaic.calibration.bands[bands[index]].nanometers}nm"
-    shown = runs.in_picture(mosaic, bands[index])
-    tree.add_file("{name}-sources.csv", add => add(runs.sources_table(shown)))
-    tree.add_file("{name}.png", add => {
-      png.write(
-        bounds.right,
-        bounds.bottom,
-        top => picture.draw_slab(shown, planes, bounds.right, top),
-        add,
-      )
-    })
-  }
-}
-
 // Fills the folder of results, and returns a summary for the terminal.
 fn assemble(options: Options, edit tree: TreeWriter) -> Text {
   scan = Scan.open(options.scan.path())
   bands = chosen_bands(options, scan.calibration)
   layout = Layout.of(scan)
   mosaic = layout.mosaic
-  check_size(mosaic.bounds())
-  check_spots(options.spots, mosaic.bounds())
+  bounds = mosaic.bounds()
+  check_size(bounds)
+  check_spots(options.spots, bounds)
 
   folder = Results.begin(edit tree, "strips.csv", layout.strips_table(scan))
-  bands_at_once = max(1, (options.memory << 20) / scan.bytes_per_band())
-  for batch in bands.chunks(bands_at_once) { write_pictures(scan, mosaic, batch, edit tree) }
-
+  shape = png.Shape.of(bounds.right, bounds.bottom)
+  picture.write_all(scan, mosaic, shape, bands, options.memory << 20, folder)
   _ = cores.map(Set.of(options.spots).keys(), spot => {
     folder.add("spectrum-{spot.x}-{spot.y}.csv", spectrum.table_at(scan, mosaic, spot))
   })

@@ -1,45 +1,124 @@
-// Draws one wavelength's picture, a slab of rows at a time.
-import ./planes { Plane }
-import ./png { Slab, slab_rows }
-import ./runs { Run }
-import ./vectors { tile }
+// Draws and writes the pictures, a slab of rows at a time.
+//
+// A batch of bands moves down the painting together. Each line is read once for the whole batch,
+// and is only kept until the last row that the tilt puts it in.
+import cores
+import ./lines { Plan, Span }
+import ./manifest { sample_bytes }
+import ./mosaic { Mosaic }
+import ./patches { Patch }
+import ./png { Encoder, Row, Shape }
+import ./results { Results }
+import ./runs
+import ./scan { Scan }
 
-// Each column's part of a slab is far from the last one's in memory, so it's fetched this many runs
-// ahead of its use.
-const prefetch_distance = 12
+// Neighboring bands share raw ones, because of the smile. Past this many, a batch saves little more
+// reading of a `bil` scan.
+const max_bil_batch = 8
 
-// Returns the values that a run has in the slab that starts at row `top`, from top to bottom.
-fn values_in_slab(run: Run, planes: [Plane], top: Int) -> [u16] {
-  column = planes[run.first.strip].column(run.first.position)
-  (from, to) = (max(run.top, top), min(run.bottom, top + slab_rows))
-  if from >= to { return column[..0] }
-  start = if run.line_step > 0 { run.first.line } else { column.size - 1 - run.first.line }
-  column[start + from - run.top..start + to - run.top]
+// The rows of a strip that are in use, each as `Plan.read` gives it.
+type Window { first: Int = 0, rows: Deque<List<u8>> = Deque() }
+
+// Drops the rows above `needed`, and returns those that are still to be read.
+fn Window.slide(edit self, needed: Span) -> Span {
+  for _ in @first..needed.from { _ = @rows.pop_front() }
+  @first = needed.from
+  Span { from: @first + @rows.size, to: needed.to }
 }
 
-// `planes` has one for each strip.
-pub fn draw_slab(runs: [Run], planes: [Plane], width: Int, top: Int) -> Slab {
-  stride = width.round_up(tile)
-  var columns = List.filled(stride, [png.missing; slab_rows])
-  for index, run in runs {
-    if runs.get(index + prefetch_distance) is some(later) {
-      ahead = values_in_slab(later, planes, top)
-      if not ahead.is_empty() {
-        ahead.prefetch(0)
-        ahead.prefetch(ahead.size - 1)
-      }
+// What all the batches share. `tilts` holds the `row_shift` of every position.
+data Job { scan: read Scan, mosaic: read Mosaic, shape: Shape, tilts: Span, folder: read Results }
+
+// Moves each strip's window to the rows that the slab at `top` can show.
+fn Job.read_slab(self, plan: Plan, top: Int, shares: Int, edit windows: [Window]) {
+  var wanted = List<(Int, Span)>()
+  for index, strip in @mosaic.strips {
+    unread = windows[index].slide(Span {
+      from: (top + @tilts.from - strip.y).clamp(0, strip.lines),
+      to: (top + @shape.slab_rows + @tilts.to - 1 - strip.y).clamp(0, strip.lines),
+    })
+
+    for rows in unread.divided(shares) { wanted.push((index, rows)) }
+  }
+
+  found = cores.map(wanted, ((strip, rows)) => @scan.read_rows(strip, plan, rows))
+  for index, rows in take found {
+    for row in take rows { windows[wanted[index].0].rows.push_back(row) }
+  }
+}
+
+// Draws row y of a band, whose samples start at `offset` in each row of the windows.
+fn draw_row(visible: [Patch], windows: [Window], offset: Int, y: Int, edit row: Row) {
+  for patch in visible {
+    if not (patch.top <= y < patch.bottom) { continue }
+    window = windows[patch.strip]
+    samples = window.rows[patch.row + y - patch.top - window.first]
+    start = (offset + patch.position) * sample_bytes
+    row.paste(patch.left, samples[start..start + patch.width * sample_bytes])
+  }
+}
+
+fn Job.name(self, band: Int) -> Text { "{@mosaic.calibration.bands[band].nanometers}nm" }
+
+// The reading of a strip's new lines is divided among `shares` cores.
+fn Job.write_batch(self, bands: [Int], shares: Int) {
+  patched = cores.map(bands, band => {
+    shown = runs.in_picture(@mosaic, band)
+    @folder.add("{@name(band)}-sources.csv", runs.sources_table(shown))
+    patches.of_runs(shown, @mosaic.strips)
+  })
+
+  format = @scan.manifest.line_format()
+  plan = Plan.of(format, @mosaic.calibration, bands, Span { from: 0, to: format.positions })
+  indexes = List.filled_by(bands.size, index => index)
+  outputs = bands.map(band => @folder.create("{@name(band)}.png"))
+  var windows = @mosaic.strips.map(_ => Window {}), encoders = bands.map(_ => Encoder.new(@shape))
+  for top in 0..@shape.height by @shape.slab_rows {
+    @read_slab(plan, top, shares, edit windows)
+    encoders = cores.map(indexes, index => {
+      visible =
+        patched[index].filter(patch => patch.top < top + @shape.slab_rows and patch.bottom > top)
+      var encoder = encoders[index]
+      bytes = encoder.next_slab(
+        (y, edit row) => draw_row(visible, windows, index * format.positions, y, edit row)
+      )
+      outputs[index].write_at(encoders[index].file_size, bytes)
+      encoder
+    })
+  }
+
+  for output in take outputs { output.close() }
+}
+
+// Writes the picture and the table of sources of each of `bands`. The lines that are held at once
+// take at most about `memory` bytes, unless one band needs more.
+pub fn write_all(
+  scan: Scan,
+  mosaic: Mosaic,
+  shape: Shape,
+  bands: [Int],
+  memory: Int,
+  folder: Results,
+) {
+  shifts = mosaic.calibration.positions.map(position => Int(position.row_shift))
+  (some(least), some(most)) = (shifts.min(), shifts.max()) else panic("a scan has a position")
+  job = Job { scan, mosaic, shape, tilts: Span { from: least, to: most + 1 }, folder }
+
+  held_lines = mosaic.strips.sum(strip => min(Int(strip.lines), shape.slab_rows + most - least))
+  at_once = (memory / (held_lines * shifts.size * sample_bytes)).clamp(1, results.max_outputs())
+  everything = Span { from: 0, to: bands.size }
+  workers = cores.count()
+  if scan.manifest.interleave is :bil and min(bands.size, at_once) >= workers {
+    // Bands can be read apart, so each core takes its own batches, and never waits for another.
+    count = bands.size.ceil_div(min(max_bil_batch, at_once / workers)).round_up(workers)
+    _ = cores.map(
+      everything.divided(count),
+      batch => job.write_batch(bands[batch.from..batch.to], shares: 1),
+    )
+  } else {
+    // Every batch reads the whole of a `bip` scan, so there are as few as can be.
+    for batch in everything.divided(bands.size.ceil_div(at_once)) {
+      job.write_batch(bands[batch.from..batch.to], shares: workers)
     }
-
-    values = values_in_slab(run, planes, top)
-    if values.is_empty() { continue }
-    row = max(run.top - top, 0)
-    vectors.paste(values, edit columns[run.x][row..row + values.size])
   }
-
-  var pixels = List.filled(slab_rows * stride, png.missing)
-  for x in 0..stride by tile {
-    vectors.transpose_pixels(columns[x..x + tile], edit pixels[x..], stride)
-  }
-
-  Slab { pixels, stride }
 }

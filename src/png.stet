@@ -3,20 +3,12 @@
 //
 // Nothing is compressed, since the low bits of sensor data are mostly noise.
 import crc
-import parallel
-
-// The gray is in the high half, and the alpha is in the low one.
-pub type Pixel = u32
-
-pub const missing: Pixel = 0
-
-pub inline fn measured(value: u16) -> Pixel { (u32(value) << 16) | 0xffff }
+import ./manifest { Count }
 
 pub const max_side = (1 << 31) - 1
 
-// A picture is drawn and encoded in slabs of this many rows, so that each stays in a core's cache.
-pub const slab_rows = 32
-const slabs_at_once = 16
+// A picture is drawn and encoded in slabs of about this size, so that each stays in a core's cache.
+const slab_pixels = 1 << 16
 
 const pixel_bytes = 4
 const max_stored_block = 65_535
@@ -60,36 +52,6 @@ fn put_chunk(edit out: List<u8>, kind: Str, head: [u8], rest: [u8] = []) {
   out.put_be32(crc.crc32(0, out[start..]))
 }
 
-simd fn store_pixels(pixels: [Pixel], edit bytes: [u8]) {
-  require bytes.size == pixel_bytes * pixels.size
-
-  for i, pixel in pixels { bytes.store_be32(pixel_bytes * i, pixel) }
-}
-
-// Rows of pixels that start `stride` apart. What lies beyond the picture's edges is ignored.
-pub data Slab { pixels: List<Pixel>, stride: Int }
-
-fn encode_slab(slab: Slab, width: Int, rows: Int) -> (List<u8>, Checksum) {
-  row_bytes = 1 + pixel_bytes * width  // Each row starts with a 0, for "not filtered".
-  var scanlines = List.filled(rows * row_bytes, u8(0))
-  for row in 0..rows {
-    start = row * slab.stride
-    store_pixels(
-      slab.pixels[start..start + width],
-      edit scanlines[row * row_bytes + 1..(row + 1) * row_bytes],
-    )
-  }
-
-  var chunks = List<u8>()
-  chunks.reserve(scanlines.size + 17 * scanlines.size.ceil_div(max_stored_block))  // With headers.
-  for block in scanlines.chunks(max_stored_block) {
-    [low, high] = u16(block.size).le_bytes()
-    put_chunk(edit chunks, "IDAT", [0, low, high, ~low, ~high], block)
-  }
-
-  (chunks, checksum_of(scanlines))
-}
-
 fn header(width: Int, height: Int) -> List<u8> {
   var out: List<u8> = [0x89, 'P', 'N', 'G', '\r', '\n', 0x1a, '\n'], size = List<u8>()
   size.put_be32(u32(width))
@@ -108,24 +70,53 @@ fn footer(checksum: Checksum) -> List<u8> {
   out
 }
 
-// Passes a picture's file to `add` in pieces. `draw` returns the slab that starts at a row.
-pub fn write<E>(width: Int, height: Int, draw: concurrent fn(Int) -> Slab, add: fn([u8]) fails E) {
-  require 1 <= width <= max_side, 1 <= height <= max_side
+// A row of pixels, which are missing until they're pasted over.
+pub type Row { pixels: List<u8> }
 
-  add(header(width, height))
-  var checksum = Checksum {}
-  for first in 0..height by slabs_at_once * slab_rows {
-    count = min(slabs_at_once, (height - first).ceil_div(slab_rows))
-    encoded = parallel.filled_by(count, slab => {
-      top = first + slab * slab_rows
-      encode_slab(draw(top), width, min(slab_rows, height - top))
-    })
+// Sets the pixels from x on to little-endian samples.
+pub simd fn Row.paste(edit self, x: Int, samples: [u8]) {
+  for i in 0..samples.size / 2 {
+    @pixels.store_be32(pixel_bytes * (x + i), (u32(samples.load_le16(2 * i)) << 16) | 0xffff)
+  }
+}
 
-    for (chunks, part) in encoded {
-      add(chunks)
-      checksum.append(part)
-    }
+pub data Shape { width: Count, height: Count, slab_rows: Count }
+
+pub fn Shape.of(width: Count, height: Count) -> Shape {
+  Shape { width, height, slab_rows: slab_pixels.ceil_div(width) }
+}
+
+// Makes a picture's file a slab at a time. `file_size` counts the bytes so far.
+pub type Encoder {
+  shape: Shape,
+  top: Int = 0,
+  checksum: Checksum = Checksum {},
+  pub readonly file_size: Size = 0,
+}
+
+pub fn Encoder.new(shape: Shape) -> Encoder { Encoder { shape } }
+
+// Returns the next part of the file. `draw` is given each row's y.
+pub fn Encoder.next_slab(edit self, draw: fn(Int, edit Row)) -> List<u8> {
+  require @top < @shape.height
+
+  bottom = min(@top + @shape.slab_rows, @shape.height)
+  var scanlines = List<u8>()
+  for y in @top..bottom {
+    var row = Row { pixels: List.filled(pixel_bytes * @shape.width, u8(0)) }
+    draw(y, edit row)
+    scanlines.push(0)  // It isn't filtered.
+    scanlines.extend(row.pixels)
   }
 
-  add(footer(checksum))
+  var out = if @top == 0 { header(@shape.width, @shape.height) } else { List<u8>() }
+  for block in scanlines.chunks(max_stored_block) {
+    [low, high] = u16(block.size).le_bytes()
+    put_chunk(edit out, "IDAT", [0, low, high, ~low, ~high], block)
+  }
+
+  @checksum.append(checksum_of(scanlines))
+  if bottom == @shape.height { out.append(footer(@checksum)) }
+  (@top, @file_size) = (bottom, @file_size + out.size)
+  out
 }

@@ -1,14 +1,5 @@
 import codec
-
-fn plain_adler(bytes: [u8]) -> u32 {
-  var low = 1, high = 0
-  for byte in bytes {
-    low = (low + byte) % 65_521
-    high = (high + low) % 65_521
-  }
-
-  u32(high * 65_536 + low)
-}
+import ./decoding { plain_adler }
 
 expect checksum_of("Wikipedia").value() == 0x11e6_0398
 
@@ -25,9 +16,8 @@ test "the brightest picture doesn't overflow the checksum" {
 
 // The checksums here were computed with Python's zlib.
 test "a measured 0 differs from a missing pixel" {
-  var file = List<u8>()
-  slab = Slab { pixels: [measured(0x1234), measured(0), missing, measured(9)], stride: 4 }
-  write(3, 1, _ => slab, piece => file.extend(piece))
+  var encoder = Encoder.new(Shape.of(3, 1))
+  file = encoder.next_slab((_, edit row) => row.paste(0, [0x34, 0x12, 0, 0]))
   chunks: List<Text> = [
     "89504e470d0a1a0a",
     "0000000d4948445200000003000000011004000000e179007c",

@@ -2,11 +2,13 @@
 //
 // file_trees locks, syncs and publishes the folder, but its writer only takes one whole file at a
 // time. Pictures are written side by side on all cores, so this opens the unfinished folder itself.
+import cores
 import error
 import file_details
 import file_trees { TreeWriter }
 import io
 import system { At, FileAccess, OpenFile, OpenMode }
+import unix
 
 // Its calls fail with an `error.Error`, as file_trees does, and only reading with an `io.Error`.
 pub type Results { folder: io.Folder }
@@ -45,6 +47,12 @@ fn unsaved(cause: io.Error) -> error.Error { cause.reason.error() }
 
 // A file of the results that's still being written.
 pub type Output { file: io.File }
+
+// How many outputs may be open at once. Half of the process's files are left for other uses.
+pub fn max_outputs() -> Int {
+  :ok(files, _) = Process.resource_limit(:files) else return 128
+  max(files / 2 - 8 * cores.count(), 1)
+}
 
 pub fn Results.create(self, name: Str) -> Output {
   Output { file: @folder.create_new(name, none) catch e { fail unsaved(e) } }

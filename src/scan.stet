@@ -2,7 +2,7 @@
 import cores
 import io
 import ./calibration { Calibration }
-import ./lines { Span }
+import ./lines { Plan, Span }
 import ./manifest { Manifest, sample_bytes }
 import ./mosaic { Source, Strip }
 import ./planes { Plane }
@@ -121,20 +121,21 @@ pub fn Scan.read_planes(self, areas: [Area], bands: [Int]) -> List<List<Plane>> 
   whole
 }
 
-// Returns every strip's plane for each of `bands`. The strips are read on all cores.
-pub fn Scan.read_bands(self, bands: [Int]) -> List<List<Plane>> {
-  strips = List.filled_by(@manifest.strips.size, strip => strip)
-  by_strip =
-    cores.map(strips, strip => @extract(strip, bands, Span { from: 0, to: @manifest.positions }))
-  var by_band = bands.map(_ => List<Plane>())
-  for of_strip in take by_strip {
-    for index, plane in take of_strip { by_band[index].push(plane) }
+// Returns what `plan` reads of some of a strip's rows, which count from its top.
+pub fn Scan.read_rows(self, strip: Int, plan: Plan, rows: Span) -> List<List<u8>> {
+  file = @open_strip(strip)
+  var scratch = plan.new_scratch(), found = List<List<u8>>()
+  for row in rows.from..rows.to {
+    var samples = List.filled(plan.line_bytes(), u8(0))
+    line = @nominal_strip(strip).flip(row)
+    plan.read(
+      line,
+      edit scratch,
+      edit samples,
+      (at, edit buffer) => fill_from(file, at, edit buffer),
+    )
+    found.push(samples)
   }
 
-  by_band
-}
-
-// How much memory `read_bands` returns for each band.
-pub fn Scan.bytes_per_band(self) -> Int {
-  @manifest.strips.sum(strip => Int(strip.lines)) * @manifest.positions * sample_bytes
+  found
 }

@@ -1,5 +1,4 @@
 // The vector loops. vectors.tests has a plain version of each.
-import ./png { Pixel, slab_rows }
 
 // Transposes go by square tiles of this side, each of which is turned in registers.
 pub const tile = 8
@@ -65,32 +64,4 @@ pub simd fn copy_reversed(from: [u16], edit to: [u16]) {
   require from.size == to.size
 
   for i in 0..to.size { to[i] = from[from.size - 1 - i] }
-}
-
-// Turns samples into opaque pixels. A column is shifted by pasting it at an offset.
-pub simd fn paste(samples: [u16], edit pixels: [Pixel]) {
-  require samples.size == pixels.size
-
-  for i, sample in samples { pixels[i] = png.measured(sample) }
-}
-
-// Turns `tile` columns of a slab into the start of each of its rows, which lie `stride` apart.
-pub simd fn transpose_pixels(columns: [[Pixel; slab_rows]], edit slab: [Pixel], stride: Size) {
-  require columns.size == tile, (slab_rows - 1) * stride + tile <= slab.size
-
-  for group in 0..slab_rows / tile {
-    first = group * tile
-    var upright = [[png.missing; tile]; tile], turned = [[png.missing; tile]; tile]
-    for c in 0..tile {
-      for k in 0..tile { upright[c][k] = columns[c][first + k] }
-    }
-
-    for r in 0..tile {
-      for k in 0..tile { turned[r][k] = upright[k][r] }
-    }
-
-    for r in 0..tile {
-      for k in 0..tile { slab[(first + r) * stride + k] = turned[r][k] }
-    }
-  }
 }

@@ -30,23 +30,3 @@ test "a reversed copy of any length matches the library's" {
   copy_reversed(from, edit to)
   expect to == from.reversed()
 }
-
-test "pasted samples keep their values" (samples: List<u16>) {
-  var pixels = List.filled(samples.size, png.missing)
-  paste(samples, edit pixels)
-  expect pixels == samples.map(sample => u32(sample) * 65_536 + 65_535)
-}
-
-test "transposed pixels land in their rows, and the rest of the slab is left alone" {
-  stride = each(tile, tile + 3)
-  var columns = [[png.missing; slab_rows]; tile], slab = List.filled(slab_rows * stride, u32(7))
-  for x in 0..tile {
-    for y in 0..slab_rows { columns[x][y] = u32(1000 * y + x) }
-  }
-
-  transpose_pixels(columns, edit slab, stride)
-  for at, pixel in slab {
-    (x, y) = (at % stride, at / stride)
-    expect pixel == if x < tile { 1000 * y + x } else { 7 }
-  }
-}

@@ -1,0 +1,98 @@
+import file_trees
+import io
+import random
+import system { FakeDisk }
+import unix { FakeProcess }
+import ./decoding
+import ./fixtures { speckle }
+import ./manifest { Interleave, LineFormat }
+import ./mosaic { Source }
+
+with Fs, Disk, FileInfo, FileControl = FakeDisk.new(), Process = FakeProcess.new()
+
+fn recorded(source: Source) -> u16 {
+  speckle(1000 * source.strip + source.line, source.position, source.band)
+}
+
+// Saves a scan with the instrument and the strips of `scene`.
+fn saved_scan(scene: Mosaic, interleave: Interleave) -> Scan {
+  format = LineFormat {
+    positions: scene.calibration.positions.size,
+    bands: scene.calibration.bands.size,
+    interleave,
+  }
+
+  var shifts = "kind,index,wavelength,position_shift,band_shift,row_shift\n", entries = List<Text>()
+  for index, band in scene.calibration.bands {
+    shifts.add("band,{index},{band.nanometers},{band.position_shift},,\n")
+  }
+
+  for index, position in scene.calibration.positions {
+    shifts.add("position,{index},,,{position.band_shift},{position.row_shift}\n")
+  }
+
+  for strip, placed in scene.strips {
+    entries.push("\{\"file\": \"{strip}.raw\", \"lines\": {placed.lines}, \"x\": 0}")
+    Fs.files["scan/{strip}.raw"] = fixtures.raw_strip(
+      format,
+      placed.lines,
+      (line, position, band) => { recorded(Source { strip, line, position, band }) },
+    )
+  }
+
+  Fs.files["scan/calibration.csv"] = shifts.into_bytes()
+  Fs.files["scan/scan.json"] = concat([
+    "\{\"positions\": {format.positions}, \"bands\": {format.bands}, \"first_sweep\": \"down\",",
+    "\"interleave\": \"{interleave.name}\", \"strips\": [{entries.join(",")}]}",
+  ])
+  Scan.open("scan")
+}
+
+// The plain version, which looks up each pixel by itself.
+fn plain_picture(scene: Mosaic, band: Int) -> List<List<u16?>> {
+  bounds = scene.bounds()
+  List.filled_by(bounds.bottom, y => {
+    List.filled_by(bounds.right, x => scene.source(x, y, band).map(source => recorded(source)))
+  })
+}
+
+fn check_pictures(
+  scene: Mosaic,
+  interleave: Interleave,
+  bands: [Int],
+  slab_rows: Int,
+  memory: Int,
+) {
+  bounds = scene.bounds()
+  shape = Shape { width: bounds.right, height: bounds.bottom, slab_rows }
+  saved = saved_scan(scene, interleave)
+  file_trees.save_tree_with("out", system.TreeOptions { max_total_bytes: 9 }, (edit tree) => {
+    write_all(saved, scene, shape, bands, memory, Results.begin(edit tree, "first", ""))
+  })
+
+  for band in bands {
+    expect decoding.pixels(io.read("out/{400 + 10 * band}nm.png")) == plain_picture(scene, band)
+  }
+}
+
+test "the pictures match plain ones, whatever the slabs and batches" (
+  seed: u32,
+  interleave: Interleave,
+) {
+  var rng = random.new(seed)
+  scene = fixtures.jumbled_mosaic(edit rng)
+  bands = List.filled_by(scene.calibration.bands.size, band => band).filter(_ => rng.below(4) > 0)
+  (slab_rows, memory) = (1 + rng.below(12), rng.below(2000))
+  check_pictures(scene, interleave, bands, slab_rows, memory)
+}
+
+test "a smile may be wider than the spectrum, and a tilt longer than a strip" {
+  var rng = random.new(3)
+  var scene = fixtures.jumbled_mosaic(edit rng)
+  scene.calibration = fixtures.instrument(edit rng, 9, 9, skew: 1)
+  scene.calibration.positions[0].band_shift = -2_000_000_000
+  scene.calibration.positions[8].band_shift = 2_000_000_000
+  scene.calibration.positions[4].row_shift = 30
+  scene.move_to_origin()
+  check_pictures(scene, each(Interleave.all), List.filled_by(9, band => band), 20, 1 << 20)
+}
