@@ -2,6 +2,7 @@
 import server/scenarios {
   CommandResult, check_all_or_nothing, check_concurrent, read_file, run_command, write_file,
 }
+import ./decoding
 import ./fixtures
 import ./manifest { LineFormat }
 
@@ -48,12 +49,8 @@ fn expect_refusal(options: Str, message: Str) {
 // Returns the rows of one of the small scan's pictures, with dots for a missing pixel.
 fn picture_rows(name: Str) -> List<Text> {
   file = scenarios.read_file_bytes(name) else panic("there's no such picture")
-  scanlines = file[60..file.size - 37]  // A picture this small has them all in one chunk.
-  scanlines.chunks(1 + 6 * 4).map(row => {
-    row[1..].chunks(4)
-      .map(pixel => if pixel.be16(2) == 0 { "...." } else { "{pixel.load_be16(0)}" })
-      .join(" ")
-  })
+  decoding.pixels(file)
+    .map(row => row.map(pixel => pixel.map(value => "{value}") else "....").join(" "))
 }
 
 test "pictures are straightened and joined" with scenarios {

@@ -1,55 +1,109 @@
 // Writes PNG pictures with 16-bit gray and alpha. The gray is the measured value, untouched, and a
 // missing pixel is transparent, so no value has to be given up to stand for "missing".
 //
-// Nothing is compressed, since the low bits of sensor data are mostly noise.
+// The disk is what limits a run's speed, so the rows are compressed, losslessly. Each byte is
+// stored as its difference from the pixel on its left, which for the alpha is 0 except at an edge.
 import crc
-import ./manifest { Count }
+import ./adler { Checksum }
+import ./deflate { Block }
+import ./huffman { Code }
+import ./manifest { Count, sample_bytes }
+import ./vectors
 
 pub const max_side = (1 << 31) - 1
 
 // A picture is drawn and encoded in slabs of about this size, so that each stays in a core's cache.
 const slab_pixels = 1 << 16
 
+// A code is fitted to every so many rows of one slab, and then used for several slabs.
+const rows_per_sample = 4
+const slabs_per_code = 16
+
 const pixel_bytes = 4
-const max_stored_block = 65_535
-const adler_modulus = 65_521
+const left_filter: u8 = 1
 
-// The Adler-32 checksum of `size` bytes, in a form that lets pieces be summed separately.
-data Checksum { size: Int = 0, sum: Int = 0, weighted: Int = 0 }
-
-fn Checksum.append(edit self, next: Checksum) {
-  @weighted = (@weighted + @sum * (next.size % adler_modulus) + next.weighted) % adler_modulus
-  @sum = (@sum + next.sum) % adler_modulus
-  @size += next.size
+// A row of pixels, which is drawn from left to right. What isn't pasted over is missing.
+pub type Row {
+  grays: List<u8>,  // These are little-endian, and start with a 0 for the pixel before the first.
+  edges: List<Int> = [],  // Where each measured stretch starts, and then where it ends.
+  differences: List<u8>,
 }
 
-fn Checksum.value(self) -> u32 {
-  u32((@weighted + @size) % adler_modulus * 65_536 + (@sum + 1) % adler_modulus)
+fn Row.new(width: Count) -> Row {
+  Row {
+    grays: List.filled((width + 1) * sample_bytes, u8(0)),
+    differences: List.filled(width * sample_bytes, u8(0)),
+  }
 }
 
-simd fn checksum_of(bytes: [u8]) -> Checksum {
-  var checksum = Checksum {}
-  for piece in bytes.chunks(4096) {
-    // Neither total can wrap, since 255 * 4096 * 4097 / 2 is below 2^32.
-    var sum: u32 = 0, weighted: u32 = 0
-    for i, byte in piece {
-      sum = sum +% u32(byte)
-      weighted = weighted +% u32(byte) *% u32.wrap(piece.size - i)
-    }
+fn Row.end(self) -> Int { @edges.last() else 0 }
 
-    checksum.append(Checksum { size: piece.size, sum, weighted })
+// Sets the pixels from x on to little-endian samples.
+pub inline fn Row.paste(edit self, x: Int, samples: [u8]) {
+  require x >= @end(), not samples.is_empty()
+
+  start = (x + 1) * sample_bytes
+  if @edges.last() == x {
+    _ = @edges.pop()
+  } else {
+    @grays[(@end() + 1) * sample_bytes..start].fill(0)
+    @edges.push(x)
   }
 
-  checksum
+  @grays[start..start + samples.size].copy_from(samples)
+  @edges.push(x + samples.size / sample_bytes)
+}
+
+// Has row y drawn in place of the one before, and works out its differences.
+fn Row.redraw(edit self, y: Int, draw: fn(Int, edit Row)) {
+  @edges.clear()
+  draw(y, edit self)
+  @grays[(@end() + 1) * sample_bytes..].fill(0)
+  vectors.subtract_left(@grays, edit @differences)
+}
+
+// Puts the row in `block`, and adds the same bytes to `total`.
+fn Row.encode(self, edit block: Block, edit total: Checksum) {
+  block.put_byte(left_filter)
+  total.append(Checksum { size: 1, sum: left_filter, weighted: left_filter })
+
+  var checksum = adler.of_grays(@differences), done = 0
+  for index, x in @edges {
+    at = x * sample_bytes
+    if at == @differences.size { break }
+
+    // Each byte of the alpha goes from 0 to 255, or wraps back to 0.
+    step: u8 = if index % 2 == 0 { 255 } else { 1 }
+    block.put_grays(@differences[done..at])
+    for byte in [@differences[at + 1], @differences[at], step, step] { block.put_byte(byte) }
+    for k in 2..pixel_bytes { checksum.set_byte(x * pixel_bytes + k, step) }
+    done = at + sample_bytes
+  }
+
+  block.put_grays(@differences[done..])
+  total.append(checksum)
+}
+
+// Returns where the chunk starts, for `end_chunk`.
+fn begin_chunk(edit out: List<u8>, kind: Str) -> Int {
+  start = out.size
+  out.put_be32(0)
+  out.extend(kind)
+  start
+}
+
+fn end_chunk(edit out: List<u8>, start: Int) {
+  require out.size - start - 8 < 1 << 31
+
+  out.store_be32(start, u32(out.size - start - 8))
+  out.put_be32(crc.crc32(0, out[start + 4..]))
 }
 
 fn put_chunk(edit out: List<u8>, kind: Str, head: [u8], rest: [u8] = []) {
-  out.put_be32(u32(head.size + rest.size))
-  start = out.size
-  out.extend(kind)
+  start = begin_chunk(edit out, kind)
   out.extend(head)
   out.extend(rest)
-  out.put_be32(crc.crc32(0, out[start..]))
+  end_chunk(edit out, start)
 }
 
 fn header(width: Int, height: Int) -> List<u8> {
@@ -70,16 +124,6 @@ fn footer(checksum: Checksum) -> List<u8> {
   out
 }
 
-// A row of pixels, which are missing until they're pasted over.
-pub type Row { pixels: List<u8> }
-
-// Sets the pixels from x on to little-endian samples.
-pub simd fn Row.paste(edit self, x: Int, samples: [u8]) {
-  for i in 0..samples.size / 2 {
-    @pixels.store_be32(pixel_bytes * (x + i), (u32(samples.load_le16(2 * i)) << 16) | 0xffff)
-  }
-}
-
 pub data Shape { width: Count, height: Count, slab_rows: Count }
 
 pub fn Shape.of(width: Count, height: Count) -> Shape {
@@ -90,33 +134,45 @@ pub fn Shape.of(width: Count, height: Count) -> Shape {
 pub type Encoder {
   shape: Shape,
   top: Int = 0,
+  code: Code? = none,
   checksum: Checksum = Checksum {},
   pub readonly file_size: Size = 0,
 }
 
 pub fn Encoder.new(shape: Shape) -> Encoder { Encoder { shape } }
 
-// Returns the next part of the file. `draw` is given each row's y.
+fn fitted_code(top: Int, bottom: Int, edit row: Row, draw: fn(Int, edit Row)) -> Code {
+  var counts = [0; huffman.symbols]
+  for above in 0..bottom - top by rows_per_sample {
+    row.redraw(bottom - 1 - above, draw)  // A picture's first rows are mostly missing.
+    for byte in row.differences { counts[byte] += 1 }
+  }
+
+  Code.fit(counts)
+}
+
+// Returns the next part of the file. `draw` is given each row's y, and may get one twice.
 pub fn Encoder.next_slab(edit self, draw: fn(Int, edit Row)) -> List<u8> {
   require @top < @shape.height
 
   bottom = min(@top + @shape.slab_rows, @shape.height)
-  var scanlines = List<u8>()
-  for y in @top..bottom {
-    var row = Row { pixels: List.filled(pixel_bytes * @shape.width, u8(0)) }
-    draw(y, edit row)
-    scanlines.push(0)  // It isn't filtered.
-    scanlines.extend(row.pixels)
-  }
+  var row = Row.new(@shape.width)
+  if @top % (slabs_per_code * @shape.slab_rows) == 0 { @code = none }
+  code = @code.take() else fitted_code(@top, bottom, edit row, draw)
 
   var out = if @top == 0 { header(@shape.width, @shape.height) } else { List<u8>() }
-  for block in scanlines.chunks(max_stored_block) {
-    [low, high] = u16(block.size).le_bytes()
-    put_chunk(edit out, "IDAT", [0, low, high, ~low, ~high], block)
+  out.reserve((bottom - @top) * @shape.width * pixel_bytes)
+  start = begin_chunk(edit out, "IDAT")
+  var block = Block.new(code, out)
+  for y in @top..bottom {
+    row.redraw(y, draw)
+    row.encode(edit block, edit @checksum)
   }
 
-  @checksum.append(checksum_of(scanlines))
+  out = block.finish()
+  end_chunk(edit out, start)
   if bottom == @shape.height { out.append(footer(@checksum)) }
   (@top, @file_size) = (bottom, @file_size + out.size)
+  @code = code
   out
 }

@@ -65,3 +65,10 @@ pub simd fn copy_reversed(from: [u16], edit to: [u16]) {
 
   for i in 0..to.size { to[i] = from[from.size - 1 - i] }
 }
+
+// Subtracts from each byte the one that's a sample before it, modulo 256, as PNG does.
+pub simd fn subtract_left(bytes: [u8], edit differences: [u8]) {
+  require bytes.size == differences.size + 2
+
+  for i in 0..differences.size { differences[i] = bytes[i + 2] -% bytes[i] }
+}

@@ -4,6 +4,7 @@ import os
 import struct
 import subprocess
 import zlib
+from itertools import accumulate
 from pathlib import Path
 
 
@@ -29,9 +30,15 @@ class Picture:
         assert chunks[0][0] == b"IHDR" and chunks[-1] == (b"IEND", b"")
         self.width, self.height, *form = struct.unpack(">IIBBBBB", chunks[0][1])
         assert form == [16, 4, 0, 0, 0]
-        self.rows = zlib.decompress(b"".join(body for kind, body in chunks if kind == b"IDAT"))
+        stream = b"".join(body for kind, body in chunks if kind == b"IDAT")
+        self.rows = bytearray(zlib.decompress(stream))
         self.stride = 1 + 4 * self.width
-        assert len(self.rows) == self.height * self.stride and not any(self.rows[:: self.stride])
+        assert len(self.rows) == self.height * self.stride
+        for start in range(0, len(self.rows), self.stride):
+            assert self.rows[start] == 1  # Each byte is a difference from the pixel on its left.
+            for byte in range(start + 1, start + 5):
+                lane = slice(byte, start + self.stride, 4)
+                self.rows[lane] = [total & 255 for total in accumulate(self.rows[lane])]
 
     def value(self, x, y):
         """Returns None for a missing pixel."""
