@@ -68,12 +68,14 @@ fn assemble(options: Options, edit tree: TreeWriter) -> Text {
   check_spots(options.spots, bounds)
 
   folder = Results.begin(edit tree, "strips.csv", layout.strips_table(scan))
-  shape = png.Shape.of(bounds.right, bounds.bottom)
-  picture.write_all(scan, mosaic, shape, bands, options.memory << 20, folder)
   _ = cores.map(Set.of(options.spots).keys(), spot => {
     folder.add("spectrum-{spot.x}-{spot.y}.csv", spectrum.table_at(scan, mosaic, spot))
   })
 
+  shape = png.Shape.of(bounds.right, bounds.bottom)
+  folder.flush_during(
+    () => picture.write_all(scan, mosaic, shape, bands, options.memory << 20, folder)
+  )
   layout.summary()
 }
 

@@ -3,6 +3,7 @@
 // A batch of bands moves down the painting together. Each line is read once for the whole batch,
 // and is only kept until the last row that the tilt puts it in.
 import cores
+import tasks
 import ./lines { Plan, Span }
 import ./manifest { sample_bytes }
 import ./mosaic { Mosaic }
@@ -54,7 +55,12 @@ fn draw_row(visible: [Patch], windows: [Window], offset: Int, y: Int, edit row: 
     window = windows[patch.strip]
     samples = window.rows[patch.row + y - patch.top - window.first]
     start = (offset + patch.position) * sample_bytes
-    row.paste(patch.left, samples[start..start + patch.width * sample_bytes])
+    end = start + patch.width * sample_bytes
+    if window.rows.get(patch.row + y - patch.top - window.first + 1) is some(below) {
+      for at in start..end by 64 { below.prefetch(at) }
+    }
+
+    row.paste(patch.left, samples[start..end])
   }
 }
 
@@ -74,6 +80,7 @@ fn Job.write_batch(self, bands: [Int], shares: Int) {
   outputs = bands.map(band => @folder.create("{@name(band)}.png"))
   var windows = @mosaic.strips.map(_ => Window {}), encoders = bands.map(_ => Encoder.new(@shape))
   for top in 0..@shape.height by @shape.slab_rows {
+    _ = tasks.yield_now()
     @read_slab(plan, top, shares, edit windows)
     encoders = cores.map(indexes, index => {
       visible =

@@ -8,6 +8,7 @@ import file_details
 import file_trees { TreeWriter }
 import io
 import system { At, FileAccess, OpenFile, OpenMode }
+import tasks
 import unix
 
 // Its calls fail with an `error.Error`, as file_trees does, and only reading with an `io.Error`.
@@ -70,4 +71,23 @@ pub fn Results.add(self, name: Str, contents: [u8]) {
   output = @create(name)
   output.write_at(0, contents)
   output.close()
+}
+
+const flush_interval = 5ms
+
+// Runs `write`, and meanwhile keeps syncing what it has written so far. The system would otherwise
+// leave the disk idle until it had gigabytes. `write` has to call `tasks.yield_now` now and then.
+pub fn Results.flush_during<E>(self, write: fn() fails E) {
+  _ = tasks.all(
+    () => {
+      write()
+      tasks.cancel_siblings()
+    },
+    () => {
+      while tasks.sleep(flush_interval) is :woke {
+        // A sync is never abandoned, since the system may only report a lost write once.
+        tasks.uncanceled(forever, () => @folder.sync_tree()) catch e { fail unsaved(e) }
+      }
+    },
+  )
 }
