@@ -4,7 +4,8 @@ test "grays with the longest codes fit, wherever in a byte they start" {
   var counts = [0; huffman.symbols]
   for byte in 1..=15 { counts[byte] = 100_000 }
   code = Code.fit(counts)
-  rare = code.lengths.find(max_length) else panic("some byte has the longest code")
+  rare = code.bytes.find_where(entry => (entry & 15) == huffman.max_length)
+    else panic("some byte has the longest code")
 
   var block = Block.new(code, [0x78, 0x01]), expected = List.filled(each(0..8), u8(0))
   for byte in expected { block.put_byte(byte) }

@@ -1,16 +1,15 @@
 // The Huffman codes of deflate (RFC 1951), for bytes that are mostly 0. No matches are used.
 
-// The symbols are the 256 bytes, and then this.
-pub const end_of_block = 256
+// The symbols are the 256 bytes, and then the end of a block.
 pub const symbols = 257
 
-// So that two pixels fit in one 64-bit write.
-pub const max_length = 13
+pub const max_length = 12
 
-pub type Length = u8 where 1 <= it <= max_length
+// The low 4 bits are a symbol's length. Its own bits come above those, with the first one lowest.
+pub type Entry = u16
 
-// Each symbol's bits, with the first one lowest. The byte 0 is always a single 0 bit.
-pub type Code { pub readonly bits: [u16; symbols], pub readonly lengths: [Length; symbols] }
+// The byte 0 is always a single 0 bit.
+pub type Code { pub readonly bytes: [Entry; 256], pub readonly end_of_block: Entry }
 
 // Returns the depth of each leaf in the best tree for these weights, which are in rising order.
 fn depths(weights: [Int]) -> List<Int> {
@@ -37,37 +36,38 @@ fn depths(weights: [Int]) -> List<Int> {
   found
 }
 
-fn lengths_for(counts: [Int; symbols]) -> [Length; symbols] {
+fn lengths_for(counts: [Int; symbols]) -> [Int; symbols] {
   // The other symbols share the half of the codes that start with a 1.
   others = List.filled_by(symbols - 1, i => i + 1).sorted_by(symbol => counts[symbol])
 
   // Rare symbols are treated as more and more common, until none has too long a code.
-  var least = 1 + (others.sum(symbol => counts[symbol]) >> (max_length - 1))
-  loop {
-    found = depths(others.map(symbol => max(counts[symbol], least)))
+  total = others.sum(symbol => counts[symbol])
+  for rarity in reverse 0..max_length {
+    found = depths(others.map(symbol => max(counts[symbol], 1 + (total >> rarity))))
     if found.all(depth => depth < max_length) {
-      var lengths: [Length; symbols] = [1; symbols]
-      for index, symbol in others { lengths[symbol] = u8(found[index] + 1) }
+      var lengths = [1; symbols]
+      for index, symbol in others { lengths[symbol] = found[index] + 1 }
       return lengths
     }
-
-    least *= 2
   }
+
+  panic("256 equal weights all have a depth of 8")
 }
 
 // Returns a code that suits these counts. Every symbol gets bits, even if it wasn't counted.
 pub fn Code.fit(counts: [Int; symbols]) -> Code {
   lengths = lengths_for(counts)
-  var bits = [u16(0); symbols], next: u16 = 0
+  var code = Code { bytes: [0; 256], end_of_block: 0 }, next: u16 = 0
   for length in 1..=max_length {
     for symbol in 0..symbols {
       if lengths[symbol] != length { continue }
-      bits[symbol] = next.reverse_bits() >> (16 - length)
+      entry = ((next.reverse_bits() >> (16 - length)) << 4) | u16(length)
+      if symbol < 256 { code.bytes[symbol] = entry } else { code.end_of_block = entry }
       next += 1
     }
 
     next *= 2
   }
 
-  Code { bits, lengths }
+  code
 }

@@ -1,12 +1,11 @@
 fn expect_complete(code: Code) {
-  expect (code.bits[0], code.lengths[0]) == (0, 1)
+  expect code.bytes[0] == 1
 
   // Whatever bits come next, they start with exactly one symbol's.
   var matches = List.filled(1 << max_length, 0)
   for symbol in 0..symbols {
-    for next in Int(code.bits[symbol])..matches.size by 1 << Int(code.lengths[symbol]) {
-      matches[next] += 1
-    }
+    entry = Int(code.bytes.get(symbol) else code.end_of_block)
+    for next in entry >> 4..matches.size by 1 << (entry & 15) { matches[next] += 1 }
   }
 
   expect matches.all(count => count == 1)
@@ -28,5 +27,5 @@ test "common bytes get the shortest codes" {
   var counts = [0; symbols]
   (counts[255], counts[1]) = (6000, 3000)
   code = Code.fit(counts)
-  expect (code.lengths[255], code.lengths[1]) == (2, 3)
+  expect (code.bytes[255] & 15, code.bytes[1] & 15) == (2, 3)
 }

@@ -1,0 +1,180 @@
+// Packs Huffman codes into bytes. Encoding a picture spends most of its time here.
+import ./huffman { max_length }
+
+// The first `at` bytes are finished, and the `count` bits of `pending` come next.
+pub data Cursor { at: Size, pending: u64 = 0, count: Int where 0 <= it < 8 = 0 }
+
+// It stores a whole word, which saves a test, so `out` needs 8 bytes of room.
+pub inline fn Cursor.put(edit self, bits: u64, count: Int, edit out: [u8]) {
+  require 0 <= count <= 56
+
+  (word, total) = (@pending | (bits <<% @count), @count + count)
+  out.store_le64(@at, word)
+  self = Cursor { at: @at + (total >> 3), pending: word >> (total & 56), count: total & 7 }
+}
+
+fn plain_look_up(entries: [u16; 256], bytes: [u8], edit found: [u16]) {
+  require bytes.size <= found.size, bytes.size % 64 == 0
+
+  for i in 0..bytes.size { found[i] = entries[bytes[i]] }
+}
+
+// AVX-512 can look up 64 bytes in a table of 64 at once. Narrower vectors lose to the plain loop.
+simd fn look_up(entries: [u16; 256], bytes: [u8], edit found: [u16]) {
+  require bytes.size <= found.size, bytes.size % 64 == 0
+  tested claim same as plain_look_up
+
+  if not has_avx512() { return plain_look_up(entries, bytes, edit found) }
+
+  var low_tables = [[u8(0); 64]; 4], high_tables = [[u8(0); 64]; 4]
+  for quarter in 0..4 {
+    for k in 0..64 { low_tables[quarter][k] = u8.wrap(entries[64 * quarter + k]) }
+    for k in 0..64 { high_tables[quarter][k] = u8(entries[64 * quarter + k] >> 8) }
+  }
+
+  var at: Size = 0
+  while at + 64 <= bytes.size {
+    var keys = [u8(0); 64], lows = [u8(0); 64], highs = [u8(0); 64]
+    for k in 0..64 { keys[k] = bytes[at + k] }
+    for quarter in 0..4 {
+      var low = [u8(0); 64], high = [u8(0); 64], low_table = [u8(0); 64], high_table = [u8(0); 64]
+      for k in 0..64 { low_table[k] = low_tables[quarter][k] }
+      for k in 0..64 { high_table[k] = high_tables[quarter][k] }
+      for k in 0..64 { low[k] = low_table[keys[k] & 63] }
+      for k in 0..64 { high[k] = high_table[keys[k] & 63] }
+      for k in 0..64 {
+        lows[k] = if keys[k] >= u8(64 * quarter) { low[k] } else { lows[k] }
+      }
+
+      for k in 0..64 {
+        highs[k] = if keys[k] >= u8(64 * quarter) { high[k] } else { highs[k] }
+      }
+    }
+
+    for k in 0..64 { found[at + k] = u16(lows[k]) | (u16(highs[k]) << 8) }
+    at += 64
+  }
+}
+
+// A word has the bits of two pixels, which is from 8 to 52 of them.
+const lanes = 8
+const piece_words = 256
+
+// Returns each lane's value from `distance` lanes before it. `earlier` comes before the first lane.
+inline fn slid<distance>(earlier: [u64; lanes], row: [u64; lanes]) -> [u64; lanes] {
+  var moved = [u64(0); lanes]
+  for k in 0..lanes {
+    moved[k] = if k >= distance {
+      row[(k + lanes - distance) % lanes]
+    } else {
+      earlier[(k + lanes - distance) % lanes]
+    }
+  }
+
+  moved
+}
+
+// `found` has the entries for each pixel's low byte and then its high one.
+//
+// A running sum of the words' lengths says where each starts. It's shifted to that bit, and given
+// the bits that the word before it leaves in that byte. Storing them in order then does the rest.
+simd fn pack(
+  found: [u16],
+  start: Cursor,
+  edit words: [u64; piece_words],
+  edit places: [u64; piece_words],
+  edit out: [u8],
+) -> Cursor {
+  require found.size <= 4 * piece_words
+
+  zeros = [u64(0); lanes]
+  var tails = [start.pending <<% (8 - start.count); lanes]
+  var ends = [u64(8 * start.at + start.count); lanes]
+  var at: Size = 0
+  while 4 * at + 4 * lanes <= found.size {
+    var loaded = [u16(0); 4 * lanes], pixels = [u32(0); 2 * lanes], sizes = [u32(0); 2 * lanes]
+    for k in 0..4 * lanes { loaded[k] = found[4 * at + k] }
+    for k in 0..2 * lanes {
+      both = u32(loaded[2 * k]) | (u32(loaded[2 * k + 1]) << 16)
+      first = (both >> 16) & 15
+      pixels[k] = (both >> 20) | (((both >> 4) & 0xfff) << Int(first))
+      sizes[k] = first + (both & 15) + 2
+    }
+
+    var bits = [u64(0); lanes], counts = [u64(0); lanes]
+    for k in 0..lanes {
+      pair = u64(pixels[2 * k]) | (u64(pixels[2 * k + 1]) << 32)
+      pair_sizes = u64(sizes[2 * k]) | (u64(sizes[2 * k + 1]) << 32)
+      bits[k] = (pair & 0xffff_ffff) | ((pair >> 32) <<% Int(pair_sizes & 63))
+      counts[k] = (pair_sizes & 63) + (pair_sizes >> 32)
+    }
+
+    var sums = [u64(0); lanes]
+    one = slid<1>(zeros, counts)
+    for k in 0..lanes { sums[k] = counts[k] +% one[k] }
+    two = slid<2>(zeros, sums)
+    for k in 0..lanes { sums[k] = sums[k] +% two[k] }
+    four = slid<4>(zeros, sums)
+    for k in 0..lanes { sums[k] = sums[k] +% four[k] +% ends[lanes - 1] }
+    for k in 0..lanes { ends[k] = sums[k] }
+
+    var last_bits = [u64(0); lanes]
+    for k in 0..lanes { last_bits[k] = bits[k] >> Int((counts[k] -% 8) & 63) }
+    before = slid<1>(tails, last_bits)
+    for k in 0..lanes { tails[k] = last_bits[k] }
+
+    var shifted = [u64(0); lanes], starts = [u64(0); lanes]
+    for k in 0..lanes {
+      starts[k] = ends[k] -% counts[k]
+      shifted[k] = (((bits[k] <<% 8) | before[k]) >> Int(8 - (starts[k] & 7)))
+    }
+
+    for k in 0..lanes { words[at + k] = shifted[k] }
+    for k in 0..lanes { places[at + k] = starts[k] >> 3 }
+    at += lanes
+  }
+
+  for i in 0..at by lanes {
+    for k in 0..lanes { out.store_le64(Int.wrap(places[i + k]), words[i + k]) }
+  }
+
+  count = Int(ends[lanes - 1] & 7)
+  Cursor { at: Int(ends[lanes - 1] >> 3), pending: tails[lanes - 1] >> (8 - count), count }
+}
+
+// Scratch space for `put_grays`.
+pub type Packer {
+  found: [u16; 4 * piece_words] = [0; 4 * piece_words],
+  words: [u64; piece_words] = [0; piece_words],
+  places: [u64; piece_words] = [0; piece_words],
+}
+
+pub fn Packer.new() -> Packer { Packer {} }
+
+// The room that `put_grays` needs after the cursor.
+pub fn room_for(grays: [u8]) -> Int { (grays.size / 2 * (2 * max_length + 2)).ceil_div(8) + 8 }
+
+// For each little-endian number in `grays`, puts the codes of its high byte, its low byte and two
+// zeros. Returns the cursor after them.
+pub fn Packer.put_grays(
+  edit self,
+  entries: [u16; 256],
+  grays: [u8],
+  start: Cursor,
+  edit out: [u8],
+) -> Cursor {
+  var cursor = start
+  whole = grays.size.round_down(64)
+  for piece in grays[..whole].chunks(4 * piece_words) {
+    look_up(entries, piece, edit @found)
+    cursor = pack(@found[..piece.size], cursor, edit @words, edit @places, edit out)
+  }
+
+  for at in whole..grays.size by 2 {
+    (low, high) = (entries[grays[at]], entries[grays[at + 1]])
+    cursor.put(high >> 4, high & 15, edit out)
+    cursor.put(low >> 4, (low & 15) + 2, edit out)
+  }
+
+  cursor
+}
