@@ -7,13 +7,16 @@ import parallel
 import ./calibration { Calibration }
 import ./mosaic { Strip }
 import ./planes { Plane }
-import ./products
+import ./products { Split }
 
 // With fewer pixels than this in common, noise could pass for a match.
 const min_shared_pixels = 256
 
 // The mismatch of unrelated pictures. That of identical ones is 0.
 pub const unrelated = 1_000_000
+
+// A core takes this many sideways moves together, so that it fetches each column once for them all.
+const moves_at_once = 6
 
 // How far the second strip is moved from its nominal place beside the first.
 pub data Offset { x: Int = 0, y: Int = 0 }
@@ -56,6 +59,44 @@ inline fn Part.move(edit self, column: [u16], from: Int, to: Int) {
   (@from, @to) = (from, to)
 }
 
+// The subtraction is exact, so a column of one value has no variance at all.
+inline fn about_means(product: Int, first_sum: Int, second_sum: Int, count: Int) -> F64 {
+  exact = i128(product) * count - i128(first_sum) * second_sum
+  rounded = if Int.of(exact) is some(narrow) { F64(narrow) } else { F64(exact) }  // For speed.
+  rounded / F64(count)
+}
+
+// Describes the rows of a column that another one covers.
+data Cover { count: Int = 0, sum: Int = 0, variance: F64 = 0.0 }
+
+// Another column of `lines` rows, which starts at row `top` of this one and then moves by `step`,
+// for `stops` places in all.
+data Slide { top: Int, lines: Int, step: Int, stops: Size }
+
+// A column's cover at each stop of a slide. It meets most of its neighbors in the same way, since
+// they have the same tilt, so the last slide's are kept.
+type Covers { part: Part, slide: Slide? = none, at_stops: List<Cover> = [] }
+
+fn Covers.update(edit self, column: [u16], slide: Slide) {
+  if @slide == slide { return }
+
+  var part = @part
+  @at_stops = List.filled_by(slide.stops, stop => {
+    top = slide.top + stop * slide.step
+    (from, to) = (max(top, 0), min(top + slide.lines, column.size))
+    if from >= to { return Cover {} }
+    part.move(column, from, to)
+    Cover {
+      count: to - from,
+      sum: part.sum,
+      variance: about_means(part.squares, part.sum, part.sum, to - from),
+    }
+  })
+
+  @slide = slide
+  @part = part
+}
+
 // A side, with the sums over each whole column of each plane.
 data Summed { side: Side, wholes: List<List<Part>> }
 
@@ -66,11 +107,6 @@ fn Summed.of(side: Side) -> Summed {
   }
 }
 
-fn Summed.column(self, plane: Int, position: Int) -> ([u16], Part) {
-  index = position - @side.planes[plane].first_position
-  (@side.planes[plane].column(position), @wholes[plane][index])
-}
-
 // Sums over all the pairs of columns that one offset lays over each other.
 data Tally {
   samples: Int = 0,
@@ -79,20 +115,13 @@ data Tally {
   second_variance: F64 = 0.0,
 }
 
-// The subtraction is exact, so a column of one value has no variance at all.
-inline fn about_means(product: Int, first_sum: Int, second_sum: Int, count: Int) -> F64 {
-  exact = i128(product) * count - i128(first_sum) * second_sum
-  rounded = if Int.of(exact) is some(narrow) { F64(narrow) } else { F64(exact) }  // For speed.
-  rounded / F64(count)
-}
-
-// `product` is the sum of the products of the two parts' values.
-inline fn Tally.add(edit self, first: Part, second: Part, product: Int) {
-  count = first.to - first.from
-  @samples += count
-  @covariance += about_means(product, first.sum, second.sum, count)
-  @first_variance += about_means(first.squares, first.sum, first.sum, count)
-  @second_variance += about_means(second.squares, second.sum, second.sum, count)
+// `product` is the sum of the products of the values that lie over each other.
+inline fn Tally.add(edit self, first: Cover, second: Cover, product: Int) {
+  if first.count == 0 { return }
+  @samples += first.count
+  @covariance += about_means(product, first.sum, second.sum, first.count)
+  @first_variance += first.variance
+  @second_variance += second.variance
 }
 
 fn Tally.mismatch(self) -> Size {
@@ -115,47 +144,50 @@ fn moves_within(
   List.filled_by(max(most - least + 1, 0), i => least + i)
 }
 
-// Scores the offsets that move the second strip right by `across`.
-fn scores_across(
+// Scores the offsets that move the second strip right by one of `acrosses`, and down by one of
+// `downs`, which are consecutive.
+fn scores_at(
   calibration: Calibration,
   bands: [Int],
   first: Summed,
   second: Summed,
-  across: Int,
+  acrosses: [Int],
   downs: [Int],
 ) -> List<Score> {
-  var tallies = downs.map(_ => Tally {})
+  stops = downs.size
+  var tallies = acrosses.map(_ => downs.map(_ => Tally {}))
   for plane, band in bands {
-    left = first.side.strip.x - calibration.bands[band].position_shift
-    for x in left..left + calibration.positions.size {
-      fixed = first.side.strip.track(calibration, x, band) else continue
-      moving = second.side.strip.track(calibration, x - across, band) else continue
-      (fixed_column, fixed_whole) = first.column(plane, fixed.position)
-      (moving_column, moving_whole) = second.column(plane, moving.position)
+    fixed_plane = first.side.planes[plane]
+    moving_plane = second.side.planes[plane]
+    var moving_covers = second.wholes[plane].map(part => Covers { part })
+    left = first.side.strip.x + fixed_plane.first_position - calibration.bands[band].position_shift
+    for column, fixed_column in fixed_plane.columns {
+      fixed = first.side.strip.track(calibration, left + column, band) else continue
+      split = Split.of(fixed_column)
+      var fixed_covers = Covers { part: first.wholes[plane][column] }
+      for index, across in acrosses {
+        moving = second.side.strip.track(calibration, left + column - across, band) else continue
+        moving_column = moving_plane.column(moving.position)
+        edit covers = moving_covers[moving.position - moving_plane.first_position]
+        top = moving.top + downs[0] - fixed.top
+        fixed_covers.update(fixed_column, Slide { top, lines: moving_column.size, step: 1, stops })
+        covers.update(moving_column, Slide { top: -top, lines: fixed_column.size, step: -1, stops })
 
-      // The lower the second strip is moved, the earlier its rows that meet the first's.
-      last = downs.size - 1
-      sums = products.at_shifts(
-        fixed_column,
-        moving_column,
-        fixed.top - moving.top - downs[last],
-        downs.size,
-      )
-      var fixed_part = copy fixed_whole, moving_part = copy moving_whole
-      for index, down in downs {
-        (top, bottom) = (max(fixed.top, moving.top + down), min(fixed.bottom, moving.bottom + down))
-        if top >= bottom { continue }
-        fixed_part.move(fixed_column, top - fixed.top, bottom - fixed.top)
-        moving_part.move(moving_column, top - moving.top - down, bottom - moving.top - down)
-        tallies[index].add(fixed_part, moving_part, sums[last - index])
+        // The lower the second strip is moved, the earlier its rows that meet the first's.
+        sums = split.times(moving_column, -top - (stops - 1), stops)
+        for stop, edit tally in tallies[index] {
+          tally.add(fixed_covers.at_stops[stop], covers.at_stops[stop], sums[stops - 1 - stop])
+        }
       }
     }
   }
 
   var found = List<Score>()
-  for index, tally in tallies {
-    if tally.samples < min_shared_pixels * bands.size { continue }
-    found.push(Score { offset: Offset { x: across, y: downs[index] }, mismatch: tally.mismatch() })
+  for index, across in acrosses {
+    for stop, tally in tallies[index] {
+      if tally.samples < min_shared_pixels * bands.size { continue }
+      found.push(Score { offset: Offset { x: across, y: downs[stop] }, mismatch: tally.mismatch() })
+    }
   }
 
   found
@@ -176,6 +208,9 @@ pub fn scores(
 
   (fixed, moving) = (Summed.of(first), Summed.of(second))
   parallel
-    .map(moves, across => scores_across(calibration, bands, fixed, moving, across, downs))
+    .map(
+      moves.chunks(moves_at_once).list(),
+      acrosses => scores_at(calibration, bands, fixed, moving, acrosses, downs),
+    )
     .flat_map(found => found)
 }

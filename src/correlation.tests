@@ -54,10 +54,12 @@ test "the scores match ones that are worked out an offset at a time" (seed: u32)
 
 test "a long column of the brightest value has no detail" {
   values = List.filled(70_000, u16(65_535))
-  var tally = Tally {}, first = Part.whole(values), second = Part.whole(values)
-  first.move(values, 3, 70_000)
-  second.move(values, 0, 69_997)
-  tally.add(first, second, products.at_shifts(values, values, -3, 1)[0])
+  var tally = Tally {}
+  var first = Covers { part: Part.whole(values) }
+  var second = Covers { part: Part.whole(values) }
+  first.update(values, Slide { top: 3, lines: values.size, step: 1, stops: 1 })
+  second.update(values, Slide { top: -3, lines: values.size, step: -1, stops: 1 })
+  tally.add(first.at_stops[0], second.at_stops[0], Split.of(values).times(values, -3, 1)[0])
   expect tally == Tally { samples: 69_997 }
   expect tally.mismatch() == unrelated
 }

@@ -74,26 +74,40 @@ simd fn multiply(high: [i16], low: [i16], window: [i16]) -> [Int; shifts_at_once
   totals
 }
 
-// For each of `count` shifts from `first_shift` up, returns the sum of
-// `fixed[i] * moving[i + shift]` over every i at which both exist.
-pub fn at_shifts(fixed: [u16], moving: [u16], first_shift: Int, count: Size) -> List<Int> {
-  var sums = List.filled(count.round_up(shifts_at_once), 0)
-  for start in 0..fixed.size by max_piece {
-    piece = fixed[start..min(start + max_piece, fixed.size)]
-    size = piece.size.round_up(step)
-    var high = List.filled(size, i16(0)), low = List.filled(size, i16(0))
-    lost_by_centering = center * split(piece, edit high, edit low)
+// The rows of a column from `start` on, as bytes, with zeros up to a whole step.
+data Piece { start: Int, high: List<i16>, low: List<i16>, sum: Int }
 
+// A column that's ready to be multiplied by many others.
+pub type Split { pieces: List<Piece> }
+
+pub fn Split.of(column: [u16]) -> Split {
+  var pieces = List<Piece>()
+  for start in 0..column.size by max_piece {
+    values = column[start..min(start + max_piece, column.size)]
+    size = values.size.round_up(step)
+    var high = List.filled(size, i16(0)), low = List.filled(size, i16(0))
+    sum = split(values, edit high, edit low)
+    pieces.push(Piece { start, high, low, sum })
+  }
+
+  Split { pieces }
+}
+
+// For each of `count` shifts from `first_shift` up, returns the sum over i of this column's row i
+// times row i + shift of `moving`, wherever both exist.
+pub fn Split.times(self, moving: [u16], first_shift: Int, count: Size) -> List<Int> {
+  var sums = List.filled(count.round_up(shifts_at_once), 0)
+  for piece in @pieces {
     // What the piece slides over. Beyond the ends of `moving`, it has a centered 0.
-    var window = List.filled(size + sums.size, i16(-center))
-    top = start + first_shift
+    var window = List.filled(piece.high.size + sums.size, i16(-center))
+    top = piece.start + first_shift
     (from, to) = (max(top, 0), min(top + window.size, moving.size))
     if from >= to { continue }
     copy_centered(moving[from..to], edit window[from - top..])
 
     for shift in 0..sums.size by shifts_at_once {
-      for k, total in multiply(high, low, window[shift..]) {
-        sums[shift + k] += total + lost_by_centering
+      for k, total in multiply(piece.high, piece.low, window[shift..]) {
+        sums[shift + k] += total + center * piece.sum
       }
     }
   }

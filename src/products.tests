@@ -1,3 +1,7 @@
+fn at_shifts(fixed: [u16], moving: [u16], first_shift: Int, count: Size) -> List<Int> {
+  Split.of(fixed).times(moving, first_shift, count)
+}
+
 fn plain_at_shifts(fixed: [u16], moving: [u16], first_shift: Int, count: Size) -> List<Int> {
   List.filled_by(count, k => {
     var sum = 0

@@ -1,6 +1,7 @@
 // A scan's folder: scan.json, calibration.csv and the raw strips. It's only ever read.
 import cores
 import io
+import system
 import ./calibration { Calibration }
 import ./lines { Plan, Span }
 import ./manifest { Manifest, sample_bytes }
@@ -44,8 +45,12 @@ fn Scan.open_strip(self, strip: Int) -> io.File {
   io.open(path)
 }
 
+// There's nothing else for a core to do meanwhile, and a read that blocks it costs less.
 fn fill_from(file: io.File, at: Int, edit buffer: [u8]) {
-  if file.read_at(at, edit buffer) < buffer.size { fail file.error(:changed) }
+  match Disk.read_at(file.handle, at, edit buffer) {
+    :ok(size) => if size < buffer.size { fail file.error(:changed) }
+    :failed(reason) => fail file.error(reason)
+  }
 }
 
 // The strips where scan.json puts them.
