@@ -8,13 +8,20 @@ import ./vectors { tile }
 // Reading past this many unwanted bytes costs about as much as starting another read.
 const max_skipped_bytes = 4096
 
-// A `bip` line is transposed this many positions at a time, so that they stay in the nearest cache.
-const block_positions = 64
+// A `bip` line is read and transposed about this much at a time, so that it stays in the cache.
+const block_bytes = 100 << 10
 
 // The numbers from..to.
 pub data Span { from: Int, to: Int }
 
 pub fn Span.size(self) -> Int { @to - @from }
+
+// Returns the smallest span that holds both.
+pub fn Span.joined(self, other: Span) -> Span {
+  if @size() == 0 { return other }
+  if other.size() == 0 { return self }
+  Span { from: min(@from, other.from), to: max(@to, other.to) }
+}
 
 // Returns at most `count` parts, none of them empty, whose sizes differ by at most 1.
 pub fn Span.divided(self, count: Int) -> List<Span> {
@@ -33,8 +40,10 @@ data Move { from: Int, to: Int, size: Int }
 pub type Plan { format: LineFormat, bands: List<Int>, positions: Span, method: Method }
 
 // A `bil` line is read into scratch space in pieces, and copied from there in stretches. A `bip`
-// line is read whole, and `starts` has each position's offset of band 0 in that space.
-type Method = shifted(reads: List<Move>, copies: List<Move>) | transposed(starts: List<Int>)
+// line is read there `block` positions at a time, and `starts` has each one's offset of band 0.
+type Method =
+  | shifted(reads: List<Move>, copies: List<Move>)
+  | transposed(block: Int, starts: List<Int>)
 
 pub fn Plan.of(
   format: LineFormat,
@@ -44,7 +53,7 @@ pub fn Plan.of(
 ) -> Plan {
   method: Method = match format.interleave {
     :bil => plan_shifts(format, calibration, bands, positions)
-    :bip => :transposed(spectrum_starts(format, calibration, positions))
+    :bip => plan_transposes(format, calibration, positions)
   }
 
   Plan { format, bands, positions, method }
@@ -103,11 +112,14 @@ fn plan_shifts(
 // The smile is undone by where each position's spectrum is taken to start. A wavelength that fell
 // off the sensor picks up a neighbor's sample or the scratch space's margin. A shift of a whole
 // spectrum loses every wavelength, so that's all the margin there needs to be.
-fn spectrum_starts(format: LineFormat, calibration: Calibration, positions: Span) -> List<Int> {
-  List.filled_by(positions.size(), i => {
+fn plan_transposes(format: LineFormat, calibration: Calibration, positions: Span) -> Method {
+  block = block_bytes.ceil_div(format.bands * sample_bytes).round_up(tile)
+  starts = List.filled_by(positions.size(), i => {
     smile = Int(calibration.positions[positions.from + i].band_shift)
-    ((i + 1) * format.bands + smile.clamp(-format.bands, format.bands)) * sample_bytes
+    ((i % block + 1) * format.bands + smile.clamp(-format.bands, format.bands)) * sample_bytes
   })
+
+  :transposed(block, starts)
 }
 
 // The size of the rows that one line gives.
@@ -117,16 +129,18 @@ pub fn Plan.line_bytes(self) -> Int { @bands.size * @positions.size() * sample_b
 pub fn Plan.new_scratch(self) -> List<u8> {
   size = match @method {
     :shifted(reads, _) => reads.sum(piece => piece.size)
-    :transposed(_) => (@positions.size() + 2) * @format.bands * sample_bytes
+    :transposed(block, _) => (min(block, @positions.size()) + 2) * @format.bands * sample_bytes
   }
 
   List.filled(size, u8(0))
 }
 
-// Reads one line into `rows`. `fill` fills a buffer from an offset in the strip's file.
+// Reads one line into `rows`, or at least its `needed` positions. `fill` fills a buffer from an
+// offset in the strip's file.
 pub fn Plan.read<E>(
   self,
   line: Int,
+  needed: Span,
   edit scratch: [u8],
   edit rows: [u8],
   fill: fn(Int, edit [u8]) fails E,
@@ -144,14 +158,24 @@ pub fn Plan.read<E>(
         )
       }
     }
-    :transposed(starts) => {
-      margin = @format.bands * sample_bytes
-      end = scratch.size - margin
-      fill(
-        @format.byte_offset(line, @format.element(@positions.from, 0)),
-        edit scratch[margin..end],
-      )
-      transpose(scratch, starts, @bands, edit rows)
+    :transposed(block, starts) => {
+      spectrum = @format.bands * sample_bytes
+      (from, to) = (needed.from - @positions.from, needed.to - @positions.from)
+      for first in from.round_down(block)..to by block {
+        part = Span { from: max(first, from), to: min(first + block, to) }
+        at = (part.from - first + 1) * spectrum
+        fill(
+          @format.byte_offset(line, @format.element(@positions.from + part.from, 0)),
+          edit scratch[at..at + part.size() * spectrum],
+        )
+        transpose(
+          scratch,
+          starts[part.from..part.to],
+          @bands,
+          edit rows[part.from * sample_bytes..],
+          starts.size * sample_bytes,
+        )
+      }
     }
   }
 }
@@ -165,22 +189,17 @@ fn starts_with_tile(bands: [Int]) -> Bool {
   true
 }
 
-// Gives `rows` a row for each of `bands`, with a sample from each spectrum.
-fn transpose(spectra: [u8], starts: [Int], bands: [Int], edit rows: [u8]) {
-  stride = starts.size * sample_bytes
-  for first in 0..starts.size by block_positions {
-    block = starts[first..min(first + block_positions, starts.size)]
-    var index = 0
-    while index < bands.size {
-      from = spectra[bands[index] * sample_bytes..]
-      at = index * stride + first * sample_bytes
-      if block.size >= tile and starts_with_tile(bands[index..]) {
-        vectors.transpose_spectra(from, block, edit rows[at..], stride)
-        index += tile
-      } else {
-        vectors.gather(from, block, edit rows[at..])
-        index += 1
-      }
+// Fills a row for each of `bands` with a sample from each spectrum. Rows lie `stride` bytes apart.
+fn transpose(spectra: [u8], starts: [Int], bands: [Int], edit rows: [u8], stride: Int) {
+  var index = 0
+  while index < bands.size {
+    from = spectra[bands[index] * sample_bytes..]
+    if starts.size >= tile and starts_with_tile(bands[index..]) {
+      vectors.transpose_spectra(from, starts, edit rows[index * stride..], stride)
+      index += tile
+    } else {
+      vectors.gather(from, starts, edit rows[index * stride..])
+      index += 1
     }
   }
 }

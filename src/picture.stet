@@ -15,10 +15,27 @@ import ./scan { Scan }
 
 // Neighboring bands share raw ones, because of the smile. Past this many, a batch saves little more
 // reading of a `bil` scan.
-const max_bil_batch = 8
+const max_bil_batch = 4
 
-// The rows of a strip that are in use, each as `Plan.read` gives it.
-type Window { first: Int = 0, rows: Deque<List<u8>> = Deque() }
+// The rows of a strip that are in use, each as `Plan.read` gives it. `shown` has the positions that
+// the pictures show of each span of rows, which leave out about half of each overlap.
+type Window { first: Int = 0, rows: Deque<List<u8>> = Deque(), shown: Map<Span, Span> = Map() }
+
+fn Window.show(edit self, patch: Patch) {
+  rows = Span { from: patch.row, to: patch.row + patch.bottom - patch.top }
+  positions = Span { from: patch.position, to: patch.position + patch.width }
+  edit known = @shown.get_or_insert(rows, positions)
+  known = known.joined(positions)
+}
+
+fn Window.shown_positions(self, rows: Span) -> Span {
+  var found = Span { from: 0, to: 0 }
+  for others, positions in @shown {
+    if others.from < rows.to and rows.from < others.to { found = found.joined(positions) }
+  }
+
+  found
+}
 
 // Drops the rows above `needed`, and returns those that are still to be read.
 fn Window.slide(edit self, needed: Span) -> Span {
@@ -42,7 +59,10 @@ fn Job.read_slab(self, plan: Plan, top: Int, shares: Int, edit windows: [Window]
     for rows in unread.divided(shares) { wanted.push((index, rows)) }
   }
 
-  found = cores.map(wanted, ((strip, rows)) => @scan.read_rows(strip, plan, rows))
+  found = cores.map(
+    wanted,
+    ((strip, rows)) => @scan.read_rows(strip, plan, rows, windows[strip].shown_positions(rows)),
+  )
   for index, rows in take found {
     for row in take rows { windows[wanted[index].0].rows.push_back(row) }
   }
@@ -79,6 +99,10 @@ fn Job.write_batch(self, bands: [Int], shares: Int) {
   indexes = List.filled_by(bands.size, index => index)
   outputs = bands.map(band => @folder.create("{@name(band)}.png"))
   var windows = @mosaic.strips.map(_ => Window {}), encoders = bands.map(_ => Encoder.new(@shape))
+  for of_band in patched {
+    for patch in of_band { windows[patch.strip].show(patch) }
+  }
+
   for top in 0..@shape.height by @shape.slab_rows {
     _ = tasks.yield_now()
     @read_slab(plan, top, shares, edit windows)

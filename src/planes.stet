@@ -35,7 +35,7 @@ pub fn extract<E>(
   for first in 0..height by block_lines {
     count = min(block_lines, height - first)
     for line in 0..count {
-      plan.read(first + line, edit scratch, edit block[line * stride..], fill)
+      plan.read(first + line, positions, edit scratch, edit block[line * stride..], fill)
     }
 
     for slot in 0..bands.size * positions.size() {

@@ -58,3 +58,9 @@ test "only the chosen positions are read" {
     expect bytes_read == 2 * (90 - 2 * margin) * 19 * sample_bytes
   }
 }
+
+test "a line of many bands is read in several blocks" {
+  format = LineFormat { positions: 19, bands: 6400, interleave: :bip }
+  strip = Strip { x: 0, y: 0, lines: 1, sweep: :down }
+  _ = check_planes(1, format, strip, [0, 1, 2, 3, 4, 5, 6, 7, 800, 6399], margin: 1)
+}

@@ -127,7 +127,7 @@ pub fn Scan.read_planes(self, areas: [Area], bands: [Int]) -> List<List<Plane>> 
 }
 
 // Returns what `plan` reads of some of a strip's rows, which count from its top.
-pub fn Scan.read_rows(self, strip: Int, plan: Plan, rows: Span) -> List<List<u8>> {
+pub fn Scan.read_rows(self, strip: Int, plan: Plan, rows: Span, positions: Span) -> List<List<u8>> {
   file = @open_strip(strip)
   var scratch = plan.new_scratch(), found = List<List<u8>>()
   for row in rows.from..rows.to {
@@ -135,6 +135,7 @@ pub fn Scan.read_rows(self, strip: Int, plan: Plan, rows: Span) -> List<List<u8>
     line = @nominal_strip(strip).flip(row)
     plan.read(
       line,
+      positions,
       edit scratch,
       edit samples,
       (at, edit buffer) => fill_from(file, at, edit buffer),
