@@ -37,11 +37,25 @@ fn Window.shown_positions(self, rows: Span) -> Span {
   found
 }
 
-// Drops the rows above `needed`, and returns those that are still to be read.
-fn Window.slide(edit self, needed: Span) -> Span {
-  for _ in @first..needed.from { _ = @rows.pop_front() }
+// Consecutive rows of a strip for one core to read, with the buffers that they go in.
+data Refill { strip: Int, first: Int, positions: Span, rows: List<List<u8>> }
+
+// Drops the rows above `needed`, and divides those that are still to be read into `shares`. They
+// reuse the dropped rows' buffers.
+fn Window.slide(edit self, strip: Int, needed: Span, shares: Int) -> List<Refill> {
+  var spare = List<List<u8>>()
+  for _ in @first..needed.from {
+    spare.push(@rows.pop_front() else panic("each row has been read"))
+  }
+
   @first = needed.from
-  Span { from: @first + @rows.size, to: needed.to }
+  unread = Span { from: @first + @rows.size, to: needed.to }
+  unread.divided(shares).map(share => Refill {
+    strip,
+    first: share.from,
+    positions: @shown_positions(share),
+    rows: List.filled_by(share.size(), _ => spare.pop() else []),
+  })
 }
 
 // What all the batches share. `tilts` holds the `row_shift` of every position.
@@ -49,22 +63,31 @@ data Job { scan: read Scan, mosaic: read Mosaic, shape: Shape, tilts: Span, fold
 
 // Moves each strip's window to the rows that the slab at `top` can show.
 fn Job.read_slab(self, plan: Plan, top: Int, shares: Int, edit windows: [Window]) {
-  var wanted = List<(Int, Span)>()
+  var refills = Deque<Refill>()
   for index, strip in @mosaic.strips {
-    unread = windows[index].slide(Span {
+    needed = Span {
       from: (top + @tilts.from - strip.y).clamp(0, strip.lines),
       to: (top + @shape.slab_rows + @tilts.to - 1 - strip.y).clamp(0, strip.lines),
-    })
+    }
 
-    for rows in unread.divided(shares) { wanted.push((index, rows)) }
+    for refill in windows[index].slide(index, needed, shares) { refills.push_back(refill) }
   }
 
-  found = cores.map(
-    wanted,
-    ((strip, rows)) => @scan.read_rows(strip, plan, rows, windows[strip].shown_positions(rows)),
+  // Unlike a map, this hands the buffers over to the cores.
+  (filled, _) = cores.fold_stream(
+    refills,
+    (edit waiting) => waiting.pop_front(),
+    :in_order,
+    List<Refill>(),
+    (take refill) => {
+      @scan.read_rows(refill.strip, plan, refill.first, refill.positions, edit refill.rows)
+      refill
+    },
+    (edit done, take refill) => done.push(refill),
   )
-  for index, rows in take found {
-    for row in take rows { windows[wanted[index].0].rows.push_back(row) }
+
+  for refill in take filled {
+    for row in take refill.rows { windows[refill.strip].rows.push_back(row) }
   }
 }
 

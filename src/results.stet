@@ -73,7 +73,9 @@ pub fn Results.add(self, name: Str, contents: [u8]) {
   output.close()
 }
 
-const flush_interval = 5ms
+// A tiny scan is finished before the first pause ends, and so is only synced once.
+const first_pause = 5ms
+const later_pause = 1ms
 
 // Runs `write`, and meanwhile keeps syncing what it has written so far. The system would otherwise
 // leave the disk idle until it had gigabytes. `write` has to call `tasks.yield_now` now and then.
@@ -84,7 +86,10 @@ pub fn Results.flush_during<E>(self, write: fn() fails E) {
       tasks.cancel_siblings()
     },
     () => {
-      while tasks.sleep(flush_interval) is :woke {
+      var pause = first_pause
+      while tasks.sleep(pause) is :woke {
+        pause = later_pause
+
         // A sync is never abandoned, since the system may only report a lost write once.
         tasks.uncanceled(forever, () => @folder.sync_tree()) catch e { fail unsaved(e) }
       }

@@ -126,22 +126,26 @@ pub fn Scan.read_planes(self, areas: [Area], bands: [Int]) -> List<List<Plane>> 
   whole
 }
 
-// Returns what `plan` reads of some of a strip's rows, which count from its top.
-pub fn Scan.read_rows(self, strip: Int, plan: Plan, rows: Span, positions: Span) -> List<List<u8>> {
+// Fills each of `rows` as `plan` reads it, starting `first` rows below the strip's top.
+pub fn Scan.read_rows(
+  self,
+  strip: Int,
+  plan: Plan,
+  first: Int,
+  positions: Span,
+  edit rows: [List<u8>],
+) {
   file = @open_strip(strip)
-  var scratch = plan.new_scratch(), found = List<List<u8>>()
-  for row in rows.from..rows.to {
-    var samples = List.filled(plan.line_bytes(), u8(0))
-    line = @nominal_strip(strip).flip(row)
+  var scratch = plan.new_scratch()
+  for index, edit row in rows {
+    line = @nominal_strip(strip).flip(first + index)
+    row.grow_to(plan.line_bytes(), 0)
     plan.read(
       line,
       positions,
       edit scratch,
-      edit samples,
+      edit row,
       (at, edit buffer) => fill_from(file, at, edit buffer),
     )
-    found.push(samples)
   }
-
-  found
 }
