@@ -6,7 +6,7 @@ import ./manifest { LineFormat, sample_bytes }
 import ./vectors { tile }
 
 // Reading past this many unwanted bytes costs about as much as starting another read.
-const max_skipped_bytes = 4096
+pub const max_skipped_bytes = 4096
 
 // A `bip` line is read and transposed about this much at a time, so that it stays in the cache.
 const block_bytes = 100 << 10

@@ -13,9 +13,17 @@ import ./results { Results }
 import ./runs
 import ./scan { Scan }
 
-// Neighboring bands share raw ones, because of the smile. Past this many, a batch saves little more
-// reading of a `bil` scan.
-const max_bil_batch = 4
+// Neighboring bands of a `bil` line take one read, and share raw bands because of the smile. Once a
+// batch has this many samples of each line, a larger one saves little.
+const bil_batch_samples = 4096
+
+// Less than this isn't worth opening a strip on another core for.
+const min_share_bytes = 32 << 10
+
+// Cores that share a batch wait for each other at every turn, so a turn has about this much work.
+const turn_bytes = 8 << 20
+
+const cache_line_bytes = 64
 
 // The rows of a strip that are in use, each as `Plan.read` gives it. `shown` has the positions that
 // the pictures show of each span of rows, which leave out about half of each overlap.
@@ -61,16 +69,17 @@ fn Window.slide(edit self, strip: Int, needed: Span, shares: Int) -> List<Refill
 // What all the batches share. `tilts` holds the `row_shift` of every position.
 data Job { scan: read Scan, mosaic: read Mosaic, shape: Shape, tilts: Span, folder: read Results }
 
-// Moves each strip's window to the rows that the slab at `top` can show.
-fn Job.read_slab(self, plan: Plan, top: Int, shares: Int, edit windows: [Window]) {
+// Moves each strip's window to what these rows of the pictures can show.
+fn Job.read_rows(self, plan: Plan, rows: Span, shares: Int, edit windows: [Window]) {
+  worthwhile = min(shares, (rows.size() * plan.line_bytes()).ceil_div(min_share_bytes))
   var refills = Deque<Refill>()
   for index, strip in @mosaic.strips {
     needed = Span {
-      from: (top + @tilts.from - strip.y).clamp(0, strip.lines),
-      to: (top + @shape.slab_rows + @tilts.to - 1 - strip.y).clamp(0, strip.lines),
+      from: (rows.from + @tilts.from - strip.y).clamp(0, strip.lines),
+      to: (rows.to + @tilts.to - 1 - strip.y).clamp(0, strip.lines),
     }
 
-    for refill in windows[index].slide(index, needed, shares) { refills.push_back(refill) }
+    for refill in windows[index].slide(index, needed, worthwhile) { refills.push_back(refill) }
   }
 
   // Unlike a map, this hands the buffers over to the cores.
@@ -96,21 +105,21 @@ fn draw_row(visible: [Patch], windows: [Window], offset: Int, y: Int, edit row: 
   for patch in visible {
     if not (patch.top <= y < patch.bottom) { continue }
     window = windows[patch.strip]
-    samples = window.rows[patch.row + y - patch.top - window.first]
+    index = patch.row + y - patch.top - window.first
     start = (offset + patch.position) * sample_bytes
     end = start + patch.width * sample_bytes
-    if window.rows.get(patch.row + y - patch.top - window.first + 1) is some(below) {
-      for at in start..end by 64 { below.prefetch(at) }
+    if window.rows.get(index + 1) is some(below) {
+      for at in start..end by cache_line_bytes { below.prefetch(at) }
     }
 
-    row.paste(patch.left, samples[start..end])
+    row.paste(patch.left, window.rows[index][start..end])
   }
 }
 
 fn Job.name(self, band: Int) -> Text { "{@mosaic.calibration.bands[band].nanometers}nm" }
 
-// The reading of a strip's new lines is divided among `shares` cores.
-fn Job.write_batch(self, bands: [Int], shares: Int) {
+// It takes turns at reading and at writing `slabs` slabs. Each strip is read by `shares` cores.
+fn Job.write_batch(self, bands: [Int], slabs: Int, shares: Int) {
   patched = cores.map(bands, band => {
     shown = runs.in_picture(@mosaic, band)
     @folder.add("{@name(band)}-sources.csv", runs.sources_table(shown))
@@ -126,17 +135,21 @@ fn Job.write_batch(self, bands: [Int], shares: Int) {
     for patch in of_band { windows[patch.strip].show(patch) }
   }
 
-  for top in 0..@shape.height by @shape.slab_rows {
-    _ = tasks.yield_now()
-    @read_slab(plan, top, shares, edit windows)
+  for top in 0..@shape.height by slabs * @shape.slab_rows {
+    rows = Span { from: top, to: min(top + slabs * @shape.slab_rows, @shape.height) }
+    @read_rows(plan, rows, shares, edit windows)
     encoders = cores.map(indexes, index => {
-      visible =
-        patched[index].filter(patch => patch.top < top + @shape.slab_rows and patch.bottom > top)
+      _ = tasks.yield_now()  // For `Results.flush_during`.
+      visible = patched[index].filter(patch => patch.top < rows.to and patch.bottom > rows.from)
       var encoder = encoders[index]
-      bytes = encoder.next_slab(
-        (y, edit row) => draw_row(visible, windows, index * format.positions, y, edit row)
-      )
-      outputs[index].write_at(encoders[index].file_size, bytes)
+      for _ in rows.from..rows.to by @shape.slab_rows {
+        end = encoder.file_size
+        bytes = encoder.next_slab(
+          (y, edit row) => draw_row(visible, windows, index * format.positions, y, edit row)
+        )
+        outputs[index].write_at(end, bytes)
+      }
+
       encoder
     })
   }
@@ -159,20 +172,23 @@ pub fn write_all(
   job = Job { scan, mosaic, shape, tilts: Span { from: least, to: most + 1 }, folder }
 
   held_lines = mosaic.strips.sum(strip => min(Int(strip.lines), shape.slab_rows + most - least))
-  at_once = (memory / (held_lines * shifts.size * sample_bytes)).clamp(1, results.max_outputs())
+  band_bytes = held_lines * shifts.size * sample_bytes
+  at_once = (memory / band_bytes).clamp(1, results.max_outputs())
   everything = Span { from: 0, to: bands.size }
   workers = cores.count()
   if scan.manifest.interleave is :bil and min(bands.size, at_once) >= workers {
     // Bands can be read apart, so each core takes its own batches, and never waits for another.
-    count = bands.size.ceil_div(min(max_bil_batch, at_once / workers)).round_up(workers)
+    count = bands.size.ceil_div(min(bil_batch_samples.ceil_div(shifts.size), at_once / workers))
+      .round_up(workers)
     _ = cores.map(
       everything.divided(count),
-      batch => job.write_batch(bands[batch.from..batch.to], shares: 1),
+      batch => job.write_batch(bands[batch.from..batch.to], slabs: 1, shares: 1),
     )
   } else {
     // Every batch reads the whole of a `bip` scan, so there are as few as can be.
     for batch in everything.divided(bands.size.ceil_div(at_once)) {
-      job.write_batch(bands[batch.from..batch.to], shares: workers)
+      slabs = max(min(memory, turn_bytes) / (batch.size() * band_bytes), 1)
+      job.write_batch(bands[batch.from..batch.to], slabs, shares: workers)
     }
   }
 }

@@ -96,13 +96,15 @@ pub data Area { strip: Int, positions: Span }
 // One core's job in `read_planes`. `planes` are indexes into its bands.
 data Share { area: Int, planes: Span, positions: Span }
 
-// Divides an area so that no two shares read the same bytes.
+// Divides an area so that no two shares read the same bytes. A short line isn't worth several
+// reads.
 fn Scan.shares(self, area: Int, bands: Int, positions: Span) -> List<Share> {
+  every_plane = Span { from: 0, to: bands }
+  most = @manifest.line_format().byte_offset(1, 0).ceil_div(lines.max_skipped_bytes)
   match @manifest.interleave {
-    :bil =>
-      List.filled_by(bands, from => Share { area, planes: Span { from, to: from + 1 }, positions })
-    :bip => positions.divided(cores.count().ceil_div(2))
-      .map(part => Share { area, planes: Span { from: 0, to: bands }, positions: part })
+    :bil => every_plane.divided(most).map(part => Share { area, planes: part, positions })
+    :bip => positions.divided(min(most, cores.count().ceil_div(2)))  // An overlap has two areas.
+      .map(part => Share { area, planes: every_plane, positions: part })
   }
 }
 
