@@ -13,46 +13,81 @@ pub inline fn Cursor.put(edit self, bits: u64, count: Int, edit out: [u8]) {
   self = Cursor { at: @at + (total >> 3), pending: word >> (total & 56), count: total & 7 }
 }
 
+// Looks up the bytes of each whole group of 64.
 fn plain_look_up(entries: [u16; 256], bytes: [u8], edit found: [u16]) {
-  require bytes.size <= found.size, bytes.size % 64 == 0
+  require bytes.size <= found.size
+  claim found.size == old found.size
+  claim every i in 0..found.size {
+    found[i] == if i < bytes.size / 64 * 64 { entries[bytes[i]] } else { (old found)[i] }
+  }
 
-  for i in 0..bytes.size { found[i] = entries[bytes[i]] }
+  for i in 0..bytes.size / 64 * 64 { found[i] = entries[bytes[i]] }
+}
+
+// Returns each key's byte from a table of 256, which is in four quarters.
+inline fn shuffled(quarters: [[u8; 64]; 4], keys: [u8; 64]) -> [u8; 64] {
+  claim every k in 0..64 { result[k] == quarters[keys[k] / 64][keys[k] % 64] }
+
+  first = from_quarter(quarters[0], keys)
+  second = from_quarter(quarters[1], keys)
+  third = from_quarter(quarters[2], keys)
+  fourth = from_quarter(quarters[3], keys)
+  var chosen = [u8(0); 64]
+  for k in 0..64 {
+    lower = if keys[k] < 64 { first[k] } else { second[k] }
+    upper = if keys[k] < 192 { third[k] } else { fourth[k] }
+    chosen[k] = if keys[k] < 128 { lower } else { upper }
+  }
+
+  chosen
+}
+
+inline fn from_quarter(quarter: [u8; 64], keys: [u8; 64]) -> [u8; 64] {
+  claim every k in 0..64 { result[k] == quarter[keys[k] % 64] }
+
+  var row = [u8(0); 64], found = [u8(0); 64]
+  for k in 0..64 { row[k] = quarter[k] }
+  for k in 0..64 { found[k] = row[keys[k] & 63] }
+  found
+}
+
+// Returns the entries' low bytes and their high ones.
+inline fn byte_tables(entries: [u16; 256]) -> ([[u8; 64]; 4], [[u8; 64]; 4]) {
+  claim every quarter in 0..4 {
+    every k in 0..64 {
+      Int(result.0[quarter][k]) + 256 * Int(result.1[quarter][k]) == entries[64 * quarter + k]
+    }
+  }
+
+  var lows = [[u8(0); 64]; 4], highs = [[u8(0); 64]; 4]
+  for quarter in 0..4 {
+    for k in 0..64 {
+      lows[quarter][k] = u8(entries[64 * quarter + k] & 0xff)
+      highs[quarter][k] = u8(entries[64 * quarter + k] >> 8)
+    }
+  }
+
+  (lows, highs)
 }
 
 // AVX-512 can look up 64 bytes in a table of 64 at once. Narrower vectors lose to the plain loop.
 simd fn look_up(entries: [u16; 256], bytes: [u8], edit found: [u16]) {
-  require bytes.size <= found.size, bytes.size % 64 == 0
-  tested claim same as plain_look_up
+  require bytes.size <= found.size
+  claim same as plain_look_up
 
   if not has_avx512() { return plain_look_up(entries, bytes, edit found) }
 
-  var low_tables = [[u8(0); 64]; 4], high_tables = [[u8(0); 64]; 4]
-  for quarter in 0..4 {
-    for k in 0..64 { low_tables[quarter][k] = u8.wrap(entries[64 * quarter + k]) }
-    for k in 0..64 { high_tables[quarter][k] = u8(entries[64 * quarter + k] >> 8) }
-  }
-
-  var at: Size = 0
-  while at + 64 <= bytes.size {
-    var keys = [u8(0); 64], lows = [u8(0); 64], highs = [u8(0); 64]
-    for k in 0..64 { keys[k] = bytes[at + k] }
-    for quarter in 0..4 {
-      var low = [u8(0); 64], high = [u8(0); 64], low_table = [u8(0); 64], high_table = [u8(0); 64]
-      for k in 0..64 { low_table[k] = low_tables[quarter][k] }
-      for k in 0..64 { high_table[k] = high_tables[quarter][k] }
-      for k in 0..64 { low[k] = low_table[keys[k] & 63] }
-      for k in 0..64 { high[k] = high_table[keys[k] & 63] }
-      for k in 0..64 {
-        lows[k] = if keys[k] >= u8(64 * quarter) { low[k] } else { lows[k] }
-      }
-
-      for k in 0..64 {
-        highs[k] = if keys[k] >= u8(64 * quarter) { high[k] } else { highs[k] }
-      }
+  (low_table, high_table) = byte_tables(entries)
+  for group in 0..bytes.size / 64 {
+    invariant every i in 0..found.size {
+      found[i] == if i < 64 * group { entries[bytes[i]] } else { (old found)[i] }
     }
 
-    for k in 0..64 { found[at + k] = u16(lows[k]) | (u16(highs[k]) << 8) }
-    at += 64
+    var keys = [u8(0); 64]
+    for k in 0..64 { keys[k] = bytes[64 * group + k] }
+    lows = shuffled(low_table, keys)
+    highs = shuffled(high_table, keys)
+    for k in 0..64 { found[64 * group + k] = u16(lows[k]) + 256 * u16(highs[k]) }
   }
 }
 
