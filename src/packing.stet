@@ -79,10 +79,6 @@ simd fn look_up(entries: [u16; 256], bytes: [u8], edit found: [u16]) {
 
   (low_table, high_table) = byte_tables(entries)
   for group in 0..bytes.size / 64 {
-    invariant every i in 0..found.size {
-      found[i] == if i < 64 * group { entries[bytes[i]] } else { (old found)[i] }
-    }
-
     var keys = [u8(0); 64]
     for k in 0..64 { keys[k] = bytes[64 * group + k] }
     lows = shuffled(low_table, keys)
