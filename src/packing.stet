@@ -109,6 +109,7 @@ inline fn slid<distance>(earlier: [u64; lanes], row: [u64; lanes]) -> [u64; lane
 //
 // A running sum of the words' lengths says where each starts. It's shifted to that bit, and given
 // the bits that the word before it leaves in that byte. Storing them in order then does the rest.
+// No sum wraps and no shift is cut by its mask, since a word has 8 to 52 bits.
 simd fn pack(
   found: [u16],
   start: Cursor,
@@ -166,7 +167,7 @@ simd fn pack(
   }
 
   for i in 0..at by lanes {
-    for k in 0..lanes { out.store_le64(Int.wrap(places[i + k]), words[i + k]) }
+    for k in 0..lanes { out.store_le64(Int(places[i + k]), words[i + k]) }
   }
 
   count = Int(ends[lanes - 1] & 7)

@@ -3,7 +3,6 @@
 // A batch of bands moves down the painting together. Each line is read once for the whole batch,
 // and is only kept until the last row that the tilt puts it in.
 import cores
-import tasks
 import ./lines { Plan, Span }
 import ./manifest { sample_bytes }
 import ./mosaic { Mosaic }
@@ -139,7 +138,7 @@ fn Job.write_batch(self, bands: [Int], slabs: Int, shares: Int) {
     rows = Span { from: top, to: min(top + slabs * @shape.slab_rows, @shape.height) }
     @read_rows(plan, rows, shares, edit windows)
     encoders = cores.map(indexes, index => {
-      _ = tasks.yield_now()  // For `Results.flush_during`.
+      results.let_flush_run()
       visible = patched[index].filter(patch => patch.top < rows.to and patch.bottom > rows.from)
       var encoder = encoders[index]
       for _ in rows.from..rows.to by @shape.slab_rows {

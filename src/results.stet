@@ -78,7 +78,7 @@ const first_pause = 5ms
 const later_pause = 1ms
 
 // Runs `write`, and meanwhile keeps syncing what it has written so far. The system would otherwise
-// leave the disk idle until it had gigabytes. `write` has to call `tasks.yield_now` now and then.
+// leave the disk idle until it had gigabytes. `write` has to call `let_flush_run` now and then.
 pub fn Results.flush_during<E>(self, write: fn() fails E) {
   _ = tasks.all(
     () => {
@@ -95,4 +95,9 @@ pub fn Results.flush_during<E>(self, write: fn() fails E) {
       }
     },
   )
+}
+
+// Gives `flush_during` a turn on this core, and stops the writing if a sync has failed.
+pub fn let_flush_run() {
+  if not tasks.yield_now() { fail system.FsError.canceled.error() }
 }

@@ -1,5 +1,6 @@
 #!/usr/bin/env python3
 """Checks every pixel of the demo scan's results against the painting and the raw files."""
+import os
 import struct
 from itertools import product
 from pathlib import Path
@@ -8,9 +9,10 @@ from make_scan import DEMO_SCANNER as scanner, DEMO_STRIPS as strips, MAX_NOISE,
 from results import Picture, assemble, read_csv
 
 SPOTS = [(0, 0), (3, 20), (75, 60), (140, 153), (250, 10)]
+EVERYTHING = ["--all", *(f"--spot={x},{y}" for x, y in SPOTS)]
 
 scanner.scan(Path("demo"), strips, landscape)
-summary = assemble("demo", "all", "--all", *(f"--spot={x},{y}" for x, y in SPOTS))
+summary = assemble("demo", "all", *EVERYTHING)
 assert summary.splitlines() == [
     "277 x 161 pixels",
     "strips 0 and 1: aligned, 2,-3 from nominal",
@@ -72,3 +74,10 @@ for scan in ["demo", "demo-bip"]:
 
 scanner.scan(Path("demo-up"), strips, landscape, first_sweep="up")
 assert assemble("demo-up", "up") == summary
+
+# However many cores share the work, every file comes out the same.
+for scan, cores in product(["demo", "demo-bip"], ["1", "3", "8"]):
+    os.environ["STET_CORES"] = cores
+    assert assemble(scan, f"{scan}-{cores}", *EVERYTHING) == summary
+    for path in Path("all").iterdir():
+        assert Path(f"{scan}-{cores}", path.name).read_bytes() == path.read_bytes(), path

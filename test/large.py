@@ -64,7 +64,7 @@ for index, strip in enumerate(strips):
             file.write(scan_line(strip, row))
 
 timed("one", "-w", "700")
-timed("all", "--all", "--memory", "64")  # This takes several batches of bands.
+timed("all", "--all", "--memory", "4")  # This takes several batches of bands.
 assert Path("one/700nm.png").read_bytes() == Path("all/700nm.png").read_bytes()
 assert len(list(Path("all").glob("*.png"))) == scanner.bands
 
