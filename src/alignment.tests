@@ -25,7 +25,7 @@ fn Trial.run(self, painting: fn(F64, F64) -> F64, subpixel: F64 = 0.0) -> Join {
   second_planes = scanned_planes(calibration, second, (x, y, _) => {
     @record(
       painting(F64(x + @error.x) + subpixel, F64(y + @error.y)),
-      speckle(x, y, 2 + Int(@seed)),
+      speckle(x + 1000, y, 2 + Int(@seed)),  // A seed alone can just slide the first's noise.
     )
   })
 
@@ -138,4 +138,8 @@ test "the compared positions are all that the scores depend on" {
     )
   )
   expect found[0] == found[1]
+}
+
+test "the two strips of a trial never share their noise" {
+  expect Trial { seed: 100_002, noise: 500 }.run((_, _) => 9000.0) == :flagged(:no_match)
 }
