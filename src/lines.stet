@@ -153,9 +153,7 @@ pub fn Plan.read<E>(
       }
 
       for stretch in copies {
-        rows[stretch.to..stretch.to + stretch.size].copy_from(
-          scratch[stretch.from..stretch.from + stretch.size]
-        )
+        vectors.paste(scratch[stretch.from..stretch.from + stretch.size], edit rows, stretch.to)
       }
     }
     :transposed(block, starts) => {

@@ -107,7 +107,7 @@ fn draw_row(visible: [Patch], windows: [Window], offset: Int, y: Int, edit row: 
     index = patch.row + y - patch.top - window.first
     start = (offset + patch.position) * sample_bytes
     end = start + patch.width * sample_bytes
-    if window.rows.get(index + 1) is some(below) {
+    if end - start >= cache_line_bytes and window.rows.get(index + 1) is some(below) {
       for at in start..end by cache_line_bytes { below.prefetch(at) }
     }
 

@@ -50,7 +50,7 @@ pub inline fn Row.paste(edit self, x: Int, samples: [u8]) {
     @edges.push(x)
   }
 
-  @grays[start..start + samples.size].copy_from(samples)
+  vectors.paste(samples, edit @grays, start)
   @edges.push(x + samples.size / sample_bytes)
 }
 

@@ -1,4 +1,4 @@
-// The vector loops. vectors.tests has a plain version of each.
+// The vector loops. Their tests, or those of whole pictures, compare each with a plain version.
 
 // Transposes go by square tiles of this side, each of which is turned in registers.
 pub const tile = 8
@@ -58,6 +58,16 @@ pub fn gather(spectra: [u8], starts: [Int], edit row: [u8]) {
   require 2 * starts.size <= row.size
 
   for i, start in starts { row.store_le16(2 * i, spectra.load_le16(start)) }
+}
+
+// Shifts samples to the byte offset `at`. A jagged smile or tilt leaves them all single, and then a
+// call to the vector copy costs more than it saves.
+pub inline fn paste(samples: [u8], edit row: [u8], at: Int) {
+  if samples.size == 2 {
+    row.store_le16(at, samples.load_le16(0))
+  } else {
+    row[at..at + samples.size].copy_from(samples)
+  }
 }
 
 pub simd fn copy_reversed(from: [u16], edit to: [u16]) {
