@@ -10,6 +10,9 @@
   leans the same way on the painting in both directions.
 - **What is a flagged overlap's "nominal position"?** It's taken to be the nominal offset between
   its two strips. If an earlier overlap moved the first of them, the second moves with it.
+- **Does anything rely on a picture's exact bytes?** It's taken that only its pixels matter. Pictures
+  are compressed losslessly, so they match those of earlier versions in every pixel, but not by
+  checksum.
 
 ## Rules that must always hold
 1. Every value that I get is one that the scanner measured at that place and wavelength. Nothing is
