@@ -6,7 +6,7 @@ import unix { FakeProcess }
 import ./decoding
 import ./fixtures { speckle }
 import ./manifest { Interleave, LineFormat }
-import ./mosaic { Source }
+import ./mosaic { Source, Strip }
 
 with Fs, Disk, FileInfo, FileControl = FakeDisk.new(), Process = FakeProcess.new()
 
@@ -95,4 +95,43 @@ test "a smile may be wider than the spectrum, and a tilt longer than a strip" {
   scene.calibration.positions[4].row_shift = 30
   scene.move_to_origin()
   check_pictures(scene, each(Interleave.all), List.filled_by(9, band => band), 20, 1 << 20)
+}
+
+// Two or three strips side by side, which overlap by up to half. Unlike in a jumbled mosaic, only
+// part of most lines is shown, and the smile and tilt may hold for several positions.
+fn wide_mosaic(edit rng: random.Rng, positions: Int, bands: Int, lines: Int) -> Mosaic {
+  var calibration = fixtures.instrument(edit rng, positions, bands, skew: 1)
+  stretch = 1 + rng.below(12)
+  for at in 0..positions {
+    calibration.positions[at] = calibration.positions[at - at % stretch]
+  }
+
+  step = positions - rng.below(positions / 2)
+  strips = List.filled_by(2 + rng.below(2), strip => Strip {
+    x: strip * step,
+    y: rng.below(3),
+    lines,
+    sweep: if strip % 2 == 0 { :down } else { :up },
+  })
+
+  var scene = Mosaic { calibration, strips }
+  scene.move_to_origin()
+  scene
+}
+
+test "so do wider ones, whose bands are transposed in tiles" (seed: u32, interleave: Interleave) {
+  var rng = random.new(seed)
+  (positions, bands) = (8 + rng.below(30), 9 + rng.below(4))
+  scene = wide_mosaic(edit rng, positions, bands, lines: 4)
+  chosen = List.filled_by(bands, band => band).filter(_ => rng.below(12) > 0)
+  check_pictures(scene, interleave, chosen, slab_rows: 1 + rng.below(3), memory: 1 << 20)
+}
+
+test "so do those of a bip line that's read in several blocks" {
+  set_time_limit(120s)
+  var rng = random.new(each(1, 2))
+
+  // A block has 16 of these positions. The memory only has room for one slab, so lines are reused.
+  scene = wide_mosaic(edit rng, positions: 43, bands: 3200, lines: 4)
+  check_pictures(scene, :bip, [0, 5, 6, 7, 8, 9, 10, 11, 12, 3199], slab_rows: 1, memory: 8000)
 }
