@@ -2,6 +2,7 @@
 import server/scenarios {
   CommandResult, check_all_or_nothing, check_concurrent, read_file, run_command, write_file,
 }
+import sim
 import ./decoding
 import ./fixtures
 import ./manifest { LineFormat }
@@ -173,6 +174,50 @@ test "neither the scan nor an earlier result is ever replaced" with scenarios {
 
 test "whatever fails, the results appear whole or not at all" with scenarios {
   with_small_scan(() => check_all_or_nothing("scan out -w 500 -s 0,0 -s 3,1"))
+}
+
+test "so they do when several pictures are written side by side" with scenarios {
+  set_time_limit(120s)
+  with_small_scan(() => check_all_or_nothing("scan out --all"))
+}
+
+fn results_in(folder: Str) -> List<List<u8>?> {
+  ["strips.csv", "spectrum-3-0.csv", "500nm.png", "600.5nm.png"].map(
+    name => scenarios.read_file_bytes("{folder}/{name}")
+  )
+}
+
+test "a strip that shrinks during a run is refused, unless it has been read" with scenarios {
+  set_time_limit(120s)
+  with_small_scan(() => {
+    expect run_command("scan whole --all -s 3,0").exit_code == 0
+    size = each(0, 35)
+    var messages = Set<Text>(), operation = 0, was_paused = true
+    while was_paused {
+      operation += 1
+      write_file("scan/b.raw", small_strip(1))
+      (outcome, shrunk) = sim.pause_at_file_operation(
+        operation,
+        1m,
+        () => run_command("scan out{operation} --all -s 3,0"),
+        _ => write_file("scan/b.raw", small_strip(1)[..size]),
+      )
+
+      was_paused = shrunk is not none
+      messages.add(outcome.stderr)
+      if outcome.stderr.is_empty() {
+        expect outcome.exit_code == 0 and results_in("out{operation}") == results_in("whole")
+      } else {
+        expect outcome.exit_code == 1 and results_in("out{operation}").all(file => file is none)
+      }
+    }
+
+    expect messages.keys() == [
+      "assemble: b.raw has {size} bytes, but scan.json describes 36\n",
+      "assemble: scan/b.raw: it has changed since it was read\n",
+      "",
+    ]
+  })
 }
 
 test "two runs at once don't mix their results" with scenarios {
