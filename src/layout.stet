@@ -2,7 +2,8 @@
 // that were asked for, so the results of different runs line up.
 import csv
 import ./alignment { Join }
-import ./correlation { Side }
+import ./correlation { Offset, Side }
+import ./manifest { StripEntry }
 import ./mosaic { Mosaic }
 import ./scan { Area, Scan }
 
@@ -11,6 +12,19 @@ const max_compared_bands = 8
 // `joins[i]` is between strips i and i + 1.
 pub data Layout { mosaic: Mosaic, joins: List<Join> }
 
+// Whether each strip lies beside the one before as scan.json says, moved by just what's reported.
+spec fn Layout.follows(self, entries: [StripEntry]) -> Bool {
+  strips = @mosaic.strips
+  strips.size == entries.size
+    and @joins.size == entries.size - 1
+    and (every i, strip in strips { strip.lines == entries[i].lines })
+    and every i, join in @joins {
+      moved = if join is :aligned(offset) { offset } else { Offset {} }
+      strips[i + 1].x - strips[i].x == entries[i + 1].x - entries[i].x + moved.x
+        and strips[i + 1].y - strips[i].y == entries[i + 1].y - entries[i].y + moved.y
+    }
+}
+
 // The bands are spread over the spectrum, since some detail only shows in part of it.
 fn compared_bands(bands: Int) -> List<Int> {
   count = min(bands, max_compared_bands)
@@ -18,6 +32,10 @@ fn compared_bands(bands: Int) -> List<Int> {
 }
 
 pub fn Layout.of(scan: Scan) -> Layout {
+  claim if succeeds { result.mosaic.starts_in_picture() }
+  claim if succeeds { identical(result.mosaic.calibration, scan.calibration) }
+  claim if succeeds { result.follows(scan.manifest.strips) }
+
   nominal = scan.nominal_strips()
   bands = compared_bands(scan.manifest.bands)
   radius = scan.manifest.search_radius

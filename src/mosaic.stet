@@ -33,6 +33,23 @@ pub spec fn Mosaic.measured(self, sample: Source, x: Int, y: Int, band: Int) -> 
     and y == strip.y + row - position.row_shift
 }
 
+// Whether `strip` has the better right to column x: its middle is nearer, or it's earlier and the
+// two are equally near. Every strip is as wide as the calibration table.
+pub spec fn Mosaic.outranks(self, strip: Int, other: Int, x: Int) -> Bool {
+  (some(one), some(two)) = (@strips.get(strip), @strips.get(other)) else return false
+  last = @calibration.positions.size - 1
+  near = ((x - one.x) - (one.x + last - x)).abs()
+  far = ((x - two.x) - (two.x + last - x)).abs()
+  near < far or (near == far and strip < other)
+}
+
+// Whether this is the sample that belongs at a place and wavelength, in pictures and spectra alike.
+pub spec fn Mosaic.shows(self, sample: Source, x: Int, y: Int, band: Int) -> Bool {
+  @measured(sample, x, y, band) and every other: Source {
+    if @measured(other, x, y, band) { other == sample or @outranks(sample.strip, other.strip, x) }
+  }
+}
+
 // Returns none if the column, or this wavelength of it, fell off the sensor.
 pub fn Strip.track(self, calibration: Calibration, x: Int, band: Int) -> Track? {
   position = x - @x + calibration.bands[band].position_shift
@@ -69,6 +86,11 @@ pub fn Mosaic.source(self, x: Int, y: Int, band: Int) -> Source? {
   claim if result is some(sample) { @measured(sample, x, y, band) }
   claim if result is none {
     every sample: Source { not @measured(sample, x, y, band) }
+  }
+
+  claim if result is some(sample) { @shows(sample, x, y, band) }
+  claim every sample: Source {
+    if @shows(sample, x, y, band) { result == sample }
   }
 
   var best: Source? = none
@@ -124,8 +146,26 @@ pub fn Mosaic.bounds(self) -> Bounds {
   }
 }
 
+pub spec fn Mosaic.starts_in_picture(self) -> Bool {
+  every sample: Source, x: Int, y: Int, band: Int {
+    if @measured(sample, x, y, band) { x >= 0 and y >= 0 }
+  }
+}
+
 // Moves all the strips together, so that (0, 0) is the top left pixel of the pictures.
 pub fn Mosaic.move_to_origin(edit self) {
+  claim identical(@calibration, old @calibration) and @strips.size == old @strips.size
+  claim every i, strip in @strips {
+    was = (old @strips)[i]
+    strip.lines == was.lines
+      and strip.sweep == was.sweep
+      and strip.x - was.x == @strips[0].x - (old @strips)[0].x
+      and strip.y - was.y == @strips[0].y - (old @strips)[0].y
+  }
+
+  // Nothing is left above the pictures or beside them.
+  claim @starts_in_picture()
+
   bounds = @bounds()
   for edit strip in @strips {
     strip.x -= bounds.left
