@@ -1,10 +1,36 @@
 // Joins a picture's runs into rectangles, so that it can be drawn a row at a time.
-import ./mosaic { Strip }
+import ./mosaic { Mosaic, Source, Strip }
 import ./runs { Run }
 
 // Runs that lie side by side, both in the picture and in their strip. The top left pixel is at
 // `position` of `row`, and a strip's rows count from its top whichever way it was swept.
 pub data Patch { left: Int, width: Int, top: Int, bottom: Int, strip: Int, row: Int, position: Int }
+
+pub spec fn Patch.covers(self, x: Int, y: Int) -> Bool {
+  @left <= x < @left + @width and @top <= y < @bottom
+}
+
+// Whether the patch takes pixel (x, y) from this sample's strip, line and position.
+pub spec fn Patch.names(self, strips: [Strip], sample: Source, x: Int, y: Int) -> Bool {
+  strip = strips.get(@strip) else return false
+  row = if strip.sweep is :down { sample.line } else { strip.lines - 1 - sample.line }
+  sample.strip == @strip and sample.position == @position + x - @left and row == @row + y - @top
+}
+
+// Whether each of its pixels was measured, and comes from the sample that belongs there.
+pub spec fn Patch.is_faithful(self, mosaic: Mosaic, band: Int) -> Bool {
+  @width > 0 and @top < @bottom and every x: Int, y: Int {
+    if @covers(x, y) {
+      any sample: Source {
+        mosaic.shows(sample, x, y, band) and @names(mosaic.strips, sample, x, y)
+      }
+    }
+  }
+}
+
+pub spec fn Patch.spans(self, run: Run) -> Bool {
+  @left <= run.x < @left + @width and (@top, @bottom) == (run.top, run.bottom)
+}
 
 fn Patch.of(run: Run, strips: [Strip]) -> Patch {
   first = run.first
@@ -25,27 +51,75 @@ fn Patch.next_column(self) -> Patch {
 }
 
 // `shown` is in order of x, and then of top. The patches are in order of their left edges.
-pub fn of_runs(shown: [Run], strips: [Strip]) -> List<Patch> {
+pub fn of_runs(shown: [Run], mosaic: Mosaic, band: ProofOnly<Int>) -> List<Patch> {
+  proved require every run in shown { run.is_faithful(mosaic, band) }
+  claim every patch in result { patch.is_faithful(mosaic, band) }
+  claim every run in shown {
+    any patch in result { patch.spans(run) }
+  }
+
   var patches = List<Patch>()
 
   // The indexes of the patches that reach the previous column and this one, from the top down.
   var previous = List<Int>(), current = List<Int>()
-  for column in shown.chunks_by(run => run.x) {
-    for run in column {
-      patch = Patch.of(run, strips)
-      beside = previous.get(previous.partition_point(index => patches[index].top < run.top))
-      if beside is some(index) and patches[index].next_column() == patch {
-        patches[index].width += 1
-        current.push(index)
-      } else {
-        current.push(patches.size)
-        patches.push(patch)
-      }
+  for at, run in shown {
+    invariant every patch in patches { patch.is_faithful(mosaic, band) }
+    invariant every done in shown[..at] {
+      any patch in patches { patch.spans(done) }
     }
 
-    swap(edit previous, edit current)
-    current.clear()
+    if at > 0 and shown[at - 1].x != run.x {
+      swap(edit previous, edit current)
+      current.clear()
+    }
+
+    patch = Patch.of(run, mosaic.strips)
+    proof column_is_faithful(mosaic, band, run, patch)
+    beside = previous.get(previous.partition_point(index => patches[index].top < run.top))
+    if beside is some(index) and patches[index].next_column() == patch {
+      spec before = patches
+      patches[index].width += 1
+      proof wider_is_faithful(mosaic, band, before[index], patch, patches[index])
+      prove patches[index].spans(run)
+      prove every i in 0..before.size {
+        every done in shown {
+          if before[i].spans(done) { patches[i].spans(done) }
+        }
+      }
+
+      current.push(index)
+    } else {
+      current.push(patches.size)
+      patches.push(patch)
+    }
   }
 
   patches
+}
+
+proof fn column_is_faithful(mosaic: Mosaic, band: Int, run: Run, patch: Patch) {
+  require run.is_faithful(mosaic, band), patch.width == 1, patch.spans(run)
+  require patch.names(mosaic.strips, run.first, run.x, run.top)
+  claim patch.is_faithful(mosaic, band)
+
+  prove every x: Int, y: Int {
+    if patch.covers(x, y) {
+      any sample: Source {
+        mosaic.shows(sample, x, y, band) and patch.names(mosaic.strips, sample, x, y)
+      }
+    }
+  } by {
+    sample = Source { ..run.first, line: run.first.line + (y - run.top) * run.line_step }
+    prove run.names(sample, y)
+    prove mosaic.shows(sample, x, y, band)
+    prove patch.names(mosaic.strips, sample, x, y)
+  }
+}
+
+proof fn wider_is_faithful(mosaic: Mosaic, band: Int, patch: Patch, next: Patch, wider: Patch) {
+  require patch.is_faithful(mosaic, band), next.is_faithful(mosaic, band)
+  require patch.next_column() == next,
+    wider == Patch { ..patch, width: wider.width },
+    wider.width == patch.width + 1
+  claim wider.is_faithful(mosaic, band)
 }

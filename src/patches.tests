@@ -6,7 +6,7 @@ test "each row's patches give its pixels their sources, from left to right" (see
   var rng = random.new(seed)
   scene = fixtures.jumbled_mosaic(edit rng)
   band = rng.below(scene.calibration.bands.size)
-  patches = of_runs(runs.in_picture(scene, band), scene.strips)
+  patches = of_runs(runs.in_picture(scene, band), scene, proof_only(band))
   bounds = scene.bounds()
   for y in 0..bounds.bottom {
     var drawn = List<(Int, Int, Int, Int)>(), expected = List<(Int, Int, Int, Int)>()
@@ -33,6 +33,6 @@ test "a strip with no skew is one patch" {
     strips: [Strip { x: 0, y: 0, lines: 9, sweep: :up }],
   }
 
-  expect of_runs(runs.in_picture(scene, 0), scene.strips)
+  expect of_runs(runs.in_picture(scene, 0), scene, proof_only(0))
     == [Patch { left: 0, width: 5, top: 0, bottom: 9, strip: 0, row: 0, position: 0 }]
 }

@@ -5,7 +5,7 @@
 import cores
 import ./lines { Plan, Span }
 import ./manifest { sample_bytes }
-import ./mosaic { Mosaic }
+import ./mosaic { Mosaic, Source }
 import ./patches { Patch }
 import ./png { Encoder, Row, Shape }
 import ./results { Results }
@@ -117,14 +117,26 @@ fn draw_row(visible: [Patch], windows: [Window], offset: Int, y: Int, edit row: 
 
 fn Job.name(self, band: Int) -> Text { "{@mosaic.calibration.bands[band].nanometers}nm" }
 
+// Writes a band's table of sources, and returns the patches that draw the same pixels.
+fn Job.write_sources(self, band: Int) -> List<Patch> {
+  claim if succeeds {
+    every patch in result { patch.is_faithful(@mosaic, band) }
+  }
+
+  claim every sample: Source, x: Int, y: Int {
+    if succeeds and x >= 0 and y >= 0 and @mosaic.measured(sample, x, y, band) {
+      any patch in result { patch.covers(x, y) }
+    }
+  }
+
+  shown = runs.in_picture(@mosaic, band)
+  @folder.add("{@name(band)}-sources.csv", runs.sources_table(shown))
+  patches.of_runs(shown, @mosaic, proof_only(band))
+}
+
 // It takes turns at reading and at writing `slabs` slabs. Each strip is read by `shares` cores.
 fn Job.write_batch(self, bands: [Int], slabs: Int, shares: Int) {
-  patched = cores.map(bands, band => {
-    shown = runs.in_picture(@mosaic, band)
-    @folder.add("{@name(band)}-sources.csv", runs.sources_table(shown))
-    patches.of_runs(shown, @mosaic.strips)
-  })
-
+  patched = cores.map(bands, band => @write_sources(band))
   format = @scan.manifest.line_format()
   plan = Plan.of(format, @mosaic.calibration, bands, Span { from: 0, to: format.positions })
   indexes = List.filled_by(bands.size, index => index)
@@ -166,6 +178,11 @@ pub fn write_all(
   memory: Int,
   folder: Results,
 ) {
+  // The pictures crop nothing.
+  proved require every sample: Source, x: Int, y: Int, band: Int {
+    if mosaic.measured(sample, x, y, band) { 0 <= x < shape.width and 0 <= y < shape.height }
+  }
+
   shifts = mosaic.calibration.positions.map(position => Int(position.row_shift))
   (some(least), some(most)) = (shifts.min(), shifts.max()) else panic("a scan has a position")
   job = Job { scan, mosaic, shape, tilts: Span { from: least, to: most + 1 }, folder }

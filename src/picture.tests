@@ -6,7 +6,7 @@ import unix { FakeProcess }
 import ./decoding
 import ./fixtures { speckle }
 import ./manifest { Interleave, LineFormat }
-import ./mosaic { Source, Strip }
+import ./mosaic { Strip }
 
 with Fs, Disk, FileInfo, FileControl = FakeDisk.new(), Process = FakeProcess.new()
 

@@ -15,9 +15,14 @@ pub spec fn Run.names(self, sample: Source, y: Int) -> Bool {
 
 // Whether each pixel of the run is the sample that belongs at that very place.
 pub spec fn Run.is_faithful(self, mosaic: Mosaic, band: Int) -> Bool {
-  @top < @bottom and mosaic.shows(@first, @x, @top, band) and every sample: Source, y: Int {
-    if @top <= y < @bottom { @names(sample, y) == mosaic.shows(sample, @x, y, band) }
-  }
+  strip = mosaic.strips.get(@first.strip) else return false
+  @top < @bottom
+    and @line_step == (if strip.sweep is :down { 1 } else { -1 })
+    and mosaic.shows(@first, @x, @top, band)
+    and 0 <= @first.line + (@bottom - 1 - @top) * @line_step < strip.lines
+    and every sample: Source, y: Int {
+      if @top <= y < @bottom { @names(sample, y) == mosaic.shows(sample, @x, y, band) }
+    }
 }
 
 // Whether the runs go by x and then downward, so that no two share a pixel.
