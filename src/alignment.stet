@@ -26,11 +26,44 @@ fn distance(one: Offset, other: Offset) -> Int {
   max((one.x - other.x).abs(), (one.y - other.y).abs())
 }
 
+spec fn steps_apart(one: Score, other: Score) -> Int {
+  max((one.offset.x - other.offset.x).abs(), (one.offset.y - other.offset.y).abs())
+}
+
+// Whether a score is the best, and so far ahead of its rivals that the strips can't slide to one.
+spec fn stands_out(chosen: Score, scores: [Score]) -> Bool {
+  every rival in scores {
+    lead = rival.mismatch - chosen.mismatch
+    lead >= 0
+      and if steps_apart(rival, chosen) >= 2 {
+        2 * (lead - 1) > chosen.mismatch and every neighbor in scores {
+          if steps_apart(neighbor, chosen) == 1 { 4 * lead > neighbor.mismatch - chosen.mismatch }
+        }
+      }
+  }
+}
+
+// Whether an overlap shows that its strips meet at this score's offset.
+spec fn is_clear_match(chosen: Score, scores: [Score], radius: Int) -> Bool {
+  chosen.mismatch <= 500_000
+    and stands_out(chosen, scores)
+    and chosen.offset.x.abs() <= radius
+    and chosen.offset.y.abs() <= radius
+    and scores.count(other => steps_apart(other, chosen) <= 2) >= 25
+}
+
 // How much worse than the best match every rival has to be. What's left of the best one's mismatch
 // is noise, and the lead has to stand clear of that. It also has to be comparable with the cost of
 // one step in the worst direction, or the strips could slide along a single straight edge.
 fn required_lead(best: Score, scores: [Score]) -> Int {
-  claim result >= best.mismatch / 2
+  claim result > best.mismatch / 2
+  claim every score in scores {
+    if steps_apart(score, best) == 1 { result >= (score.mismatch - best.mismatch) / 4 }
+  }
+
+  claim result == best.mismatch / 2 + 1 or any score in scores {
+    steps_apart(score, best) == 1 and result == (score.mismatch - best.mismatch) / 4
+  }
 
   var lead = best.mismatch / 2 + 1  // Rounding alone can make a difference of 1.
   for score in scores {
@@ -56,6 +89,20 @@ fn judge(scores: [Score], radius: Distance) -> Join {
             2 * other.mismatch > 3 * chosen.mismatch
           }
       }
+    }
+  }
+
+  // It does move to a clear match, unless another offset ties with it, and it moves to no other.
+  claim every chosen in scores {
+    if is_clear_match(chosen, scores, radius)
+        and every other in scores { other == chosen or other.mismatch != chosen.mismatch } {
+      result == :aligned(chosen.offset)
+    }
+  }
+
+  claim if result is :aligned(offset) {
+    any chosen in scores {
+      chosen.offset == offset and is_clear_match(chosen, scores, radius)
     }
   }
 
