@@ -13,10 +13,10 @@ fn plain_covariance(first: [u16], second: [u16]) -> F64 {
   F64(i128(product) * first.size - means) / F64(first.size)
 }
 
-// Scores one offset from scratch, in every band.
+// Scores one offset from scratch, in every band. It shares no arithmetic with `scores`.
 fn plain_score(calibration: Calibration, first: Side, second: Side, offset: Offset) -> Score? {
   moved = Strip { ..second.strip, x: second.strip.x + offset.x, y: second.strip.y + offset.y }
-  var tally = Tally {}
+  var samples = 0, covariance = 0.0, first_variance = 0.0, second_variance = 0.0
   for band, shifts in calibration.bands {
     for position in 0..calibration.positions.size {
       x = first.strip.x + position - shifts.position_shift
@@ -26,15 +26,18 @@ fn plain_score(calibration: Calibration, first: Side, second: Side, offset: Offs
       if top >= bottom { continue }
       one = first.planes[band].column(fixed.position)[top - fixed.top..bottom - fixed.top]
       other = second.planes[band].column(moving.position)[top - moving.top..bottom - moving.top]
-      tally.samples += one.size
-      tally.covariance += plain_covariance(one, other)
-      tally.first_variance += plain_covariance(one, one)
-      tally.second_variance += plain_covariance(other, other)
+      samples += one.size
+      covariance += plain_covariance(one, other)
+      first_variance += plain_covariance(one, one)
+      second_variance += plain_covariance(other, other)
     }
   }
 
-  if tally.samples < 256 * calibration.bands.size { return none }
-  Score { offset, mismatch: tally.mismatch() }
+  if samples < 256 * calibration.bands.size { return none }
+  is_blank = first_variance == 0.0 or second_variance == 0.0
+  correlation = if is_blank { 0.0 } else { covariance / (first_variance * second_variance).sqrt() }
+  millionths = (1_000_000.0 * (1.0 - correlation)).round()
+  Score { offset, mismatch: millionths.to_int() else panic("it's a number") }
 }
 
 test "the scores match ones that are worked out an offset at a time" (seed: u32) {
@@ -92,4 +95,42 @@ test "only the true offset matches, whatever the skew, exposure and stripes" (se
 test "a search goes no farther than the strips can overlap" {
   expect moves_within(1 << 31, 0, 3, 2, 3) == [-4, -3, -2, -1, 0]
   expect moves_within(2, 0, 3, 5, 3).is_empty()
+}
+
+// Scores two strips of one column, each of which repeats four values, where they coincide.
+fn mismatch_of(one: [u16], other: [u16]) -> Int {
+  var rng = random.new(0)
+  calibration = fixtures.instrument(edit rng, 1, 1, skew: 0)
+  strip = Strip { x: 0, y: 0, lines: 256, sweep: :down }
+  first = scanned_planes(calibration, strip, (_, y, _) => one[y % 4])
+  second = scanned_planes(calibration, strip, (_, y, _) => other[y % 4])
+  found = scores(calibration, [0], Side { strip, planes: first }, Side { strip, planes: second }, 0)
+  found[0].mismatch
+}
+
+// These correlations were worked out by hand: 1, 0.8, 1 / sqrt(3), 0, none at all, and -1.
+test mismatch_of {
+  [1, 2, 3, 4], [15, 25, 35, 45]                 => 0
+  [1, 2, 3, 4], [1, 3, 2, 4]                     => 200_000
+  [0, 0, 9, 9], [0, 0, 0, 7]                     => 422_650
+  [0, 0, 9, 9], [0, 9, 0, 9]                     => 1_000_000
+  [1, 2, 3, 4], [5, 5, 5, 5]                     => 1_000_000
+  [0, 65_535, 0, 65_535], [65_535, 0, 65_535, 0] => 2_000_000
+}
+
+test "the scores of a wide search match plain ones too, out to where the strips barely meet" {
+  var rng = random.new(1)
+  var calibration = fixtures.instrument(edit rng, 12, 2, skew: 0)
+  calibration.positions[5].row_shift = 2
+  strips = [
+    Strip { x: 0, y: 0, lines: 50, sweep: :down },
+    Strip { x: 3, y: 5, lines: 45, sweep: :up },
+  ]
+  planes = strips.map(strip => scanned_planes(calibration, strip, speckle))
+  first = Side { strip: strips[0], planes: planes[0] }
+  second = Side { strip: strips[1], planes: planes[1] }
+  offsets = List.filled_by(81, i => Offset { x: i / 9 - 4, y: i % 9 - 4 })
+  found = scores(calibration, [0, 1], first, second, reach: 4)
+  expect found == offsets.filter_map(offset => plain_score(calibration, first, second, offset))
+  expect 60 < found.size < 81
 }
