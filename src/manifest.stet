@@ -57,6 +57,14 @@ pub fn Manifest.line_format(self) -> LineFormat {
 // How one line is stored. A strip's file holds its lines in the order they were recorded.
 pub data LineFormat { positions: Count, bands: Count, interleave: Interleave }
 
+// The offset of a sample's first byte in its strip's file, which is where a user will look for it.
+pub spec fn LineFormat.address(self, line: Int, position: Int, band: Int) -> Int {
+  match @interleave {
+    :bil => 2 * ((line * @bands + band) * @positions + position)
+    :bip => 2 * ((line * @positions + position) * @bands + band)
+  }
+}
+
 // Returns the number of samples that come before this one in its line.
 pub fn LineFormat.element(self, position: Int, band: Int) -> Int {
   match @interleave {
@@ -67,6 +75,12 @@ pub fn LineFormat.element(self, position: Int, band: Int) -> Int {
 
 pub fn LineFormat.byte_offset(self, line: Int, element: Int) -> Int {
   (line * @positions * @bands + element) * sample_bytes
+}
+
+// A spectrum reads each sample at this offset.
+pub proof fn offsets_are_addresses(format: LineFormat, line: Int, position: Int, band: Int) {
+  claim format.byte_offset(line, format.element(position, band))
+    == format.address(line, position, band)
 }
 
 pub fn LineFormat.file_size(self, lines: Count) -> i128 {

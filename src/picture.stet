@@ -3,7 +3,7 @@
 // A batch of bands moves down the painting together. Each line is read once for the whole batch,
 // and is only kept until the last row that the tilt puts it in.
 import cores
-import ./lines { Plan, Span }
+import ./lines { Plan, Request, Span }
 import ./manifest { sample_bytes }
 import ./mosaic { Mosaic, Source }
 import ./patches { Patch }
@@ -138,7 +138,8 @@ fn Job.write_sources(self, band: Int) -> List<Patch> {
 fn Job.write_batch(self, bands: [Int], slabs: Int, shares: Int) {
   patched = cores.map(bands, band => @write_sources(band))
   format = @scan.manifest.line_format()
-  plan = Plan.of(format, @mosaic.calibration, bands, Span { from: 0, to: format.positions })
+  positions = Span { from: 0, to: format.positions }
+  plan = Plan.of(Request { format, calibration: @mosaic.calibration, bands, positions })
   indexes = List.filled_by(bands.size, index => index)
   outputs = bands.map(band => @folder.create("{@name(band)}.png"))
   var windows = @mosaic.strips.map(_ => Window {}), encoders = bands.map(_ => Encoder.new(@shape))

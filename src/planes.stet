@@ -1,6 +1,6 @@
 // Turns part of a raw strip, which is stored line by line, into upright columns.
 import ./calibration { Calibration }
-import ./lines { Plan, Span }
+import ./lines { Plan, Request, Span }
 import ./manifest { LineFormat, sample_bytes }
 import ./mosaic { Strip }
 import ./vectors { block_lines, tile }
@@ -22,7 +22,7 @@ pub fn extract<E>(
   positions: Span,
   fill: fn(Int, edit [u8]) fails E,
 ) -> List<Plane> {
-  plan = Plan.of(format, calibration, bands, positions)
+  plan = Plan.of(Request { format, calibration, bands, positions })
   height = strip.lines
   stride = plan.line_bytes() + tile * sample_bytes  // A tile may start at a line's last sample.
   var block = List.filled(block_lines * stride, u8(0)), scratch = plan.new_scratch()
