@@ -15,14 +15,11 @@ pub data Layout { mosaic: Mosaic, joins: List<Join> }
 // Whether each strip lies beside the one before as scan.json says, moved by just what's reported.
 spec fn Layout.follows(self, entries: [StripEntry]) -> Bool {
   strips = @mosaic.strips
-  strips.size == entries.size
-    and @joins.size == entries.size - 1
-    and (every i, strip in strips { strip.lines == entries[i].lines })
-    and every i, join in @joins {
-      moved = if join is :aligned(offset) { offset } else { Offset {} }
-      strips[i + 1].x - strips[i].x == entries[i + 1].x - entries[i].x + moved.x
-        and strips[i + 1].y - strips[i].y == entries[i + 1].y - entries[i].y + moved.y
-    }
+  strips.size == entries.size and @joins.size == entries.size - 1 and every i, join in @joins {
+    moved = if join is :aligned(offset) { offset } else { Offset {} }
+    strips[i + 1].x - strips[i].x == entries[i + 1].x - entries[i].x + moved.x
+      and strips[i + 1].y - strips[i].y == entries[i + 1].y - entries[i].y + moved.y
+  }
 }
 
 // The bands are spread over the spectrum, since some detail only shows in part of it.
@@ -34,6 +31,7 @@ fn compared_bands(bands: Int) -> List<Int> {
 pub fn Layout.of(scan: Scan) -> Layout {
   claim if succeeds { result.mosaic.starts_in_picture() }
   claim if succeeds { identical(result.mosaic.calibration, scan.calibration) }
+  claim if succeeds { result.mosaic.has_strips_of(scan.manifest) }
   claim if succeeds { result.follows(scan.manifest.strips) }
 
   nominal = scan.nominal_strips()

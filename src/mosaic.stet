@@ -1,7 +1,7 @@
 // Where the strips lie, and so which raw sample is shown at each place and wavelength.
 // x counts pixels to the right, and y counts them down.
 import ./calibration { Calibration }
-import ./manifest { Count, Sweep }
+import ./manifest { Count, Manifest, Sweep }
 
 // (x, y) is where the strip's top left sample would lie if the instrument had no skew.
 pub data Strip { x: Int, y: Int, lines: Count, sweep: Sweep }
@@ -15,6 +15,14 @@ pub fn Strip.flip(self, index: Int) -> Int {
 pub data Source { strip: Int, line: Int, position: Int, band: Int }
 
 pub data Mosaic { calibration: Calibration, strips: List<Strip> }
+
+// Whether its strips have the lengths and the alternating sweeps that scan.json gives.
+pub spec fn Mosaic.has_strips_of(self, manifest: Manifest) -> Bool {
+  @strips.size == manifest.strips.size and every i, strip in @strips {
+    strip.lines == manifest.strips[i].lines
+      and (strip.sweep == manifest.first_sweep) == (i % 2 == 0)
+  }
+}
 
 // The column of the painting that one sensor element saw during one strip: rows top..bottom.
 pub data Track { position: Int, band: Int, top: Int, bottom: Int }

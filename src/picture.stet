@@ -4,13 +4,13 @@
 // and is only kept until the last row that the tilt puts it in.
 import cores
 import ./lines { Plan, Request, Span }
-import ./manifest { sample_bytes }
+import ./manifest { Manifest, sample_bytes }
 import ./mosaic { Mosaic, Source }
 import ./patches { Patch }
 import ./png { Encoder, Row, Shape }
 import ./results { Results }
 import ./runs
-import ./scan { Scan }
+import ./scan { HeldRow, Scan }
 
 // Neighboring bands of a `bil` line take one read, and share raw bands because of the smile. Once a
 // batch has this many samples of each line, a larger one saves little.
@@ -24,11 +24,23 @@ const turn_bytes = 8 << 20
 
 const cache_line_bytes = 64
 
-// The rows of a strip that are in use, each as `Plan.read` gives it. `shown` has the positions that
+// The rows of a strip that are in use. `shown` has the positions that
 // the pictures show of each span of rows, which leave out about half of each overlap.
-type Window { first: Int = 0, rows: Deque<List<u8>> = Deque(), shown: Map<Span, Span> = Map() }
+type Window { first: Int = 0, rows: Deque<HeldRow> = Deque(), shown: Map<Span, Span> = Map() }
+
+spec fn Window.shows(self, row: Int, position: Int) -> Bool {
+  any rows, positions in @shown { rows.has(row) and positions.has(position) }
+}
 
 fn Window.show(edit self, patch: Patch) {
+  claim every row: Int, position: Int {
+    if (old self).shows(row, position)
+        or (0 <= row - patch.row < patch.bottom - patch.top
+          and 0 <= position - patch.position < patch.width) {
+      @shows(row, position)
+    }
+  }
+
   rows = Span { from: patch.row, to: patch.row + patch.bottom - patch.top }
   positions = Span { from: patch.position, to: patch.position + patch.width }
   edit known = @shown.get_or_insert(rows, positions)
@@ -36,8 +48,20 @@ fn Window.show(edit self, patch: Patch) {
 }
 
 fn Window.shown_positions(self, rows: Span) -> Span {
+  claim every row: Int, position: Int {
+    if rows.has(row) and @shows(row, position) { result.has(position) }
+  }
+
   var found = Span { from: 0, to: 0 }
   for others, positions in @shown {
+    invariant every row: Int, position: Int {
+      every done, known in @shown {
+        if not _rest.has(done) and rows.has(row) and done.has(row) and known.has(position) {
+          found.has(position)
+        }
+      }
+    }
+
     if others.from < rows.to and rows.from < others.to { found = found.joined(positions) }
   }
 
@@ -45,24 +69,57 @@ fn Window.shown_positions(self, rows: Span) -> Span {
 }
 
 // Consecutive rows of a strip for one core to read, with the buffers that they go in.
-data Refill { strip: Int, first: Int, positions: Span, rows: List<List<u8>> }
+data Refill { strip: Int, first: Int, positions: Span, rows: List<HeldRow> }
 
 // Drops the rows above `needed`, and divides those that are still to be read into `shares`. They
 // reuse the dropped rows' buffers.
 fn Window.slide(edit self, strip: Int, needed: Span, shares: Int) -> List<Refill> {
-  var spare = List<List<u8>>()
-  for _ in @first..needed.from {
+  require @first <= needed.from, shares > 0
+  claim @first == needed.from and identical(@shown, old @shown)
+  claim identical(@rows.items(), (old @rows).items()[needed.from - old @first..])
+
+  // Each row that it lacks is asked for, at every position that's shown.
+  claim every row in @first + @rows.size..needed.to {
+    any refill in result {
+      refill.strip == strip
+        and refill.first <= row < refill.first + refill.rows.size
+        and every position: Int {
+          if @shows(row, position) { refill.positions.has(position) }
+        }
+    }
+  }
+
+  var spare = List<HeldRow>()
+  for dropped in 0..needed.from - @first {
+    invariant dropped <= (old @rows).size
+      and identical(@rows.items(), (old @rows).items()[dropped..])
+
     spare.push(@rows.pop_front() else panic("each row has been read"))
   }
 
   @first = needed.from
   unread = Span { from: @first + @rows.size, to: needed.to }
-  unread.divided(shares).map(share => Refill {
-    strip,
-    first: share.from,
-    positions: @shown_positions(share),
-    rows: List.filled_by(share.size(), _ => spare.pop() else []),
-  })
+  var refills = List<Refill>()
+  parts = unread.divided(shares)
+  for done, share in parts {
+    invariant refills.size == done and every k in 0..done {
+      refills[k].strip == strip
+        and refills[k].first == parts[k].from
+        and refills[k].rows.size == parts[k].to - parts[k].from
+        and every row: Int, position: Int {
+          if parts[k].has(row) and @shows(row, position) { refills[k].positions.has(position) }
+        }
+    }
+
+    refills.push(Refill {
+      strip,
+      first: share.from,
+      positions: @shown_positions(share),
+      rows: List.filled_by(share.size(), _ => spare.pop() else HeldRow.new()),
+    })
+  }
+
+  refills
 }
 
 // What all the batches share. `tilts` holds the `row_shift` of every position.
@@ -99,19 +156,97 @@ fn Job.read_rows(self, plan: Plan, rows: Span, shares: Int, edit windows: [Windo
   }
 }
 
+// Whether the patch's pixel (x, y) has `value` in the row that was read for it.
+spec fn is_held(windows: [Window], offset: Int, patch: Patch, x: Int, y: Int, value: u16) -> Bool {
+  window = windows.get(patch.strip) else return false
+  row = patch.row + y - patch.top
+  held = window.rows.items().get(row - window.first) else return false
+  held.sample(patch.strip, row, offset, patch.position + x - patch.left) == value
+}
+
 // Draws row y of a band, whose samples start at `offset` in each row of the windows.
 fn draw_row(visible: [Patch], windows: [Window], offset: Int, y: Int, edit row: Row) {
-  for patch in visible {
-    if not (patch.top <= y < patch.bottom) { continue }
-    window = windows[patch.strip]
-    index = patch.row + y - patch.top - window.first
-    start = (offset + patch.position) * sample_bytes
-    end = start + patch.width * sample_bytes
-    if end - start >= cache_line_bytes and window.rows.get(index + 1) is some(below) {
-      for at in start..end by cache_line_bytes { below.prefetch(at) }
+  claim every patch in visible {
+    every x: Int {
+      if patch.covers(x, y) {
+        row.pixel(x) is some(value) and is_held(windows, offset, patch, x, y, value)
+      }
+    }
+  }
+
+  claim every x: Int {
+    row.pixel(x) == (old row).pixel(x) or any patch in visible { patch.covers(x, y) }
+  }
+
+  for done, patch in visible {
+    invariant every k in 0..done {
+      every x: Int {
+        if visible[k].covers(x, y) {
+          row.pixel(x) is some(value) and is_held(windows, offset, visible[k], x, y, value)
+        }
+      }
     }
 
-    row.paste(patch.left, window.rows[index][start..end])
+    invariant every x: Int {
+      row.pixel(x) == (old row).pixel(x) or any other in visible { other.covers(x, y) }
+    }
+
+    if not (patch.top <= y < patch.bottom) { continue }
+    window = windows[patch.strip]
+    wanted = patch.row + y - patch.top
+    positions = Span { from: patch.position, to: patch.position + patch.width }
+    samples = window.rows[wanted - window.first].samples(patch.strip, wanted, offset, positions)
+    if samples.size >= cache_line_bytes
+        and window.rows.get(wanted - window.first + 1) is some(below) {
+      start = (offset + patch.position) * sample_bytes
+      for at in start..start + samples.size by cache_line_bytes { below.prefetch(at) }
+    }
+
+    row.paste(patch.left, samples)
+    prove every x: Int {
+      if patch.covers(x, y) {
+        row.pixel(x) is some(value) and is_held(windows, offset, patch, x, y, value)
+      }
+    } by {
+      prove row.pixel(x) == samples.le16(2 * (x - patch.left))
+      prove window.rows[wanted - window.first].sample(
+        patch.strip,
+        wanted,
+        offset,
+        patch.position + x - patch.left,
+      ) == row.pixel(x)
+    }
+  }
+}
+
+// How the stages fit together: what `draw_row` takes from a faithful patch and from a row that was
+// read is in the strip's file, at the address of the sample that belongs at that pixel.
+pub proof fn pixels_are_measured(
+  described: Manifest,
+  mosaic: Mosaic,
+  request: Request,
+  file: [u8],
+  index: Int,
+  patch: Patch,
+  held: HeldRow,
+  x: Int,
+  y: Int,
+  value: u16,
+) {
+  require mosaic.has_strips_of(described), identical(request.calibration, mosaic.calibration)
+  require request.positions == Span { from: 0, to: request.format.positions }
+  require 0 <= index < request.bands.size, patch.is_faithful(mosaic, request.bands[index])
+  require patch.covers(x, y), held.is_from(file, described, request)
+  require held.sample(
+    patch.strip,
+    patch.row + y - patch.top,
+    index * request.format.positions,
+    patch.position + x - patch.left,
+  ) == value
+  claim any sample: Source {
+    mosaic.shows(sample, x, y, request.bands[index])
+      and sample.strip == held.strip
+      and file.le16(request.format.address(sample.line, sample.position, sample.band)) == value
   }
 }
 
@@ -179,6 +314,9 @@ pub fn write_all(
   memory: Int,
   folder: Results,
 ) {
+  proved require mosaic.has_strips_of(scan.manifest)
+  proved require identical(mosaic.calibration, scan.calibration)
+
   // The pictures crop nothing.
   proved require every sample: Source, x: Int, y: Int, band: Int {
     if mosaic.measured(sample, x, y, band) { 0 <= x < shape.width and 0 <= y < shape.height }

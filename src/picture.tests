@@ -1,7 +1,9 @@
 import file_trees
 import io
 import random
+import sim
 import system { FakeDisk }
+import tasks
 import unix { FakeProcess }
 import ./decoding
 import ./fixtures { speckle }
@@ -134,4 +136,22 @@ test "so do those of a bip line that's read in several blocks" {
   // A block has 16 of these positions. The memory only has room for one slab, so lines are reused.
   scene = wide_mosaic(edit rng, positions: 43, bands: 3200, lines: 4)
   check_pictures(scene, :bip, [0, 5, 6, 7, 8, 9, 10, 11, 12, 3199], slab_rows: 1, memory: 8000)
+}
+
+test "a reused row never gives out what's left of an earlier one" {
+  var rng = random.new(1), held: List<HeldRow> = [HeldRow.new()]
+  scene = wide_mosaic(edit rng, positions: 9, bands: 2, lines: 2)
+  saved = saved_scan(scene, :bip)
+  (whole, middle) = (Span { from: 0, to: 9 }, Span { from: 2, to: 7 })
+  format = saved.manifest.line_format()
+  plan = Plan.of(Request { format, calibration: scene.calibration, bands: [0], positions: whole })
+  saved.read_rows(0, plan, 0, whole, edit held)
+  saved.read_rows(0, plan, 1, middle, edit held)
+  expect held[0].samples(0, 1, 0, middle).size == 10
+
+  (strip, row, from, to) = each((1, 1, 2, 7), (0, 0, 2, 7), (0, 1, 1, 7), (0, 1, 2, 8))
+  sim.allow_panics(1)
+  expect tasks.isolated(
+    () => held[0].samples(strip, row, 0, Span { from, to }).size
+  ) fails tasks.StopReport { .. }
 }

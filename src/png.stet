@@ -28,6 +28,18 @@ pub type Row {
   edges: List<Int> = [],  // Where each measured stretch starts, and then where it ends.
   differences: List<u8>,
 }
+  claim @edges.size % 2 == 0 and every j in 0..@edges.size {
+    0 <= @edges[j] and every i in 0..j { @edges[i] < @edges[j] }
+  }
+
+// The value at x, or none if it's missing.
+pub spec fn Row.pixel(self, x: Int) -> u16? {
+  if is_between(@edges, x) { @grays.le16(2 * x + 2) } else { none }
+}
+
+spec fn is_between(edges: [Int], x: Int) -> Bool {
+  any k in 0..edges.size - 1 { k % 2 == 0 and edges[k] <= x < edges[k + 1] }
+}
 
 fn Row.new(width: Count) -> Row {
   Row {
@@ -40,7 +52,14 @@ fn Row.end(self) -> Int { @edges.last() else 0 }
 
 // Sets the pixels from x on to little-endian samples.
 pub inline fn Row.paste(edit self, x: Int, samples: [u8]) {
-  require x >= @end(), not samples.is_empty()
+  require x >= @end(), not samples.is_empty(), samples.size % sample_bytes == 0
+  claim every at: Int {
+    if x <= at < x + samples.size / 2 {
+      (old self).pixel(at) is none and @pixel(at) == samples.le16(2 * (at - x))
+    } else {
+      @pixel(at) == (old self).pixel(at)
+    }
+  }
 
   start = (x + 1) * sample_bytes
   if @edges.last() == x {
@@ -52,6 +71,23 @@ pub inline fn Row.paste(edit self, x: Int, samples: [u8]) {
 
   vectors.paste(samples, edit @grays, start)
   @edges.push(x + samples.size / sample_bytes)
+  prove every at: Int {
+    if is_between(old @edges, at) { 0 <= at < (old self).end() }
+  }
+
+  prove every at: Int {
+    if x <= at < x + samples.size / 2 { is_between(@edges, at) }
+  } by {
+    prove @edges[@edges.size - 2] <= at < @edges[@edges.size - 1]
+  }
+
+  prove every at: Int {
+    if is_between(old @edges, at) { is_between(@edges, at) }
+  }
+
+  prove every at: Int {
+    if is_between(@edges, at) { is_between(old @edges, at) or x <= at < x + samples.size / 2 }
+  }
 }
 
 // Has row y drawn in place of the one before, and works out its differences.

@@ -3,7 +3,7 @@ import cores
 import io
 import system
 import ./calibration { Calibration }
-import ./lines { Plan, Span }
+import ./lines { Plan, Request, Span }
 import ./manifest { Manifest, sample_bytes }
 import ./mosaic { Source, Strip }
 import ./planes { Plane }
@@ -128,6 +128,47 @@ pub fn Scan.read_planes(self, areas: [Area], bands: [Int]) -> List<List<Plane>> 
   whole
 }
 
+// A row of a strip, as `Plan.read` gives it. Its buffer is reused, so the samples outside
+// `positions` are left over from other rows. Only `samples` gives any out, and it refuses those.
+pub type HeldRow {
+  pub readonly strip: Int = 0,
+  pub readonly row: Int = 0,
+  pub readonly positions: Span = Span { from: 0, to: 0 },
+  bytes: List<u8> = [],
+}
+
+pub fn HeldRow.new() -> HeldRow { HeldRow {} }
+
+// What was read for a position of a strip's row, in the band whose samples start at `offset`.
+pub spec fn HeldRow.sample(self, strip: Int, row: Int, offset: Int, position: Int) -> u16? {
+  if (strip, row) == (@strip, @row) and @positions.has(position) {
+    @bytes.le16(2 * (offset + position))
+  } else {
+    none
+  }
+}
+
+pub inline fn HeldRow.samples(self, strip: Int, row: Int, offset: Int, positions: Span) -> [u8] {
+  require strip == @strip, row == @row
+  require @positions.from <= positions.from, positions.to <= @positions.to
+  claim result.size == 2 * (positions.to - positions.from)
+  claim every position in positions.from..positions.to {
+    @sample(strip, row, offset, position) is some(value)
+      and result.le16(2 * (position - positions.from)) == value
+  }
+
+  @bytes[(offset + positions.from) * sample_bytes..(offset + positions.to) * sample_bytes]
+}
+
+pub inline fn HeldRow.prefetch(self, at: Int) { @bytes.prefetch(at) }
+
+// Whether it has what a strip's file does, at the positions that were read.
+pub spec fn HeldRow.is_from(self, file: [u8], manifest: Manifest, request: Request) -> Bool {
+  entry = manifest.strips.get(@strip) else return false
+  is_down = if manifest.first_sweep is :down { @strip % 2 == 0 } else { @strip % 2 == 1 }
+  request.is_met(@bytes, file, if is_down { @row } else { entry.lines - 1 - @row }, @positions)
+}
+
 // Fills each of `rows` as `plan` reads it, starting `first` rows below the strip's top.
 pub fn Scan.read_rows(
   self,
@@ -135,19 +176,38 @@ pub fn Scan.read_rows(
   plan: Plan,
   first: Int,
   positions: Span,
-  edit rows: [List<u8>],
+  edit rows: [HeldRow],
 ) {
+  claim if succeeds {
+    every index, held in rows {
+      held.strip == strip and held.row == first + index and held.positions == positions
+    }
+  }
+
+  claim every contents: List<u8> {
+    if succeeds and lines.was_read_from(contents) {
+      every held in rows { held.is_from(contents, @manifest, plan.request) }
+    }
+  }
+
   file = @open_strip(strip)
   var scratch = plan.new_scratch()
-  for index, edit row in rows {
-    line = @nominal_strip(strip).flip(first + index)
-    row.grow_to(plan.line_bytes(), 0)
+  for index, edit held in rows {
+    invariant every contents: List<u8> {
+      if lines.was_read_from(contents) {
+        every k in 0..index { rows[k].is_from(contents, @manifest, plan.request) }
+      }
+    }
+
+    held.positions = Span { from: 0, to: 0 }  // In case the read fails.
+    held.bytes.grow_to(plan.line_bytes(), 0)
     plan.read(
-      line,
+      @nominal_strip(strip).flip(first + index),
       positions,
       edit scratch,
-      edit row,
+      edit held.bytes,
       (at, edit buffer) => fill_from(file, at, edit buffer),
     )
+    (held.strip, held.row, held.positions) = (strip, first + index, positions)
   }
 }
