@@ -3,6 +3,8 @@
 //
 // The disk is what limits a run's speed, so the rows are compressed, losslessly. Each byte is
 // stored as its difference from the pixel on its left, which for the alpha is 0 except at an edge.
+part proofs/png
+
 import crc
 import ./adler { Checksum }
 import ./deflate { Block }
@@ -31,14 +33,34 @@ pub type Row {
   claim @edges.size % 2 == 0 and every j in 0..@edges.size {
     0 <= @edges[j] and every i in 0..j { @edges[i] < @edges[j] }
   }
+  claim @grays.size == @differences.size + 2 and @differences.size % 2 == 0
+  claim 2 * (@edges.last() else 0) <= @differences.size
+  claim is_blank_between(@grays, @edges, @edges.last() else 0)
 
 // The value at x, or none if it's missing.
 pub spec fn Row.pixel(self, x: Int) -> u16? {
   if is_between(@edges, x) { @grays.le16(2 * x + 2) } else { none }
 }
 
-spec fn is_between(edges: [Int], x: Int) -> Bool {
-  any k in 0..edges.size - 1 { k % 2 == 0 and edges[k] <= x < edges[k + 1] }
+// One of the four bytes that a PNG has for a pixel: the gray's two, highest first, and the alpha's.
+spec fn Row.stored_byte(self, x: Int, k: Int) -> u8 {
+  value = @pixel(x) else return 0
+  if k == 0 { u8(value / 256) } else if k == 1 { u8(value % 256) } else { 255 }
+}
+
+// Whether a PNG reader gets this row from `line`, by adding to each byte the one on its left.
+spec fn Row.is_decoded_from(self, line: [u8]) -> Bool {
+  line.size == 1 + 2 * @differences.size
+    and line[0] == 1
+    and @has_pixels(line, 1, @differences.size / 2)
+}
+
+// Whether the bytes from `start` on give the first `count` pixels.
+spec fn Row.has_pixels(self, bytes: [u8], start: Int, count: Int) -> Bool {
+  every i in 0..4 * count {
+    bytes.get(start + i) is some(byte)
+      and byte +% @stored_byte(i / 4 - 1, i % 4) == @stored_byte(i / 4, i % 4)
+  }
 }
 
 fn Row.new(width: Count) -> Row {
@@ -92,30 +114,64 @@ pub inline fn Row.paste(edit self, x: Int, samples: [u8]) {
 
 // Has row y drawn in place of the one before, and works out its differences.
 fn Row.redraw(edit self, y: Int, draw: fn(Int, edit Row)) {
-  @edges.clear()
+  claim @is_finished()
+
+  @clear()
   draw(y, edit self)
+  @finish()
+}
+
+inline fn Row.clear(edit self) {
+  claim every x: Int { @pixel(x) is none }
+
+  @edges.clear()
+}
+
+inline fn Row.finish(edit self) {
+  claim @is_finished() and every x: Int { @pixel(x) == (old self).pixel(x) }
+
   @grays[(@end() + 1) * sample_bytes..].fill(0)
   vectors.subtract_left(@grays, edit @differences)
 }
 
 // Puts the row in `block`, and adds the same bytes to `total`.
 fn Row.encode(self, edit block: Block, edit total: Checksum) {
+  proved require @is_finished()
+  claim (old block.bytes).is_prefix_of(block.bytes)
+    and @is_decoded_from(block.bytes[old block.bytes.size..])
+
+  spec head = block.bytes + [left_filter]
   block.put_byte(left_filter)
   total.append(Checksum { size: 1, sum: left_filter, weighted: left_filter })
 
   var checksum = adler.of_grays(@differences), done = 0
+  spec var passed = 0
   for index, x in @edges {
+    invariant passed == index and done == if index == 0 { 0 } else { 2 * @edges[index - 1] + 2 }
+    invariant done <= @differences.size and @is_encoded_up_to(block.bytes, head, done / 2)
+
     at = x * sample_bytes
     if at == @differences.size { break }
 
     // Each byte of the alpha goes from 0 to 255, or wraps back to 0.
     step: u8 = if index % 2 == 0 { 255 } else { 1 }
+    proof stretch_is_encoded(self, block.bytes, head, index, done / 2, x)
     block.put_grays(@differences[done..at])
-    for byte in [@differences[at + 1], @differences[at], step, step] { block.put_byte(byte) }
+    proof edge_is_encoded(self, block.bytes, head, index, step)
+    spec before = block.bytes
+    pixel = [@differences[at + 1], @differences[at], step, step]
+    for k, byte in pixel {
+      invariant block.bytes == before + pixel[..k]
+
+      block.put_byte(byte)
+    }
+
     for k in 2..pixel_bytes { checksum.set_byte(x * pixel_bytes + k, step) }
     done = at + sample_bytes
+    spec passed += 1
   }
 
+  proof stretch_is_encoded(self, block.bytes, head, passed, done / 2, @differences.size / 2)
   block.put_grays(@differences[done..])
   total.append(checksum)
 }
