@@ -66,6 +66,8 @@ simd fn of_piece(grays: [u8]) -> Checksum {
   while at + 2 * lanes <= grays.size {
     invariant at % (2 * lanes) == 0 and at <= grays.size
     invariant every k in 0..lanes { indexes[k] == at / 2 + k }
+
+    // The lanes hold the sums so far between them, and none is near its limit.
     invariant have_totals(lows, highs, moments, grays, at / 2)
 
     spec (lows_were, highs_were, moments_were) = (lows, highs, moments)
@@ -79,11 +81,6 @@ simd fn of_piece(grays: [u8]) -> Checksum {
 
     prove every k in 0..lanes {
       loaded[k] & 0xff == grays[at + 2 * k] and loaded[k] >> 8 == grays[at + 2 * k + 1]
-    }
-
-    prove every k in 0..lanes {
-      lows[k] == lows_were[k] + grays[at + 2 * k]
-        and highs[k] == highs_were[k] + grays[at + 2 * k + 1]
     }
 
     prove every k in 0..lanes {

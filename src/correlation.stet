@@ -32,10 +32,7 @@ simd fn sum_and_squares(values: [u16]) -> (Int, Int) {
   claim result.0 == values.sum() and result.1 == values.sum(value => Int(value) * value)
 
   var sum: u64 = 0, squares: u64 = 0
-  for i, value in values {
-    invariant sum == values[..i].sum() and sum <= i << 16
-    invariant squares == values[..i].sum(each => Int(each) * each) and squares <= i << 32
-
+  for value in values {
     sum = sum +% u64(value)
     squares = squares +% u64(u32(value) * u32(value))
   }

@@ -101,12 +101,9 @@ pub fn Block.finish(take self) -> List<u8> {
 
   var bits = take @bits
   bits.put_symbol(@code.end_of_block)
-  spec whole = bits.written()
   bits.put(0, 3)
   bits.put(0, (8 - bits.cursor.count) % 8)
-  prove bits.written().size % 8 == 0
   bits.put(0xffff_0000, 32)
-  prove bits.cursor.count == 0 and whole.is_prefix_of(bits.written())
   spec all = bits.written()
   size = bits.cursor.at
   var out = take bits.out
@@ -127,7 +124,6 @@ pub proof fn coding_is_lossless(code: Code, one: [u8], other: [u8], bits: [Bool]
   (first, second) = (first_entry(code, one), first_entry(code, other))
   only_one_matches(first, second, bits)
   if one.size > 0 and other.size > 0 {
-    prove one[0] == other[0]
     coding_is_lossless(code, one[1..], other[1..], bits[code_of(first).size..])
   }
 }

@@ -49,7 +49,6 @@ pub fn Span.divided(self, count: Int) -> List<Span> {
     }
   }
 
-  prove if parts > 0 { found[parts - 1].to == @to }
   found
 }
 
@@ -112,10 +111,8 @@ fn stretches(calibration: Calibration, positions: Span) -> List<Span> {
 
   var found = List<Span>(), from = positions.from
   for last in positions.from..positions.to {
-    invariant positions.from <= from <= last
     invariant from == last
       or (last < positions.to and is_even(calibration, positions, Span { from, to: last + 1 }))
-    invariant every span in found { is_even(calibration, positions, span) }
     invariant every position in positions.from..from {
       any span in found { span.from <= position < span.to }
     }
@@ -143,7 +140,6 @@ fn wanted_moves(request: Request) -> List<Move> {
   var moves = List<Move>()
   spans = stretches(request.calibration, positions)
   for done, stretch in spans {
-    invariant every move in moves { move.is_right(request) }
     invariant every i in 0..request.bands.size {
       every k in 0..done { request.has_span(moves, i, spans[k]) }
     }
@@ -183,7 +179,6 @@ fn plan_shifts(request: Request) -> Method {
 
   var moves = wanted_moves(request)
   moves.sort_by_int(move => move.from)
-  prove every move in moves { move.is_right(request) }
   prove every index in 0..request.bands.size {
     request.is_covered(moves, index, 0, request.stride())
   }
@@ -204,7 +199,6 @@ fn plan_shifts(request: Request) -> Method {
         and piece.size >= 0
     }
 
-    spec earlier = reads
     if reads.is_empty() or move.from - end > max_skipped_bytes {
       reads.push(Move { from: move.from, to: filled, size: 0 })
     }
@@ -213,12 +207,6 @@ fn plan_shifts(request: Request) -> Method {
     piece.size = max(piece.size, move.from + move.size - piece.from)
     (end, filled) = (piece.from + piece.size, piece.to + piece.size)
     copies.push(Stretch { move, staged: piece.to + move.from - piece.from })
-    prove copies[done].is_in(reads[reads.size - 1])
-    prove every k in 0..earlier.size {
-      every stretch in copies {
-        if stretch.is_in(earlier[k]) { stretch.is_in(reads[k]) }
-      }
-    }
   }
 
   prove copies.map(stretch => stretch.move) == moves
@@ -306,9 +294,6 @@ pub fn Plan.read<E>(
         proof_only(reads),
         proof_only(start),
       )
-      prove every file: List<u8> {
-        if was_read_from(file) { @request.has_part(rows, file, start, from, to) }
-      }
     }
     :transposed(block, starts) => {
       spectrum = format.bands * sample_bytes
@@ -368,18 +353,7 @@ fn copy_stretches(
     }
   }
 
-  for done, stretch in copies {
-    invariant rows.size == old rows.size
-    invariant every k in 0..done { 0 <= copies[k].move.to <= rows.size - copies[k].move.size }
-    invariant every at in 0..rows.size {
-      if any k in 0..done { copies[k].move.covers(at) } {
-        any k in 0..done {
-          copies[k].move.covers(at)
-            and scratch.get(copies[k].staged + at - copies[k].move.to) == rows[at]
-        }
-      }
-    }
-
+  for stretch in copies {
     vectors.paste(
       scratch[stretch.staged..stretch.staged + stretch.move.size],
       edit rows,
@@ -417,9 +391,6 @@ fn transpose(spectra: [u8], starts: [Int], bands: [Int], edit rows: [u8], stride
 
   var index = 0
   while index < bands.size {
-    invariant 0 <= index <= bands.size and has_rows(rows, stride, spectra, starts, bands, index)
-    invariant keeps_other_columns(rows, old rows, stride, 2 * starts.size)
-
     spec was = rows
     from = spectra[bands[index] * sample_bytes..]
     if starts.size >= tile and starts_with_tile(bands[index..]) {
@@ -428,7 +399,6 @@ fn transpose(spectra: [u8], starts: [Int], bands: [Int], edit rows: [u8], stride
       index += tile
     } else {
       vectors.gather(from, starts, edit rows[index * stride..])
-      proof more_rows(rows, was, stride, spectra, starts, bands, index, 1)
       index += 1
     }
   }

@@ -175,8 +175,6 @@ inline fn joined(found: [u16], at: Size) -> ([u64; lanes], [u64; lanes]) {
     pair_sizes = u64(sizes[2 * k]) | (u64(sizes[2 * k + 1]) << 32)
     bits[k] = (pair & 0xffff_ffff) | ((pair >> 32) <<% Int(pair_sizes & 63))
     counts[k] = (pair_sizes & 63) + (pair_sizes >> 32)
-    proof halves_are_pixels(pixels[2 * k], pixels[2 * k + 1], pair)
-    proof halves_are_pixels(sizes[2 * k], sizes[2 * k + 1], pair_sizes)
   }
 
   (bits, counts)
@@ -187,8 +185,6 @@ inline fn running_sums(start: u64, counts: [u64; lanes]) -> [u64; lanes] {
   proved require start < 1 << 62, every count in counts { count < 64 }
   claim every k in 0..lanes {
     result[k] == counts[k] + if k == 0 { start } else { result[k - 1] }
-  } by {
-    cases k
   }
 
   zeros = [u64(0); lanes]
@@ -243,7 +239,6 @@ simd fn pack(
     for k in 0..lanes { last_bits[k] = bits[k] >> Int((counts[k] -% 8) & 63) }
     prove every k in 0..lanes { last_bits[k] == tail_before(found, start, at + k + 1) }
     before = slid<1>(tails, last_bits)
-    prove every k in 0..lanes { before[k] == tail_before(found, start, at + k) }
     for k in 0..lanes { tails[k] = last_bits[k] }
 
     var shifted = [u64(0); lanes], starts = [u64(0); lanes]
@@ -254,7 +249,6 @@ simd fn pack(
       }
 
       starts[k] = ends[k] -% counts[k]
-      prove starts[k] == word_start(found, start, at + k)
       shifted[k] = (((bits[k] <<% 8) | before[k]) >> Int(8 - (starts[k] & 7)))
     }
 
@@ -318,18 +312,15 @@ pub fn Packer.put_grays(
 
     piece = grays[from..min(from + 4 * piece_words, whole)]
     look_up(entries, piece, edit @found)
-    prove @found[..piece.size] == found[from..from + piece.size]
     cursor = pack(@found[..piece.size], cursor, edit @words, edit @places, edit out)
     proof pieces_join(found, from / 2, @found[..piece.size], piece.size / 2)
   }
 
   for pixel in whole / 2..grays.size / 2 {
-    invariant cursor.is_clean() and cursor.at <= out.size
     invariant cursor.written(out) == start.written(old out) + pixel_codes(found, pixel)
 
     (low, high) = (entries[grays[2 * pixel]], entries[grays[2 * pixel + 1]])
     proof with_two_zeros(low)
-    proof entry_fits(high)
     cursor.put(high >> 4, high & 15, edit out)
     cursor.put(low >> 4, (low & 15) + 2, edit out)
   }

@@ -63,11 +63,6 @@ pub fn of_runs(shown: [Run], mosaic: Mosaic, band: ProofOnly<Int>) -> List<Patch
   // The indexes of the patches that reach the previous column and this one, from the top down.
   var previous = List<Int>(), current = List<Int>()
   for at, run in shown {
-    invariant every patch in patches { patch.is_faithful(mosaic, band) }
-    invariant every done in shown[..at] {
-      any patch in patches { patch.spans(done) }
-    }
-
     if at > 0 and shown[at - 1].x != run.x {
       swap(edit previous, edit current)
       current.clear()
@@ -77,16 +72,7 @@ pub fn of_runs(shown: [Run], mosaic: Mosaic, band: ProofOnly<Int>) -> List<Patch
     proof column_is_faithful(mosaic, band, run, patch)
     beside = previous.get(previous.partition_point(index => patches[index].top < run.top))
     if beside is some(index) and patches[index].next_column() == patch {
-      spec before = patches
       patches[index].width += 1
-      proof wider_is_faithful(mosaic, band, before[index], patch, patches[index])
-      prove patches[index].spans(run)
-      prove every i in 0..before.size {
-        every done in shown {
-          if before[i].spans(done) { patches[i].spans(done) }
-        }
-      }
-
       current.push(index)
     } else {
       current.push(patches.size)
@@ -114,12 +100,4 @@ proof fn column_is_faithful(mosaic: Mosaic, band: Int, run: Run, patch: Patch) {
     prove mosaic.shows(sample, x, y, band)
     prove patch.names(mosaic.strips, sample, x, y)
   }
-}
-
-proof fn wider_is_faithful(mosaic: Mosaic, band: Int, patch: Patch, next: Patch, wider: Patch) {
-  require patch.is_faithful(mosaic, band), next.is_faithful(mosaic, band)
-  require patch.next_column() == next,
-    wider == Patch { ..patch, width: wider.width },
-    wider.width == patch.width + 1
-  claim wider.is_faithful(mosaic, band)
 }

@@ -187,10 +187,6 @@ fn draw_row(visible: [Patch], windows: [Window], offset: Int, y: Int, edit row: 
       }
     }
 
-    invariant every x: Int {
-      row.pixel(x) == (old row).pixel(x) or any other in visible { other.covers(x, y) }
-    }
-
     if not (patch.top <= y < patch.bottom) { continue }
     window = windows[patch.strip]
     wanted = patch.row + y - patch.top
@@ -203,19 +199,6 @@ fn draw_row(visible: [Patch], windows: [Window], offset: Int, y: Int, edit row: 
     }
 
     row.paste(patch.left, samples)
-    prove every x: Int {
-      if patch.covers(x, y) {
-        row.pixel(x) is some(value) and is_held(windows, offset, patch, x, y, value)
-      }
-    } by {
-      prove row.pixel(x) == samples.le16(2 * (x - patch.left))
-      prove window.rows[wanted - window.first].sample(
-        patch.strip,
-        wanted,
-        offset,
-        patch.position + x - patch.left,
-      ) == row.pixel(x)
-    }
   }
 }
 

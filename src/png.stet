@@ -93,23 +93,6 @@ pub inline fn Row.paste(edit self, x: Int, samples: [u8]) {
 
   vectors.paste(samples, edit @grays, start)
   @edges.push(x + samples.size / sample_bytes)
-  prove every at: Int {
-    if is_between(old @edges, at) { 0 <= at < (old self).end() }
-  }
-
-  prove every at: Int {
-    if x <= at < x + samples.size / 2 { is_between(@edges, at) }
-  } by {
-    prove @edges[@edges.size - 2] <= at < @edges[@edges.size - 1]
-  }
-
-  prove every at: Int {
-    if is_between(old @edges, at) { is_between(@edges, at) }
-  }
-
-  prove every at: Int {
-    if is_between(@edges, at) { is_between(old @edges, at) or x <= at < x + samples.size / 2 }
-  }
 }
 
 // Has row y drawn in place of the one before, and works out its differences.
@@ -148,6 +131,8 @@ fn Row.encode(self, edit block: Block, edit total: Checksum) {
   spec var passed = 0
   for index, x in @edges {
     invariant passed == index and done == if index == 0 { 0 } else { 2 * @edges[index - 1] + 2 }
+
+    // A reader would get the pixels up to the last edge from what has been put.
     invariant done <= @differences.size and @is_encoded_up_to(block.bytes, head, done / 2)
 
     at = x * sample_bytes

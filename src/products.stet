@@ -31,8 +31,6 @@ simd fn split(values: [u16], edit high: [i16], edit low: [i16]) -> Int {
 
   var sum: u32 = 0
   for i, value in values {
-    invariant sum == value_total(values, i) and sum <= 65_535 * i
-
     high[i] = i16(value >> 8)
     low[i] = i16(value & 0xff)
     sum = sum +% u32(value)
@@ -62,7 +60,6 @@ inline fn add_pairs(edit sums: [i32; lanes], first: [i16; step], second: [i16; s
 
   claim every k in 0..lanes { (Int(sums[k]) - (old sums)[k]).abs() <= max_pair }
 
-  prove every k in 0..step { -255 * center <= Int(first[k]) * second[k] <= 255 * center }
   for k in 0..lanes {
     sums[k] = sums[k]
       +% (i32(first[2 * k]) * i32(second[2 * k]) +% i32(first[2 * k + 1]) * i32(second[2 * k + 1]))
@@ -81,8 +78,11 @@ simd fn multiply(high: [i16], low: [i16], window: [i16]) -> [Int; shifts_at_once
   var at: Size = 0
   while at + step <= high.size {
     invariant at % step == 0 and at <= high.size
-    invariant every s in 0..shifts_at_once { adds_up(high_sums[s], high, window, s, at) }
-    invariant every s in 0..shifts_at_once { adds_up(low_sums[s], low, window, s, at) }
+
+    // The lanes hold the products so far between them, and none is near its limit.
+    invariant every s in 0..shifts_at_once {
+      adds_up(high_sums[s], high, window, s, at) and adds_up(low_sums[s], low, window, s, at)
+    }
 
     var highs = [i16(0); step], lows = [i16(0); step]
     for k in 0..step { highs[k] = high[at + k] }
@@ -99,7 +99,6 @@ simd fn multiply(high: [i16], low: [i16], window: [i16]) -> [Int; shifts_at_once
       var others = [i16(0); step]
       for k in 0..step { others[k] = window[at + shift + k] }
       spec (high_was, low_was) = (high_sums[shift], low_sums[shift])
-      prove adds_up(high_was, high, window, shift, at) and adds_up(low_was, low, window, shift, at)
       add_pairs(edit high_sums[shift], highs, others)
       add_pairs(edit low_sums[shift], lows, others)
       proof one_step(high_was, high_sums[shift], highs, others, high, window, shift, at)
@@ -149,11 +148,6 @@ pub fn Split.of(column: [u16]) -> Split {
 
   var pieces = List<Piece>()
   for start in 0..column.size by max_piece {
-    invariant start == pieces.size * max_piece
-    invariant every index, piece in pieces {
-      piece.start == index * max_piece and piece.is_of(column)
-    }
-
     values = column[start..min(start + max_piece, column.size)]
     size = values.size.round_up(step)
     var high = List.filled(size, i16(0)), low = List.filled(size, i16(0))
@@ -173,7 +167,6 @@ pub fn Split.times(self, moving: [u16], first_shift: Int, count: Size) -> List<I
 
   var sums = List.filled(count.round_up(shifts_at_once), 0)
   for index, piece in @pieces {
-    invariant sums.size >= count and sums.size % shifts_at_once == 0
     invariant every j, sum in sums {
       sum == product(@column, moving, first_shift + j, index * max_piece)
     }
@@ -182,30 +175,11 @@ pub fn Split.times(self, moving: [u16], first_shift: Int, count: Size) -> List<I
     var window = List.filled(piece.high.size + sums.size, i16(-center))
     top = piece.start + first_shift
     (from, to) = (max(top, 0), min(top + window.size, moving.size))
-    if from >= to {
-      prove every j in 0..sums.size {
-        product(@column, moving, first_shift + j, piece.start + max_piece)
-          == product(@column, moving, first_shift + j, piece.start)
-      } by {
-        adds_nothing(@column, moving, first_shift + j, piece.start, piece.start + piece.high.size)
-        adds_nothing(
-          @column,
-          moving,
-          first_shift + j,
-          piece.start + piece.high.size,
-          piece.start + max_piece,
-        )
-      }
-
-      continue
-    }
+    if from >= to { continue }
 
     copy_centered(moving[from..to], edit window[from - top..])
-    prove is_window(window, moving, top)
 
-    spec size = sums.size
     for shift in 0..sums.size by shifts_at_once {
-      invariant sums.size == size
       invariant every j, sum in sums {
         sum == product(
           @column,
@@ -216,7 +190,6 @@ pub fn Split.times(self, moving: [u16], first_shift: Int, count: Size) -> List<I
       }
 
       for k, total in multiply(piece.high, piece.low, window[shift..]) {
-        invariant sums.size == size
         invariant every j, sum in sums {
           sum == product(
             @column,
@@ -230,12 +203,6 @@ pub fn Split.times(self, moving: [u16], first_shift: Int, count: Size) -> List<I
         sums[shift + k] += total + center * piece.sum
       }
     }
-  }
-
-  prove every j, sum in sums {
-    sum == product(@column, moving, first_shift + j, @column.size)
-  } by {
-    adds_nothing(@column, moving, first_shift + j, @column.size, @pieces.size * max_piece)
   }
 
   sums.truncate(count)

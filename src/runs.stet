@@ -67,10 +67,6 @@ proof fn holds_between_edges(mosaic: Mosaic, band: Int, run: Run) {
   }
 
   prove every sample: Source, y: Int {
-    if run.names(sample, y) { mosaic.measured(sample, run.x, y, band) }
-  }
-
-  prove every sample: Source, y: Int {
     if run.top <= y < run.bottom and mosaic.shows(sample, run.x, y, band) { run.names(sample, y) }
   } by {
     prove run.names(Source { ..run.first, line: run.first.line + (y - run.top) * run.line_step }, y)
@@ -105,10 +101,6 @@ pub fn in_column(mosaic: Mosaic, x: Int, band: Int, height: Int) -> List<Run> {
 
   var runs = List<Run>(), top = 0
   while top < height {
-    invariant every run in runs {
-      run.x == x and run.bottom <= top and run.is_faithful(mosaic, band)
-    }
-
     bottom = next_edge(mosaic, x, top, band, height)
     if mosaic.source(x, top, band) is some(first) {
       line_step = if mosaic.strips[first.strip].sweep is :down { 1 } else { -1 }
@@ -139,7 +131,6 @@ pub fn in_picture(mosaic: Mosaic, band: Int) -> List<Run> {
   bounds = mosaic.bounds()
   var runs = List<Run>()
   for column in 0..bounds.right {
-    invariant every run in runs { run.x < column }
     invariant every sample: Source, x: Int, y: Int {
       if 0 <= x < column and y >= 0 and mosaic.measured(sample, x, y, band) {
         any run in runs { run.x == x and run.top <= y < run.bottom }

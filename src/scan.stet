@@ -193,12 +193,6 @@ pub fn Scan.read_rows(
   file = @open_strip(strip)
   var scratch = plan.new_scratch()
   for index, edit held in rows {
-    invariant every contents: List<u8> {
-      if lines.was_read_from(contents) {
-        every k in 0..index { rows[k].is_from(contents, @manifest, plan.request) }
-      }
-    }
-
     held.positions = Span { from: 0, to: 0 }  // In case the read fails.
     held.bytes.grow_to(plan.line_bytes(), 0)
     plan.read(

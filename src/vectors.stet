@@ -67,9 +67,6 @@ pub simd fn transpose_spectra(spectra: [u8], starts: [Int], edit rows: [u8], str
   claim differ_only_in(rows, old rows, stride, tile, 2 * starts.size)
 
   for next in 0..starts.size by tile {
-    invariant is_transposed(rows, stride, tile, spectra, starts[..min(next, starts.size)])
-    invariant differ_only_in(rows, old rows, stride, tile, 2 * starts.size)
-
     first = min(next, starts.size - tile)  // The last tile may overlap the one before it.
     var loaded = [[u16(0); tile]; tile], turned = [[u16(0); tile]; tile]
     for r in 0..tile {
@@ -88,11 +85,9 @@ pub simd fn transpose_spectra(spectra: [u8], starts: [Int], edit rows: [u8], str
     for r in 0..tile {
       invariant is_transposed(rows, stride, r, spectra, starts[..first + tile])
       invariant is_transposed(rows, stride, tile, spectra, starts[..first])
-      invariant differ_only_in(rows, old rows, stride, tile, 2 * starts.size)
 
       spec was = rows
       for k in 0..tile {
-        invariant rows.size == was.size
         invariant every at in 0..rows.size {
           c = at - r * stride
           if 2 * first <= c < 2 * first + 2 * k {
@@ -103,10 +98,6 @@ pub simd fn transpose_spectra(spectra: [u8], starts: [Int], edit rows: [u8], str
         }
 
         rows.store_le16(r * stride + 2 * first + 2 * k, turned[r][k])
-      }
-
-      prove every other in 0..tile {
-        other == r or other * stride + stride <= r * stride or r * stride + stride <= other * stride
       }
     }
   }

@@ -59,8 +59,6 @@ proof fn one_step(
   prove every k in 0..=lanes / 2 {
     moments[..k].sum() - moments_were[..k].sum()
       == moment_total(grays, done + 2 * k) - moment_total(grays, done)
-  } by {
-    unfold moment_total(grays, done + 2 * k) 2
   }
 }
 

@@ -12,8 +12,6 @@ proof fn pixels_are_bytes(code: Code, grays: [u8], pixels: Int) {
     (low, high) = (grays[2 * pixels - 2], grays[2 * pixels - 1])
     prove code_of(code.bytes[0]) == [false]
     prove spread(grays)[..4 * pixels] == spread(grays)[..4 * pixels - 4] + [high, low, 0, 0]
-    prove encoded(code, [high, low, 0, 0])
-      == code_of(code.bytes[high]) + code_of(code.bytes[low]) + [false, false]
   }
 }
 

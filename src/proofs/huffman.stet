@@ -16,8 +16,6 @@ proof fn later_codes_are_distinct(earlier: Entry, next: u16, length: Int, entry:
 
   // Two codes that start alike have the same first bits, highest first.
   own = Int(earlier & 15)
-  first = (earlier >> 4).reverse_bits() >> (16 - own)
-  prove first < next >> (length - own) by bits
   prove (entry >> 4).reverse_bits() >> (16 - own) == next >> (length - own) by bits
   prove (entry & 15) == length by bits
   first_bits_differ(earlier, entry, own)

@@ -47,13 +47,7 @@ proof fn bytes_make_samples(request: Request, rows: [u8], file: [u8], line: Int,
     raw_band = band + request.calibration.positions[position].band_shift
     c = 2 * (position - first)
     at = request.format.address(0, position, raw_band)
-    whole = request.format.address(line, position, raw_band)
-    place = 2 * (index * (request.positions.to - first) + position - first)
-    prove whole == 2 * line * request.format.positions * request.format.bands + at
-    prove place == index * request.stride() + c
     prove request.origin(index, c) == at and request.origin(index, c + 1) == at + 1
-    prove rows.get(place) is some(byte) and file.get(whole) == byte
-    prove rows.get(place + 1) is some(byte) and file.get(whole + 1) == byte
   }
 }
 
@@ -62,12 +56,6 @@ spec fn Method.serves(self, request: Request) -> Bool {
     :shifted(reads, copies) => are_shifts_for(request, reads, copies)
     :transposed(block, starts) => are_starts_for(request, block, starts)
   }
-}
-
-proof fn rows_are_apart(one: Int, other: Int, stride: Int) {
-  require stride >= 0
-  claim if one < other { one * stride + stride <= other * stride }
-  claim if other < one { other * stride + stride <= one * stride }
 }
 
 // The rest is about `bil` lines, until `are_starts_for`.
@@ -118,18 +106,6 @@ proof fn stretch_is_right(request: Request, span: Span, index: Int, raw_band: In
   require move.to == index * request.stride() + 2 * (span.from - request.positions.from)
   require move.size == 2 * (span.to - span.from)
   claim move.is_right(request)
-
-  prove every other in 0..request.bands.size {
-    every c in 0..request.stride() {
-      if move.covers(other * request.stride() + c) {
-        request.origin(other, c) == move.from + other * request.stride() + c - move.to
-      }
-    }
-  } by {
-    rows_are_apart(index, other, request.stride())
-    prove other == index
-    prove span.from <= request.positions.from + c / 2 < span.to
-  }
 }
 
 proof fn spans_cover(request: Request, moves: [Move], spans: [Span], index: Int) {
@@ -219,15 +195,6 @@ proof fn shifts_are_right(
     (at, origin) = (index * request.stride() + c, request.origin(index, c) else 0)
     prove any k in 0..copies.size { copies[k].move.covers(at) }
     prove 0 <= at < rows.size
-    if copies.first_where(
-      last => last.move.covers(at) and scratch.get(last.staged + at - last.move.to) == rows[at]
-    ) is some(last) {
-      prove origin == last.move.from + at - last.move.to
-      if reads.first_where(piece => last.is_in(piece)) is some(piece) {
-        prove piece.was_made(file, start, scratch)
-        prove scratch.get(last.staged + at - last.move.to) == file.get(start + origin)
-      }
-    }
   }
 }
 
@@ -327,29 +294,10 @@ proof fn more_rows(
         and spectra.get(starts[c / 2] + 2 * bands[index] + c % 2) == byte
     }
   } by {
-    rows_are_apart(index, done, stride)
     if index >= done {
       r = index - done
-      prove index * stride == done * stride + r * stride
-      prove bands[index] == bands[done] + r
       transposed_byte(rest, stride, count, spectra[2 * bands[done]..], starts, r, c)
-    } else {
-      prove rows.get(index * stride + c) == was.get(index * stride + c)
     }
-  }
-
-  prove every index in 0..1 << 62 {
-    every c in 2 * starts.size..stride {
-      rows.get(index * stride + c) == was.get(index * stride + c)
-    }
-  } by {
-    at = (index - done) * stride + c
-    prove index * stride + c == done * stride + at
-    prove every r in 0..count { not (r * stride <= at < r * stride + 2 * starts.size) } by {
-      rows_are_apart(r, index - done, stride)
-    }
-
-    prove if 0 <= at < rest.size { rest[at] == was[done * stride..][at] }
   }
 }
 
@@ -396,23 +344,8 @@ proof fn block_is_right(
     }
   } by {
     (i, local, origin) = (c / 2, c - 2 * part.from, request.origin(index, c) else 0)
-    raw_band =
-      request.bands[index] + request.calibration.positions[request.positions.from + i].band_shift
-    offset = (i - part.from) * spectrum + 2 * raw_band + c % 2
-    prove i % block == i - first by { same_block(i, first, block) }
-    rows_are_apart(i - part.from, part.to - part.from, spectrum)
-    prove 0 <= offset < size
-    prove starts[i] + 2 * request.bands[index] + c % 2 == at + offset
-    prove origin == (request.positions.from + part.from) * spectrum + offset
-    prove starts[part.from..part.to][local / 2] == starts[i] and local % 2 == c % 2
-    prove rows[2 * part.from..].get(index * request.stride() + local) == scratch[at + offset]
-    prove file.get(start + origin) == scratch[at..at + size][offset]
+    prove i % block == i - first
   }
-}
-
-proof fn same_block(i: Int, first: Int, block: Int) {
-  require 0 <= first <= i < first + block, first % block == 0
-  claim i % block == i - first
 }
 
 proof fn earlier_blocks_stay(
@@ -442,9 +375,6 @@ proof fn earlier_blocks_stay(
     every c in 0..2 * part.from { rows.get(index * stride + c) == was.get(index * stride + c) }
   } by {
     if index > 0 {
-      rows_are_apart(0, index, stride)
-      at = (index - 1) * stride + (stride + c - 2 * part.from)
-      prove index * stride + c == 2 * part.from + at and at >= 0
       kept_byte(
         rows[2 * part.from..],
         was[2 * part.from..],

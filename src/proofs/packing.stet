@@ -33,7 +33,6 @@ proof fn bit_of_stored(out: [u8], at: Int, k: Int) {
   require 0 <= at, at + 8 <= out.size, 0 <= k < 64
   claim has_bit(out[at + k / 8], k % 8) == has_bit(out.load_le64(at), k)
 
-  loaded_word_has_bytes(out, at)
   word = out.load_le64(at)
   prove has_bit(byte_of(word, k / 8), k % 8) == has_bit(word, k) by bits
 }
@@ -69,18 +68,10 @@ proof fn store_appends(was: [u8], out: [u8], size: Int, pending: u64, bits: u64,
   }
 }
 
-proof fn entry_fits(entry: Entry) {
-  require is_entry(entry)
-  claim u64(entry >> 4) >> Int(entry & 15) == 0 by bits
-}
-
 proof fn with_two_zeros(entry: Entry) {
   require is_entry(entry)
   claim u64(entry >> 4) >> (Int(entry & 15) + 2) == 0 by bits
   claim bits_of(entry >> 4, Int(entry & 15) + 2) == code_of(entry) + [false, false]
-
-  prove not has_bit(entry >> 4, Int(entry & 15))
-    and not has_bit(entry >> 4, Int(entry & 15) + 1) by bits
 }
 
 proof fn pieces_join(found: [Entry], done: Int, piece: [Entry], pixels: Int) {
@@ -97,11 +88,6 @@ proof fn halves_are_entries(low: Entry, high: Entry, both: u32) {
   claim both >> 20 == high >> 4 and (both >> 16) & 15 == high & 15 by bits
   claim (both >> 4) & 0xfff == low >> 4 and both & 15 == low & 15 by bits
   claim u32(low >> 4) << Int(high & 15) == u64(low >> 4) <<% Int(high & 15)
-}
-
-proof fn halves_are_pixels(low: u32, high: u32, pair: u64) {
-  require pair == u64(low) | (u64(high) << 32)
-  claim pair & 0xffff_ffff == low and pair >> 32 == high and (low >= 64 or pair & 63 == low)
 }
 
 // A pixel has the codes of its two bytes and two zeros, and a word has two pixels.
@@ -133,7 +119,6 @@ proof fn pixel_has_codes(found: [Entry], pixel: Int) {
 
   (low, high) = (found[2 * pixel], found[2 * pixel + 1])
   with_two_zeros(low)
-  entry_fits(high)
   join_fits(high >> 4, high & 15, low >> 4, Int(low & 15) + 2)
   bits_join(high >> 4, high & 15, low >> 4, Int(low & 15) + 2)
 }
@@ -195,16 +180,11 @@ spec fn has_words(out: [u8], first: [u8], found: [Entry], start: Cursor, count: 
 proof fn starts_with_pending(found: [Entry], start: Cursor) {
   require start.is_clean()
   claim pending_before(found, start, 0) == start.pending
-
-  (pending, count) = (start.pending, start.count)
-  prove (pending <<% (8 - count)) >> (8 - count) == pending by bits
 }
 
 proof fn shifts_together(bits: u64, tail: u64, count: Int) {
   require 0 <= count < 8, bits >> 52 == 0
-  claim ((bits <<% 8) | tail) >> (8 - count) == (tail >> (8 - count)) | (bits <<% count) by {
-    cases count
-  }
+  claim ((bits <<% 8) | tail) >> (8 - count) == (tail >> (8 - count)) | (bits <<% count)
 }
 
 proof fn rest_is_tail(pending: u64, count: Int, bits: u64, size: Int) {
@@ -237,8 +217,4 @@ proof fn one_more_word(
   rest_is_tail(pending, size % 8, bits, count)
   shifts_together(bits, tail_before(found, start, word), size % 8)
   store_appends(was, out, size, pending, bits, count)
-  prove word_start(found, start, word + 1) == size + count
-  prove (size + count) % 8 == (size % 8 + count) % 8
-  prove pending_before(found, start, word + 1)
-    == (pending | (bits <<% (size % 8))) >> ((size % 8 + count) / 8 * 8)
 }

@@ -127,18 +127,6 @@ proof fn whole_piece(
         + center * value_total(values, n)
         + 256 * dot(piece.high, window, k, n)
         + dot(piece.low, window, k, n)
-  } by {
-    if n > 0 {
-      value = Int(column.get(piece.start + n - 1) else 0)
-      other = Int(moving.get(piece.start + n - 1 + shift + k) else 0)
-      prove value == 256 * Int(piece.high[n - 1]) + piece.low[n - 1]
-      prove value == Int(values.get(n - 1) else 0)
-      prove window[n - 1 + k] == other - center
-      prove value * other
-        == center * value
-          + 256 * Int(piece.high[n - 1]) * window[n - 1 + k]
-          + Int(piece.low[n - 1]) * window[n - 1 + k]
-    }
   }
 
   prove every n in values.size..=piece.high.size { value_total(values, n) == piece.sum }
