@@ -10,9 +10,9 @@
   leans the same way on the painting in both directions.
 - **What is a flagged overlap's "nominal position"?** It's taken to be the nominal offset between
   its two strips. If an earlier overlap moved the first of them, the second moves with it.
-- **Does anything rely on a picture's exact bytes?** It's taken that only its pixels matter. Pictures
-  are compressed losslessly, so they match those of earlier versions in every pixel, but not by
-  checksum.
+- **Does anything rely on a picture's exact bytes?** It's taken that only its pixels matter.
+  Pictures are compressed losslessly, so they match those of earlier versions in every pixel, but
+  not by checksum.
 
 ## Rules that must always hold
 1. Every value that I get is one that the scanner measured at that place and wavelength. Nothing is
@@ -25,9 +25,11 @@
 6. A run never harms my scan or my earlier results, and never leaves half of a result.
 
 ## Other rules
-- Where strips overlap, a pixel comes from the one whose middle is nearest, among those that measured
-  it. A tie goes to the earlier strip. So near a strip's edge, one spectrum can come from two strips.
-- Each strip is aligned with the one listed before it, by one whole-pixel offset for its whole length.
+- Where strips overlap, a pixel comes from the one whose middle is nearest, among those that
+  measured it. A tie goes to the earlier strip. So near a strip's edge, one spectrum can come from
+  two strips.
+- Each strip is aligned with the one listed before it, by one whole-pixel offset for its whole
+  length.
 - Overlaps are compared in up to eight bands that are spread evenly over the spectrum.
 - In strips.csv, a flag's reason is `no_match` (blank or unlike), `ambiguous` (several positions
   fit), `out_of_reach` (the best is beyond the search radius) or `too_small` (the strips would share
@@ -38,6 +40,14 @@
   spacing beyond either end is refused.
 - Where the smile pushes a wavelength off the sensor, it's missing. Samples that the smile puts
   beyond the table's first or last wavelength aren't used.
-- A spot outside the picture is refused. One on an unscanned pixel gets a spectrum that's all missing.
+- A spot outside the picture is refused. One on an unscanned pixel gets a spectrum that's all
+  missing.
 - A strip's file has to be exactly the size that scan.json describes, and inside the scan's folder.
   A link that leads out of the folder is refused.
+- A strip that shrinks during a run is refused, unless all that's needed of it has been read. One
+  that's rewritten at the same size isn't noticed, so a scan has to be left alone while it's
+  assembled.
+- A low limit on open files only makes the batches smaller. If the files still run out, the run
+  fails with 1 in a read or 3 in a write.
+- A run that can't clean up may leave a hidden `.partial-tree-of-OUT` folder, which the next run to
+  the same place removes.
