@@ -296,7 +296,8 @@ pub fn Packer.put_grays(
   start: Cursor,
   edit out: [u8],
 ) -> Cursor {
-  proved require start.is_clean(), start.at <= out.size, grays.size % 2 == 0
+  require start.at + room_for(grays) <= out.size
+  proved require start.is_clean(), grays.size % 2 == 0
   proved require every entry in entries { is_entry(entry) }
   claim result.is_clean() and result.at <= out.size
   claim result.written(out)
