@@ -2,6 +2,9 @@ import random
 import ./fixtures { jitter, scanned_planes, speckle }
 import ./planes { Plane }
 
+// A fault in one line of a strip, which records `value` at some positions, whatever is there.
+data Glitch { strip: Int, row: Int, positions: Span, value: u16 = 65_535 }
+
 // A scan of two strips. The second really lies `error` away from its nominal place.
 data Trial {
   seed: u32 = 1,
@@ -9,6 +12,7 @@ data Trial {
   overlap: Int = 14,
   noise: Int = 0,
   skew: Int = 1,
+  glitches: List<Glitch> = [],
 }
 
 // Scans a painting whose values are at most 40,000, and searches 2 pixels each way.
@@ -17,17 +21,24 @@ fn Trial.run(self, painting: fn(F64, F64) -> F64, subpixel: F64 = 0.0) -> Join {
   calibration = fixtures.instrument(edit rng, 20, 3, @skew)
   first = Strip { x: 0, y: 0, lines: 48, sweep: :down }
   second = Strip { x: 20 - @overlap, y: 0, lines: 48, sweep: :up }
-  first_planes = scanned_planes(
+  var first_planes = scanned_planes(
     calibration,
     first,
     (x, y, _) => @record(painting(F64(x), F64(y)), speckle(x, y, 1)),
   )
-  second_planes = scanned_planes(calibration, second, (x, y, _) => {
+  var second_planes = scanned_planes(calibration, second, (x, y, _) => {
     @record(
       painting(F64(x + @error.x) + subpixel, F64(y + @error.y)),
       speckle(x + 1000, y, 2 + Int(@seed)),  // A seed alone can just slide the first's noise.
     )
   })
+
+  for glitch in @glitches {
+    edit plane = if glitch.strip == 0 { first_planes[1] } else { second_planes[1] }
+    for position in glitch.positions.from..glitch.positions.to {
+      plane.columns[position][glitch.row] = glitch.value
+    }
+  }
 
   join(
     calibration,
@@ -71,6 +82,14 @@ test "strips that are half a pixel out go to one of the two nearest pixels" {
 test "a blank overlap is flagged" (seed: u32, is_noisy: Bool) {
   trial = Trial { seed, noise: if is_noisy { 500 } else { 0 } }
   expect trial.run((_, _) => 9000.0) == :flagged(:no_match)
+}
+
+test "one spike in each strip isn't detail" {
+  glitches: List<Glitch> = [
+    Glitch { strip: 0, row: 20, positions: Span { from: 10, to: 11 } },
+    Glitch { strip: 1, row: 18, positions: Span { from: 6, to: 7 } },
+  ]
+  expect Trial { noise: 500, skew: 0, glitches }.run((_, _) => 9000.0) is :flagged(_)
 }
 
 test "stripes along the sweep aren't detail" {
