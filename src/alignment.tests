@@ -92,6 +92,36 @@ test "one spike in each strip isn't detail" {
   expect Trial { noise: 500, skew: 0, glitches }.run((_, _) => 9000.0) is :flagged(_)
 }
 
+type Ground = blank | gradient | edge | faint_grain | faint_brushwork
+
+fn Ground.at(self, x: F64, y: F64) -> F64 {
+  30_000.0 + match self {
+    :blank => 0.0
+    :gradient => 7.3 * x + 21.7 * y
+    :edge => 900.0 * (y - 24.0 - 0.4 * (x - 13.0)).tanh()
+    :faint_grain => grain(x, y) / 20.0
+    :faint_brushwork => brushwork(x, y) / 20.0
+  }
+}
+
+test "a faulty line in each strip may cost an alignment, but never makes or changes one" (
+  seed: u32,
+  ground: Ground,
+  value: u16,
+) {
+  var rng = random.new(seed)
+  sound = Trial { seed, noise: rng.below(500), skew: rng.below(2) }
+  (row, position, width) = (rng.below(48), 2 + rng.below(7), 1 + rng.below(4))
+  glitches = List.filled_by(2, strip => {
+    from = position + if strip == 0 { 20 - sound.overlap } else { jitter(edit rng, 2) }
+    positions = Span { from, to: from + width }
+    Glitch { strip, row: (row + jitter(edit rng, 1)).clamp(0, 47), positions, value }
+  })
+
+  found = Trial { ..sound, glitches }.run((x, y) => ground.at(x, y))
+  expect found is :flagged(_) or found == sound.run((x, y) => ground.at(x, y))
+}
+
 test "stripes along the sweep aren't detail" {
   expect Trial { noise: each(0, 500) }.run((x, _) => grain(x, 0.0)) == :flagged(:no_match)
 }
