@@ -122,6 +122,18 @@ test "a faulty line in each strip may cost an alignment, but never makes or chan
   expect found is :flagged(_) or found == sound.run((x, y) => ground.at(x, y))
 }
 
+test "nor does a strip move so as to leave a fault just outside the overlap" {
+  (row, from, to) = each((20, 7, 8), (45, 12, 13), (45, 0, 20))
+  value = u16(31_000 + each(1..12) * 500)
+  trial = Trial {
+    skew: 0,
+    glitches: [Glitch { strip: 0, row, positions: Span { from, to }, value }],
+  }
+
+  found = trial.run((x, y) => Ground.faint_brushwork.at(x, y))
+  expect found is :flagged(_) or found == :aligned(trial.error)
+}
+
 test "stripes along the sweep aren't detail" {
   expect Trial { noise: each(0, 500) }.run((x, _) => grain(x, 0.0)) == :flagged(:no_match)
 }
