@@ -122,7 +122,7 @@ test "a faulty line in each strip may cost an alignment, but never makes or chan
   expect found is :flagged(_) or found == sound.run((x, y) => ground.at(x, y))
 }
 
-test "nor does a strip move so as to leave a fault just outside the overlap" {
+test "a strip never moves so as to leave a fault just outside the overlap" {
   (row, from, to) = each((20, 7, 8), (45, 12, 13), (45, 0, 20))
   value = u16(31_000 + each(1..12) * 500)
   trial = Trial {
@@ -132,6 +132,28 @@ test "nor does a strip move so as to leave a fault just outside the overlap" {
 
   found = trial.run((x, y) => Ground.faint_brushwork.at(x, y))
   expect found is :flagged(_) or found == :aligned(trial.error)
+}
+
+test "faults along any side of an overlap may cost an alignment, but never change one" (seed: u32) {
+  var rng = random.new(seed)
+  sound = Trial { seed, noise: rng.below(100), skew: 0 }
+  (strip, is_column, count) = (rng.below(2), rng.below(2) == 0, 1 + rng.below(12))
+
+  // The strips share positions 7..20 and rows 0..46 of the first, and 0..13 and 2..48 of the
+  // second.
+  (row, position) = if strip == 0 { (45, 7) } else { (2, 12) }
+  glitches = List.filled_by(count, _ => {
+    from = if is_column { position } else { rng.below(20) }
+    Glitch {
+      strip,
+      row: if is_column { rng.below(48) } else { row },
+      positions: Span { from, to: from + 1 },
+      value: u16(31_000 + jitter(edit rng, 16_000 / count.isqrt())),
+    }
+  })
+
+  found = Trial { ..sound, glitches }.run((x, y) => Ground.faint_brushwork.at(x, y))
+  expect found is :flagged(_) or found == :aligned(sound.error)
 }
 
 test "stripes along the sweep aren't detail" {
