@@ -32,8 +32,11 @@
   length.
 - Overlaps are compared in up to eight bands that are spread evenly over the spectrum.
 - In strips.csv, a flag's reason is `no_match` (blank or unlike), `ambiguous` (several positions
-  fit), `out_of_reach` (the best is beyond the search radius) or `too_small` (the strips would share
-  fewer than 256 pixels, at the best offset or within two pixels of it).
+  fit), `out_of_reach` (the best is beyond the search radius), `too_small` (the strips would share
+  fewer than 256 pixels, at the best offset or within two pixels of it) or `spikes`.
+- `spikes` means that faults of the sensor could explain half of the best match's lead: those in any
+  one line, or those just outside the overlap. A lone speck of about three pixels or less is flagged
+  that way too. A fault that lasts for several lines can't be told from the painting.
 - Detail that repeats at a distance beyond the search can't be told from detail that doesn't. So the
   search radius has to cover the scanner's real error.
 - A wavelength midway between two bands takes the shorter. One that's more than half a band's

@@ -4,6 +4,7 @@ import ./correlation { Offset, Score, Side, unrelated }
 import ./lines { Span }
 import ./manifest { Distance }
 import ./mosaic { Strip }
+import ./spikes
 
 // Why an overlap was left at its nominal position.
 pub table Flag | reason: Str {
@@ -11,6 +12,7 @@ pub table Flag | reason: Str {
   no_match     | "their overlap has no detail that matches"
   ambiguous    | "their overlap's detail fits more than one position"
   out_of_reach | "their best match is beyond the search radius"
+  spikes       | "their match depends on spikes, which may be faults of the sensor"
 }
 
 pub type Join = aligned(Offset) | flagged(Flag)
@@ -31,12 +33,12 @@ spec fn steps_apart(one: Score, other: Score) -> Int {
 }
 
 // Whether a score is the best, and so far ahead of its rivals that the strips can't slide to one.
-spec fn stands_out(chosen: Score, scores: [Score]) -> Bool {
+spec fn stands_out(chosen: Score, scores: [Score], spike_gain: Int) -> Bool {
   every rival in scores {
     lead = rival.mismatch - chosen.mismatch
     lead >= 0
       and if steps_apart(rival, chosen) >= 2 {
-        2 * (lead - 1) > chosen.mismatch and every neighbor in scores {
+        2 * (lead - 1) > chosen.mismatch and lead > 2 * spike_gain and every neighbor in scores {
           if steps_apart(neighbor, chosen) == 1 { 4 * lead > neighbor.mismatch - chosen.mismatch }
         }
       }
@@ -44,9 +46,9 @@ spec fn stands_out(chosen: Score, scores: [Score]) -> Bool {
 }
 
 // Whether an overlap shows that its strips meet at this score's offset.
-spec fn is_clear_match(chosen: Score, scores: [Score], radius: Int) -> Bool {
+spec fn is_clear_match(chosen: Score, scores: [Score], radius: Int, spike_gain: Int) -> Bool {
   chosen.mismatch <= 500_000
-    and stands_out(chosen, scores)
+    and stands_out(chosen, scores, spike_gain)
     and chosen.offset.x.abs() <= radius
     and chosen.offset.y.abs() <= radius
     and scores.count(other => steps_apart(other, chosen) <= 2) >= 25
@@ -75,7 +77,14 @@ fn required_lead(best: Score, scores: [Score]) -> Int {
   lead
 }
 
-fn judge(scores: [Score], radius: Distance) -> Join {
+fn has_rival_within(lead: Int, best: Score, scores: [Score]) -> Bool {
+  scores.any(score => {
+    distance(score.offset, best.offset) >= rival_distance and score.mismatch <= best.mismatch + lead
+  })
+}
+
+// `spike_gain` is how much of its lead the best score may owe to faults of the sensor.
+fn judge(scores: [Score], radius: Distance, spike_gain: Size) -> Join {
   claim if result is :aligned(offset) {
     -radius <= offset.x <= radius and -radius <= offset.y <= radius
   }
@@ -94,7 +103,7 @@ fn judge(scores: [Score], radius: Distance) -> Join {
 
   // It does move to a clear match, unless another offset ties with it, and it moves to no other.
   claim every chosen in scores {
-    if is_clear_match(chosen, scores, radius)
+    if is_clear_match(chosen, scores, radius, spike_gain)
         and every other in scores { other == chosen or other.mismatch != chosen.mismatch } {
       result == :aligned(chosen.offset)
     }
@@ -102,25 +111,23 @@ fn judge(scores: [Score], radius: Distance) -> Join {
 
   claim if result is :aligned(offset) {
     any chosen in scores {
-      chosen.offset == offset and is_clear_match(chosen, scores, radius)
+      chosen.offset == offset and is_clear_match(chosen, scores, radius, spike_gain)
     }
   }
 
   best = scores.min_by(score => score.mismatch) else return :flagged(:too_small)
   if best.mismatch > max_mismatch { return :flagged(:no_match) }
 
-  close = best.mismatch + required_lead(best, scores)
-  if scores.any(
-    score => distance(score.offset, best.offset) >= rival_distance and score.mismatch <= close
-  ) {
-    return :flagged(:ambiguous)
-  }
+  if has_rival_within(required_lead(best, scores), best, scores) { return :flagged(:ambiguous) }
 
   if distance(best.offset, Offset {}) > radius { return :flagged(:out_of_reach) }
 
   // The best match has to have met rivals on every side.
   nearby = scores.count(score => distance(score.offset, best.offset) <= rival_distance)
   if nearby < (2 * rival_distance + 1).pow(2) { return :flagged(:too_small) }
+
+  // Most of the lead has to come from the painting.
+  if has_rival_within(2 * spike_gain, best, scores) { return :flagged(:spikes) }
 
   :aligned(best.offset)
 }
@@ -146,7 +153,9 @@ pub fn join(
   second: Side,
   radius: Distance,
 ) -> Join {
-  judge(correlation.scores(calibration, bands, first, second, radius + rival_distance), radius)
+  scores = correlation.scores(calibration, bands, first, second, radius + rival_distance)
+  best = scores.min_by(score => score.mismatch) else return :flagged(:too_small)
+  judge(scores, radius, spikes.gain(calibration, bands, first, second, best.offset))
 }
 
 // Returns the strips in their final places. `joins[i]` is between strips i and i + 1.

@@ -89,7 +89,7 @@ test "one spike in each strip isn't detail" {
     Glitch { strip: 0, row: 20, positions: Span { from: 10, to: 11 } },
     Glitch { strip: 1, row: 18, positions: Span { from: 6, to: 7 } },
   ]
-  expect Trial { noise: 500, skew: 0, glitches }.run((_, _) => 9000.0) is :flagged(_)
+  expect Trial { noise: 500, skew: 0, glitches }.run((_, _) => 9000.0) == :flagged(:spikes)
 }
 
 type Ground = blank | gradient | edge | faint_grain | faint_brushwork
@@ -154,6 +154,33 @@ test "faults along any side of an overlap may cost an alignment, but never chang
 
   found = Trial { ..sound, glitches }.run((x, y) => Ground.faint_brushwork.at(x, y))
   expect found is :flagged(_) or found == :aligned(sound.error)
+}
+
+test "two faults that are close together don't hide each other" {
+  glitches = [27, each(28, 29)].map(row => {
+    Glitch { strip: 0, row, positions: Span { from: 7, to: 8 }, value: 21_600 }
+  })
+
+  expect Trial { skew: 0, glitches }.run((x, y) => Ground.faint_brushwork.at(x, y))
+    == :flagged(:spikes)
+}
+
+test "strong detail is aligned in spite of spikes that don't meet" {
+  glitches: List<Glitch> = [
+    Glitch { strip: 0, row: 10, positions: Span { from: 12, to: 13 } },
+    Glitch { strip: 1, row: 30, positions: Span { from: 6, to: 7 } },
+  ]
+  trial = Trial { noise: 500, skew: 0, glitches }
+  expect trial.run(grain) == :aligned(trial.error)
+  expect trial.run(brushwork) == :aligned(trial.error)
+}
+
+test "so are cracks that are only a pixel wide" {
+  found = Trial { noise: 500 }.run((x, y) => {
+    if y == x + 5.0 or y == 45.0 - x or y == 40.0 { 9000.0 } else { 30_000.0 }
+  })
+
+  expect found == :aligned(Trial {}.error)
 }
 
 test "stripes along the sweep aren't detail" {

@@ -69,6 +69,12 @@ inline fn about_means(product: Int, first_sum: Int, second_sum: Int, count: Int)
   rounded / F64(count)
 }
 
+// The sum of the squares of the values about their mean.
+pub fn variance(values: [u16]) -> F64 {
+  (sum, squares) = sum_and_squares(values)
+  about_means(squares, sum, sum, values.size)
+}
+
 // Describes the rows of a column that another one covers.
 data Cover { count: Int = 0, sum: Int = 0, variance: F64 = 0.0 }
 
