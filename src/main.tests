@@ -220,6 +220,42 @@ test "a strip that shrinks during a run is refused, unless it has been read" wit
   })
 }
 
+// Changes a strip before each file operation in turn. The run has to be refused, or else give what
+// it does for the scan either before or after the change.
+fn check_change(strip: Int, change: fn(Str)) {
+  file = if strip == 0 { "scan/a.raw" } else { "scan/b.raw" }
+  expect run_command("scan before --all -s 3,0 -s 1,1").exit_code == 0
+  change(file)
+  _ = run_command("scan after --all -s 3,0 -s 1,1")
+  var operation = 0, was_paused = true
+  while was_paused {
+    operation += 1
+    write_file(file, small_strip(strip))
+    (outcome, changed) = sim.pause_at_file_operation(
+      operation,
+      1m,
+      () => run_command("scan out{operation} --all -s 3,0 -s 1,1"),
+      _ => {
+        scenarios.wait(1s)
+        change(file)
+      },
+    )
+
+    was_paused = changed is not none
+    found = results_in("out{operation}")
+    if outcome.exit_code == 0 {
+      expect found == results_in("before") or found == results_in("after")
+    } else {
+      expect was_paused and outcome.exit_code == 1 and found.all(contents => contents is none)
+    }
+  }
+}
+
+test "the results never mix a strip with what it's rewritten as" with scenarios {
+  set_time_limit(120s)
+  with_small_scan(() => check_change(1, file => write_file(file, small_strip(5))))
+}
+
 test "two runs at once don't mix their results" with scenarios {
   with_small_scan(() => check_concurrent("scan out -s 0,0", "scan out -s 3,1", busy: ["busy"]))
 }
