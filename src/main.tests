@@ -224,9 +224,9 @@ test "a strip that shrinks during a run is refused, unless it has been read" wit
 // it does for the scan either before or after the change.
 fn check_change(strip: Int, change: fn(Str)) {
   file = if strip == 0 { "scan/a.raw" } else { "scan/b.raw" }
-  expect run_command("scan before --all -s 3,0 -s 1,1").exit_code == 0
+  expect run_command("scan before --all -s 3,0").exit_code == 0
   change(file)
-  _ = run_command("scan after --all -s 3,0 -s 1,1")
+  _ = run_command("scan after --all -s 3,0")
   var operation = 0, was_paused = true
   while was_paused {
     operation += 1
@@ -234,7 +234,7 @@ fn check_change(strip: Int, change: fn(Str)) {
     (outcome, changed) = sim.pause_at_file_operation(
       operation,
       1m,
-      () => run_command("scan out{operation} --all -s 3,0 -s 1,1"),
+      () => run_command("scan out{operation} --all -s 3,0"),
       _ => {
         scenarios.wait(1s)
         change(file)
@@ -251,9 +251,20 @@ fn check_change(strip: Int, change: fn(Str)) {
   }
 }
 
-test "the results never mix a strip with what it's rewritten as" with scenarios {
+type Change = rewritten | replaced | lengthened | removed
+
+test "the results never mix two versions of a strip" with scenarios {
   set_time_limit(120s)
-  with_small_scan(() => check_change(1, file => write_file(file, small_strip(5))))
+  (strip, change) = (each(0, 1), each(Change.all))
+  with_small_scan(() => check_change(strip, file => match change {
+    :rewritten => write_file(file, small_strip(5))
+    :replaced => {
+      scenarios.remove_file(file)
+      write_file(file, small_strip(5))
+    }
+    :lengthened => write_file(file, small_strip(5) + small_strip(6))
+    :removed => scenarios.remove_file(file)
+  }))
 }
 
 test "two runs at once don't mix their results" with scenarios {
