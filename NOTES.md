@@ -47,9 +47,8 @@
   missing.
 - A strip's file has to be exactly the size that scan.json describes, and inside the scan's folder.
   A link that leads out of the folder is refused.
-- A strip that shrinks during a run is refused, unless all that's needed of it has been read. One
-  that's rewritten at the same size isn't noticed, so a scan has to be left alone while it's
-  assembled.
+- A run is refused if a strip's size or modification time changes before the last result is written.
+  A change that keeps both isn't noticed.
 - A low limit on open files only makes the batches smaller. If the files still run out, the run
   fails with 1 in a read or 3 in a write.
 - A run that can't clean up may leave a hidden `.partial-tree-of-OUT` folder, which the next run to

@@ -59,6 +59,10 @@ fn check_spots(spots: [Spot], bounds: Bounds) {
 
 // Fills the folder of results, and returns a summary for the terminal.
 fn assemble(options: Options, edit tree: TreeWriter) -> Text {
+  // Results are only kept if the strips were found unchanged, after the last read.
+  claim if succeeds { Scan.check_unchanged returned _ }
+  claim before Disk.read_at(_, _, _) { Scan.check_unchanged never called }
+
   scan = Scan.open(options.scan.path())
   bands = chosen_bands(options, scan.calibration)
   layout = Layout.of(scan)
@@ -76,6 +80,7 @@ fn assemble(options: Options, edit tree: TreeWriter) -> Text {
   folder.flush_during(
     () => picture.write_all(scan, mosaic, shape, bands, options.memory << 20, folder)
   )
+  scan.check_unchanged()
   layout.summary()
 }
 

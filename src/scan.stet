@@ -11,6 +11,7 @@ import ./refusal { Refusal }
 
 pub type Scan {
   folder: Path,
+  opened: List<io.Stat> = [],  // Each strip's file, as it was before any was read.
   pub readonly manifest: Manifest,
   pub readonly calibration: Calibration,
 }
@@ -18,7 +19,7 @@ pub type Scan {
 pub fn Scan.open(folder: Path) -> Scan {
   described = manifest.parse(io.read("{folder}/scan.json"))
   shifts = io.read_text("{folder}/calibration.csv")
-  scan = Scan {
+  var scan = Scan {
     folder,
     manifest: described,
     calibration: calibration.parse(shifts, described.bands, described.positions),
@@ -26,14 +27,27 @@ pub fn Scan.open(folder: Path) -> Scan {
 
   // An upward strip that had lost or gained lines would be drawn in the wrong place.
   for strip, entry in described.strips {
-    size = scan.open_strip(strip).size()
+    stat = scan.open_strip(strip).stat()
+    size = stat.size
     expected = described.line_format().file_size(entry.lines)
     if size != expected {
       fail Refusal { message: "{entry.file} has {size} bytes, but scan.json describes {expected}" }
     }
+
+    scan.opened.push(stat)
   }
 
   scan
+}
+
+// Fails if a strip has been written to since the scan was opened. Inodes aren't compared, since
+// some disks renumber a file that isn't open.
+pub fn Scan.check_unchanged(self) {
+  for strip, was in @opened {
+    file = @open_strip(strip)
+    now = file.stat()
+    if (now.size, now.modified) != (was.size, was.modified) { fail file.error(:changed) }
+  }
 }
 
 fn Scan.open_strip(self, strip: Int) -> io.File {
