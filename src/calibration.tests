@@ -53,6 +53,11 @@ test "the nearest band is chosen, even if the wavelengths fall" {
   expect with_wavelengths([500.0]).nearest_band(500.0) == 0
 }
 
+test "a wavelength with decimals can be just midway, or just half a spacing past the end" {
+  expect with_wavelengths([467.2, 469.4]).nearest_band(468.3) == 0
+  expect with_wavelengths([469.3, 471.5]).nearest_band(468.2) == 0
+}
+
 test "a wavelength that wasn't scanned is refused" {
   bands = with_wavelengths([400.0, 410.0, 430.0])
   expect bands.nearest_band(each(394.9, 440.1, F64.infinity() * 0.0)) fails Refusal { .. }
