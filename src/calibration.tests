@@ -58,6 +58,22 @@ test "a wavelength with decimals can be just midway, or just half a spacing past
   expect with_wavelengths([469.3, 471.5]).nearest_band(468.2) == 0
 }
 
+test "each band reaches exactly as far as the written numbers say" (start: u16, step: u8) {
+  // These are in thousandths of a nanometer.
+  (shorter, half) = (300_000 + 37 * Int(start), 1 + 13 * Int(step))
+  bands = with_wavelengths([shorter, shorter + 2 * half].map(written => F64(written) / 1000.0))
+  for limit in [-half, half, 3 * half] {
+    for beyond in limit - 1..=limit + 1 {
+      nanometers = F64(shorter + beyond) / 1000.0
+      if -half <= beyond <= 3 * half {
+        expect bands.nearest_band(nanometers) == if beyond <= half { 0 } else { 1 }
+      } else {
+        expect bands.nearest_band(nanometers) fails Refusal { .. }
+      }
+    }
+  }
+}
+
 test "a wavelength that wasn't scanned is refused" {
   bands = with_wavelengths([400.0, 410.0, 430.0])
   expect bands.nearest_band(each(394.9, 440.1, F64.infinity() * 0.0)) fails Refusal { .. }
