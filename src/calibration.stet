@@ -100,6 +100,9 @@ pub fn parse(text: Str, band_count: Int, position_count: Int) -> Calibration {
   Calibration { bands, positions }
 }
 
+// Whole numbers subtract exactly, so wavelengths that tie as they're written still do.
+fn attometers(nanometers: F64) -> F64 { (nanometers * 1e9).round() }
+
 // Returns the band that's nearest to a wavelength, or the shorter of two that are equally near.
 // Past either end of the spectrum, a band reaches half as far as its neighbor is from it.
 pub fn Calibration.nearest_band(self, nanometers: F64) -> Int {
@@ -107,14 +110,15 @@ pub fn Calibration.nearest_band(self, nanometers: F64) -> Int {
 
   rising = @bands.map(band => band.nanometers).sorted_by(wavelength => wavelength)
   last = rising.size - 1
-  lowest = rising[0] - (rising[min(1, last)] - rising[0]) / 2.0
-  highest = rising[last] + (rising[last] - rising[max(last - 1, 0)]) / 2.0
-  if not (lowest <= nanometers <= highest) {
+  (wanted, whole) = (attometers(nanometers), rising.map(attometers))
+  lowest = whole[0] - (whole[min(1, last)] - whole[0]) / 2.0
+  highest = whole[last] + (whole[last] - whole[max(last - 1, 0)]) / 2.0
+  if not (lowest <= wanted <= highest) {
     fail Refusal {
       message: "{nanometers} nm is outside the scan's {rising[0]} to {rising[last]} nm",
     }
   }
 
-  @bands.find_min_by(band => ((band.nanometers - nanometers).abs(), band.nanometers))
+  @bands.find_min_by(band => ((attometers(band.nanometers) - wanted).abs(), band.nanometers))
     else panic("there is a band")
 }
