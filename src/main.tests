@@ -2,7 +2,9 @@
 import server/scenarios {
   CommandResult, check_all_or_nothing, check_concurrent, read_file, run_command, write_file,
 }
+import io
 import sim
+import unix { SignalKind }
 import ./decoding
 import ./fixtures
 import ./manifest { LineFormat }
@@ -265,6 +267,32 @@ test "the results never mix two versions of a strip" with scenarios {
     :lengthened => write_file(file, small_strip(5) + small_strip(6))
     :removed => scenarios.remove_file(file)
   }))
+}
+
+test "a run that's asked to stop, at any point, leaves whole results or nothing" with scenarios {
+  set_time_limit(120s)
+  with_small_scan(() => {
+    expect run_command("scan whole --all -s 3,0").exit_code == 0
+    stop = each(SignalKind.int, SignalKind.term, SignalKind.hup)
+    var operation = 0, was_paused = true
+    while was_paused {
+      operation += 1
+      run = scenarios.start_command("scan out{operation} --all -s 3,0")
+      (exit_code, sent) = sim.pause_at_file_operation(
+        operation,
+        1m,
+        () => run.wait_for_exit(2m),
+        _ => run.signal(stop),
+      )
+
+      was_paused = sent is not none
+      found = results_in("out{operation}")
+      expect exit_code is not none and run.stderr() == ""
+      expect found == results_in("whole") or (exit_code != 0 and found.all(file => file is none))
+      names = scenarios.main_host().run_function(() => io.list_names(".") catch e { panic("{e}") })
+      expect not names.any(name => name.starts_with("."))
+    }
+  })
 }
 
 test "two runs at once don't mix their results" with scenarios {
