@@ -51,5 +51,7 @@
   A change that keeps both isn't noticed.
 - A low limit on open files only makes the batches smaller. If the files still run out, the run
   fails with 1 in a read or 3 in a write.
-- A run that can't clean up may leave a hidden `.partial-tree-of-OUT` folder, which the next run to
-  the same place removes.
+- Ctrl-C, SIGTERM or SIGHUP removes the unfinished results, and ends the run within 10 s. A second
+  Ctrl-C ends it at once.
+- A run that's killed, or that runs out of time or open files to clean up with, may leave a hidden
+  `.partial-tree-of-OUT` folder. The next run to the same place removes it.

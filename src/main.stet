@@ -4,7 +4,9 @@ import cores
 import error
 import file_trees { TreeWriter }
 import io
+import sockets
 import system
+import tasks
 import ./calibration { Calibration }
 import ./layout { Layout }
 import ./manifest { Count }
@@ -88,9 +90,7 @@ fn report(exit_code: u8, message: Str) -> u8 {
   io.report(exit_code, "assemble: {system.unquoted_line(message)}")
 }
 
-fn main() -> u8 {
-  options = cli.read<Options>("assemble") catch e { return cli.report(e) }
-
+fn run(options: Options) -> u8 {
   // The folder appears whole or not at all, and never replaces anything.
   limits = system.TreeOptions {
     max_total_bytes: Size.largest(),
@@ -104,6 +104,7 @@ fn main() -> u8 {
     limits,
     (edit tree) => summary = assemble(options, edit tree),
   ) catch e {
+    if tasks.is_canceled() { return 1 }  // The user stopped it, so there's no fault to report.
     return match e {
       Refusal(refusal) => report(1, refusal.message)
       io.Error(unread) => report(1, unread.unquoted())
@@ -113,4 +114,15 @@ fn main() -> u8 {
 
   Console.print(summary)
   0
+}
+
+// How long a run that's asked to stop may take to remove its unfinished results.
+const cleanup_time = 10s
+
+fn main() -> u8 {
+  options = cli.read<Options>("assemble") catch e { return cli.report(e) }
+  (exit_code, received) =
+    sockets.until_signal([:int, :term, :hup], cleanup_time, () => run(options))
+  if received is some(signal) { Signals.exit_with_signal(signal) }
+  exit_code
 }

@@ -277,17 +277,17 @@ test "a run that's asked to stop, at any point, leaves whole results or nothing"
     var operation = 0, was_paused = true
     while was_paused {
       operation += 1
-      run = scenarios.start_command("scan out{operation} --all -s 3,0")
+      process = scenarios.start_command("scan out{operation} --all -s 3,0")
       (exit_code, sent) = sim.pause_at_file_operation(
         operation,
         1m,
-        () => run.wait_for_exit(2m),
-        _ => run.signal(stop),
+        () => process.wait_for_exit(2m),
+        _ => process.signal(stop),
       )
 
       was_paused = sent is not none
       found = results_in("out{operation}")
-      expect exit_code is not none and run.stderr() == ""
+      expect exit_code is not none and process.stderr() == ""
       expect found == results_in("whole") or (exit_code != 0 and found.all(file => file is none))
       names = scenarios.main_host().run_function(() => io.list_names(".") catch e { panic("{e}") })
       expect not names.any(name => name.starts_with("."))
