@@ -1,5 +1,6 @@
 #!/usr/bin/env python3
 """Checks every pixel of the demo scan's results against the painting and the raw files."""
+import json
 import os
 import struct
 from itertools import product
@@ -74,6 +75,13 @@ for scan in ["demo", "demo-bip"]:
 
 scanner.scan(Path("demo-up"), strips, landscape, first_sweep="up")
 assert assemble("demo-up", "up") == summary
+
+# The second overlap is 5 pixels out, so scan.json's search radius decides whether it's aligned.
+described = Path("demo-up/scan.json")
+for radius, join in [(5, ["aligned", "-1", "5", ""]), (4, ["flagged", "0", "0", "out_of_reach"])]:
+    described.write_text(json.dumps({**json.loads(described.read_text()), "search_radius": radius}))
+    assemble("demo-up", f"within-{radius}")
+    assert list(read_csv(f"within-{radius}/strips.csv")[2].values())[-4:] == join
 
 # However many cores share the work, every file comes out the same.
 for scan, cores in product(["demo", "demo-bip"], ["1", "3", "8"]):
