@@ -13,6 +13,15 @@
 - **Does anything rely on a picture's exact bytes?** It's taken that only its pixels matter.
   Pictures are compressed losslessly, so they match those of earlier versions in every pixel, but
   not by checksum.
+- **Should an overlap that's narrower than the search radius always be flagged?** It's aligned if
+  there's a clear match. But if the strips really miss each other, a perfectly regular pattern can
+  match one repeat away, and is then wrongly aligned. Flagging them all would lose the sound ones.
+- **Should the conservator choose the bands to align by?** Up to eight are compared, and the ones
+  with the most contrast count for the most. So an overlap is flagged if its detail only shows in
+  others, or if one very noisy band drowns it.
+- **Should a strip's faulty lines be set aside when aligning?** A dropped line or a large spike can
+  get an overlap flagged that has detail enough. Setting them aside would align more, but would move
+  strips from where earlier results have them.
 
 ## Rules that must always hold
 1. Every value that I get is one that the scanner measured at that place and wavelength. Nothing is
@@ -46,7 +55,9 @@
 - A spot outside the picture is refused. One on an unscanned pixel gets a spectrum that's all
   missing.
 - A strip's file has to be exactly the size that scan.json describes, and inside the scan's folder.
-  A link that leads out of the folder is refused.
+  A link that leads out of the folder is refused. So is a name that's listed twice, but not two names
+  for one file.
+- In strips.csv, a file name that a spreadsheet would take for a formula has a `'` before it.
 - A run is refused if a strip's size or modification time changes before the last result is written.
   A change that keeps both isn't noticed.
 - A low limit on open files only makes the batches smaller. If the files still run out, the run
