@@ -2,7 +2,7 @@
 import random
 import ./calibration { Band, Calibration, Position }
 import ./lines { Span }
-import ./manifest { LineFormat }
+import ./manifest { Interleave, LineFormat }
 import ./mosaic { Mosaic, Strip }
 import ./planes { Plane }
 
@@ -61,27 +61,33 @@ pub fn speckle(a: Int, b: Int, c: Int) -> u16 {
   u16(((mixed ^ (mixed >> 31)) *% 0xbf58_476d_1ce4_e5b9) >> 48)
 }
 
-// Scans a strip of a painting, which gives the value at each x, y and band, and returns a plane for
-// each band.
-pub fn scanned_planes(
+pub fn line_format(calibration: Calibration, interleave: Interleave) -> LineFormat {
+  LineFormat { positions: calibration.positions.size, bands: calibration.bands.size, interleave }
+}
+
+// Scans a strip of a painting, which gives the value at each x, y and band, into a `bil` file.
+fn scanned_strip(
   calibration: Calibration,
   strip: Strip,
   painting: fn(Int, Int, Int) -> u16,
-) -> List<Plane> {
-  format = LineFormat {
-    positions: calibration.positions.size,
-    bands: calibration.bands.size,
-    interleave: :bil,
-  }
-
-  raw = raw_strip(format, strip.lines, (line, position, raw_band) => {
+) -> List<u8> {
+  raw_strip(line_format(calibration, :bil), strip.lines, (line, position, raw_band) => {
     shifts = calibration.positions[position]
     band = raw_band - shifts.band_shift
     true_band = calibration.bands.get(band) else return speckle(line, position, strip.x)
     row = if strip.sweep is :down { line } else { strip.lines - 1 - line }
     painting(strip.x + position - true_band.position_shift, strip.y + row - shifts.row_shift, band)
   })
+}
 
+// Scans a strip of a painting, and returns a plane for each band.
+pub fn scanned_planes(
+  calibration: Calibration,
+  strip: Strip,
+  painting: fn(Int, Int, Int) -> u16,
+) -> List<Plane> {
+  format = line_format(calibration, :bil)
+  raw = scanned_strip(calibration, strip, painting)
   planes.extract(
     format,
     calibration,
@@ -90,4 +96,37 @@ pub fn scanned_planes(
     Span { from: 0, to: format.positions },
     (at, edit buffer) => { buffer.copy_from(raw[at..at + buffer.size]) },
   )
+}
+
+// Returns the files of the folder scan/, by their paths. `raw` gives each strip's file.
+pub fn scan_files(
+  nominal: Mosaic,
+  interleave: Interleave,
+  radius: Int?,
+  raw: fn(Int) -> List<u8>,
+) -> Map<Text, List<u8>> {
+  var shifts = "kind,index,wavelength,position_shift,band_shift,row_shift\n"
+  for index, band in nominal.calibration.bands {
+    shifts.add("band,{index},{band.nanometers},{band.position_shift},,\n")
+  }
+
+  for index, position in nominal.calibration.positions {
+    shifts.add("position,{index},,,{position.band_shift},{position.row_shift}\n")
+  }
+
+  var files = Map<Text, List<u8>>(), entries = List<Text>()
+  for index, strip in nominal.strips {
+    place = "\"lines\": {strip.lines}, \"x\": {strip.x}, \"y\": {strip.y}"
+    entries.push("\{\"file\": \"{index}.raw\", {place}}")
+    files["scan/{index}.raw"] = raw(index)
+  }
+
+  format = line_format(nominal.calibration, interleave)
+  files["scan/calibration.csv"] = shifts.into_bytes()
+  files["scan/scan.json"] = concat([
+    "\{\"positions\": {format.positions}, \"bands\": {format.bands}, \"first_sweep\": \"down\",",
+    radius.map(pixels => "\"search_radius\": {pixels},") else "",
+    "\"interleave\": \"{interleave.name}\", \"strips\": [{entries.join(",")}]}",
+  ])
+  files
 }

@@ -7,7 +7,7 @@ import tasks
 import unix { FakeProcess }
 import ./decoding
 import ./fixtures { speckle }
-import ./manifest { Interleave, LineFormat }
+import ./manifest { Interleave }
 import ./mosaic { Strip }
 
 with Fs, Disk, FileInfo, FileControl = FakeDisk.new(), Process = FakeProcess.new()
@@ -18,35 +18,17 @@ fn recorded(source: Source) -> u16 {
 
 // Saves a scan with the instrument and the strips of `scene`.
 fn saved_scan(scene: Mosaic, interleave: Interleave) -> Scan {
-  format = LineFormat {
-    positions: scene.calibration.positions.size,
-    bands: scene.calibration.bands.size,
+  files = fixtures.scan_files(
+    scene,
     interleave,
-  }
-
-  var shifts = "kind,index,wavelength,position_shift,band_shift,row_shift\n", entries = List<Text>()
-  for index, band in scene.calibration.bands {
-    shifts.add("band,{index},{band.nanometers},{band.position_shift},,\n")
-  }
-
-  for index, position in scene.calibration.positions {
-    shifts.add("position,{index},,,{position.band_shift},{position.row_shift}\n")
-  }
-
-  for strip, placed in scene.strips {
-    entries.push("\{\"file\": \"{strip}.raw\", \"lines\": {placed.lines}, \"x\": 0}")
-    Fs.files["scan/{strip}.raw"] = fixtures.raw_strip(
-      format,
-      placed.lines,
-      (line, position, band) => { recorded(Source { strip, line, position, band }) },
-    )
-  }
-
-  Fs.files["scan/calibration.csv"] = shifts.into_bytes()
-  Fs.files["scan/scan.json"] = concat([
-    "\{\"positions\": {format.positions}, \"bands\": {format.bands}, \"first_sweep\": \"down\",",
-    "\"interleave\": \"{interleave.name}\", \"strips\": [{entries.join(",")}]}",
-  ])
+    none,
+    strip => fixtures.raw_strip(
+      fixtures.line_format(scene.calibration, interleave),
+      scene.strips[strip].lines,
+      (line, position, band) => recorded(Source { strip, line, position, band }),
+    ),
+  )
+  for path, contents in files { Fs.files[path] = contents }
   Scan.open("scan")
 }
 
