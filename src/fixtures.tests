@@ -130,3 +130,30 @@ pub fn scan_files(
   ])
   files
 }
+
+// Returns the files of a scan. `seen` gives a strip's value at each nominal x and y, and each band.
+pub fn painted_scan(
+  nominal: Mosaic,
+  radius: Int?,
+  seen: fn(Int, Int, Int, Int) -> u16,
+) -> Map<Text, List<u8>> {
+  scan_files(nominal, :bil, radius, strip => {
+    scanned_strip(
+      nominal.calibration,
+      nominal.strips[strip],
+      (x, y, band) => seen(strip, x, y, band),
+    )
+  })
+}
+
+// Strips of one length at these corners, for an instrument that has no skew.
+pub fn straight_mosaic(positions: Int, bands: Int, lines: Int, corners: [(Int, Int)]) -> Mosaic {
+  var rng = random.new(0)
+  Mosaic {
+    calibration: instrument(edit rng, positions, bands, skew: 0),
+    strips: List.filled_by(corners.size, strip => {
+      (x, y) = corners[strip]
+      Strip { x, y, lines, sweep: if strip % 2 == 0 { :down } else { :up } }
+    }),
+  }
+}

@@ -6,7 +6,7 @@ import io
 import sim
 import unix { SignalKind }
 import ./decoding
-import ./fixtures
+import ./fixtures { painted_scan, speckle, straight_mosaic }
 import ./manifest { LineFormat }
 
 const small_manifest = `{"positions": 3, "bands": 2, "interleave": "bil", "first_sweep": "down",`
@@ -107,6 +107,36 @@ test "a flagged overlap is reported on the terminal and in the results" with sce
       == "strip,file,sweep,x,y,join,moved_x,moved_y,reason\n"
         + "0,a.raw,down,0,0,first,0,0,\n1,b.raw,up,2,0,flagged,0,0,too_small\n"
   })
+}
+
+// Assembles a scan, and checks its summary and the rows of strips.csv after the first strip's.
+fn expect_joins(files: Map<Text, List<u8>>, summary: [Str], rows: [Str]) {
+  scenarios.run(main, autostart: false, () => {
+    for path, contents in files { write_file(path, contents) }
+    expect run_command("scan out --all") == CommandResult { stdout: summary.join("\n") + "\n" }
+    expect (read_file("out/strips.csv") else "").lines()[2..] == rows
+  })
+}
+
+const flagged = "FLAGGED and left at nominal, since "
+const too_narrow = flagged + "their overlap is too narrow for the search radius"
+
+test "strips that miss each other aren't aligned by a weave, side by side" with scenarios {
+  nominal = straight_mosaic(positions: 16, bands: 1, lines: 100, corners: [(0, 0), (10, 0)])
+  expect_joins(
+    painted_scan(nominal, none, (strip, x, y, _) => speckle((x + 7 * strip) % 12, y, 0)),
+    ["26 x 100 pixels", "strips 0 and 1: {too_narrow}"],
+    ["1,1.raw,up,10,0,flagged,0,0,narrow"],
+  )
+}
+
+test "nor are they with one below the other" with scenarios {
+  nominal = straight_mosaic(positions: 32, bands: 1, lines: 60, corners: [(0, 0), (0, 54)])
+  expect_joins(
+    painted_scan(nominal, none, (strip, x, y, _) => speckle(x, (y + 7 * strip) % 12, 0)),
+    ["32 x 114 pixels", "strips 0 and 1: {too_narrow}"],
+    ["1,1.raw,up,0,54,flagged,0,0,narrow"],
+  )
 }
 
 test "a single strip has nothing to join" with scenarios {
