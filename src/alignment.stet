@@ -54,6 +54,15 @@ spec fn is_clear_match(chosen: Score, scores: [Score], radius: Int, spike_gain: 
     and scores.count(other => steps_apart(other, chosen) <= 2) >= 25
 }
 
+// Whether the strips were compared at every place where they may really lie.
+spec fn is_fully_searched(scores: [Score], radius: Int) -> Bool {
+  every place: Offset {
+    if place.x.abs() <= radius and place.y.abs() <= radius {
+      any score in scores { score.offset == place }
+    }
+  }
+}
+
 // How much worse than the best match every rival has to be. What's left of the best one's mismatch
 // is noise, and the lead has to stand clear of that. It also has to be comparable with the cost of
 // one step in the worst direction, or the strips could slide along a single straight edge.
@@ -88,6 +97,8 @@ fn judge(scores: [Score], radius: Distance, spike_gain: Size) -> Join {
   claim if result is :aligned(offset) {
     -radius <= offset.x <= radius and -radius <= offset.y <= radius
   }
+
+  claim if result is :aligned(_) { is_fully_searched(scores, radius) }
 
   // A strip only moves to a good match, which every offset two or more pixels away is worse than.
   claim if result is :aligned(offset) {
