@@ -13,9 +13,6 @@
 - **Does anything rely on a picture's exact bytes?** It's taken that only its pixels matter.
   Pictures are compressed losslessly, so they match those of earlier versions in every pixel, but
   not by checksum.
-- **Should an overlap that's narrower than the search radius always be flagged?** It's aligned if
-  there's a clear match. But if the strips really miss each other, a perfectly regular pattern can
-  match one repeat away, and is then wrongly aligned. Flagging them all would lose the sound ones.
 - **Should the conservator choose the bands to align by?** Up to eight are compared, and the ones
   with the most contrast count for the most. So an overlap is flagged if its detail only shows in
   others, or if one very noisy band drowns it.
@@ -32,6 +29,8 @@
    I'm told.
 5. All my pictures and spectra of one scan line up, whichever wavelengths and spots I ask for.
 6. A run never harms my scan or my earlier results, and never leaves half of a result.
+7. A strip is never moved unless every position within the search radius could be compared. A
+   flagged one keeps its nominal place beside the strip before it.
 
 ## Other rules
 - Where strips overlap, a pixel comes from the one whose middle is nearest, among those that
@@ -42,7 +41,10 @@
 - Overlaps are compared in up to eight bands that are spread evenly over the spectrum.
 - In strips.csv, a flag's reason is `no_match` (blank or unlike), `ambiguous` (several positions
   fit), `out_of_reach` (the best is beyond the search radius), `too_small` (the strips would share
-  fewer than 256 pixels, at the best offset or within two pixels of it) or `spikes`.
+  fewer than 256 pixels, at the best offset or within two pixels of it), `spikes` or `narrow`. An
+  overlap is only `narrow` if it has none of the other reasons.
+- Shared pixels are counted after straightening, as an average over the compared bands. None are
+  counted at an offset where only the tilt would make the strips meet.
 - `spikes` means that faults of the sensor could explain half of the best match's lead: those in any
   one line, or those just outside the overlap. A lone speck of about three pixels or less is flagged
   that way too. A fault that lasts for several lines can't be told from the painting.

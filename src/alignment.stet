@@ -13,6 +13,7 @@ pub table Flag | reason: Str {
   ambiguous    | "their overlap's detail fits more than one position"
   out_of_reach | "their best match is beyond the search radius"
   spikes       | "their match depends on spikes, which may be faults of the sensor"
+  narrow       | "their overlap is too narrow for the search radius"
 }
 
 pub type Join = aligned(Offset) | flagged(Flag)
@@ -92,6 +93,28 @@ fn has_rival_within(lead: Int, best: Score, scores: [Score]) -> Bool {
   })
 }
 
+// Where the strips share too few pixels there's no score, and they may really lie just there.
+fn has_unscored_offset(scores: [Score], radius: Distance) -> Bool {
+  claim result == not is_fully_searched(scores, radius)
+
+  scored = Set.of(scores.map(score => score.offset))
+  for x in -radius..radius + 1 {
+    invariant every place: Offset {
+      if -radius <= place.x < x and place.y.abs() <= radius { scored.has(place) }
+    }
+
+    for y in -radius..radius + 1 {
+      invariant every place: Offset {
+        if place.x == x and -radius <= place.y < y { scored.has(place) }
+      }
+
+      if not scored.has(Offset { x, y }) { return true }
+    }
+  }
+
+  false
+}
+
 // `spike_gain` is how much of its lead the best score may owe to faults of the sensor.
 fn judge(scores: [Score], radius: Distance, spike_gain: Size) -> Join {
   claim if result is :aligned(offset) {
@@ -112,11 +135,17 @@ fn judge(scores: [Score], radius: Distance, spike_gain: Size) -> Join {
     }
   }
 
-  // It does move to a clear match, unless another offset ties with it, and it moves to no other.
+  // After a full search it does move to a clear match, unless another offset ties with it, and it
+  // moves to no other.
   claim every chosen in scores {
     if is_clear_match(chosen, scores, radius, spike_gain)
         and every other in scores { other == chosen or other.mismatch != chosen.mismatch } {
-      result == :aligned(chosen.offset)
+      result
+        == if is_fully_searched(scores, radius) {
+          :aligned(chosen.offset)
+        } else {
+          :flagged(:narrow)
+        }
     }
   }
 
@@ -124,6 +153,12 @@ fn judge(scores: [Score], radius: Distance, spike_gain: Size) -> Join {
     any chosen in scores {
       chosen.offset == offset and is_clear_match(chosen, scores, radius, spike_gain)
     }
+  }
+
+  // An overlap is only called narrow if nothing else is wrong with it.
+  claim if result is :flagged(:narrow) {
+    not is_fully_searched(scores, radius)
+      and any chosen in scores { is_clear_match(chosen, scores, radius, spike_gain) }
   }
 
   best = scores.min_by(score => score.mismatch) else return :flagged(:too_small)
@@ -139,6 +174,8 @@ fn judge(scores: [Score], radius: Distance, spike_gain: Size) -> Join {
 
   // Most of the lead has to come from the painting.
   if has_rival_within(2 * spike_gain, best, scores) { return :flagged(:spikes) }
+
+  if has_unscored_offset(scores, radius) { return :flagged(:narrow) }
 
   :aligned(best.offset)
 }

@@ -85,10 +85,11 @@ test "detail is aligned just if the strips share enough throughout the search" (
   var rng = random.new(seed)
   pair = Pair.narrow(edit rng)
   found = pair.join(speckle)
-  if pair.shares_enough_around(pair.error, 2)
-      and pair.shares_enough_around(Offset {}, pair.radius) {
+  if not pair.shares_enough_around(pair.error, 2) {
+    expect found is :flagged(:too_small | :no_match)
+  } else if pair.shares_enough_around(Offset {}, pair.radius) {
     expect found == :aligned(pair.error)
   } else {
-    expect found is :flagged(_)
+    expect found == :flagged(:narrow)
   }
 }

@@ -110,6 +110,7 @@ test "a flagged overlap is reported on the terminal and in the results" with sce
 }
 
 // Assembles a scan, and checks its summary and the rows of strips.csv after the first strip's.
+// The CSV writer quotes the whole of a row that has a negative number.
 fn expect_joins(files: Map<Text, List<u8>>, summary: [Str], rows: [Str]) {
   scenarios.run(main, autostart: false, () => {
     for path, contents in files { write_file(path, contents) }
@@ -136,6 +137,57 @@ test "nor are they with one below the other" with scenarios {
     painted_scan(nominal, none, (strip, x, y, _) => speckle(x, (y + 7 * strip) % 12, 0)),
     ["32 x 114 pixels", "strips 0 and 1: {too_narrow}"],
     ["1,1.raw,up,0,54,flagged,0,0,narrow"],
+  )
+}
+
+// The second strip is really at -1,2 from its nominal place, and its overlap with the third is
+// blank.
+fn three_narrow_strips(radius: Int?) -> Map<Text, List<u8>> {
+  nominal = straight_mosaic(positions: 20, bands: 1, lines: 80, corners: [(0, 0), (12, 0), (24, 0)])
+  painted_scan(nominal, radius, (strip, x, y, _) => match strip {
+    0 => speckle(x, y, 0)
+    1 if x < 22 => speckle(x - 1, y + 2, 0)
+    else => 9000
+  })
+}
+
+const unmatched = flagged + "their overlap has no detail that matches"
+
+test "a narrow overlap that has another fault is flagged for that one" with scenarios {
+  expect_joins(
+    three_narrow_strips(radius: each(none, 2_147_483_647)),
+    ["44 x 80 pixels", "strips 0 and 1: {too_narrow}", "strips 1 and 2: {unmatched}"],
+    ["1,1.raw,up,12,0,flagged,0,0,narrow", "2,2.raw,down,24,0,flagged,0,0,no_match"],
+  )
+}
+
+test "a smaller search radius lets a narrow overlap align" with scenarios {
+  expect_joins(
+    three_narrow_strips(radius: 3),
+    ["43 x 82 pixels", "strips 0 and 1: aligned, -1,2 from nominal", "strips 1 and 2: {unmatched}"],
+    [`"1","1.raw","up","11","2","aligned","-1","2",""`, "2,2.raw,down,23,2,flagged,0,0,no_match"],
+  )
+}
+
+// At the corners of the search, these share 4 columns of `lines` - 8 rows.
+fn two_narrow_strips(lines: Int) -> Map<Text, List<u8>> {
+  nominal = straight_mosaic(positions: 16, bands: 1, lines: lines, corners: [(0, 0), (4, 0)])
+  painted_scan(nominal, none, (strip, x, y, _) => speckle(x + strip, y - 2 * strip, 0))
+}
+
+test "256 shared pixels at the corners of the search are enough" with scenarios {
+  expect_joins(
+    two_narrow_strips(lines: 72),
+    ["21 x 74 pixels", "strips 0 and 1: aligned, 1,-2 from nominal"],
+    [`"1","1.raw","up","5","0","aligned","1","-2",""`],
+  )
+}
+
+test "a line fewer is too narrow" with scenarios {
+  expect_joins(
+    two_narrow_strips(lines: 71),
+    ["20 x 71 pixels", "strips 0 and 1: {too_narrow}"],
+    ["1,1.raw,up,4,0,flagged,0,0,narrow"],
   )
 }
 
