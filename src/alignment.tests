@@ -13,20 +13,24 @@ data Trial {
   noise: Int = 0,
   skew: Int = 1,
   glitches: List<Glitch> = [],
+  bands: Int = 1,  // How many are compared. The painting is blank in all but one.
+  plane: Int = 0,  // That one, which has the glitches too.
 }
 
 // Scans a painting whose values are at most 40,000, and searches 2 pixels each way.
 fn Trial.run(self, painting: fn(F64, F64) -> F64, subpixel: F64 = 0.0) -> Join {
   var rng = random.new(@seed)
-  calibration = fixtures.instrument(edit rng, 20, 3, @skew)
+  calibration = fixtures.instrument(edit rng, 20, @bands + 2, @skew)
+  painted = 1 + @plane  // The smile pushes the outermost bands off the sensor.
   first = Strip { x: 0, y: 0, lines: 48, sweep: :down }
   second = Strip { x: 20 - @overlap, y: 0, lines: 48, sweep: :up }
-  var first_planes = scanned_planes(
-    calibration,
-    first,
-    (x, y, _) => @record(painting(F64(x), F64(y)), speckle(x, y, 1)),
-  )
-  var second_planes = scanned_planes(calibration, second, (x, y, _) => {
+  var first_planes = scanned_planes(calibration, first, (x, y, band) => {
+    if band != painted { return 0 }
+    @record(painting(F64(x), F64(y)), speckle(x, y, 1))
+  })
+
+  var second_planes = scanned_planes(calibration, second, (x, y, band) => {
+    if band != painted { return 0 }
     @record(
       painting(F64(x + @error.x) + subpixel, F64(y + @error.y)),
       speckle(x + 1000, y, 2 + Int(@seed)),  // A seed alone can just slide the first's noise.
@@ -34,7 +38,7 @@ fn Trial.run(self, painting: fn(F64, F64) -> F64, subpixel: F64 = 0.0) -> Join {
   })
 
   for glitch in @glitches {
-    edit plane = if glitch.strip == 0 { first_planes[1] } else { second_planes[1] }
+    edit plane = if glitch.strip == 0 { first_planes[painted] } else { second_planes[painted] }
     for position in glitch.positions.from..glitch.positions.to {
       plane.columns[position][glitch.row] = glitch.value
     }
@@ -42,9 +46,9 @@ fn Trial.run(self, painting: fn(F64, F64) -> F64, subpixel: F64 = 0.0) -> Join {
 
   join(
     calibration,
-    [1],
-    Side { strip: first, planes: first_planes[1..2] },
-    Side { strip: second, planes: second_planes[1..2] },
+    List.filled_by(@bands, plane => 1 + plane),
+    Side { strip: first, planes: first_planes[1..1 + @bands] },
+    Side { strip: second, planes: second_planes[1..1 + @bands] },
     radius: 2,
   )
 }
@@ -163,6 +167,25 @@ test "two faults that are close together don't hide each other" {
 
   expect Trial { skew: 0, glitches }.run((x, y) => Ground.faint_brushwork.at(x, y))
     == :flagged(:spikes)
+}
+
+test "faults are found in whichever compared band they are" {
+  bands = each(2, 3, 8)
+  trial = Trial { skew: 0, bands, plane: each(0..bands) }
+  meeting: List<Glitch> = [
+    Glitch { strip: 0, row: 20, positions: Span { from: 10, to: 11 } },
+    Glitch { strip: 1, row: 18, positions: Span { from: 6, to: 7 } },
+  ]
+  expect Trial { ..trial, noise: 500, glitches: meeting }.run((_, _) => 9000.0) == :flagged(:spikes)
+
+  for (strip, position) in [(0, 7), (1, 12)] {
+    on_rim = [27, 28].map(row => {
+      Glitch { strip, row, positions: Span { from: position, to: position + 1 }, value: 21_600 }
+    })
+
+    expect Trial { ..trial, glitches: on_rim }.run((x, y) => Ground.faint_brushwork.at(x, y))
+      == :flagged(:spikes)
+  }
 }
 
 test "strong detail is aligned in spite of spikes that don't meet" {

@@ -191,6 +191,28 @@ test "a line fewer is too narrow" with scenarios {
   )
 }
 
+// Two strips that overlap widely, in three bands, with a search radius of 2.
+fn three_bands(seen: fn(Int, Int, Int, Int) -> u16) -> Map<Text, List<u8>> {
+  nominal = straight_mosaic(positions: 16, bands: 3, lines: 40, corners: [(0, 0), (4, 0)])
+  painted_scan(nominal, 2, seen)
+}
+
+test "spikes in the last band don't move a strip" with scenarios {
+  files = three_bands((strip, x, y, band) => {
+    is_spike = band == 2 and (x, y) == (10 + strip, 20 + strip)
+    if is_spike { 32_382 } else { 12_353 + speckle(x + 1000 * strip, y, band) % 26 }
+  })
+
+  expect_joins(
+    files,
+    [
+      "20 x 40 pixels",
+      "strips 0 and 1: {flagged}their match depends on spikes, which may be faults of the sensor",
+    ],
+    ["1,1.raw,up,4,0,flagged,0,0,spikes"],
+  )
+}
+
 test "a single strip has nothing to join" with scenarios {
   with_small_scan(() => {
     write_file("scan/scan.json", small_manifest.cut_text(`, {"file": "b.raw"`).0 + `]}`)
