@@ -93,3 +93,17 @@ test "detail is aligned just if the strips share enough throughout the search" (
     expect found == :flagged(:narrow)
   }
 }
+
+test "detail in any one compared band aligns an overlap" {
+  bands = each(2, 3, 8, 20)
+  compared = compared_bands(bands)
+  detailed = compared[each(0..compared.size)]
+  pair = Pair {
+    nominal: fixtures.straight_mosaic(16, bands, lines: 40, corners: [(0, 0), (4, 0)]),
+    radius: 2,
+    error: Offset { x: 1, y: -2 },
+  }
+
+  found = pair.join((x, y, band) => if band == detailed { speckle(x, y, 0) } else { 9000 })
+  expect found == :aligned(pair.error)
+}

@@ -197,6 +197,18 @@ fn three_bands(seen: fn(Int, Int, Int, Int) -> u16) -> Map<Text, List<u8>> {
   painted_scan(nominal, 2, seen)
 }
 
+test "detail that only shows in the last band aligns an overlap" with scenarios {
+  expect_joins(
+    three_bands((strip, x, y, band) => if band == 2 {
+      speckle(x + strip, y - 2 * strip, 0)
+    } else {
+      9000
+    }),
+    ["21 x 42 pixels", "strips 0 and 1: aligned, 1,-2 from nominal"],
+    [`"1","1.raw","up","5","0","aligned","1","-2",""`],
+  )
+}
+
 test "spikes in the last band don't move a strip" with scenarios {
   files = three_bands((strip, x, y, band) => {
     is_spike = band == 2 and (x, y) == (10 + strip, 20 + strip)
