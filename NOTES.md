@@ -1,24 +1,7 @@
 # Notes
 
 ## Open questions about the spec
-- **Which file formats?** SPEC.md names none. Strips are unsigned 16-bit little-endian samples with
-  no header, in the BIL or BIP order that spectral cameras write. A scan.json gives their sizes and
-  nominal positions. A camera's own header files aren't read.
-- **What is "the instrument's skew"?** It's taken to be three things: each band is displaced along
-  the line (keystone), each position is displaced in wavelength (smile), and each position is
-  displaced along the sweep (a tilted slit). The camera doesn't turn between sweeps, so the tilt
-  leans the same way on the painting in both directions.
-- **What is a flagged overlap's "nominal position"?** It's taken to be the nominal offset between
-  its two strips. If an earlier overlap moved the first of them, the second moves with it.
-- **Does anything rely on a picture's exact bytes?** It's taken that only its pixels matter.
-  Pictures are compressed losslessly, so they match those of earlier versions in every pixel, but
-  not by checksum.
-- **Should the conservator choose the bands to align by?** Up to eight are compared, and the ones
-  with the most contrast count for the most. So an overlap is flagged if its detail only shows in
-  others, or if one very noisy band drowns it.
-- **Should a strip's faulty lines be set aside when aligning?** A dropped line or a large spike can
-  get an overlap flagged that has detail enough. Setting them aside would align more, but would move
-  strips from where earlier results have them.
+None.
 
 ## Rules that must always hold
 1. Every value that I get is one that the scanner measured at that place and wavelength. Nothing is
@@ -38,7 +21,13 @@
   two strips.
 - Each strip is aligned with the one listed before it, by one whole-pixel offset for its whole
   length.
-- Overlaps are compared in up to eight bands that are spread evenly over the spectrum.
+- A flagged overlap keeps the nominal offset between its two strips. So if an earlier overlap moved
+  the first of them, the second moves with it.
+- The program chooses the bands to align by: up to eight, spread evenly over the spectrum. Those
+  with the most contrast count for the most. So an overlap is flagged if its detail only shows in
+  others, or if one very noisy band drowns it.
+- Faulty lines aren't set aside. So a dropped line or a large spike can get an overlap flagged that
+  has detail enough.
 - In strips.csv, a flag's reason is `no_match` (blank or unlike), `ambiguous` (several positions
   fit), `out_of_reach` (the best is beyond the search radius), `too_small` (the strips would share
   fewer than 256 pixels, at the best offset or within two pixels of it), `spikes` or `narrow`. An
@@ -56,6 +45,9 @@
   beyond the table's first or last wavelength aren't used.
 - A spot outside the picture is refused. One on an unscanned pixel gets a spectrum that's all
   missing.
+- Only a picture's pixels stay the same from one version of the program to the next, and not its
+  bytes.
+- A camera's own header files aren't read.
 - A strip's file has to be exactly the size that scan.json describes, and inside the scan's folder.
   A link that leads out of the folder is refused. So is a name that's listed twice, but not two names
   for one file.
