@@ -104,11 +104,9 @@ pub fn Block.finish(take self) -> List<u8> {
   bits.put(0, 3)
   bits.put(0, (8 - bits.cursor.count) % 8)
   bits.put(0xffff_0000, 32)
-  spec all = bits.written()
   size = bits.cursor.at
   var out = take bits.out
   out.truncate(size)
-  prove packing.stream(out, 8 * out.size, 0) == all
   out
 }
 

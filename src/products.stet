@@ -92,6 +92,7 @@ simd fn multiply(high: [i16], low: [i16], window: [i16]) -> [Int; shifts_at_once
         adds_up(high_sums[s], high, window, s, if s < shift { at + step } else { at })
       }
 
+      // The low bytes' sums keep pace with the high ones'.
       invariant every s in 0..shifts_at_once {
         adds_up(low_sums[s], low, window, s, if s < shift { at + step } else { at })
       }
@@ -110,6 +111,7 @@ simd fn multiply(high: [i16], low: [i16], window: [i16]) -> [Int; shifts_at_once
 
   var totals = [0; shifts_at_once]
   for shift in 0..shifts_at_once {
+    // Each finished total has put its high and low bytes back together.
     invariant every s in 0..shift {
       totals[s] == 256 * dot(high, window, s, at) + dot(low, window, s, at)
     }

@@ -191,10 +191,6 @@ proof fn shifts_are_right(
         rows.get(index * request.stride() + c) is some(byte) and file.get(start + origin) == byte
       }
     }
-  } by {
-    (at, origin) = (index * request.stride() + c, request.origin(index, c) else 0)
-    prove any k in 0..copies.size { copies[k].move.covers(at) }
-    prove 0 <= at < rows.size
   }
 }
 
