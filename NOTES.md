@@ -7,22 +7,33 @@ None.
 1. Every value that I get is one that the scanner measured at that place and wavelength. Nothing is
    blended, scaled or filled in.
 2. The strip, line and band that are named for a value are where I'll find it in my raw files.
-3. A place is marked as missing if no strip measured it, and only then.
-4. An overlap with too little detail is never moved on a guess. It keeps its nominal position, and
-   I'm told.
-5. All my pictures and spectra of one scan line up, whichever wavelengths and spots I ask for.
+3. A place is marked as missing if no strip measured it, and only then. In a strip's own picture,
+   only that strip counts.
+4. An overlap with too little detail is never moved on a guess. Unless my ties move it, it keeps its
+   nominal position, and I'm told either way.
+5. All my whole pictures and spectra of one scan line up, whichever wavelengths, spots and strips I
+   ask for. A strip's own pictures line up with each other, and don't depend on the layout.
 6. A run never harms my scan or my earlier results, and never leaves half of a result.
-7. A strip is never moved unless every position within the search radius could be compared. A
-   flagged one keeps its nominal place beside the strip before it.
+7. The search never moves a strip unless every position within the search radius could be compared.
+   A flagged one keeps its nominal place beside the strip before it, unless my ties have already
+   linked the two, directly or through others.
+8. Both pixels of every tie land on one pixel of the whole pictures, at every wavelength.
+9. Each overlap's report says where its strips really lie, and one that rests on a nominal position
+   is never called aligned or tied.
 
 ## Other rules
 - Where strips overlap, a pixel comes from the one whose middle is nearest, among those that
-  measured it. A tie goes to the earlier strip. So near a strip's edge, one spectrum can come from
-  two strips.
-- Each strip is aligned with the one listed before it, by one whole-pixel offset for its whole
-  length.
-- A flagged overlap keeps the nominal offset between its two strips. So if an earlier overlap moved
-  the first of them, the second moves with it.
+  measured it, or from the earlier of two that are equally near. So near a strip's edge, one
+  spectrum can come from two strips.
+- Each strip is compared with the one listed before it, around their nominal offset, whatever the
+  ties say. A strip moves by one whole-pixel offset for its whole length.
+- A flagged overlap that makes a link keeps the nominal offset between its two strips. So if
+  something else moved the first of them, the second moves with it.
+- A tie may name a pixel that's missing in its strip's picture, and may repeat what the ties before
+  it say. It's never checked against the painting, except that an overlap's match may disagree.
+- A faulty tie stops every run, even one for `--strip`. A tie that isn't made of 64-bit whole numbers
+  is refused as scan.json is read, by its place there, as in `ties[2].a.x`.
+- An empty list of ties is the same as none, so it gets no ties.csv.
 - The program chooses the bands to align by: up to eight, spread evenly over the spectrum. Those
   with the most contrast count for the most. So an overlap is flagged if its detail only shows in
   others, or if one very noisy band drowns it.
