@@ -25,14 +25,18 @@ data Options {
   wavelengths: List<F64>,  // write a picture of the band that's nearest to this wavelength
   all: Bool,               // write a picture of every band
   spots: List<Spot>,       // write the spectrum at this pixel of the pictures
+  strips: List<Int>,       // also write the chosen wavelengths' pictures of this strip alone
   memory: Count = 1024,    // read as many bands at once as fit in this many MiB
 }
+  where strips.is_empty() or all or not wavelengths.is_empty(),
+    "--strip needs --wavelength or --all"
 
 Options is cli.Cli {
   scan as "SCAN",
   out as "OUT",
   wavelengths as "-w --wavelength NM",
   spots as "-s --spot X,Y",
+  strips as "--strip N",
   memory as "--memory MIB"
 }
 
@@ -59,6 +63,23 @@ fn check_spots(spots: [Spot], bounds: Bounds) {
   }
 }
 
+fn check_strips(strips: [Int], count: Int) {
+  for strip in strips {
+    if not (0 <= strip < count) {
+      fail Refusal { message: "strip {strip} isn't one of the scan's 0 to {count - 1}" }
+    }
+  }
+}
+
+// Writes the pictures that a scan of this strip alone would give.
+fn write_strip(scan: Scan, strip: Size, bands: [Int], memory: Int, folder: Results) {
+  alone = scan.alone(strip)
+  mosaic = Layout.of(alone).mosaic
+  bounds = mosaic.bounds()
+  shape = png.Shape.of(bounds.right, bounds.bottom)
+  picture.write_all(alone, mosaic, shape, bands, memory, folder, lone_strip: strip)
+}
+
 // Fills the folder of results, and returns a summary for the terminal.
 fn assemble(options: Options, edit tree: TreeWriter) -> Text {
   // Results are only kept if the strips were found unchanged, after the last read.
@@ -67,6 +88,7 @@ fn assemble(options: Options, edit tree: TreeWriter) -> Text {
 
   scan = Scan.open(options.scan.path())
   bands = chosen_bands(options, scan.calibration)
+  check_strips(options.strips, scan.manifest.strips.size)
   layout = Layout.of(scan)
   mosaic = layout.mosaic
   bounds = mosaic.bounds()
@@ -79,9 +101,12 @@ fn assemble(options: Options, edit tree: TreeWriter) -> Text {
   })
 
   shape = png.Shape.of(bounds.right, bounds.bottom)
-  folder.flush_during(
-    () => picture.write_all(scan, mosaic, shape, bands, options.memory << 20, folder)
-  )
+  memory = options.memory << 20
+  folder.flush_during(() => {
+    picture.write_all(scan, mosaic, shape, bands, memory, folder)
+    for strip in Set.of(options.strips) { write_strip(scan, strip, bands, memory, folder) }
+  })
+
   scan.check_unchanged()
   layout.summary()
 }

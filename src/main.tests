@@ -49,6 +49,10 @@ fn expect_refusal(options: Str, message: Str) {
     == CommandResult { exit_code: 1, stderr: "assemble: {message}\n" }
 }
 
+fn names_in(folder: Path) -> List<Text> {
+  scenarios.main_host().run_function(() => io.list_names(folder) catch e { panic("{e}") })
+}
+
 // Returns the rows of one of the small scan's pictures, with dots for a missing pixel.
 fn picture_rows(name: Str) -> List<Text> {
   file = scenarios.read_file_bytes(name) else panic("there's no such picture")
@@ -86,6 +90,58 @@ test "only the chosen wavelengths are drawn, each once" with scenarios {
     expect run_command("scan out -w 590 --wavelength 601").exit_code == 0
     expect read_file("out/600.5nm-sources.csv") is not none
     expect read_file("out/500nm-sources.csv") is none
+  })
+}
+
+test "a strip's own picture has all that it measured, and nothing of its neighbor's"
+    with scenarios {
+  with_small_scan(() => {
+    expect run_command("scan out -w 500 --strip 1 --strip 1").exit_code == 0
+    expect picture_rows("out/500nm-strip-1.png") == [
+      "2200 2210 .... ....",
+      "2100 2110 2221 ....",
+      "2000 2010 2121 ....",
+      ".... .... 2021 ....",
+    ]
+
+    expect read_file("out/500nm-strip-1-sources.csv")
+      == "x,y,pixels,strip,line,line_step,position,band\n"
+        + "0,0,3,1,2,-1,0,0\n1,0,3,1,2,-1,1,0\n2,1,3,1,2,-1,2,1\n"
+    expect names_in("out") == [
+      "500nm-sources.csv",
+      "500nm-strip-1-sources.csv",
+      "500nm-strip-1.png",
+      "500nm.png",
+      "strips.csv",
+    ]
+  })
+}
+
+test "asking for strips changes no other result" with scenarios {
+  with_small_scan(() => {
+    expect run_command("scan with --all -s 3,0 --strip 1 --strip 0")
+      == run_command("scan without --all -s 3,0")
+    expect names_in("with").size == names_in("without").size + 8
+    for name in names_in("without") {
+      expect scenarios.read_file_bytes("with/{name}") == scenarios.read_file_bytes("without/{name}")
+    }
+  })
+}
+
+test "a strip to draw has to be in the scan, and needs a wavelength" with scenarios {
+  with_small_scan(() => {
+    before = names_in(".")
+    for strip in [2, 3, -1] {
+      expect_refusal(
+        "--all --strip 0 --strip {strip}",
+        "strip {strip} isn't one of the scan's 0 to 1",
+      )
+    }
+
+    unchosen = run_command("scan out --spot 2,2 --strip 0")
+    expect unchosen.exit_code == 2
+      and unchosen.stderr.contains("--strip needs --wavelength or --all")
+    expect names_in(".") == before
   })
 }
 
@@ -299,6 +355,11 @@ test "so they do when several pictures are written side by side" with scenarios 
   with_small_scan(() => check_all_or_nothing("scan out --all"))
 }
 
+test "and when a strip's own pictures follow the whole ones" with scenarios {
+  set_time_limit(120s)
+  with_small_scan(() => check_all_or_nothing("scan out -w 500 --strip 1"))
+}
+
 fn results_in(folder: Str) -> List<List<u8>?> {
   ["strips.csv", "spectrum-3-0.csv", "500nm.png", "600.5nm.png"].map(
     name => scenarios.read_file_bytes("{folder}/{name}")
@@ -405,8 +466,7 @@ test "a run that's asked to stop, at any point, leaves whole results or nothing"
       found = results_in("out{operation}")
       expect exit_code is not none and process.stderr() == ""
       expect found == results_in("whole") or (exit_code != 0 and found.all(file => file is none))
-      names = scenarios.main_host().run_function(() => io.list_names(".") catch e { panic("{e}") })
-      expect not names.any(name => name.starts_with("."))
+      expect not names_in(".").any(name => name.starts_with("."))
     }
   })
 }

@@ -123,7 +123,14 @@ fn Window.slide(edit self, strip: Int, needed: Span, shares: Int) -> List<Refill
 }
 
 // What all the batches share. `tilts` holds the `row_shift` of every position.
-data Job { scan: read Scan, mosaic: read Mosaic, shape: Shape, tilts: Span, folder: read Results }
+data Job {
+  scan: read Scan,
+  mosaic: read Mosaic,
+  shape: Shape,
+  tilts: Span,
+  folder: read Results,
+  lone_strip: Int?,
+}
 
 // Moves each strip's window to what these rows of the pictures can show.
 fn Job.read_rows(self, plan: Plan, rows: Span, shares: Int, edit windows: [Window]) {
@@ -233,7 +240,10 @@ pub proof fn pixels_are_measured(
   }
 }
 
-fn Job.name(self, band: Int) -> Text { "{@mosaic.calibration.bands[band].nanometers}nm" }
+fn Job.name(self, band: Int) -> Text {
+  wavelength = "{@mosaic.calibration.bands[band].nanometers}nm"
+  if @lone_strip is some(strip) { "{wavelength}-strip-{strip}" } else { wavelength }
+}
 
 // Writes a band's table of sources, and returns the patches that draw the same pixels.
 fn Job.write_sources(self, band: Int) -> List<Patch> {
@@ -248,7 +258,7 @@ fn Job.write_sources(self, band: Int) -> List<Patch> {
   }
 
   shown = runs.in_picture(@mosaic, band)
-  @folder.add("{@name(band)}-sources.csv", runs.sources_table(shown))
+  @folder.add("{@name(band)}-sources.csv", runs.sources_table(shown, @lone_strip else 0))
   patches.of_runs(shown, @mosaic, proof_only(band))
 }
 
@@ -288,7 +298,8 @@ fn Job.write_batch(self, bands: [Int], slabs: Int, shares: Int) {
 }
 
 // Writes the picture and the table of sources of each of `bands`. The lines that are held at once
-// take at most about `memory` bytes, unless one band needs more.
+// take at most about `memory` bytes, unless one band needs more. If the scan is one strip of a
+// larger one, `lone_strip` is its number there, by which the results name it.
 pub fn write_all(
   scan: Scan,
   mosaic: Mosaic,
@@ -296,6 +307,7 @@ pub fn write_all(
   bands: [Int],
   memory: Int,
   folder: Results,
+  lone_strip: Int? = none,
 ) {
   proved require mosaic.has_strips_of(scan.manifest)
   proved require identical(mosaic.calibration, scan.calibration)
@@ -307,7 +319,7 @@ pub fn write_all(
 
   shifts = mosaic.calibration.positions.map(position => Int(position.row_shift))
   (some(least), some(most)) = (shifts.min(), shifts.max()) else panic("a scan has a position")
-  job = Job { scan, mosaic, shape, tilts: Span { from: least, to: most + 1 }, folder }
+  job = Job { scan, mosaic, shape, tilts: Span { from: least, to: most + 1 }, folder, lone_strip }
 
   held_lines = mosaic.strips.sum(strip => min(Int(strip.lines), shape.slab_rows + most - least))
   band_bytes = held_lines * shifts.size * sample_bytes

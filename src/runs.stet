@@ -151,10 +151,12 @@ pub proof fn pictures_agree_with_spectra(mosaic: Mosaic, band: Int, run: Run, y:
   }
 }
 
-pub fn sources_table(runs: [Run]) -> Text {
+// The table numbers the strips from `first_strip`.
+pub fn sources_table(runs: [Run], first_strip: Int = 0) -> Text {
   var rows = "x,y,pixels,strip,line,line_step,position,band\n"
   for run in runs {
-    rows.add("{run.x},{run.top},{run.bottom - run.top},{run.first.strip},{run.first.line},")
+    strip = first_strip + run.first.strip
+    rows.add("{run.x},{run.top},{run.bottom - run.top},{strip},{run.first.line},")
     rows.add("{run.line_step},{run.first.position},{run.first.band}\n")
   }
 

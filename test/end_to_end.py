@@ -2,6 +2,7 @@
 """Checks every pixel of the demo scan's results against the painting and the raw files."""
 import json
 import os
+import shutil
 import struct
 from itertools import product
 from pathlib import Path
@@ -75,6 +76,22 @@ for scan in ["demo", "demo-bip"]:
 
 scanner.scan(Path("demo-up"), strips, landscape, first_sweep="up")
 assert assemble("demo-up", "up") == summary
+
+# A strip's own pictures are those of a scan that has no other strip, but for its number.
+for scan, first_sweep in [("demo", 0), ("demo-bip", 0), ("demo-up", 1)]:
+    assert assemble(scan, f"{scan}-strips", "--all", "--strip=1", "--strip=2", "--strip=3") == summary
+    whole = json.loads(Path(scan, "scan.json").read_text())
+    for index in [1, 2, 3]:
+        lone = shutil.copytree(scan, Path(f"{scan}-only-{index}"))
+        sweep = ["down", "up"][(first_sweep + index) % 2]
+        only = {**whole, "first_sweep": sweep, "strips": [whole["strips"][index]]}
+        (lone / "scan.json").write_text(json.dumps(only))
+        assemble(lone, f"{lone}-out", "--all")
+        for wavelength in scanner.wavelengths:
+            own, plain = f"{scan}-strips/{wavelength}nm-strip-{index}", f"{lone}-out/{wavelength}nm"
+            assert Path(f"{own}.png").read_bytes() == Path(f"{plain}.png").read_bytes(), own
+            renamed = [{**run, "strip": str(index)} for run in read_csv(f"{plain}-sources.csv")]
+            assert read_csv(f"{own}-sources.csv") == renamed, own
 
 # The second overlap is 5 pixels out, so scan.json's search radius decides whether it's aligned.
 described = Path("demo-up/scan.json")
