@@ -1,4 +1,4 @@
-// Decides whether an overlap shows where its strips meet, and places the strips accordingly.
+// Decides whether an overlap shows where its strips meet.
 import ./calibration { Calibration }
 import ./correlation { Offset, Score, Side, unrelated }
 import ./lines { Span }
@@ -6,7 +6,7 @@ import ./manifest { Distance }
 import ./mosaic { Strip }
 import ./spikes
 
-// Why an overlap was left at its nominal position.
+// Why the search couldn't align an overlap.
 pub table Flag | reason: Str {
   too_small    | "they overlap too little"
   no_match     | "their overlap has no detail that matches"
@@ -204,34 +204,4 @@ pub fn join(
   scores = correlation.scores(calibration, bands, first, second, radius + rival_distance)
   best = scores.min_by(score => score.mismatch) else return :flagged(:too_small)
   judge(scores, radius, spikes.gain(calibration, bands, first, second, best.offset))
-}
-
-// Returns the strips in their final places. `joins[i]` is between strips i and i + 1.
-pub fn place(nominal: [Strip], joins: [Join]) -> List<Strip> {
-  require nominal.size == joins.size + 1
-  claim result.size == nominal.size
-  claim every i, strip in result {
-    strip.lines == nominal[i].lines and strip.sweep == nominal[i].sweep
-  }
-
-  claim every i, between in joins {
-    moved_x = (result[i + 1].x - result[i].x) - (nominal[i + 1].x - nominal[i].x)
-    moved_y = (result[i + 1].y - result[i].y) - (nominal[i + 1].y - nominal[i].y)
-    match between {
-      :aligned(offset) => moved_x == offset.x and moved_y == offset.y
-      :flagged(_) => moved_x == 0 and moved_y == 0
-    }
-  }
-
-  var placed: List<Strip> = [nominal[0]], drift = Offset {}
-  for i, between in joins {
-    if between is :aligned(offset) {
-      drift = Offset { x: drift.x + offset.x, y: drift.y + offset.y }
-    }
-
-    strip = nominal[i + 1]
-    placed.push(Strip { ..strip, x: strip.x + drift.x, y: strip.y + drift.y })
-  }
-
-  placed
 }

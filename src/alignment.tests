@@ -236,17 +236,6 @@ test "a gap or a sliver of an overlap is flagged" {
   expect Trial { overlap: each(-9, 0, 7), error: Offset {} }.run(grain) == :flagged(:too_small)
 }
 
-test "a flagged strip keeps its nominal place beside a neighbor that moved" {
-  nominal = [0, 10, 20, 30].map(x => Strip { x, y: 0, lines: 5, sweep: :down })
-  joins: List<Join> = [
-    :aligned(Offset { x: 1, y: -2 }),
-    :flagged(:no_match),
-    :aligned(Offset { y: 3 }),
-  ]
-  expect place(nominal, joins).map(strip => (strip.x, strip.y))
-    == [(0, 0), (11, -2), (21, -2), (31, 1)]
-}
-
 test "the compared positions are all that the scores depend on" {
   var rng = random.new(1)
   calibration = fixtures.instrument(edit rng, 16, 3, skew: 1)

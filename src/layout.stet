@@ -2,24 +2,28 @@
 // that were asked for, so the results of different runs line up.
 import csv
 import ./alignment { Join }
-import ./correlation { Offset, Side }
+import ./correlation { Side }
+import ./links { Links }
 import ./manifest { StripEntry }
 import ./mosaic { Mosaic }
+import ./placement { Overlap, Placement }
 import ./scan { Area, Scan }
 
 const max_compared_bands = 8
 
-// `joins[i]` is between strips i and i + 1.
-pub data Layout { mosaic: Mosaic, joins: List<Join> }
+// `overlaps[i]` is between strips i and i + 1.
+pub data Layout { mosaic: Mosaic, overlaps: List<Overlap> }
 
 // Whether each strip lies beside the one before as scan.json says, moved by just what's reported.
 spec fn Layout.follows(self, entries: [StripEntry]) -> Bool {
   strips = @mosaic.strips
-  strips.size == entries.size and @joins.size == entries.size - 1 and every i, join in @joins {
-    moved = if join is :aligned(offset) { offset } else { Offset {} }
-    strips[i + 1].x - strips[i].x == entries[i + 1].x - entries[i].x + moved.x
-      and strips[i + 1].y - strips[i].y == entries[i + 1].y - entries[i].y + moved.y
-  }
+  strips.size == entries.size
+    and @overlaps.size == entries.size - 1
+    and every i, overlap in @overlaps {
+      moved = overlap.moved
+      strips[i + 1].x - strips[i].x == entries[i + 1].x - entries[i].x + moved.x
+        and strips[i + 1].y - strips[i].y == entries[i + 1].y - entries[i].y + moved.y
+    }
 }
 
 // The bands are spread over the spectrum, since some detail only shows in part of it.
@@ -33,6 +37,9 @@ pub fn Layout.of(scan: Scan) -> Layout {
   claim if succeeds { identical(result.mosaic.calibration, scan.calibration) }
   claim if succeeds { result.mosaic.has_strips_of(scan.manifest) }
   claim if succeeds { result.follows(scan.manifest.strips) }
+  claim if succeeds {
+    every overlap in result.overlaps { overlap.is_as_found() }
+  }
 
   nominal = scan.nominal_strips()
   bands = compared_bands(scan.manifest.bands)
@@ -58,9 +65,10 @@ pub fn Layout.of(scan: Scan) -> Layout {
     joins.push(alignment.join(scan.calibration, bands, first, second, radius))
   }
 
-  var mosaic = Mosaic { calibration: scan.calibration, strips: alignment.place(nominal, joins) }
+  Placement { strips, overlaps } = placement.place(nominal, joins, Links.new(nominal.size))
+  var mosaic = Mosaic { calibration: scan.calibration, strips }
   mosaic.move_to_origin()
-  Layout { mosaic, joins }
+  Layout { mosaic, overlaps }
 }
 
 // Returns a CSV table of where each strip lies, and how it was joined to the one before it.
@@ -75,7 +83,7 @@ pub fn Layout.strips_table(self, scan: Scan) -> Text {
       "{strip.x}",
       "{strip.y}",
     ]
-    join: List<Text> = match @joins.get(index - 1) {
+    join: List<Text> = match @overlaps.get(index - 1)?.found {
       none => ["first", "0", "0", ""]
       some(:aligned(offset)) => ["aligned", "{offset.x}", "{offset.y}", ""]
       some(:flagged(flag)) => ["flagged", "0", "0", flag.name]
@@ -91,8 +99,8 @@ pub fn Layout.strips_table(self, scan: Scan) -> Text {
 pub fn Layout.summary(self) -> Text {
   bounds = @mosaic.bounds()
   var lines = "{bounds.right} x {bounds.bottom} pixels"
-  for index, join in @joins {
-    outcome = match join {
+  for index, overlap in @overlaps {
+    outcome = match overlap.found {
       :aligned(offset) => "aligned, {offset.x},{offset.y} from nominal"
       :flagged(flag) => "FLAGGED and left at nominal, since {flag.reason}"
     }

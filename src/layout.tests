@@ -1,6 +1,7 @@
 import random
 import system { FakeDisk }
 import unix { FakeProcess }
+import ./correlation { Offset }
 import ./fixtures { jitter, painted_scan, speckle }
 import ./mosaic { Strip }
 
@@ -47,7 +48,7 @@ fn Pair.join(self, painting: fn(Int, Int, Int) -> u16) -> Join {
   })
 
   for path, contents in files { Fs.files[path] = contents }
-  Layout.of(Scan.open("scan")).joins[0]
+  Layout.of(Scan.open("scan")).overlaps[0].found
 }
 
 // Whether the strips share 256 pixels, on average over the bands, when the second is moved.
