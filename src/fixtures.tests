@@ -2,7 +2,7 @@
 import random
 import ./calibration { Band, Calibration, Position }
 import ./lines { Span }
-import ./manifest { Interleave, LineFormat }
+import ./manifest { Interleave, LineFormat, Pixel, Tie }
 import ./mosaic { Mosaic, Strip }
 import ./planes { Plane }
 
@@ -144,6 +144,23 @@ pub fn painted_scan(
       (x, y, band) => seen(strip, x, y, band),
     )
   })
+}
+
+// Ties a pixel of one strip to a pixel of another. Each is a strip, x and y.
+pub fn tie(a: (Int, Int, Int), b: (Int, Int, Int)) -> Tie {
+  Tie { a: Pixel { strip: a.0, x: a.1, y: a.2 }, b: Pixel { strip: b.0, x: b.1, y: b.2 } }
+}
+
+// Adds ties to the scan.json among a scan's files.
+pub fn with_ties(take files: Map<Text, List<u8>>, ties: [Tie]) -> Map<Text, List<u8>> {
+  listed = ties.map(tie => "\{\"a\": {pixel_json(tie.a)}, \"b\": {pixel_json(tie.b)}}")
+  described = files.get("scan/scan.json") else panic("a scan has a scan.json")
+  files["scan/scan.json"] = concat(["\{\"ties\": [{listed.join(",")}],", described[1..]])
+  files
+}
+
+fn pixel_json(pixel: Pixel) -> Text {
+  "\{\"strip\": {pixel.strip}, \"x\": {pixel.x}, \"y\": {pixel.y}}"
 }
 
 // Strips of one length at these corners, for an instrument that has no skew.

@@ -2,12 +2,12 @@
 // that were asked for, so the results of different runs line up.
 import csv
 import ./alignment { Join }
-import ./correlation { Side }
-import ./links { Links }
+import ./correlation { Offset, Side }
 import ./manifest { StripEntry }
 import ./mosaic { Mosaic }
 import ./placement { Overlap, Placement }
 import ./scan { Area, Scan }
+import ./ties
 
 const max_compared_bands = 8
 
@@ -37,16 +37,17 @@ pub fn Layout.of(scan: Scan) -> Layout {
   claim if succeeds { identical(result.mosaic.calibration, scan.calibration) }
   claim if succeeds { result.mosaic.has_strips_of(scan.manifest) }
   claim if succeeds { result.follows(scan.manifest.strips) }
-  claim if succeeds {
+  claim if succeeds and scan.manifest.ties.is_empty() {
     every overlap in result.overlaps { overlap.is_as_found() }
   }
 
-  nominal = scan.nominal_strips()
+  nominal = scan.nominal_mosaic()
+  links = ties.link(scan.manifest.ties, nominal)
   bands = compared_bands(scan.manifest.bands)
   radius = scan.manifest.search_radius
   var joins = List<Join>()
-  for strip in 1..nominal.size {
-    (before, after) = (nominal[strip - 1], nominal[strip])
+  for strip in 1..nominal.strips.size {
+    (before, after) = (nominal.strips[strip - 1], nominal.strips[strip])
     planes = scan.read_planes(
       [
         Area {
@@ -65,10 +66,22 @@ pub fn Layout.of(scan: Scan) -> Layout {
     joins.push(alignment.join(scan.calibration, bands, first, second, radius))
   }
 
-  Placement { strips, overlaps } = placement.place(nominal, joins, Links.new(nominal.size))
+  Placement { strips, overlaps } = placement.place(nominal.strips, joins, links)
   var mosaic = Mosaic { calibration: scan.calibration, strips }
   mosaic.move_to_origin()
   Layout { mosaic, overlaps }
+}
+
+// An overlap's columns of strips.csv: join, moved_x, moved_y and reason.
+fn join_cells(overlap: Overlap) -> List<Text> {
+  (join, reason) = match overlap.found {
+    _ if overlap.is_tied =>
+      ("tied", if overlap.overruled_match() is none { "" } else { "disagrees" })
+    :aligned(_) => ("aligned", "")
+    :flagged(flag) => ("flagged", flag.name)
+  }
+
+  [join, "{overlap.moved.x}", "{overlap.moved.y}", reason]
 }
 
 // Returns a CSV table of where each strip lies, and how it was joined to the one before it.
@@ -83,16 +96,26 @@ pub fn Layout.strips_table(self, scan: Scan) -> Text {
       "{strip.x}",
       "{strip.y}",
     ]
-    join: List<Text> = match @overlaps.get(index - 1)?.found {
-      none => ["first", "0", "0", ""]
-      some(:aligned(offset)) => ["aligned", "{offset.x}", "{offset.y}", ""]
-      some(:flagged(flag)) => ["flagged", "0", "0", flag.name]
-    }
-
+    join = @overlaps.get(index - 1).map(overlap => join_cells(overlap)) else ["first", "0", "0", ""]
     sheet.write_row(place + join)
   }
 
   sheet.take_text()
+}
+
+// What the summary says of an overlap.
+fn outcome(overlap: Overlap) -> Text {
+  moved = "{overlap.moved.x},{overlap.moved.y} from nominal"
+  match overlap.found {
+    _ if overlap.is_tied => match overlap.overruled_match() {
+      none => "tied, {moved}"
+      some(offset) => "tied, {moved}, but their match is at {offset.x},{offset.y}"
+    }
+    :aligned(_) => "aligned, {moved}"
+    :flagged(flag) if overlap.moved == Offset {} =>
+      "FLAGGED and left at nominal, since {flag.reason}"
+    :flagged(flag) => "FLAGGED and pulled {moved}, since {flag.reason}"
+  }
 }
 
 // Returns the pictures' size, and then a line for each overlap.
@@ -100,12 +123,7 @@ pub fn Layout.summary(self) -> Text {
   bounds = @mosaic.bounds()
   var lines = "{bounds.right} x {bounds.bottom} pixels"
   for index, overlap in @overlaps {
-    outcome = match overlap.found {
-      :aligned(offset) => "aligned, {offset.x},{offset.y} from nominal"
-      :flagged(flag) => "FLAGGED and left at nominal, since {flag.reason}"
-    }
-
-    lines.add("\nstrips {index} and {index + 1}: {outcome}")
+    lines.add("\nstrips {index} and {index + 1}: {outcome(overlap)}")
   }
 
   lines

@@ -1,7 +1,6 @@
 import random
 import system { FakeDisk }
 import unix { FakeProcess }
-import ./correlation { Offset }
 import ./fixtures { jitter, painted_scan, speckle }
 import ./mosaic { Strip }
 

@@ -73,11 +73,10 @@ fn check_strips(strips: [Int], count: Int) {
 
 // Writes the pictures that a scan of this strip alone would give.
 fn write_strip(scan: Scan, strip: Size, bands: [Int], memory: Int, folder: Results) {
-  alone = scan.alone(strip)
-  mosaic = Layout.of(alone).mosaic
-  bounds = mosaic.bounds()
+  own = scan.nominal_mosaic().alone(strip)
+  bounds = own.bounds()
   shape = png.Shape.of(bounds.right, bounds.bottom)
-  picture.write_all(alone, mosaic, shape, bands, memory, folder, lone_strip: strip)
+  picture.write_all(scan.alone(strip), own, shape, bands, memory, folder, lone_strip: strip)
 }
 
 // Fills the folder of results, and returns a summary for the terminal.

@@ -17,6 +17,12 @@ pub type Sweep = down | up
 
 pub data StripEntry { file: Text, lines: Count, x: Coordinate, y: Coordinate = 0 }
 
+// A pixel of one strip's own picture. Its ranges are checked along with a tie's other faults, so
+// that the first faulty tie is the one that's named.
+pub data Pixel { strip: Int, x: Int, y: Int }
+
+pub data Tie { a: Pixel, b: Pixel }
+
 pub data Manifest {
   positions: Count,
   bands: Count,
@@ -24,6 +30,7 @@ pub data Manifest {
   first_sweep: Sweep,
   search_radius: Distance = 8,
   strips: List<StripEntry>,
+  ties: List<Tie> = [],
 }
 
 Manifest is Json

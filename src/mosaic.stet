@@ -180,3 +180,10 @@ pub fn Mosaic.move_to_origin(edit self) {
     strip.y -= bounds.top
   }
 }
+
+// Returns the mosaic of a strip's own pictures, in which it's strip 0.
+pub fn Mosaic.alone(self, strip: Int) -> Mosaic {
+  var own = Mosaic { calibration: @calibration, strips: [@strips[strip]] }
+  own.move_to_origin()
+  own
+}

@@ -13,6 +13,11 @@ pub data Overlap {
   moved: Offset,  // How far from their nominal offset its strips end up.
 }
 
+// The match that the search found, if ties have put the strips elsewhere.
+pub fn Overlap.overruled_match(self) -> Offset? {
+  if @found is :aligned(offset) and offset != @moved { offset } else { none }
+}
+
 // `overlaps[i]` is between strips i and i + 1.
 pub data Placement { strips: List<Strip>, overlaps: List<Overlap> }
 

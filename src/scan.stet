@@ -5,7 +5,7 @@ import system
 import ./calibration { Calibration }
 import ./lines { Plan, Request, Span }
 import ./manifest { Manifest, sample_bytes }
-import ./mosaic { Source, Strip }
+import ./mosaic { Mosaic, Source, Strip }
 import ./planes { Plane }
 import ./refusal { Refusal }
 
@@ -59,6 +59,7 @@ pub fn Scan.alone(self, strip: Size) -> Scan {
       ..@manifest,
       first_sweep: @manifest.sweep(strip),
       strips: [@manifest.strips[strip]],
+      ties: [],
     },
     calibration: @calibration,
   }
@@ -82,8 +83,9 @@ fn fill_from(file: io.File, at: Int, edit buffer: [u8]) {
 }
 
 // The strips where scan.json puts them.
-pub fn Scan.nominal_strips(self) -> List<Strip> {
-  List.filled_by(@manifest.strips.size, strip => @nominal_strip(strip))
+pub fn Scan.nominal_mosaic(self) -> Mosaic {
+  strips = List.filled_by(@manifest.strips.size, strip => @nominal_strip(strip))
+  Mosaic { calibration: @calibration, strips }
 }
 
 fn Scan.nominal_strip(self, strip: Int) -> Strip {
