@@ -17,6 +17,7 @@ import ./refusal { Refusal }
 import ./results { Results }
 import ./scan { Scan }
 import ./spectrum { Spot }
+import ./ties
 
 // Joins a spectral scanner's strips into one picture per wavelength.
 data Options {
@@ -95,6 +96,10 @@ fn assemble(options: Options, edit tree: TreeWriter) -> Text {
   check_spots(options.spots, bounds)
 
   folder = Results.begin(edit tree, "strips.csv", layout.strips_table(scan))
+  if not scan.manifest.ties.is_empty() {
+    folder.add("ties.csv", ties.landings_table(scan.manifest.ties, mosaic))
+  }
+
   _ = cores.map(Set.of(options.spots).keys(), spot => {
     folder.add("spectrum-{spot.x}-{spot.y}.csv", spectrum.table_at(scan, mosaic, spot))
   })

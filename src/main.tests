@@ -313,6 +313,22 @@ test "a tie moves a flagged strip beyond the search radius, and the next one fol
   )
 }
 
+test "ties.csv has each tie's pixel in the whole pictures" with scenarios {
+  with_scan(three_small_strips(two_ties), () => {
+    expect run_command("scan out -w 400 --strip 0 --strip 1").exit_code == 0
+    expect read_file("out/ties.csv") == "tie,x,y\n0,5,6\n1,6,8\n"
+    own = [0, 1].map(strip => picture_rows("out/400nm-strip-{strip}.png"))
+    expect own.map(rows => (rows[0].words().count(), rows.size)) == [(7, 9), (7, 11)]
+  })
+}
+
+test "an empty list of ties is the same as none" with scenarios {
+  with_scan(three_small_strips([]), () => {
+    expect run_command("scan out").exit_code == 0
+    expect names_in("out") == ["strips.csv"]
+  })
+}
+
 // Strips of 16 x 40 with a search radius of 2, which really lie `errors` away from their corners.
 fn misplaced_strips(corners: [(Int, Int)], errors: [(Int, Int)]) -> Map<Text, List<u8>> {
   nominal = straight_mosaic(positions: 16, bands: 1, lines: 40, corners: corners)

@@ -5,6 +5,7 @@ import ./links { Links }
 import ./manifest { Pixel, Tie }
 import ./mosaic { Mosaic }
 import ./refusal { Refusal }
+import ./spectrum { Spot }
 
 fn refusal(tie: Int, problem: Str) -> Refusal {
   Refusal { message: "scan.json: tie {tie} {problem}" }
@@ -49,4 +50,21 @@ pub fn link(ties: [Tie], nominal: Mosaic) -> Links {
   }
 
   links
+}
+
+// Returns where a pixel of a strip's own picture is in the whole pictures.
+fn landing(pixel: Pixel, mosaic: Mosaic) -> Spot {
+  (placed, own) = (mosaic.strips[pixel.strip], mosaic.alone(pixel.strip).strips[0])
+  Spot { x: pixel.x + placed.x - own.x, y: pixel.y + placed.y - own.y }
+}
+
+// Returns a CSV table of each tie's pixel in the whole pictures.
+pub fn landings_table(ties: [Tie], mosaic: Mosaic) -> Text {
+  var rows = "tie,x,y\n"
+  for index, tie in ties {
+    spot = landing(tie.a, mosaic)
+    rows.add("{index},{spot.x},{spot.y}\n")
+  }
+
+  rows
 }
