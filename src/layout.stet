@@ -4,7 +4,7 @@ import csv
 import ./alignment { Join }
 import ./correlation { Offset, Side }
 import ./manifest { StripEntry }
-import ./mosaic { Mosaic }
+import ./mosaic { Mosaic, Strip }
 import ./placement { Overlap, Placement }
 import ./scan { Area, Scan }
 import ./ties
@@ -39,6 +39,21 @@ pub fn Layout.of(scan: Scan) -> Layout {
   claim if succeeds { result.follows(scan.manifest.strips) }
   claim if succeeds and scan.manifest.ties.is_empty() {
     every overlap in result.overlaps { overlap.is_as_found() }
+  }
+
+  claim if succeeds { ties.are_kept(scan.manifest.ties, result.mosaic.strips) }
+
+  // What's called aligned lies at its match, and what's called tied could lie nowhere else, given
+  // the ties and those matches. So neither rests on a nominal position.
+  claim if succeeds and scan.nominal_mosaic() returns planned {
+    placement.keeps_aligned(result.mosaic.strips, planned.strips, result.overlaps)
+      and every other: List<Strip> {
+        if other.size == planned.strips.size
+            and ties.are_kept(scan.manifest.ties, other)
+            and placement.keeps_aligned(other, planned.strips, result.overlaps) {
+          placement.keeps_tied(other, planned.strips, result.overlaps)
+        }
+      }
   }
 
   nominal = scan.nominal_mosaic()

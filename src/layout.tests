@@ -2,7 +2,6 @@ import random
 import system { FakeDisk }
 import unix { FakeProcess }
 import ./fixtures { jitter, painted_scan, speckle }
-import ./mosaic { Strip }
 
 with Fs, Disk, FileInfo, FileControl = FakeDisk.new(), Process = FakeProcess.new()
 

@@ -173,6 +173,9 @@ pub fn Mosaic.move_to_origin(edit self) {
 
   // Nothing is left above the pictures or beside them.
   claim @starts_in_picture()
+  claim if (old self).bounds() returns was {
+    @strips[0].x == (old @strips)[0].x - was.left and @strips[0].y == (old @strips)[0].y - was.top
+  }
 
   bounds = @bounds()
   for edit strip in @strips {
@@ -183,6 +186,15 @@ pub fn Mosaic.move_to_origin(edit self) {
 
 // Returns the mosaic of a strip's own pictures, in which it's strip 0.
 pub fn Mosaic.alone(self, strip: Int) -> Mosaic {
+  claim identical(result.calibration, @calibration) and result.strips.size == 1
+  claim result.strips[0].lines == @strips[strip].lines
+    and result.strips[0].sweep == @strips[strip].sweep
+  claim result.starts_in_picture()
+
+  // Its place depends on the skew alone, and not on the layout.
+  claim result.strips[0].x == @calibration.bands.map(band => Int(band.position_shift)).max()
+  claim result.strips[0].y == @calibration.positions.map(position => Int(position.row_shift)).max()
+
   var own = Mosaic { calibration: @calibration, strips: [@strips[strip]] }
   own.move_to_origin()
   own

@@ -1,7 +1,6 @@
 import random
 import ./alignment { Join }
 import ./fixtures { jitter, tie }
-import ./mosaic { Strip }
 import ./placement { Overlap }
 
 // Some strips, the search's verdict on each overlap, and ties, of which a few are faulty.
