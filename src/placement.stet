@@ -109,7 +109,6 @@ pub fn place(nominal: [Strip], joins: [Join], take links: Links) -> Placement {
   spec firm = links
   for i in 0..joins.size {
     invariant links.moves.size == nominal.size and links.extends(firm)
-    invariant every k in 0..=i { links.are_linked(0, k) }
     invariant every k in 0..joins.size {
       if firm.is_cut_after(k) {
         if k < i { links.holds(k, k + 1, Offset {}) } else { links.is_cut_after(k) }

@@ -58,7 +58,6 @@ pub fn link(ties: [Tie], nominal: Mosaic) -> Links {
 
   var links = Links.new(nominal.strips.size)
   for index, tie in ties {
-    invariant links.moves.size == nominal.strips.size
     invariant every placed: List<Strip> {
       if placed.size == nominal.strips.size {
         links.allows(placed, nominal.strips) == are_kept(ties[..index], placed)
