@@ -31,8 +31,8 @@ None.
   something else moved the first of them, the second moves with it.
 - A tie may name a pixel that's missing in its strip's picture, and may repeat what the ties before
   it say. It's never checked against the painting, except that an overlap's match may disagree.
-- A faulty tie stops every run, even one for `--strip`. A tie that isn't made of 64-bit whole numbers
-  is refused as scan.json is read, by its place there, as in `ties[2].a.x`.
+- A faulty tie stops every run, even one for `--strip`. A tie that isn't made of 64-bit whole
+  numbers is refused as scan.json is read, by its place there, as in `ties[2].a.x`.
 - An empty list of ties is the same as none, so it gets no ties.csv.
 - The program chooses the bands to align by: up to eight, spread evenly over the spectrum. Those
   with the most contrast count for the most. So an overlap is flagged if its detail only shows in
