@@ -13,13 +13,18 @@ None.
    nominal position, and I'm told either way.
 5. All my whole pictures and spectra of one scan line up, whichever wavelengths, spots and strips I
    ask for. A strip's own pictures line up with each other, and don't depend on the layout.
-6. A run never harms my scan or my earlier results, and never leaves half of a result.
+6. A run never harms my scan, even with `--replace`, and never leaves half of a result. Nor does it
+   harm my earlier results, except that `--replace` removes OUT once the new ones are whole.
 7. The search never moves a strip unless every position within the search radius could be compared.
    A flagged one keeps its nominal place beside the strip before it, unless my ties have already
    linked the two, directly or through others.
 8. Both pixels of every tie land on one pixel of the whole pictures, at every wavelength.
 9. Each overlap's report says where its strips really lie, and one that rests on a nominal position
    is never called aligned or tied.
+10. After a run with `--replace` succeeds, OUT holds exactly what a run into a new folder would have
+    written. Without `--replace`, an OUT that already exists is refused.
+11. `--replace` only replaces a folder that's empty, or has a file named strips.csv directly inside.
+    Any other folder, a file or a link is refused, and a refusal changes nothing.
 
 ## Other rules
 - Where strips overlap, a pixel comes from the one whose middle is nearest, among those that
@@ -65,6 +70,13 @@ None.
 - In strips.csv, a file name that a spreadsheet would take for a formula has a `'` before it.
 - A run is refused if a strip's size or modification time changes before the last result is written.
   A change that keeps both isn't noticed.
+- `--replace` refuses an OUT that is the scan's folder, or holds it, one of its files or a link on
+  the way to one, even if it has a strips.csv. Any other folder of results inside the scan's can be
+  replaced. Only this run's scan is looked for, so another that's saved in OUT goes with the rest.
+- A link or a folder named strips.csv doesn't make OUT replaceable, and a hidden file makes it not
+  empty. A link inside OUT is removed, and what it leads to is left alone.
+- OUT is checked when the run starts, and again once the results are written. If it still passes,
+  what was saved there during the run is removed too.
 - A low limit on open files only makes the batches smaller. If the files still run out, the run
   fails with 1 in a read or 3 in a write.
 - Ctrl-C, SIGTERM or SIGHUP removes the unfinished results, and ends the run within 10 s. A second
