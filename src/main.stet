@@ -22,12 +22,13 @@ import ./ties
 // Joins a spectral scanner's strips into one picture per wavelength.
 data Options {
   scan: cli.File,          // the folder with scan.json, calibration.csv and the strips
-  out: cli.File,           // a new folder for the results
+  out: cli.File,           // the folder for the results, which has to be new without --replace
   wavelengths: List<F64>,  // write a picture of the band that's nearest to this wavelength
   all: Bool,               // write a picture of every band
   spots: List<Spot>,       // write the spectrum at this pixel of the pictures
   strips: List<Int>,       // also write the chosen wavelengths' pictures of this strip alone
   memory: Count = 1024,    // read as many bands at once as fit in this many MiB
+  replace: Bool,           // replace OUT and all that it holds, if it's empty or has a strips.csv
 }
   where strips.is_empty() or all or not wavelengths.is_empty(),
     "--strip needs --wavelength or --all"
@@ -86,7 +87,10 @@ fn assemble(options: Options, edit tree: TreeWriter) -> Text {
   claim if succeeds { Scan.check_unchanged returned _ }
   claim before Disk.read_at(_, _, _) { Scan.check_unchanged never called }
 
+  out = options.out.path()
+  if options.replace { results.check_replaceable(out) }
   scan = Scan.open(options.scan.path())
+  if options.replace { results.check_spares(out, scan) }
   bands = chosen_bands(options, scan.calibration)
   check_strips(options.strips, scan.manifest.strips.size)
   layout = Layout.of(scan)
@@ -95,7 +99,7 @@ fn assemble(options: Options, edit tree: TreeWriter) -> Text {
   check_size(bounds)
   check_spots(options.spots, bounds)
 
-  folder = Results.begin(edit tree, "strips.csv", layout.strips_table(scan))
+  folder = Results.begin(edit tree, results.strips_file, layout.strips_table(scan))
   if not scan.manifest.ties.is_empty() {
     folder.add("ties.csv", ties.landings_table(scan.manifest.ties, mosaic))
   }
@@ -112,6 +116,13 @@ fn assemble(options: Options, edit tree: TreeWriter) -> Text {
   })
 
   scan.check_unchanged()
+
+  // A run can be long, and OUT may have changed meanwhile.
+  if options.replace {
+    results.check_replaceable(out)
+    results.check_spares(out, scan)
+  }
+
   layout.summary()
 }
 
@@ -120,11 +131,12 @@ fn report(exit_code: u8, message: Str) -> u8 {
 }
 
 fn run(options: Options) -> u8 {
-  // The folder appears whole or not at all, and never replaces anything.
+  // The folder appears whole or not at all, and an old one is only removed after that.
   limits = system.TreeOptions {
     max_total_bytes: Size.largest(),
     max_entries: Size.largest(),
     mode: 0o666,
+    replace_target: options.replace,
   }
 
   var summary = ""

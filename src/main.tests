@@ -2,6 +2,7 @@
 import server/scenarios {
   CommandResult, check_all_or_nothing, check_concurrent, read_file, run_command, write_file,
 }
+import file_details
 import io
 import sim
 import unix { SignalKind }
@@ -49,9 +50,11 @@ fn expect_refusal(options: Str, message: Str) {
     == CommandResult { exit_code: 1, stderr: "assemble: {message}\n" }
 }
 
-fn names_in(folder: Path) -> List<Text> {
-  scenarios.main_host().run_function(() => io.list_names(folder) catch e { panic("{e}") })
+fn on_disk<R>(work: fn() -> R fails io.Error) -> R {
+  scenarios.main_host().run_function(() => work() catch e { panic("{e}") })
 }
+
+fn names_in(folder: Path) -> List<Text> { on_disk(() => io.list_names(folder)) }
 
 // Returns the rows of one of the small scan's pictures, with dots for a missing pixel.
 fn picture_rows(name: Str) -> List<Text> {
@@ -655,5 +658,174 @@ test "a damaged description is used or refused, and never crashes" (
     has_results = read_file("out/strips.csv") is not none
     expect outcome.exit_code == if has_results { 0 } else { 1 }
     expect outcome.stderr.is_empty() == has_results
+  })
+}
+
+const two_strips = `{"positions": 4, "bands": 2, "interleave": "bil", "first_sweep": "down",`
+  + `"strips": [{"file": "s0.raw", "lines": 5, "x": 0, "y": 0},`
+  + `{"file": "s1.raw", "lines": 5, "x": 3, "y": 0}], "search_radius": 2`
+
+const no_skew = """
+  kind,index,wavelength,position_shift,band_shift,row_shift
+  band,0,500,0,,
+  band,1,600,0,,
+  position,0,,,0,0
+  position,1,,,0,0
+  position,2,,,0,0
+  position,3,,,0,0
+  """
+
+// Runs a test's commands beside two tries at one scan, in scan/ and tied/.
+fn with_two_tries(scene: fn()) {
+  tied = `, "ties": [{"a": {"strip": 0, "x": 3, "y": 2}, "b": {"strip": 1, "x": 1, "y": 0}}]`
+  scenarios.run(main, autostart: false, () => {
+    for (folder, more) in [("scan", ""), ("tied", tied)] {
+      write_file("{folder}/scan.json", "{two_strips}{more}}")
+      write_file("{folder}/calibration.csv", no_skew)
+      write_file(
+        "{folder}/s0.raw",
+        "T0I0X0L0Z0W0X0U0Q0A0O0Y0H0U0B0F0D0L0P0H0M0R0D0S0H0A0X0G0N0I0F0Y0M0F0Y0Z0C0E0T0T0",
+      )
+      write_file(
+        "{folder}/s1.raw",
+        "O0E0E0A0A0G0Y0G0F0F0J0K0G0R0V0U0G0F0W0G0M0J0A0L0N0F0E0I0C0K0J0T0S0A0T0V0W0K0C0J0",
+      )
+    }
+
+    scene()
+  })
+}
+
+const untied_summary = "7 x 5 pixels\nstrips 0 and 1: {flagged}they overlap too little\n"
+
+// Returns the name, kind and bytes of everything below a folder.
+fn tree_of(folder: Path) -> List<(Text, system.FileKind, List<u8>)> {
+  on_disk(() => io.walk(folder, _ => true).map(entry => {
+    path = folder.inside(entry.name) else panic("a walk stays inside its folder")
+    (entry.name, entry.stat.kind, if entry.stat.kind is :file { io.read(path) } else { [] })
+  }))
+}
+
+test "--replace leaves just what a run into a new folder would" with scenarios {
+  with_two_tries(() => {
+    expect run_command("scan out -w 500 --strip 1 -s 1,1 --replace")
+      == CommandResult { stdout: untied_summary }
+    expect run_command("scan first -w 500 --strip 1 -s 1,1").stdout == untied_summary
+    expect tree_of("out") == tree_of("first")
+
+    expect run_command("tied out -w 600 --replace")
+      == CommandResult { stdout: "6 x 7 pixels\nstrips 0 and 1: tied, -1,2 from nominal\n" }
+    expect names_in("out") == ["600nm-sources.csv", "600nm.png", "strips.csv", "ties.csv"]
+    expect run_command("tied out -w 600")
+      == CommandResult { exit_code: 3, stderr: "assemble: can't create out: it already exists\n" }
+    expect run_command("tied second -w 600").exit_code == 0
+    expect tree_of("out") == tree_of("second")
+  })
+}
+
+test "nothing that OUT held is kept, and its links aren't followed" with scenarios {
+  with_two_tries(() => {
+    for name in ["strips.csv", "ties.csv", "500nm.png", "crops/hand.png", ".hidden"] {
+      write_file("out/{name}", "old")
+    }
+
+    on_disk(() => file_details.make_symlink("../scan", "out/crops/source"))
+    (beside, scan) = (names_in("."), tree_of("scan"))
+    expect run_command("--replace scan out -s 2,3") == CommandResult { stdout: untied_summary }
+    expect names_in("out") == ["spectrum-2-3.csv", "strips.csv"]
+    expect names_in(".") == beside and tree_of("scan") == scan
+  })
+}
+
+test "an empty folder can be replaced, but only with --replace" with scenarios {
+  with_two_tries(() => {
+    on_disk(() => io.make_folders("out"))
+    expect run_command("scan out").exit_code == 3
+    expect run_command("scan out/ --replace") == CommandResult { stdout: untied_summary }
+    expect names_in("out") == ["strips.csv"]
+  })
+}
+
+fn expect_kept(scan: Str, out: Str, reason: Str) {
+  before = tree_of(".")
+  expect run_command("{scan} {out} --all --replace")
+    == CommandResult { exit_code: 3, stderr: "assemble: can't create {out}: {reason}\n" }
+  expect tree_of(".") == before
+}
+
+const not_results = "it isn't empty and has no file named strips.csv, so it can't be replaced"
+const holds_scan = "it holds the scan or a part of it, so it can't be replaced"
+
+test "a folder without a file named strips.csv directly inside isn't replaced" with scenarios {
+  with_two_tries(() => {
+    write_file("letters/loan.txt", "Dear registrar\n")
+    write_file("tries/first/strips.csv", "old")
+    write_file("hidden/.notes", "old")
+    write_file("nested/strips.csv/strips.csv", "old")
+    write_file("alike/Strips.csv", "old")
+    on_disk(() => {
+      io.make_folders("hollow/empty")
+      io.make_folders("linked")
+      file_details.make_symlink("../tries/first/strips.csv", "linked/strips.csv")
+    })
+
+    for out in ["letters", "tries", "hidden", "nested", "alike", "hollow", "linked", "scan"] {
+      expect_kept("scan", out, not_results)
+    }
+
+    expect_kept("letters", "scan", not_results)  // The two names are the wrong way round.
+  })
+}
+
+test "nor is a file or a link, wherever it leads" with scenarios {
+  with_two_tries(() => {
+    write_file("out", "a file\n")
+    write_file("results/strips.csv", "old")
+    on_disk(() => {
+      file_details.make_symlink("results", "latest")
+      file_details.make_symlink("nowhere", "broken")
+    })
+
+    expect_kept("scan", "out", "it's a file, and only a folder can be replaced")
+    for out in ["latest", "latest/", "broken"] {
+      expect_kept("scan", out, "it's a link, and only a folder can be replaced")
+    }
+  })
+}
+
+test "nor is the scan's folder or one above it, even with a strips.csv" with scenarios {
+  with_two_tries(() => {
+    write_file("scan/strips.csv", "old")
+    write_file("out/strips.csv", "old")
+    on_disk(() => {
+      io.make_folders("out/saved")
+      io.rename("tied", "out/saved/tied")
+      file_details.make_symlink("out/saved/tied", "shortcut")
+      file_details.make_symlink(".", "here")
+    })
+
+    for out in ["scan", "./scan/", "out/../scan", "here/scan"] {
+      expect_kept("scan", out, holds_scan)
+    }
+
+    for scan in ["out/saved/tied", "shortcut"] { expect_kept(scan, "out", holds_scan) }
+  })
+}
+
+test "a run that's refused for its scan or its options keeps the last results" with scenarios {
+  with_small_scan(() => {
+    expect run_command("scan out --all").exit_code == 0
+    before = tree_of(".")
+    expect_refusal("--replace -s 6,0", "spot 6,0 is outside the 6 x 4 picture")
+    write_file("scan/b.raw", "")
+    expect_refusal("--replace", "b.raw has 0 bytes, but scan.json describes 36")
+    write_file("scan/b.raw", small_strip(1))
+    expect tree_of(".") == before
+  })
+}
+
+test "--help lists --replace" with scenarios {
+  with_small_scan(() => {
+    expect run_command("--help").stdout.contains("\n  --replace ")
   })
 }

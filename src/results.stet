@@ -1,4 +1,4 @@
-// The folder of results, which appears whole or not at all, and never replaces anything.
+// The folder of results, which appears whole or not at all, and which folders it may replace.
 //
 // file_trees locks, syncs and publishes the folder, but its writer only takes one whole file at a
 // time. Pictures are written side by side on all cores, so this opens the unfinished folder itself.
@@ -10,6 +10,7 @@ import io
 import system { At, FileAccess, OpenFile, OpenMode }
 import tasks
 import unix
+import ./scan { Scan }
 
 // Its calls fail with an `error.Error`, as file_trees does, and only reading with an `io.Error`.
 pub type Results { folder: io.Folder }
@@ -45,6 +46,30 @@ pub fn Results.begin(edit tree: TreeWriter, name: Str, contents: [u8]) -> Result
 }
 
 fn unsaved(cause: io.Error) -> error.Error { cause.reason.error() }
+
+// Every run writes this file, so it marks a folder as one of results.
+pub const strips_file = "strips.csv"
+
+// Fails if `out` is a folder that may hold something other than results. file_trees itself refuses
+// a file or a link.
+pub fn check_replaceable(out: Path) {
+  entries = io.list(out) catch e {
+    if e.reason is :missing { [] } else { fail unsaved(e) }
+  }
+
+  has_results = entries.any(entry => entry.name == strips_file and entry.stat.kind is :file)
+  if not entries.is_empty() and not has_results {
+    fail error.other("it isn't empty and has no file named strips.csv, so it can't be replaced")
+  }
+}
+
+// Fails if replacing `out` would harm the scan.
+pub fn check_spares(out: Path, scan: Scan) {
+  is_needed = scan.needs(out) catch e { fail unsaved(e) }
+  if is_needed {
+    fail error.other("it holds the scan or a part of it, so it can't be replaced")
+  }
+}
 
 // A file of the results that's still being written.
 pub type Output { file: io.File }

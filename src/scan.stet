@@ -50,6 +50,14 @@ pub fn Scan.check_unchanged(self) {
   }
 }
 
+// Whether removing `folder` would harm the scan.
+pub fn Scan.needs(self, folder: Path) -> Bool {
+  if io.is_within(@folder, folder) { return true }
+
+  // No link can lead out of the scan's folder, so only a folder inside it could hold a file.
+  io.is_within(folder, @folder) and io.exists(folder)
+}
+
 // Returns the scan that one strip would make alone, with its own sweep. It's that scan's strip 0.
 pub fn Scan.alone(self, strip: Size) -> Scan {
   Scan {
