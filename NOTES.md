@@ -73,6 +73,9 @@ None.
 - `--replace` refuses an OUT that is the scan's folder, or holds it, one of its files or a link on
   the way to one, even if it has a strips.csv. Any other folder of results inside the scan's can be
   replaced. Only this run's scan is looked for, so another that's saved in OUT goes with the rest.
+- A folder inside the scan's is also refused, as denied, if a link of the scan can't be traced: one
+  that has `..` in an absolute path, or that leaves the scan's folder and comes back.
+- `--replace` refuses an OUT that the command is run from inside, or whose name ends in `.` or `..`.
 - A link or a folder named strips.csv doesn't make OUT replaceable, and a hidden file makes it not
   empty. A link inside OUT is removed, and what it leads to is left alone.
 - OUT is checked when the run starts, and again once the results are written. If it still passes,

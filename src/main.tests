@@ -812,6 +812,65 @@ test "nor is the scan's folder or one above it, even with a strips.csv" with sce
   })
 }
 
+test "results inside the scan's folder can be replaced, if the scan doesn't need them"
+    with scenarios {
+  with_two_tries(() => {
+    on_disk(() => {
+      io.make_folders("scan/output")
+      io.rename("scan/s1.raw", "scan/output/s1.raw")
+      file_details.make_symlink("output/s1.raw", "scan/s1.raw")
+    })
+
+    scan = tree_of("scan")
+    expect run_command("scan scan/out --all --replace").exit_code == 0
+    on_disk(() => {
+      file_details.make_symlink("../s0.raw", "scan/out/shortcut")
+      file_details.make_hard_link("scan/s0.raw", "scan/out/backup")
+    })
+
+    expect run_command("scan scan/out --replace") == CommandResult { stdout: untied_summary }
+    expect names_in("scan/out") == ["strips.csv"]
+    on_disk(() => io.remove_tree("scan/out"))
+    expect tree_of("scan") == scan
+  })
+}
+
+test "a folder that holds a listed strip isn't replaced" with scenarios {
+  with_two_tries(() => {
+    write_file("scan/scan.json", two_strips.replace("s1.raw", "out/raw/s1.raw") + "}")
+    write_file("scan/out/strips.csv", "old")
+    write_file("scan/out/raw/strips.csv", "old")
+    on_disk(() => io.rename("scan/s1.raw", "scan/out/raw/s1.raw"))
+    for out in ["scan/out", "scan/out/raw"] { expect_kept("scan", out, holds_scan) }
+  })
+}
+
+test "nor is one that a link of the scan leads into, or through" with scenarios {
+  name = each("scan.json", "calibration.csv", "s1.raw")
+  (moved, link) = each(
+    ("out/file", "out/file"),
+    ("out/file", "/here/scan/out/file"),
+    ("out/file", "./alias//file"),
+    ("file", "out/back"),
+    ("file", "/here/scan/alias/back"),
+    ("file", "alias/../file"),
+  )
+  with_two_tries(() => {
+    write_file("scan/out/strips.csv", "old")
+    on_disk(() => {
+      io.rename("scan/{name}", Path.inside("scan", moved) else panic("it's a plain path"))
+      file_details.make_symlink(system.any_path(link), "scan/{name}")
+      file_details.make_symlink("out", "scan/alias")
+      file_details.make_symlink("../file", "scan/out/back")
+    })
+
+    expect_kept("scan", "scan/out", holds_scan)
+    for _ in 0..2 {
+      expect run_command("scan scan/other --replace").exit_code == 0
+    }
+  })
+}
+
 test "a run that's refused for its scan or its options keeps the last results" with scenarios {
   with_small_scan(() => {
     expect run_command("scan out --all").exit_code == 0
