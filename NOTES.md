@@ -79,7 +79,8 @@ None.
 - A link or a folder named strips.csv doesn't make OUT replaceable, and a hidden file makes it not
   empty. A link inside OUT is removed, and what it leads to is left alone.
 - OUT is checked when the run starts, and again once the results are written. If it still passes,
-  what was saved there during the run is removed too.
+  what was saved there during the run is removed too. But one that was missing or empty at the start
+  is refused if anything has appeared there.
 - A low limit on open files only makes the batches smaller. If the files still run out, the run
   fails with 1 in a read or 3 in a write.
 - Ctrl-C, SIGTERM or SIGHUP removes the unfinished results, and ends the run within 10 s. A second

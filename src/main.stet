@@ -130,21 +130,28 @@ fn report(exit_code: u8, message: Str) -> u8 {
   io.report(exit_code, "assemble: {system.unquoted_line(message)}")
 }
 
-fn run(options: Options) -> u8 {
-  // The folder appears whole or not at all, and an old one is only removed after that.
+// Saves the results, and returns their summary. The folder appears whole or not at all, and an old
+// one is only removed after that.
+fn save(options: Options) -> Text {
+  out = options.out.path()
+
+  // The system itself refuses to replace an empty folder that has gained a file, however late.
+  is_empty = options.replace and results.is_empty_folder(out)
   limits = system.TreeOptions {
     max_total_bytes: Size.largest(),
     max_entries: Size.largest(),
     mode: 0o666,
-    replace_target: options.replace,
+    allow_empty_target: is_empty,
+    replace_target: options.replace and not is_empty,
   }
 
   var summary = ""
-  file_trees.save_tree_with(
-    options.out.path(),
-    limits,
-    (edit tree) => summary = assemble(options, edit tree),
-  ) catch e {
+  file_trees.save_tree_with(out, limits, (edit tree) => summary = assemble(options, edit tree))
+  summary
+}
+
+fn run(options: Options) -> u8 {
+  summary = save(options) catch e {
     if tasks.is_canceled() { return 1 }  // The user stopped it, so there's no fault to report.
     return match e {
       Refusal(refusal) => report(1, refusal.message)

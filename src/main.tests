@@ -888,3 +888,114 @@ test "--help lists --replace" with scenarios {
     expect run_command("--help").stdout.contains("\n  --replace ")
   })
 }
+
+// Runs a test's commands beside the small scan, and the results of an earlier try in out/.
+fn with_last_try(scene: fn()) {
+  with_small_scan(() => {
+    expect run_command("scan out -s 1,1").exit_code == 0
+    write_file("out/crops/hand.png", "old")
+    scene()
+  })
+}
+
+test "whatever fails, OUT holds the whole of the old results or of the new" with scenarios {
+  set_time_limit(120s)
+  with_last_try(() => check_all_or_nothing("scan out -w 500 --replace"))
+}
+
+test "two runs that replace one folder don't mix their results" with scenarios {
+  set_time_limit(120s)
+  (first, second) = ("scan out -s 0,0 --replace", "scan out -s 3,1 --replace")
+  if each(true, false) {
+    with_last_try(() => check_concurrent(first, second, busy: ["busy"]))
+  } else {
+    with_small_scan(() => check_concurrent(first, second, busy: ["busy"]))
+  }
+}
+
+test "a replacement that's asked to stop leaves the old results or the new, and no more"
+    with scenarios {
+  set_time_limit(120s)
+  with_last_try(() => {
+    expect run_command("scan whole -w 500").exit_code == 0
+    (last, whole, beside) = (tree_of("out"), tree_of("whole"), names_in("."))
+    var operation = 0, was_paused = true
+    while was_paused {
+      operation += 1
+      process = scenarios.start_command("scan out -w 500 --replace")
+      (exit_code, sent) = sim.pause_at_file_operation(
+        operation,
+        1m,
+        () => process.wait_for_exit(2m),
+        _ => process.signal(:int),
+      )
+
+      was_paused = sent is not none
+      expect exit_code is not none and process.stderr() == ""
+      expect tree_of("out") == whole or (exit_code != 0 and tree_of("out") == last)
+      expect names_in(".") == beside
+      expect run_command("scan out -s 1,1 --replace").exit_code == 0
+      write_file("out/crops/hand.png", "old")
+    }
+  })
+}
+
+test "a document that appears in a new or empty OUT is kept, whenever it comes" with scenarios {
+  set_time_limit(120s)
+  was_empty = each(true, false)
+  with_small_scan(() => {
+    var operation = 0, was_paused = true
+    while was_paused {
+      operation += 1
+      out = "out{operation}"
+      if was_empty { on_disk(() => io.make_folders("./{out}")) }
+      (outcome, saved) = sim.pause_at_file_operation(
+        operation,
+        1m,
+        () => run_command("scan {out} --replace"),
+        _ => write_file("{out}/loan.txt", "Dear registrar"),
+      )
+
+      was_paused = saved is not none
+      expect (read_file("{out}/loan.txt") is not none) == was_paused
+      expect outcome.exit_code == if read_file("{out}/strips.csv") is none { 3 } else { 0 }
+    }
+  })
+}
+
+fn is_picture_begun() -> Bool {
+  scenarios.main_host().edit_disk(disk => disk.files.any((name, _) => name.ends_with("500nm.png")))
+}
+
+test "a folder that stops being one of results before the pictures are drawn is kept"
+    with scenarios {
+  set_time_limit(120s)
+  with_last_try(() => {
+    var operation = 0, was_begun = false
+    while not was_begun {
+      operation += 1
+      write_file("out/strips.csv", "old")
+      (outcome, begun) = sim.pause_at_file_operation(
+        operation,
+        1m,
+        () => run_command("scan out -w 500 --replace"),
+        _ => {
+          scenarios.remove_file("out/strips.csv")
+          is_picture_begun()
+        },
+      )
+
+      was_begun = begun == true
+      expect outcome.exit_code == 3 and names_in("out") == ["crops", "spectrum-1-1.csv"]
+    }
+  })
+}
+
+test "results are replaced on a disk that can't swap two folders, as exFAT can't" with scenarios {
+  with_last_try(() => {
+    scenarios.main_host().edit_disk(disk => disk.supports_swaps = false)
+    beside = names_in(".")
+    expect run_command("scan out --replace").exit_code == 0
+    expect names_in("out") == ["strips.csv"] and names_in(".") == beside
+  })
+}

@@ -50,6 +50,14 @@ fn unsaved(cause: io.Error) -> error.Error { cause.reason.error() }
 // Every run writes this file, so it marks a folder as one of results.
 pub const strips_file = "strips.csv"
 
+// A link to an empty folder isn't one.
+pub fn is_empty_folder(out: Path) -> Bool {
+  (file_details.metadata(out, follow: false)?.kind == :folder
+      and io.list_names(out).is_empty()) catch e {
+    fail unsaved(e)
+  }
+}
+
 // Fails if `out` is a folder that may hold something other than results. file_trees itself refuses
 // a file or a link.
 pub fn check_replaceable(out: Path) {
