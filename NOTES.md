@@ -71,7 +71,7 @@ None.
 - A run is refused if a strip's size or modification time changes before the last result is written.
   A change that keeps both isn't noticed.
 - `--replace` refuses an OUT that is the scan's folder, or holds it, one of its files or a link on
-  the way to one, even if it has a strips.csv. Any other folder of results inside the scan's can be
+  the way to one, even if it has a strips.csv. A folder of results elsewhere in the scan's can be
   replaced. Only this run's scan is looked for, so another that's saved in OUT goes with the rest.
 - A folder inside the scan's is also refused, as denied, if a link of the scan can't be traced: one
   that has `..` in an absolute path, or that leaves the scan's folder and comes back.

@@ -1,6 +1,7 @@
 #!/usr/bin/env python3
 """Mends a flagged overlap of the demo scan with a tie, as README.md shows."""
 import json
+import shutil
 from pathlib import Path
 
 from make_scan import DEMO_SCANNER as scanner, DEMO_STRIPS as strips, landscape
@@ -18,9 +19,10 @@ def contents(folder, pattern):
 
 scanner.scan(Path("demo"), strips, landscape)
 assemble("demo", "sound", "--all")
+assemble("demo", "results", "--wavelength", "550", "--wavelength", "850", "--spot", "75,60")
 
 describe(search_radius=4)
-summary = assemble("demo", "flagged", "--all", "--strip", "1", "--strip", "2")
+summary = assemble("demo", "results", "--replace", "--all", "--strip", "1", "--strip", "2")
 assert summary.splitlines()[2] == (
     "strips 1 and 2: FLAGGED and left at nominal, since their best match is beyond the search radius"
 ), summary
@@ -33,22 +35,28 @@ def is_bottom_right_corner(path, x, y):
     return is_dark == [True, False, False]
 
 
-assert is_bottom_right_corner("flagged/850nm-strip-1.png", 76, 141)
-assert is_bottom_right_corner("flagged/850nm-strip-2.png", 13, 136)
+assert is_bottom_right_corner("results/850nm-strip-1.png", 76, 141)
+assert is_bottom_right_corner("results/850nm-strip-2.png", 13, 136)
+shutil.copytree("results", "flagged")
 
 describe(ties=[{"a": {"strip": 1, "x": 76, "y": 141}, "b": {"strip": 2, "x": 13, "y": 136}}])
-summary = assemble("demo", "mended", "--all", "--strip", "1", "--strip", "2")
+summary = assemble("demo", "results", "--replace", "--all", "--strip", "1", "--strip", "2")
 assert summary.splitlines() == [
     "277 x 161 pixels",
     "strips 0 and 1: aligned, 2,-3 from nominal",
     "strips 1 and 2: tied, -1,5 from nominal",
     "strips 2 and 3: FLAGGED and left at nominal, since their overlap has no detail that matches",
 ], summary
-assert read_csv("mended/ties.csv") == [{"tie": "0", "x": "142", "y": "141"}]
-assert is_bottom_right_corner("mended/850nm.png", 142, 141)
+assert read_csv("results/ties.csv") == [{"tie": "0", "x": "142", "y": "141"}]
+assert is_bottom_right_corner("results/850nm.png", 142, 141)
 
 # The whole pictures are as if the search had aligned it, and the strips' own haven't changed.
 for pattern in ["*nm.png", "*nm-sources.csv"]:
-    assert contents("mended", pattern) == contents("sound", pattern) != contents("flagged", pattern)
-assert contents("mended", "*-strip-*") == contents("flagged", "*-strip-*")
-assert len(contents("mended", "*-strip-*")) == 4 * scanner.bands
+    assert contents("results", pattern) == contents("sound", pattern) != contents("flagged", pattern)
+assert contents("results", "*-strip-*") == contents("flagged", "*-strip-*")
+assert len(contents("results", "*-strip-*")) == 4 * scanner.bands
+
+# Nothing is left of the earlier tries, such as the first one's spectrum.
+assert assemble("demo", "new", "--all", "--strip", "1", "--strip", "2") == summary
+assert contents("results", "*") == contents("new", "*")
+assert not list(Path().glob(".*"))
