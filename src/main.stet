@@ -87,6 +87,11 @@ fn assemble(options: Options, edit tree: TreeWriter) -> Text {
   claim if succeeds { Scan.check_unchanged returned _ }
   claim before Disk.read_at(_, _, _) { Scan.check_unchanged never called }
 
+  // Nothing is replaced unless it has passed both checks.
+  claim if succeeds and options.replace {
+    results.check_replaceable returned _ and results.check_spares returned _
+  }
+
   out = options.out.path()
   if options.replace { results.check_replaceable(out) }
   scan = Scan.open(options.scan.path())
@@ -133,6 +138,10 @@ fn report(exit_code: u8, message: Str) -> u8 {
 // Saves the results, and returns their summary. The folder appears whole or not at all, and an old
 // one is only removed after that.
 fn save(options: Options) -> Text {
+  claim before file_trees.save_tree_with(_, allowed, _) {
+    options.replace or not (allowed.replace_target or allowed.allow_empty_target)
+  }
+
   out = options.out.path()
 
   // The system itself refuses to replace an empty folder that has gained a file, however late.
