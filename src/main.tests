@@ -999,3 +999,13 @@ test "results are replaced on a disk that can't swap two folders, as exFAT can't
     expect names_in("out") == ["strips.csv"] and names_in(".") == beside
   })
 }
+
+test "a folder that couldn't all be removed is left whole" with scenarios {
+  with_small_scan(() => {
+    scenarios.main_host().edit_disk(disk => disk.user = 1000)
+    write_file("out/strips.csv", "old")
+    write_file("out/crops/hand.png", "old")
+    on_disk(() => file_details.chmod("out/crops", 0o555))
+    expect_kept("scan", "out", "access is denied")
+  })
+}
