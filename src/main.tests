@@ -1009,3 +1009,18 @@ test "a folder that couldn't all be removed is left whole" with scenarios {
     expect_kept("scan", "out", "access is denied")
   })
 }
+
+const holds_manifest = "it holds a scan.json, so it can't be replaced"
+
+test "a folder that holds another scan isn't replaced" with scenarios {
+  (out, verso) = each(("out", "out/back/verso"), ("verso", "verso"))
+  with_two_tries(() => {
+    for name in names_in("tied") {
+      write_file("{verso}/{name}", read_file("tied/{name}") else panic("it was listed"))
+    }
+
+    write_file("{out}/strips.csv", "old")
+    expect_kept("scan", out, holds_manifest)
+    expect run_command("{verso} again --all").exit_code == 0
+  })
+}
