@@ -1024,3 +1024,69 @@ test "a folder that holds another scan isn't replaced" with scenarios {
     expect run_command("{verso} again --all").exit_code == 0
   })
 }
+
+type Thing = file | folder | broken_link
+
+test "nor is one that holds anything named scan.json, however deep" with scenarios {
+  (thing, depth, has_results) = (each(Thing.all), each(0, 1, 70), each(true, false))
+  with_two_tries(() => {
+    if has_results { write_file("out/strips.csv", "old") }
+    parent = Path.inside(".", "out" + "/.in".repeat(depth)) else panic("it's a plain path")
+    on_disk(() => {
+      io.make_folders(parent)
+      match thing {
+        :file => io.save("{parent}/scan.json", "")
+        :folder => io.make_folders("{parent}/scan.json")
+        :broken_link => file_details.make_symlink("nowhere", "{parent}/scan.json")
+      }
+    })
+
+    expect_kept("scan", "out", holds_manifest)
+  })
+}
+
+test "names that are only like scan.json don't keep a folder" with scenarios {
+  with_last_try(() => {
+    for name in ["scan.json.bak", "crops/old-scan.json"] { write_file("out/{name}", "old") }
+    expect run_command("scan out --replace").exit_code == 0
+  })
+}
+
+test "a scan that's saved in OUT is kept, whenever it comes" with scenarios {
+  set_time_limit(120s)
+  can_swap = each(true, false)
+  with_small_scan(() => {
+    scenarios.main_host().edit_disk(disk => disk.supports_swaps = can_swap)
+    var operation = 0, was_paused = true
+    while was_paused {
+      operation += 1
+      out = "out{operation}"
+      write_file("{out}/strips.csv", "old")
+      (outcome, saved) = sim.pause_at_file_operation(
+        operation,
+        1m,
+        () => run_command("scan {out} --replace"),
+        _ => {
+          is_there = read_file("{out}/strips.csv") is not none  // Without swaps, it's briefly gone.
+          if is_there { write_file("{out}/back/scan.json", "verso") }
+          is_there
+        },
+      )
+
+      was_paused = saved is not none
+      expect (read_file("{out}/back/scan.json") is not none) == (saved == true)
+      if read_file("{out}/strips.csv") == "old" {
+        expect outcome == CommandResult {
+          exit_code: 3,
+          stderr: "assemble: can't create {out}: {holds_manifest}\n",
+        }
+
+        expect names_in("./{out}") == ["back", "strips.csv"]
+      } else {
+        expect outcome.exit_code == 0
+      }
+
+      expect not names_in(".").any(name => name.starts_with("."))
+    }
+  })
+}
