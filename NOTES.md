@@ -25,6 +25,8 @@ None.
     written. Without `--replace`, an OUT that already exists is refused.
 11. `--replace` only replaces a folder that's empty, or has a file named strips.csv directly inside.
     Any other folder, a file or a link is refused, and a refusal changes nothing.
+12. `--replace` never removes a folder that holds anything named scan.json, at any depth, even if it
+    was put there during the run.
 
 ## Other rules
 - Where strips overlap, a pixel comes from the one whose middle is nearest, among those that
@@ -72,17 +74,20 @@ None.
   A change that keeps both isn't noticed.
 - `--replace` refuses an OUT that is the scan's folder, or holds it, one of its files or a link on
   the way to one, even if it has a strips.csv. A folder of results elsewhere in the scan's can be
-  replaced. Only this run's scan is looked for, so another that's saved in OUT goes with the rest.
+  replaced.
+- An OUT that holds a scan.json is refused for that, whatever else is wrong with what it holds.
+  Another scan is only known by that exact name, so raw strips without one go with the rest.
 - A folder inside the scan's is also refused, as denied, if a link of the scan can't be traced: one
   that has `..` in an absolute path, or that leaves the scan's folder and comes back.
 - `--replace` refuses an OUT that the command is run from inside, or whose name ends in `.` or `..`.
 - A replaced folder passes its permissions on to the new one. One that's another user's is refused,
-  and so is one that holds a read-only folder or a mounted disk.
+  and so is one that holds a read-only or unreadable folder, or a mounted disk.
 - A link or a folder named strips.csv doesn't make OUT replaceable, and a hidden file makes it not
   empty. A link inside OUT is removed, and what it leads to is left alone.
 - OUT is checked when the run starts, and again once the results are written. If it still passes,
   what was saved there during the run is removed too. But one that was missing or empty at the start
-  is refused if anything has appeared there.
+  is refused if anything has appeared there. A scan.json is looked for a last time after the old
+  folder has been moved away, and if there is one, the folder is put back.
 - A low limit on open files only makes the batches smaller. If the files still run out, the run
   fails with 1 in a read or 3 in a write.
 - Ctrl-C, SIGTERM or SIGHUP removes the unfinished results, and ends the run within 10 s. A second

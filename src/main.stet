@@ -28,7 +28,7 @@ data Options {
   spots: List<Spot>,       // write the spectrum at this pixel of the pictures
   strips: List<Int>,       // also write the chosen wavelengths' pictures of this strip alone
   memory: Count = 1024,    // read as many bands at once as fit in this many MiB
-  replace: Bool,           // replace OUT and all that it holds, if it's empty or has a strips.csv
+  replace: Bool,           // replace all of OUT, if it's empty or has a strips.csv and no scan
 }
   where strips.is_empty() or all or not wavelengths.is_empty(),
     "--strip needs --wavelength or --all"
@@ -137,6 +137,7 @@ fn report(exit_code: u8, message: Str) -> u8 {
 
 // Saves the results, and returns their summary. The folder appears whole or not at all, and an old
 // one is only removed after that.
+// allow(unused-provider): save_tree only guards the swap, which comes after `assemble`.
 fn save(options: Options) -> Text {
   claim before file_trees.save_tree_with(_, allowed, _) {
     options.replace or not (allowed.replace_target or allowed.allow_empty_target)
@@ -155,7 +156,7 @@ fn save(options: Options) -> Text {
   }
 
   var summary = ""
-  file_trees.save_tree_with(out, limits, (edit tree) => summary = assemble(options, edit tree))
+  results.save_tree(out, limits, (edit tree) => summary = assemble(options, edit tree))
   summary
 }
 

@@ -754,6 +754,7 @@ fn expect_kept(scan: Str, out: Str, reason: Str) {
 }
 
 const not_results = "it isn't empty and has no file named strips.csv, so it can't be replaced"
+const holds_manifest = "it holds a scan.json, so it can't be replaced"
 const holds_scan = "it holds the scan or a part of it, so it can't be replaced"
 
 test "a folder without a file named strips.csv directly inside isn't replaced" with scenarios {
@@ -769,11 +770,12 @@ test "a folder without a file named strips.csv directly inside isn't replaced" w
       file_details.make_symlink("../tries/first/strips.csv", "linked/strips.csv")
     })
 
-    for out in ["letters", "tries", "hidden", "nested", "alike", "hollow", "linked", "scan"] {
+    for out in ["letters", "tries", "hidden", "nested", "alike", "hollow", "linked"] {
       expect_kept("scan", out, not_results)
     }
 
-    expect_kept("letters", "scan", not_results)  // The two names are the wrong way round.
+    expect_kept("scan", "scan", holds_manifest)
+    expect_kept("letters", "scan", holds_manifest)  // The two names are the wrong way round.
   })
 }
 
@@ -805,10 +807,10 @@ test "nor is the scan's folder or one above it, even with a strips.csv" with sce
     })
 
     for out in ["scan", "./scan/", "out/../scan", "here/scan"] {
-      expect_kept("scan", out, holds_scan)
+      expect_kept("scan", out, holds_manifest)
     }
 
-    for scan in ["out/saved/tied", "shortcut"] { expect_kept(scan, "out", holds_scan) }
+    for scan in ["out/saved/tied", "shortcut"] { expect_kept(scan, "out", holds_manifest) }
   })
 }
 
@@ -1009,8 +1011,6 @@ test "a folder that couldn't all be removed is left whole" with scenarios {
     expect_kept("scan", "out", "access is denied")
   })
 }
-
-const holds_manifest = "it holds a scan.json, so it can't be replaced"
 
 test "a folder that holds another scan isn't replaced" with scenarios {
   (out, verso) = each(("out", "out/back/verso"), ("verso", "verso"))

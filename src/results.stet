@@ -7,7 +7,7 @@ import error
 import file_details
 import file_trees { TreeWriter }
 import io
-import system { At, FileAccess, OpenFile, OpenMode }
+import system { At, FileAccess, FsError, OpenFile, OpenMode }
 import tasks
 import unix
 import ./scan { Scan }
@@ -58,12 +58,29 @@ pub fn is_empty_folder(out: Path) -> Bool {
   }
 }
 
+// Whether anything in a folder is named scan.json, at any depth. Links aren't followed.
+fn holds_scan(folder: io.Folder) -> Bool {
+  var is_found = false
+  file_trees.walk_in(folder, entry => {
+    if entry.event is :failed(reason) { fail file_trees.error_at(entry, reason) }
+    if entry.name == "scan.json".bytes { is_found = true }
+    if is_found { :stop } else { :enter }
+  })
+
+  is_found
+}
+
+fn scan_refusal() -> error.Error { error.other("it holds a scan.json, so it can't be replaced") }
+
 // Fails if `out` is a folder that may hold something other than results. file_trees itself refuses
 // a file or a link.
 pub fn check_replaceable(out: Path) {
   entries = io.list(out) catch e {
-    if e.reason is :missing { [] } else { fail unsaved(e) }
+    if e.reason is :missing { return } else { fail unsaved(e) }
   }
+
+  has_scan = holds_scan(io.Folder.open_to_read(out)) catch e { fail unsaved(e) }
+  if has_scan { fail scan_refusal() }
 
   has_results = entries.any(entry => entry.name == strips_file and entry.stat.kind is :file)
   if not entries.is_empty() and not has_results {
@@ -76,6 +93,81 @@ pub fn check_spares(out: Path, scan: Scan) {
   is_needed = scan.needs(out) catch e { fail unsaved(e) }
   if is_needed {
     fail error.other("it holds the scan or a part of it, so it can't be replaced")
+  }
+}
+
+// A scan can be saved in OUT after any check, for as long as OUT has its name. So this looks again
+// once file_trees has moved the old folder into its private one, and has it put back if need be.
+type ScanKeeper { is_moved_aside: Bool = false, has_found_scan: Bool = false }
+
+fn ScanKeeper.objection(edit self, private: OpenFile) -> FsError? {
+  handle = match Disk.open(:below(private.id(), []), :read, :default) {
+    :ok(opened) => opened
+    :failed(reason) => return reason
+  }
+
+  @has_found_scan = holds_scan(file_details.folder_of(io.File.of(handle, ""))) catch e {
+    return e.reason
+  }
+
+  if @has_found_scan { :not_empty } else { none }
+}
+
+ScanKeeper is FileControl {
+  fn swap_in(
+    edit self,
+    private: OpenFile,
+    tree: [u8],
+    parent: OpenFile,
+    out: [u8],
+  ) -> FileControl.swap_in {
+    swapped = FileControl.swap_in(private, tree, parent, out)
+    @is_moved_aside = swapped is :unsupported
+    if swapped is not :done { return swapped }
+    reason = @objection(private) else return :done
+    if FileControl.swap_in(private, tree, parent, out) is :done { return :failed(reason) }
+
+    // Whatever this returned, file_trees would go on to remove the old folder.
+    if @has_found_scan {
+      panic("OUT gained a scan.json, and can't be put back: move it out of .partial-tree-of-OUT")
+    }
+
+    :done
+  }
+
+  // On a disk that can't swap, file_trees moves the old folder aside and then renames the new one.
+  // If that fails, it puts the old one back with a second call.
+  fn rename_new_in(
+    edit self,
+    private: OpenFile,
+    tree: [u8],
+    parent: OpenFile,
+    out: [u8],
+  ) -> FileControl.rename_new_in {
+    if replace(edit @is_moved_aside, false) and @objection(private) is some(reason) {
+      return :failed(reason)
+    }
+
+    FileControl.rename_new_in(private, tree, parent, out)
+  }
+
+  forward reopen, check_write_access_in, open_append, append, set_crash_log, set_crash_file
+  forward make_pipe_in, remove_in, remove_folder_in, link_in, symlink_in, any_link_in, chmod_in
+  forward chown_in, set_times_in, flock, sync_filesystem, send_to_drive, set_attribute, clone_file
+}
+
+// Does what `file_trees.save_tree_with` does, but never replaces a folder that holds a scan.json.
+// allow(bypassed-provider): the keeper only guards the calls that put the new folder in place.
+pub fn save_tree<E>(
+  out: Path,
+  options: system.TreeOptions,
+  fill: fn(edit TreeWriter) fails E | error.Error,
+) {
+  var keeper = ScanKeeper {}
+  {
+    with FileControl = edit keeper { file_trees.save_tree_with(out, options, fill) }
+  } catch error.Error(unpublished) {
+    fail if keeper.has_found_scan { scan_refusal() } else { unpublished }
   }
 }
 
