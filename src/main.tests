@@ -1090,3 +1090,32 @@ test "a scan that's saved in OUT is kept, whenever it comes" with scenarios {
     }
   })
 }
+
+// Returns a folder's mode and group.
+fn access_to(folder: Path) -> (Int, Int) {
+  details = on_disk(() => file_details.metadata(folder, follow: false)) else panic("it's missing")
+  (details.mode, details.group)
+}
+
+test "a shared folder is still shared after it's replaced" with scenarios {
+  mode = each(0o770, 0o2775)
+  with_last_try(() => {
+    on_disk(() => file_details.chmod("out", mode))
+    expect run_command("scan out --replace").exit_code == 0
+    expect access_to("out") == (mode, 0)
+  })
+}
+
+const other_group =
+  "its group isn't the one that a new folder would get, so replacing it would lock that group out"
+
+test "a folder that's refused for its group is said to be" with scenarios {
+  with_last_try(() => {
+    on_disk(() => {
+      file_details.chown("out", none, 100)
+      file_details.chmod("out", 0o775)
+    })
+
+    expect_kept("scan", "out", other_group)
+  })
+}
