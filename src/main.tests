@@ -1119,3 +1119,57 @@ test "a folder that's refused for its group is said to be" with scenarios {
     expect_kept("scan", "out", other_group)
   })
 }
+
+test "nobody's access to OUT changes, whatever its mode, its group and the umask" (
+  bits: u16,
+  umask: u8,
+  is_empty: Bool,
+  has_other_group: Bool,
+) with scenarios {
+  (mode, group) = (Int(bits & 0o7777) | 0o700, if has_other_group { 100 } else { 0 })
+  with_small_scan(() => {
+    scenarios.main_host().edit_disk(disk => disk.default_umask = umask & 0o77)
+    if not is_empty { write_file("out/strips.csv", "old") }
+    on_disk(() => {
+      io.make_folders("out")
+      file_details.chown("out", none, group)
+      file_details.chmod("out", mode)
+    })
+
+    if has_other_group and not is_empty and (mode >> 3) & 7 != mode & 7 {
+      expect_kept("scan", "out", other_group)
+    } else {
+      expect run_command("scan out --replace").exit_code == 0
+    }
+
+    expect access_to("out") == (mode, group)
+  })
+}
+
+test "the group isn't blamed if OUT's parent passes it on" with scenarios {
+  with_small_scan(() => {
+    scenarios.main_host().edit_disk(disk => disk.user = 1000)
+    write_file("lab/out/strips.csv", "old")
+    write_file("lab/out/crops/hand.png", "old")
+    scenarios.main_host().edit_disk(disk => disk.group = 100)
+    on_disk(() => {
+      for name in ["lab", "lab/out"] {
+        folder = Path.inside(".", name) else panic("it's a plain path")
+        file_details.chown(folder, none, 100)
+        file_details.chmod(folder, 0o2770)
+      }
+
+      file_details.chmod("lab/out/crops", 0o555)
+    })
+
+    scenarios.main_host().edit_disk(disk => disk.group = 0)
+    expect_kept("scan", "lab/out", "access is denied")
+  })
+}
+
+test "results are replaced on a disk that has one mode for everything" with scenarios {
+  with_small_scan(() => {
+    scenarios.main_host().edit_disk(disk => disk.fixed_mode = 0o777)
+    for _ in 0..2 { expect run_command("scan out --replace").exit_code == 0 }
+  })
+}
