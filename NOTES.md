@@ -80,8 +80,10 @@ None.
 - A folder inside the scan's is also refused, as denied, if a link of the scan can't be traced: one
   that has `..` in an absolute path, or that leaves the scan's folder and comes back.
 - `--replace` refuses an OUT that the command is run from inside, or whose name ends in `.` or `..`.
-- A replaced folder passes its permissions on to the new one. One that's another user's is refused,
-  and so is one that holds a read-only or unreadable folder, or a mounted disk.
+- A replaced folder passes its whole mode on to the new one, whatever the umask, and its group if
+  the user may. The files inside get the permissions of any new file.
+- A folder that's another user's is refused, and so is one that holds a read-only or unreadable
+  folder, or a mounted disk.
 - A link or a folder named strips.csv doesn't make OUT replaceable, and a hidden file makes it not
   empty. A link inside OUT is removed, and what it leads to is left alone.
 - OUT is checked when the run starts, and again once the results are written. If it still passes,

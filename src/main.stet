@@ -126,6 +126,7 @@ fn assemble(options: Options, edit tree: TreeWriter) -> Text {
   if options.replace {
     results.check_replaceable(out)
     results.check_spares(out, scan)
+    folder.take_access_from(out)
   }
 
   layout.summary()

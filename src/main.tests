@@ -1116,7 +1116,7 @@ test "a folder that's refused for its group is said to be" with scenarios {
       file_details.chmod("out", 0o775)
     })
 
-    expect_kept("scan", "out", other_group)
+    for out in ["out", "out/", "/here/out"] { expect_kept("scan", out, other_group) }
   })
 }
 
@@ -1148,21 +1148,14 @@ test "nobody's access to OUT changes, whatever its mode, its group and the umask
 
 test "the group isn't blamed if OUT's parent passes it on" with scenarios {
   with_small_scan(() => {
-    scenarios.main_host().edit_disk(disk => disk.user = 1000)
     write_file("lab/out/strips.csv", "old")
-    write_file("lab/out/crops/hand.png", "old")
-    scenarios.main_host().edit_disk(disk => disk.group = 100)
     on_disk(() => {
-      for name in ["lab", "lab/out"] {
-        folder = Path.inside(".", name) else panic("it's a plain path")
-        file_details.chown(folder, none, 100)
-        file_details.chmod(folder, 0o2770)
-      }
-
-      file_details.chmod("lab/out/crops", 0o555)
+      file_details.chown("lab/out", none, 100)
+      file_details.chmod("lab/out", 0o2770)
+      file_details.chown("lab", none, 100)
+      file_details.chmod("lab", 0o2550)
     })
 
-    scenarios.main_host().edit_disk(disk => disk.group = 0)
     expect_kept("scan", "lab/out", "access is denied")
   })
 }

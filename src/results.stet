@@ -96,6 +96,38 @@ pub fn check_spares(out: Path, scan: Scan) {
   }
 }
 
+// Gives this folder the mode and the group of `out`, if there's one to replace. file_trees leaves
+// out the special bits, and those of the umask.
+pub fn Results.take_access_from(self, out: Path) {
+  {
+    last = io.Folder.open_to_read(out)
+    (was, now) = (file_details.metadata_of(last), file_details.metadata_of(@folder))
+    if (was.mode, was.group) == (now.mode, now.group) { return }  // Some disks can't change them.
+    if not file_details.copy_permissions(last, @folder) { fail group_refusal() }
+    file_details.set_metadata(@folder, mode: was.mode)
+  } catch io.Error(e) {
+    if e.reason is not :missing { fail unsaved(e) }
+  }
+}
+
+// Whether `out` gives its group rights of its own, and a new folder there would have another group.
+fn has_special_group(out: Path) -> Bool {
+  last = file_details.metadata(out, follow: false) else return false
+  :ok(handle) = FileInfo.open_parent(out, :read) else return false
+  parent = file_details.metadata_of(handle)
+  usual = if parent.mode & set_group_id == 0 { Process.group() } else { parent.group }
+  last.group != usual and (last.mode >> 3) & 0o7 != last.mode & 0o7
+}
+
+// A folder with this bit in its mode passes its group on to what's made in it.
+const set_group_id = 0o2000
+
+fn group_refusal() -> error.Error {
+  error.other(
+    "its group isn't the one that a new folder would get, so replacing it would lock that group out"
+  )
+}
+
 // A scan can be saved in OUT after any check, for as long as OUT has its name. So this looks again
 // once file_trees has moved the old folder into its private one, and has it put back if need be.
 type ScanKeeper { is_moved_aside: Bool = false, has_found_scan: Bool = false }
@@ -167,7 +199,14 @@ pub fn save_tree<E>(
   {
     with FileControl = edit keeper { file_trees.save_tree_with(out, options, fill) }
   } catch error.Error(unpublished) {
-    fail if keeper.has_found_scan { scan_refusal() } else { unpublished }
+    if keeper.has_found_scan { fail scan_refusal() }
+
+    // file_trees doesn't say why it denies a replacement. If this can't tell either, that stands.
+    if options.replace_target and unpublished.code == "denied" {
+      if has_special_group(out) catch _ { false } { fail group_refusal() }
+    }
+
+    fail unpublished
   }
 }
 
