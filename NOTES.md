@@ -75,8 +75,8 @@ None.
 - `--replace` refuses an OUT that is the scan's folder, or holds it, one of its files or a link on
   the way to one, even if it has a strips.csv. A folder of results elsewhere in the scan's can be
   replaced.
-- An OUT that holds a scan.json is refused for that, whatever else is wrong with what it holds.
-  Another scan is only known by that exact name, so raw strips without one go with the rest.
+- Another scan in OUT is only known by the exact name scan.json, so raw strips without one go with
+  the rest. That reason for a refusal comes before a lack of strips.csv, or of permission.
 - A folder inside the scan's is also refused, as denied, if a link of the scan can't be traced: one
   that has `..` in an absolute path, or that leaves the scan's folder and comes back.
 - `--replace` refuses an OUT that the command is run from inside, or whose name ends in `.` or `..`.

@@ -1045,6 +1045,22 @@ test "nor is one that holds anything named scan.json, however deep" with scenari
   })
 }
 
+test "a scan that's been made read-only is named as the reason too" with scenarios {
+  with_small_scan(() => {
+    scenarios.main_host().edit_disk(disk => disk.user = 1000)
+    write_file("out/strips.csv", "old")
+    write_file("out/verso/scan.json", "old")
+    on_disk(() => {
+      file_details.chmod("out/verso", 0o555)
+      file_details.chmod("out", each(0o755, 0o555))
+    })
+
+    expect_kept("scan", "out", holds_manifest)
+    scenarios.main_host().edit_disk(disk => disk.user = 1001)
+    expect_kept("scan", "out", holds_manifest)
+  })
+}
+
 test "names that are only like scan.json don't keep a folder" with scenarios {
   with_last_try(() => {
     for name in ["scan.json.bak", "crops/old-scan.json"] { write_file("out/{name}", "old") }

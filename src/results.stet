@@ -203,6 +203,7 @@ pub fn save_tree<E>(
 
     // file_trees doesn't say why it denies a replacement. If this can't tell either, that stands.
     if options.replace_target and unpublished.code == "denied" {
+      if holds_scan(io.Folder.open_to_read(out)) catch _ { false } { fail scan_refusal() }
       if has_special_group(out) catch _ { false } { fail group_refusal() }
     }
 
