@@ -1182,3 +1182,44 @@ test "results are replaced on a disk that has one mode for everything" with scen
     for _ in 0..2 { expect run_command("scan out --replace").exit_code == 0 }
   })
 }
+
+// Two strips of 40 x 64 that nominally overlap by 20, for the default search radius. `seen` gives a
+// value from its position and line, and its place on the painting.
+fn two_wide_strips(error: (Int, Int), seen: fn(Int, Int, F64, F64) -> F64) -> Map<Text, List<u8>> {
+  nominal = straight_mosaic(positions: 40, bands: 1, lines: 64, corners: [(0, 0), (20, 0)])
+  painted_scan(nominal, none, (strip, x, y, _) => {
+    (position, line) = (x - nominal.strips[strip].x, nominal.strips[strip].flip(y))
+    value = seen(position, line, F64(x + strip * error.0), F64(y + strip * error.1))
+    u16(value.round().to_int_clamped(0, 65_535))
+  })
+}
+
+const ambiguous = flagged + "their overlap's detail fits more than one position"
+
+test "stuck or dim positions don't fix a strip's place along a level edge" with scenarios {
+  is_stuck = each(true, false)
+  files = two_wide_strips((0, 0), (position, _, _, y) => {
+    paint = if y < 32.0 { 28_000.0 } else { 13_950.0 }
+    if position is not 8 | 33 { paint } else if is_stuck { 8224.0 } else { paint / 2.0 }
+  })
+
+  expect_joins(
+    files,
+    ["60 x 64 pixels", "strips 0 and 1: {ambiguous}"],
+    ["1,1.raw,up,20,0,flagged,0,0,ambiguous"],
+  )
+}
+
+test "a stuck position doesn't push a strip off its detail, and is drawn as measured"
+    with scenarios {
+  files = two_wide_strips((1, -2), (position, _, x, y) => {
+    if position == 22 { return 8224.0 }
+    (if y < 32.0 { 28_000.0 } else { 18_000.0 }) + 3000.0 * (x / 5.0 + 2.0 * (y / 5.0).sin()).sin()
+  })
+
+  with_scan(files, () => {
+    expect run_command("scan out --all")
+      == CommandResult { stdout: "61 x 66 pixels\nstrips 0 and 1: aligned, 1,-2 from nominal\n" }
+    expect picture_rows("out/400nm.png")[2..].all(row => row.words().get(22) == "8224")
+  })
+}
