@@ -5,6 +5,10 @@ import ./planes { Plane }
 // A fault in one line of a strip, which records `value` at some positions, whatever is there.
 data Glitch { strip: Int, row: Int, positions: Span, value: u16 = 65_535 }
 
+// What a faulty sensor element makes of the light, in every line of both strips.
+type Response = stuck(u16) | percent(Int) | raised(Int)
+data Flaw { position: Int, response: Response }
+
 // A scan of two strips. The second really lies `error` away from its nominal place.
 data Trial {
   seed: u32 = 1,
@@ -13,8 +17,9 @@ data Trial {
   noise: Int = 0,
   skew: Int = 1,
   glitches: List<Glitch> = [],
+  flaws: List<Flaw> = [],
   bands: Int = 1,  // How many are compared. The painting is blank in all but one.
-  plane: Int = 0,  // That one, which has the glitches too.
+  plane: Int = 0,  // That one, which has the glitches and flaws too.
 }
 
 // Scans a painting whose values are at most 40,000, and searches 2 pixels each way.
@@ -44,6 +49,11 @@ fn Trial.run(self, painting: fn(F64, F64) -> F64, subpixel: F64 = 0.0) -> Join {
     }
   }
 
+  for flaw in @flaws {
+    flaw.spoil(edit first_planes[painted])
+    flaw.spoil(edit second_planes[painted])
+  }
+
   join(
     calibration,
     List.filled_by(@bands, plane => 1 + plane),
@@ -55,6 +65,16 @@ fn Trial.run(self, painting: fn(F64, F64) -> F64, subpixel: F64 = 0.0) -> Join {
 
 fn Trial.record(self, light: F64, chance: u16) -> u16 {
   u16(light.to_int_clamped(0, 40_000) + Int(chance) * @noise / 65_536)
+}
+
+fn Flaw.spoil(self, edit plane: Plane) {
+  for edit value in plane.columns[@position] {
+    value = match @response {
+      :stuck(always) => always
+      :percent(share) => u16(Int(value) * share / 100)
+      :raised(extra) => u16(Int(value) + extra)
+    }
+  }
 }
 
 fn grain(x: F64, y: F64) -> F64 {
@@ -264,4 +284,88 @@ test "the compared positions are all that the scores depend on" {
 
 test "the two strips of a trial never share their noise" {
   expect Trial { seed: 100_002, noise: 500 }.run((_, _) => 9000.0) == :flagged(:no_match)
+}
+
+// One faulty element on each side of the sensor, which some offset lays over each other. They may
+// be stuck at the very value of the paint.
+fn flaws(edit rng: random.Rng) -> List<Flaw> {
+  left = rng.below(12)
+  [left, left + 6 + jitter(edit rng, 2)].map(position => Flaw {
+    position,
+    response: match rng.below(4) {
+      0 => :stuck(u16(10_000 * rng.below(4)))
+      1 => :stuck(u16(rng.below(65_536)))
+      2 => :percent(50)
+      else => :percent(rng.below(100))
+    },
+  })
+}
+
+// Paintings along which a strip could slide.
+type Sliding = level_edge | level_stripes | slanted_edge | upright_edge | upright_stripes | gradient
+
+fn Sliding.at(self, x: F64, y: F64) -> F64 {
+  match self {
+    :level_edge => if y < 24.0 { 30_000.0 } else { 10_000.0 }
+    :level_stripes => 5000.0 + grain(0.0, y)
+    :slanted_edge => 20_000.0 + 9000.0 * ((y - 11.0 - x) / 4.0).tanh()
+    :upright_edge => if x < 13.0 { 30_000.0 } else { 10_000.0 }
+    :upright_stripes => 5000.0 + grain(x, 0.0)
+    :gradient => 9000.0 + 70.3 * x + 210.7 * y
+  }
+}
+
+// A trial with any error that the search covers, some noise or none, and perhaps skew.
+fn Trial.drawn(edit rng: random.Rng) -> Trial {
+  Trial {
+    seed: u32(rng.below(1 << 32)),
+    error: Offset { x: jitter(edit rng, 2), y: jitter(edit rng, 2) },
+    noise: 200 * rng.below(2),
+    skew: rng.below(2),
+  }
+}
+
+test "faulty positions never fix a strip that could slide" (seed: u32, painting: Sliding) {
+  var rng = random.new(seed)
+  trial = Trial { ..Trial.drawn(edit rng), flaws: flaws(edit rng) }
+  expect trial.run((x, y) => painting.at(x, y)) is :flagged(_)
+}
+
+test "nor do positions that read too much by a fixed amount" (seed: u32, painting: Sliding) {
+  var rng = random.new(seed)
+  response = Response.raised(rng.below(20_000))
+  raised = flaws(edit rng).map(flaw => Flaw { ..flaw, response })
+  trial = Trial { ..Trial.drawn(edit rng), flaws: raised }
+  expect trial.run((x, y) => painting.at(x, y)) is :flagged(_)
+}
+
+test "the sound positions' detail is aligned, in whichever band the faulty ones are" (
+  seed: u32,
+  has_edge: Bool,
+) {
+  var rng = random.new(seed)
+  bands = 1 + rng.below(3)
+  trial = Trial { ..Trial.drawn(edit rng), flaws: flaws(edit rng), bands, plane: rng.below(bands) }
+  found = trial.run((x, y) => {
+    brushwork(x, y) / 8.0 + if has_edge and y < 24.0 { 10_000.0 } else { 0.0 }
+  })
+
+  expect found == :aligned(trial.error)
+}
+
+// The paint is bare but for a patch that ends at x = 13 and has no other side in the overlap.
+fn corner(x: F64, y: F64) -> F64 {
+  if x < 13.0 and 15.0 <= y < 30.0 { 28_000.0 } else { 10_000.0 }
+}
+
+test "bare paint isn't taken for stuck positions" {
+  trial = Trial { skew: 0, flaws: each([], [Flaw { position: 17, response: :percent(50) }]) }
+  expect trial.run(corner) == :aligned(trial.error)
+}
+
+test "a strip isn't moved on a guess at an edge that a stuck position hides" {
+  flaw = Flaw { position: each(0..20), response: :stuck(each(0, 10_000, 28_000)) }
+  trial = Trial { skew: 0, noise: each(0, 200), flaws: [flaw] }
+  found = trial.run(corner)
+  expect found is :flagged(_) or found == :aligned(trial.error)
 }
