@@ -27,6 +27,7 @@ None.
     Any other folder, a file or a link is refused, and a refusal changes nothing.
 12. `--replace` never removes a folder that holds anything named scan.json, at any depth, even if it
     was put there during the run.
+13. A stuck or dim position never gets a strip called aligned in the wrong place.
 
 ## Other rules
 - Where strips overlap, a pixel comes from the one whose middle is nearest, among those that
@@ -44,6 +45,8 @@ None.
 - The program chooses the bands to align by: up to eight, spread evenly over the spectrum. Those
   with the most contrast count for the most. So an overlap is flagged if its detail only shows in
   others, or if one very noisy band drowns it.
+- A position that's stuck, or nearly, is left out of the comparison in each band where it is. Its
+  pixels still count as shared. Up to three blank columns amid detail are left out in the same way.
 - Faulty lines aren't set aside. So a dropped line or a large spike can get an overlap flagged that
   has detail enough.
 - In strips.csv, a flag's reason is `no_match` (blank or unlike), `ambiguous` (several positions

@@ -46,10 +46,39 @@ spec fn stands_out(chosen: Score, scores: [Score], spike_gain: Int) -> Bool {
   }
 }
 
+// Whether no other place in the search fits as well by its samples as they were measured.
+spec fn fits_best_as_measured(chosen: Score, scores: [Score], radius: Int) -> Bool {
+  every other in scores {
+    if other.offset.x.abs() <= radius and other.offset.y.abs() <= radius {
+      (own, rival) =
+        (min(chosen.mismatch, chosen.as_measured), min(other.mismatch, other.as_measured))
+      if steps_apart(other, chosen) >= 2 {
+        2 * (rival - 1) > 3 * own
+      } else {
+        3 * (rival + 1) > 2 * own
+      }
+    }
+  }
+}
+
+// Whether a step to one side costs something like what a step to the other does.
+spec fn is_hemmed_in(chosen: Score, scores: [Score]) -> Bool {
+  every one in scores, other in scores {
+    if steps_apart(one, chosen) == 1
+        and steps_apart(other, chosen) == 1
+        and one.offset.y == chosen.offset.y
+        and other.offset.y == chosen.offset.y {
+      other.mismatch <= 12 * one.mismatch
+    }
+  }
+}
+
 // Whether an overlap shows that its strips meet at this score's offset.
 spec fn is_clear_match(chosen: Score, scores: [Score], radius: Int, spike_gain: Int) -> Bool {
   chosen.mismatch <= 500_000
     and stands_out(chosen, scores, spike_gain)
+    and fits_best_as_measured(chosen, scores, radius)
+    and is_hemmed_in(chosen, scores)
     and chosen.offset.x.abs() <= radius
     and chosen.offset.y.abs() <= radius
     and scores.count(other => steps_apart(other, chosen) <= 2) >= 25
@@ -91,6 +120,33 @@ fn has_rival_within(lead: Int, best: Score, scores: [Score]) -> Bool {
   scores.any(score => {
     distance(score.offset, best.offset) >= rival_distance and score.mismatch <= best.mismatch + lead
   })
+}
+
+// Evening out the brightness only suits a fault that multiplies the light. So each offset is also
+// given the benefit of its samples as they were measured.
+fn has_closer_fit(best: Score, scores: [Score], radius: Int) -> Bool {
+  claim result == not fits_best_as_measured(best, scores, radius)
+
+  own = best.misfit()
+  scores.any(score => {
+    distance(score.offset, Offset {}) <= radius
+      and if distance(score.offset, best.offset) >= rival_distance {
+        2 * (score.misfit() - 1) <= 3 * own
+      } else {
+        3 * (score.misfit() + 1) <= 2 * own
+      }
+  })
+}
+
+// Even if the strips are half a pixel out, a step to one side mismatches at most 9 times as much as
+// a step to the other. If it's far more, a stuck position hides the edge that should tell.
+fn is_lopsided(best: Score, scores: [Score]) -> Bool {
+  claim result == not is_hemmed_in(best, scores)
+
+  sides = scores.filter(
+    score => score.offset.y == best.offset.y and distance(score.offset, best.offset) == 1
+  )
+  sides.any(one => sides.any(other => other.mismatch > 12 * one.mismatch))
 }
 
 // Where the strips share too few pixels there's no score, and they may really lie just there.
@@ -164,7 +220,11 @@ fn judge(scores: [Score], radius: Distance, spike_gain: Size) -> Join {
   best = scores.min_by(score => score.mismatch) else return :flagged(:too_small)
   if best.mismatch > max_mismatch { return :flagged(:no_match) }
 
-  if has_rival_within(required_lead(best, scores), best, scores) { return :flagged(:ambiguous) }
+  if has_rival_within(required_lead(best, scores), best, scores)
+      or has_closer_fit(best, scores, radius)
+      or is_lopsided(best, scores) {
+    return :flagged(:ambiguous)
+  }
 
   if distance(best.offset, Offset {}) > radius { return :flagged(:out_of_reach) }
 

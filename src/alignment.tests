@@ -364,8 +364,10 @@ test "bare paint isn't taken for stuck positions" {
 }
 
 test "a strip isn't moved on a guess at an edge that a stuck position hides" {
-  flaw = Flaw { position: each(0..20), response: :stuck(each(0, 10_000, 28_000)) }
-  trial = Trial { skew: 0, noise: each(0, 200), flaws: [flaw] }
+  // With no noise, one that's stuck at just the bare paint's value is the same as more bare paint.
+  (noise, value) = (each(0, 200), u16(each(0, 10_000, 10_001, 28_000)))
+  if (noise, value) == (0, 10_000) { return }
+  trial = Trial { skew: 0, noise, flaws: [Flaw { position: each(0..20), response: :stuck(value) }] }
   found = trial.run(corner)
   expect found is :flagged(_) or found == :aligned(trial.error)
 }

@@ -2,12 +2,14 @@
 //
 // The score is a correlation, so a change of exposure between strips doesn't affect it. Each column
 // is compared about its own mean, since a column comes from one sensor element, and the stripes
-// that uneven elements leave aren't detail of the painting.
+// that uneven elements leave aren't detail of the painting. For the same reason, two columns are
+// brought to one brightness before they're compared, and a stuck one is left out.
 import parallel
 import ./calibration { Calibration }
 import ./mosaic { Strip }
 import ./planes { Plane }
 import ./products { Split }
+import ./sensor
 
 // With fewer pixels than this in common, noise could pass for a match.
 const min_shared_pixels = 256
@@ -21,7 +23,14 @@ const moves_at_once = 6
 // How far the second strip is moved from its nominal place beside the first.
 pub data Offset { x: Int = 0, y: Int = 0 }
 
-pub data Score { offset: Offset, mismatch: Size }
+pub data Score {
+  offset: Offset,
+  mismatch: Size,
+  as_measured: Size,  // The mismatch with no allowance for uneven brightness.
+}
+
+// How much the strips differ, by whichever account of their brightness suits them better.
+pub fn Score.misfit(self) -> Size { min(@mismatch, @as_measured) }
 
 // A strip at its nominal position, with a plane for each of the bands that are compared.
 pub data Side { strip: Strip, planes: [Plane] }
@@ -106,38 +115,68 @@ fn Covers.update(edit self, column: [u16], slide: Slide) {
   @part = part
 }
 
-// A side, with the sums over each whole column of each plane.
-data Summed { side: Side, wholes: List<List<Part>> }
+// A side, with the sums over each whole column of each plane, and whether the column is stuck.
+data Summed { side: Side, wholes: List<List<Part>>, stuck: List<List<Bool>> }
 
 fn Summed.of(side: Side) -> Summed {
   Summed {
     side,
     wholes: parallel.map(side.planes, plane => plane.columns.map(column => Part.whole(column))),
+    stuck: parallel.map(side.planes, plane => sensor.stuck_columns(plane)),
   }
 }
 
-// Sums over all the pairs of columns that one offset lays over each other.
-data Tally {
-  samples: Int = 0,
-  covariance: F64 = 0.0,
-  first_variance: F64 = 0.0,
-  second_variance: F64 = 0.0,
+// The mean of a column at one stop, or of all of it if it isn't covered there. It's at least 1.
+fn Covers.level(self, column: [u16], stop: Int) -> F64 {
+  cover = @at_stops[stop]
+  (sum, count) = if cover.count > 0 {
+    (cover.sum, cover.count)
+  } else {
+    (Part.whole(column).sum, column.size)
+  }
+
+  max(F64(sum) / F64(count), 1.0)
 }
+
+// The covariance of some pairs of columns, and their variance in each strip.
+data Moments { covariance: F64 = 0.0, first: F64 = 0.0, second: F64 = 0.0 }
 
 // `product` is the sum of the products of the values that lie over each other.
-inline fn Tally.add(edit self, first: Cover, second: Cover, product: Int) {
-  if first.count == 0 { return }
-  @samples += first.count
-  @covariance += about_means(product, first.sum, second.sum, first.count)
-  @first_variance += first.variance
-  @second_variance += second.variance
+inline fn Moments.of(first: Cover, second: Cover, product: Int) -> Moments {
+  Moments {
+    covariance: about_means(product, first.sum, second.sum, first.count),
+    first: first.variance,
+    second: second.variance,
+  }
 }
 
-fn Tally.mismatch(self) -> Size {
-  spread = (@first_variance * @second_variance).sqrt()
+// Adds those of more columns, as they'd be if each strip's values were multiplied by its gain.
+inline fn Moments.add(edit self, more: Moments, gains: (F64, F64) = (1.0, 1.0)) {
+  @covariance += more.covariance * gains.0 * gains.1
+  @first += more.first * gains.0 * gains.0
+  @second += more.second * gains.1 * gains.1
+}
+
+fn Moments.mismatch(self) -> Size {
+  spread = (@first * @second).sqrt()
   if spread == 0.0 { return unrelated }
   ((1.0 - @covariance / spread) * F64(unrelated)).round().to_int(0, 2 * unrelated)
     else panic("a correlation is between -1 and 1")
+}
+
+// Returns the gains that bring two columns to one level. They mostly dim the brighter one, so that
+// the noise of a dark one isn't magnified.
+fn evening_gains(first_level: F64, second_level: F64) -> (F64, F64) {
+  usual = ((first_level * first_level + second_level * second_level) / 2.0).sqrt()
+  (second_level / usual, first_level / usual)
+}
+
+// Sums over all the pairs of columns that one offset lays over each other. Stuck ones only count in
+// `samples`.
+data Tally { samples: Int = 0, measured: Moments = Moments {}, evened: Moments = Moments {} }
+
+fn Tally.score(self, offset: Offset) -> Score {
+  Score { offset, mismatch: @evened.mismatch(), as_measured: @measured.mismatch() }
 }
 
 // Returns the moves of at most `reach` after which the second of two intervals meets the first.
@@ -164,6 +203,7 @@ fn scores_at(
   downs: [Int],
 ) -> List<Score> {
   stops = downs.size
+  nominal_stop = (-downs[0]).clamp(0, stops - 1)
   var tallies = acrosses.map(_ => downs.map(_ => Tally {}))
   for plane, band in bands {
     fixed_plane = first.side.planes[plane]
@@ -177,15 +217,30 @@ fn scores_at(
       for index, across in acrosses {
         moving = second.side.strip.track(calibration, left + column - across, band) else continue
         moving_column = moving_plane.column(moving.position)
-        edit covers = moving_covers[moving.position - moving_plane.first_position]
+        partner = moving.position - moving_plane.first_position
+        edit covers = moving_covers[partner]
         top = moving.top + downs[0] - fixed.top
         fixed_covers.update(fixed_column, Slide { top, lines: moving_column.size, step: 1, stops })
+        for stop, edit tally in tallies[index] {
+          tally.samples += fixed_covers.at_stops[stop].count
+        }
+
+        if first.stuck[plane][column] or second.stuck[plane][partner] { continue }
+
         covers.update(moving_column, Slide { top: -top, lines: fixed_column.size, step: -1, stops })
+        gains = evening_gains(
+          fixed_covers.level(fixed_column, nominal_stop),
+          covers.level(moving_column, nominal_stop),
+        )
 
         // The lower the second strip is moved, the earlier its rows that meet the first's.
         sums = split.times(moving_column, -top - (stops - 1), stops)
         for stop, edit tally in tallies[index] {
-          tally.add(fixed_covers.at_stops[stop], covers.at_stops[stop], sums[stops - 1 - stop])
+          cover = fixed_covers.at_stops[stop]
+          if cover.count == 0 { continue }
+          moments = Moments.of(cover, covers.at_stops[stop], sums[stops - 1 - stop])
+          tally.measured.add(moments)
+          tally.evened.add(moments, gains)
         }
       }
     }
@@ -195,7 +250,7 @@ fn scores_at(
   for index, across in acrosses {
     for stop, tally in tallies[index] {
       if tally.samples < min_shared_pixels * bands.size { continue }
-      found.push(Score { offset: Offset { x: across, y: downs[stop] }, mismatch: tally.mismatch() })
+      found.push(tally.score(Offset { x: across, y: downs[stop] }))
     }
   }
 

@@ -13,8 +13,14 @@ fn plain_covariance(first: [u16], second: [u16]) -> F64 {
   F64(i128(product) * first.size - means) / F64(first.size)
 }
 
-// Scores one offset from scratch, in every band. It shares no arithmetic with `scores`.
-fn plain_score(calibration: Calibration, first: Side, second: Side, offset: Offset) -> Score? {
+// Scores one offset from scratch, in every band, by its samples as they were measured. It shares no
+// arithmetic with `scores`.
+fn plain_score(
+  calibration: Calibration,
+  first: Side,
+  second: Side,
+  offset: Offset,
+) -> (Offset, Int)? {
   moved = Strip { ..second.strip, x: second.strip.x + offset.x, y: second.strip.y + offset.y }
   var samples = 0, covariance = 0.0, first_variance = 0.0, second_variance = 0.0
   for band, shifts in calibration.bands {
@@ -37,7 +43,11 @@ fn plain_score(calibration: Calibration, first: Side, second: Side, offset: Offs
   is_blank = first_variance == 0.0 or second_variance == 0.0
   correlation = if is_blank { 0.0 } else { covariance / (first_variance * second_variance).sqrt() }
   millionths = (1_000_000.0 * (1.0 - correlation)).round()
-  Score { offset, mismatch: millionths.to_int() else panic("it's a number") }
+  (offset, millionths.to_int() else panic("it's a number"))
+}
+
+fn as_measured(found: [Score]) -> List<(Offset, Int)> {
+  found.map(score => (score.offset, Int(score.as_measured)))
 }
 
 test "the scores match ones that are worked out an offset at a time" (seed: u32) {
@@ -51,20 +61,20 @@ test "the scores match ones that are worked out an offset at a time" (seed: u32)
   first = Side { strip: strips[0], planes: planes[0] }
   second = Side { strip: strips[1], planes: planes[1] }
   offsets = List.filled_by(9, i => Offset { x: i / 3 - 1, y: i % 3 - 1 })
-  expect scores(calibration, [0, 1, 2], first, second, reach: 1)
+  expect as_measured(scores(calibration, [0, 1, 2], first, second, reach: 1))
     == offsets.filter_map(offset => plain_score(calibration, first, second, offset))
 }
 
 test "a long column of the brightest value has no detail" {
   values = List.filled(70_000, u16(65_535))
-  var tally = Tally {}
   var first = Covers { part: Part.whole(values) }
   var second = Covers { part: Part.whole(values) }
   first.update(values, Slide { top: 3, lines: values.size, step: 1, stops: 1 })
   second.update(values, Slide { top: -3, lines: values.size, step: -1, stops: 1 })
-  tally.add(first.at_stops[0], second.at_stops[0], Split.of(values).times(values, -3, 1)[0])
-  expect tally == Tally { samples: 69_997 }
-  expect tally.mismatch() == unrelated
+  product = Split.of(values).times(values, -3, 1)[0]
+  moments = Moments.of(first.at_stops[0], second.at_stops[0], product)
+  expect (first.at_stops[0].count, moments) == (69_997, Moments {})
+  expect moments.mismatch() == unrelated
 }
 
 test "only the true offset matches, whatever the skew, exposure and stripes" (seed: u32) {
@@ -88,7 +98,8 @@ test "only the true offset matches, whatever the skew, exposure and stripes" (se
 
   expect found.size == 9
   for score in found {
-    expect if score.offset == error { score.mismatch == 0 } else { score.mismatch > unrelated / 2 }
+    expect if score.offset == error { score.misfit() == 0 } else { score.misfit() > unrelated / 2 }
+    expect (score.offset == error) == (score.mismatch <= unrelated / 2)
   }
 }
 
@@ -131,6 +142,23 @@ test "the scores of a wide search match plain ones too, out to where the strips 
   second = Side { strip: strips[1], planes: planes[1] }
   offsets = List.filled_by(81, i => Offset { x: i / 9 - 4, y: i % 9 - 4 })
   found = scores(calibration, [0, 1], first, second, reach: 4)
-  expect found == offsets.filter_map(offset => plain_score(calibration, first, second, offset))
+  expect as_measured(found)
+    == offsets.filter_map(offset => plain_score(calibration, first, second, offset))
   expect 60 < found.size < 81
+}
+
+test "stuck and dim positions cost the true offset nothing" {
+  var rng = random.new(1)
+  calibration = fixtures.instrument(edit rng, 16, 1, skew: 0)
+  strips = [0, 4].map(x => Strip { x, y: 0, lines: 40, sweep: :down })
+  planes = strips.map(strip => scanned_planes(calibration, strip, (x, y, _) => match x - strip.x {
+    5 => 60_000
+    9 => speckle(x, y, 0) / 4
+    else => speckle(x, y, 0) / 4 * 2
+  }))
+
+  first = Side { strip: strips[0], planes: planes[0] }
+  second = Side { strip: strips[1], planes: planes[1] }
+  found = scores(calibration, [0], first, second, reach: 0)[0]
+  expect found.mismatch == 0 and found.as_measured > 0
 }
