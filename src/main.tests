@@ -4,6 +4,7 @@ import server/scenarios {
 }
 import file_details
 import io
+import math
 import sim
 import unix { SignalKind }
 import ./decoding
@@ -1222,4 +1223,32 @@ test "a stuck position doesn't push a strip off its detail, and is drawn as meas
       == CommandResult { stdout: "61 x 66 pixels\nstrips 0 and 1: aligned, 1,-2 from nominal\n" }
     expect picture_rows("out/400nm.png")[2..].all(row => row.words().get(22) == "8224")
   })
+}
+
+// How bright a lamp is in each line, if it flickers by 3% every ten.
+fn flicker(line: Int) -> F64 { 1.0 + 0.03 * (math.tau * F64(line) / 10.0).sin() }
+
+test "a flickering lamp doesn't pull the match away from where a tie puts it" with scenarios {
+  files = two_wide_strips((1, -2), (_, line, x, y) => {
+    flicker(line) * (20_000.0 + 3000.0 * (x / 5.0 + 2.0 * (y / 21.0).sin()).sin())
+  })
+
+  expect_joins(
+    with_ties(files, [tie((0, 30, 30), (1, 9, 32))]),
+    ["61 x 66 pixels", "strips 0 and 1: tied, 1,-2 from nominal"],
+    [`"1","1.raw","up","21","0","tied","1","-2",""`],
+  )
+}
+
+test "detail is aligned under a flickering lamp" with scenarios {
+  files = two_wide_strips((-3, 2), (_, line, x, y) => {
+    waves = (0.6 * x + 2.0 * (0.21 * y).sin()).sin() + (0.5 * y + (0.3 * x).sin()).sin()
+    flicker(line) * (20_000.0 + 3000.0 * waves)
+  })
+
+  expect_joins(
+    files,
+    ["57 x 66 pixels", "strips 0 and 1: aligned, -3,2 from nominal"],
+    [`"1","1.raw","up","17","2","aligned","-3","2",""`],
+  )
 }
