@@ -9,6 +9,11 @@ data Glitch { strip: Int, row: Int, positions: Span, value: u16 = 65_535 }
 type Response = stuck(u16) | percent(Int) | raised(Int)
 data Flaw { position: Int, response: Response }
 
+// Each line is up to `depth` too bright or too dark. The second strip's lines repeat the first's
+// `lag` rows lower, so that they match at that offset. If `adds`, it adds the same light
+// everywhere.
+data Flicker { depth: F64 = 0.0, lag: Int = 0, adds: Bool = false }
+
 // A scan of two strips. The second really lies `error` away from its nominal place.
 data Trial {
   seed: u32 = 1,
@@ -18,6 +23,7 @@ data Trial {
   skew: Int = 1,
   glitches: List<Glitch> = [],
   flaws: List<Flaw> = [],
+  flicker: Flicker = Flicker {},
   bands: Int = 1,  // How many are compared. The painting is blank in all but one.
   plane: Int = 0,  // That one, which has the glitches and flaws too.
 }
@@ -42,6 +48,8 @@ fn Trial.run(self, painting: fn(F64, F64) -> F64, subpixel: F64 = 0.0) -> Join {
     )
   })
 
+  @flicker.light(edit first_planes[painted], lag: 0, seed: @seed)
+  @flicker.light(edit second_planes[painted], lag: @flicker.lag, seed: @seed)
   for glitch in @glitches {
     edit plane = if glitch.strip == 0 { first_planes[painted] } else { second_planes[painted] }
     for position in glitch.positions.from..glitch.positions.to {
@@ -65,6 +73,17 @@ fn Trial.run(self, painting: fn(F64, F64) -> F64, subpixel: F64 = 0.0) -> Join {
 
 fn Trial.record(self, light: F64, chance: u16) -> u16 {
   u16(light.to_int_clamped(0, 40_000) + Int(chance) * @noise / 65_536)
+}
+
+fn Flicker.light(self, edit plane: Plane, lag: Int, seed: Int) {
+  if @depth == 0.0 { return }
+  for edit column in plane.columns {
+    for row, edit value in column {
+      change = @depth * (F64(speckle(3, row + lag, seed)) / 32_768.0 - 1.0)
+      lit = F64(value) + change * if @adds { 20_000.0 } else { F64(value) }
+      value = u16(lit.round().to_int_clamped(0, 65_535))
+    }
+  }
 }
 
 fn Flaw.spoil(self, edit plane: Plane) {
@@ -370,4 +389,57 @@ test "a strip isn't moved on a guess at an edge that a stuck position hides" {
   trial = Trial { skew: 0, noise, flaws: [Flaw { position: each(0..20), response: :stuck(value) }] }
   found = trial.run(corner)
   expect found is :flagged(_) or found == :aligned(trial.error)
+}
+
+// Flicker of 1%, 3% or 10%, which may match within the search or not at all.
+fn Flicker.drawn(edit rng: random.Rng) -> Flicker {
+  depths = [0.01, 0.03, 0.1]
+  Flicker {
+    depth: depths[rng.below(3)],
+    lag: if rng.below(4) == 0 { 99 } else { jitter(edit rng, 2) },
+  }
+}
+
+test "flicker never fixes a strip that could slide" (seed: u32, painting: Sliding, adds: Bool) {
+  var rng = random.new(seed)
+  trial = Trial { ..Trial.drawn(edit rng), flicker: Flicker { ..Flicker.drawn(edit rng), adds } }
+  expect trial.run((x, y) => painting.at(x, y)) is :flagged(_)
+}
+
+test "nor does it together with faulty positions" (seed: u32, painting: Sliding) {
+  var rng = random.new(seed)
+  trial = Trial {
+    ..Trial.drawn(edit rng),
+    flicker: Flicker.drawn(edit rng),
+    flaws: flaws(edit rng),
+  }
+
+  expect trial.run((x, y) => painting.at(x, y)) is :flagged(_)
+}
+
+test "detail that's fainter than the flicker is aligned" (seed: u32, is_smooth: Bool) {
+  var rng = random.new(seed)
+  trial = Trial {
+    ..Trial.drawn(edit rng),
+    flicker: Flicker.drawn(edit rng),
+    flaws: flaws(edit rng),
+  }
+
+  found = trial.run((x, y) => {
+    if is_smooth { Ground.faint_brushwork.at(x, y) } else { Ground.faint_grain.at(x, y) }
+  })
+
+  expect found == :aligned(trial.error)
+}
+
+test "an overlap that only has brighter and darker lines to go by is ambiguous" {
+  flicker = Flicker { depth: 0.03, lag: each(1, 99) }
+  trial = Trial { noise: each(0, 100), skew: 0, flicker }
+  expect trial.run((_, _) => 20_000.0) == :flagged(:ambiguous)
+  expect trial.run((x, y) => Sliding.upright_stripes.at(x, y)) == :flagged(:ambiguous)
+
+  // Under steady light, level stripes over upright ones would give the very same files.
+  steady = Trial { ..trial, flicker: Flicker {} }
+  expect steady.run((x, y) => (9000.0 + grain(x, 0.0) / 2.0) * (0.9 + grain(0.0, y) / 2e5))
+    == :flagged(:ambiguous)
 }
