@@ -27,7 +27,8 @@ None.
     Any other folder, a file or a link is refused, and a refusal changes nothing.
 12. `--replace` never removes a folder that holds anything named scan.json, at any depth, even if it
     was put there during the run.
-13. A stuck or dim position never gets a strip called aligned in the wrong place.
+13. A stuck or dim position, or a lamp that flickers, never gets a strip called aligned in the wrong
+    place. No match rests on whole lines being brighter or darker.
 
 ## Other rules
 - Where strips overlap, a pixel comes from the one whose middle is nearest, among those that
@@ -47,8 +48,10 @@ None.
   others, or if one very noisy band drowns it.
 - A position that's stuck, or nearly, is left out of the comparison in each band where it is. Its
   pixels still count as shared. Up to three blank columns amid detail are left out in the same way.
-- Faulty lines aren't set aside. So a dropped line or a large spike can get an overlap flagged that
-  has detail enough.
+- A line that's too bright or too dark as a whole does no harm, but other faulty lines aren't set
+  aside. So a large spike can get an overlap flagged that has detail enough.
+- An overlap in which it's mostly whole lines that vary is `ambiguous` and not `no_match`, even if
+  the two strips' lines are unlike. So is blank paint under flicker.
 - In strips.csv, a flag's reason is `no_match` (blank or unlike), `ambiguous` (several positions
   fit), `out_of_reach` (the best is beyond the search radius), `too_small` (the strips would share
   fewer than 256 pixels, at the best offset or within two pixels of it), `spikes` or `narrow`. An

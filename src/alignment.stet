@@ -46,12 +46,13 @@ spec fn stands_out(chosen: Score, scores: [Score], spike_gain: Int) -> Bool {
   }
 }
 
-// Whether no other place in the search fits as well by its samples as they were measured.
-spec fn fits_best_as_measured(chosen: Score, scores: [Score], radius: Int) -> Bool {
+// Whether every other place in the search leaves more unexplained, even if it's given the benefit
+// of its samples as they were measured.
+spec fn fits_closest(chosen: Score, scores: [Score], radius: Int) -> Bool {
   every other in scores {
     if other.offset.x.abs() <= radius and other.offset.y.abs() <= radius {
       (own, rival) =
-        (min(chosen.mismatch, chosen.as_measured), min(other.mismatch, other.as_measured))
+        (min(chosen.leftover, chosen.as_measured), min(other.leftover, other.as_measured))
       if steps_apart(other, chosen) >= 2 {
         2 * (rival - 1) > 3 * own
       } else {
@@ -77,7 +78,8 @@ spec fn is_hemmed_in(chosen: Score, scores: [Score]) -> Bool {
 spec fn is_clear_match(chosen: Score, scores: [Score], radius: Int, spike_gain: Int) -> Bool {
   chosen.mismatch <= 500_000
     and stands_out(chosen, scores, spike_gain)
-    and fits_best_as_measured(chosen, scores, radius)
+    and not chosen.rests_on_lines
+    and fits_closest(chosen, scores, radius)
     and is_hemmed_in(chosen, scores)
     and chosen.offset.x.abs() <= radius
     and chosen.offset.y.abs() <= radius
@@ -122,10 +124,10 @@ fn has_rival_within(lead: Int, best: Score, scores: [Score]) -> Bool {
   })
 }
 
-// Evening out the brightness only suits a fault that multiplies the light. So each offset is also
-// given the benefit of its samples as they were measured.
+// A place can fit and yet have a poor correlation, if it shares less detail than the best match or
+// its brightness was evened out in the wrong way. What's left unexplained there still shows it.
 fn has_closer_fit(best: Score, scores: [Score], radius: Int) -> Bool {
-  claim result == not fits_best_as_measured(best, scores, radius)
+  claim result == not fits_closest(best, scores, radius)
 
   own = best.misfit()
   scores.any(score => {
@@ -218,9 +220,14 @@ fn judge(scores: [Score], radius: Distance, spike_gain: Size) -> Join {
   }
 
   best = scores.min_by(score => score.mismatch) else return :flagged(:too_small)
-  if best.mismatch > max_mismatch { return :flagged(:no_match) }
+  if best.mismatch > max_mismatch {
+    // If it's mostly whole lines that vary, flicker could make the strips fit anywhere.
+    is_striped = scores.any(score => score.misfit() <= max_mismatch)
+    return :flagged(if is_striped { :ambiguous } else { :no_match })
+  }
 
-  if has_rival_within(required_lead(best, scores), best, scores)
+  if best.rests_on_lines
+      or has_rival_within(required_lead(best, scores), best, scores)
       or has_closer_fit(best, scores, radius)
       or is_lopsided(best, scores) {
     return :flagged(:ambiguous)
@@ -263,5 +270,5 @@ pub fn join(
 ) -> Join {
   scores = correlation.scores(calibration, bands, first, second, radius + rival_distance)
   best = scores.min_by(score => score.mismatch) else return :flagged(:too_small)
-  judge(scores, radius, spikes.gain(calibration, bands, first, second, best.offset))
+  judge(scores, radius, spikes.gain(calibration, bands, first, second, best))
 }

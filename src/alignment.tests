@@ -443,3 +443,10 @@ test "an overlap that only has brighter and darker lines to go by is ambiguous" 
   expect steady.run((x, y) => (9000.0 + grain(x, 0.0) / 2.0) * (0.9 + grain(0.0, y) / 2e5))
     == :flagged(:ambiguous)
 }
+
+test "the rounding of a gentle slope isn't detail" {
+  dim = [3, 11].map(position => Flaw { position, response: :percent(50) })
+  trial = Trial { skew: each(0, 1), flaws: each([], dim) }
+  (across, down) = each((79.03, 0.02), (0.37, 0.0), (0.113, 0.071))
+  expect trial.run((x, y) => 20_000.0 + across * x + down * y) is :flagged(_)
+}

@@ -4,8 +4,12 @@
 // is compared about its own mean, since a column comes from one sensor element, and the stripes
 // that uneven elements leave aren't detail of the painting. For the same reason, two columns are
 // brought to one brightness before they're compared, and a stuck one is left out.
+//
+// Each line is compared about its own mean too, since the lamp may flicker. What's left is called
+// the detail.
 import parallel
 import ./calibration { Calibration }
+import ./lighting { Profile }
 import ./mosaic { Strip }
 import ./planes { Plane }
 import ./products { Split }
@@ -17,6 +21,13 @@ const min_shared_pixels = 256
 // The mismatch of unrelated pictures. That of identical ones is 0.
 pub const unrelated = 1_000_000
 
+// Faults seldom do just what's allowed for, so some of what's taken out of the lines leaks into the
+// detail. This share of it is counted as noise, so that a leak can't pass for a match.
+const leak = 0.001
+
+// Nor can the pattern that rounding leaves in a smooth slope. This is twice its variance.
+const rounding = 1.0 / 6.0
+
 // A core takes this many sideways moves together, so that it fetches each column once for them all.
 const moves_at_once = 6
 
@@ -25,12 +36,18 @@ pub data Offset { x: Int = 0, y: Int = 0 }
 
 pub data Score {
   offset: Offset,
-  mismatch: Size,
-  as_measured: Size,  // The mismatch with no allowance for uneven brightness.
+  mismatch: Size,        // That of the detail.
+  as_measured: Size,     // The mismatch with no allowance for uneven brightness.
+  shares: (Size, Size),  // How many millionths of each strip's variance are detail.
+  leftover: Size,        // The detail's mismatch, as a part of all the variance.
+
+  // A lone column has no detail apart from its lines. If that's all there is to compare, the
+  // mismatch is as measured. It can show that the strips may lie here, but not that they do.
+  rests_on_lines: Bool,
 }
 
 // How much the strips differ, by whichever account of their brightness suits them better.
-pub fn Score.misfit(self) -> Size { min(@mismatch, @as_measured) }
+pub fn Score.misfit(self) -> Size { min(@leftover, @as_measured) }
 
 // A strip at its nominal position, with a plane for each of the bands that are compared.
 pub data Side { strip: Strip, planes: [Plane] }
@@ -84,6 +101,8 @@ pub fn variance(values: [u16]) -> F64 {
   about_means(squares, sum, sum, values.size)
 }
 
+pub fn mean(values: [u16]) -> F64 { F64(sum_and_squares(values).0) / F64(values.size) }
+
 // Describes the rows of a column that another one covers.
 data Cover { count: Int = 0, sum: Int = 0, variance: F64 = 0.0 }
 
@@ -129,13 +148,7 @@ fn Summed.of(side: Side) -> Summed {
 // The mean of a column at one stop, or of all of it if it isn't covered there. It's at least 1.
 fn Covers.level(self, column: [u16], stop: Int) -> F64 {
   cover = @at_stops[stop]
-  (sum, count) = if cover.count > 0 {
-    (cover.sum, cover.count)
-  } else {
-    (Part.whole(column).sum, column.size)
-  }
-
-  max(F64(sum) / F64(count), 1.0)
+  max(if cover.count > 0 { F64(cover.sum) / F64(cover.count) } else { mean(column) }, 1.0)
 }
 
 // The covariance of some pairs of columns, and their variance in each strip.
@@ -164,19 +177,115 @@ fn Moments.mismatch(self) -> Size {
     else panic("a correlation is between -1 and 1")
 }
 
-// Returns the gains that bring two columns to one level. They mostly dim the brighter one, so that
-// the noise of a dark one isn't magnified.
-fn evening_gains(first_level: F64, second_level: F64) -> (F64, F64) {
+// How a position or a line that's too bright or too dark differs from the others.
+type Shading = multiplied | added
+
+// Two sound columns that lie over each other. Their gains bring both to one level.
+data Pair { positions: (Int, Int), gains: (F64, F64) = (1.0, 1.0), level: F64 = 1.0 }
+
+// The gains mostly dim the brighter column, so that the noise of a dark one isn't magnified.
+fn Pair.evened(positions: (Int, Int), first_level: F64, second_level: F64) -> Pair {
   usual = ((first_level * first_level + second_level * second_level) / 2.0).sqrt()
-  (second_level / usual, first_level / usual)
+  Pair {
+    positions,
+    gains: (second_level / usual, first_level / usual),
+    level: first_level * second_level / usual,
+  }
 }
 
-// Sums over all the pairs of columns that one offset lays over each other. Stuck ones only count in
-// `samples`.
-data Tally { samples: Int = 0, measured: Moments = Moments {}, evened: Moments = Moments {} }
+// The pairs of one band in which the same lines of the two strips meet, and their moments at each
+// stop once they're evened. With no tilt, that's all of them.
+data Block { pairs: List<Pair> = [], evened: List<Moments> }
+
+// Returns the sum of a block's columns in one strip, each weighted by its level. A line that's too
+// bright adds to each column in that proportion.
+fn Block.profile(self, plane: Plane, lines: Int, pick: fn(Pair) -> (Int, F64)) -> Profile {
+  norm = @pairs.sum(pair => pair.level * pair.level).sqrt()
+  var sums = List.filled(lines, F32(0.0))
+  for pair in @pairs {
+    (position, gain) = pick(pair)
+    lighting.add_column(edit sums, plane.column(position), F32(gain * pair.level / norm))
+  }
+
+  Profile.of(sums)
+}
+
+// Sums over all the pairs of columns that one offset lays over each other.
+data Tally {
+  samples: Int = 0,
+  measured: Moments = Moments {},  // This leaves out stuck columns.
+
+  // The rest leave out blocks of one pair too.
+  evened: Moments = Moments {},
+  lines: Moments = Moments {},  // The part of `evened` that's in the brightness of whole lines.
+  evened_samples: Int = 0,
+  line_count: Int = 0,
+}
+
+// Adds a block to the tally of each stop. At the first, the second strip starts at row `top`.
+fn Block.add_to(self, edit tallies: [Tally], first: Profile, second: Profile, top: Int) {
+  stops = tallies.size
+  var fixed = Covers { part: Part.whole(first.values) }
+  var moving = Covers { part: Part.whole(second.values) }
+  fixed.update(first.values, Slide { top, lines: second.values.size, step: 1, stops })
+  moving.update(second.values, Slide { top: -top, lines: first.values.size, step: -1, stops })
+  sums = Split.of(first.values).times(second.values, -top - (stops - 1), stops)
+  for stop, edit tally in tallies {
+    cover = fixed.at_stops[stop]
+    if cover.count == 0 { continue }
+    tally.evened.add(@evened[stop])
+    tally.lines.add(
+      Moments.of(cover, moving.at_stops[stop], sums[stops - 1 - stop]),
+      (first.unit, second.unit),
+    )
+    tally.evened_samples += cover.count * @pairs.size
+    tally.line_count += cover.count
+  }
+}
+
+// Rounding the profiles can take a variance that should be 0 just below it.
+fn Tally.detail(self) -> Moments {
+  Moments {
+    covariance: @evened.covariance - @lines.covariance,
+    first: max(@evened.first - @lines.first, 0.0),
+    second: max(@evened.second - @lines.second, 0.0),
+  }
+}
+
+fn millionths(fraction: F64) -> Size {
+  (fraction * F64(unrelated)).round().to_int(0, Size.largest()) else panic("it's a small fraction")
+}
 
 fn Tally.score(self, offset: Offset) -> Score {
-  Score { offset, mismatch: @evened.mismatch(), as_measured: @measured.mismatch() }
+  as_measured = @measured.mismatch()
+  if @evened.first == 0.0 or @evened.second == 0.0 {
+    shares: (Size, Size) = (unrelated, unrelated)
+    return Score {
+      offset,
+      mismatch: as_measured,
+      as_measured,
+      shares,
+      leftover: as_measured,
+      rests_on_lines: true,
+    }
+  }
+
+  detail = @detail()
+  noise = leak * (@lines.first + @lines.second) / 2.0 + rounding * F64(@evened_samples)
+  spread = ((detail.first + noise) * (detail.second + noise)).sqrt()
+  mismatch = 1.0 - (detail.covariance / spread).clamp(-1.0, 1.0)  // The profiles were rounded.
+
+  // Each line's mean takes one sample's worth of the variance, even of pure noise.
+  kept = F64(@evened_samples - @line_count) / F64(@evened_samples)
+  (first, second) = (detail.first / @evened.first / kept, detail.second / @evened.second / kept)
+  Score {
+    offset,
+    mismatch: millionths(mismatch),
+    as_measured,
+    shares: (millionths(first), millionths(second)),
+    leftover: millionths(mismatch * max(first, second)),
+    rests_on_lines: false,
+  }
 }
 
 // Returns the moves of at most `reach` after which the second of two intervals meets the first.
@@ -192,69 +301,110 @@ fn moves_within(
   List.filled_by(max(most - least + 1, 0), i => least + i)
 }
 
-// Scores the offsets that move the second strip right by one of `acrosses`, and down by one of
+// Two strips, and the bands that they're compared in.
+data Comparison { calibration: read Calibration, bands: [Int], first: Summed, second: Summed }
+
+// Returns a tally for each move of the second strip right by one of `acrosses`, and down by one of
 // `downs`, which are consecutive.
-fn scores_at(
-  calibration: Calibration,
-  bands: [Int],
-  first: Summed,
-  second: Summed,
-  acrosses: [Int],
-  downs: [Int],
-) -> List<Score> {
-  stops = downs.size
-  nominal_stop = (-downs[0]).clamp(0, stops - 1)
+fn Comparison.tallies(self, shading: Shading, acrosses: [Int], downs: [Int]) -> List<List<Tally>> {
+  (first, second) = (@first.side, @second.side)
   var tallies = acrosses.map(_ => downs.map(_ => Tally {}))
-  for plane, band in bands {
-    fixed_plane = first.side.planes[plane]
-    moving_plane = second.side.planes[plane]
-    var moving_covers = second.wholes[plane].map(part => Covers { part })
-    left = first.side.strip.x + fixed_plane.first_position - calibration.bands[band].position_shift
-    for column, fixed_column in fixed_plane.columns {
-      fixed = first.side.strip.track(calibration, left + column, band) else continue
-      split = Split.of(fixed_column)
-      var fixed_covers = Covers { part: first.wholes[plane][column] }
-      for index, across in acrosses {
-        moving = second.side.strip.track(calibration, left + column - across, band) else continue
-        moving_column = moving_plane.column(moving.position)
-        partner = moving.position - moving_plane.first_position
-        edit covers = moving_covers[partner]
-        top = moving.top + downs[0] - fixed.top
-        fixed_covers.update(fixed_column, Slide { top, lines: moving_column.size, step: 1, stops })
-        for stop, edit tally in tallies[index] {
-          tally.samples += fixed_covers.at_stops[stop].count
-        }
-
-        if first.stuck[plane][column] or second.stuck[plane][partner] { continue }
-
-        covers.update(moving_column, Slide { top: -top, lines: fixed_column.size, step: -1, stops })
-        gains = evening_gains(
-          fixed_covers.level(fixed_column, nominal_stop),
-          covers.level(moving_column, nominal_stop),
+  for plane in 0..@bands.size {
+    for index, blocks in @add_pairs(edit tallies, plane, shading, acrosses, downs) {
+      for top, block in blocks {
+        if block.pairs.size == 1 { continue }
+        block.add_to(
+          edit tallies[index],
+          block.profile(
+            first.planes[plane],
+            first.strip.lines,
+            pair => (pair.positions.0, pair.gains.0),
+          ),
+          block.profile(
+            second.planes[plane],
+            second.strip.lines,
+            pair => (pair.positions.1, pair.gains.1),
+          ),
+          top,
         )
-
-        // The lower the second strip is moved, the earlier its rows that meet the first's.
-        sums = split.times(moving_column, -top - (stops - 1), stops)
-        for stop, edit tally in tallies[index] {
-          cover = fixed_covers.at_stops[stop]
-          if cover.count == 0 { continue }
-          moments = Moments.of(cover, covers.at_stops[stop], sums[stops - 1 - stop])
-          tally.measured.add(moments)
-          tally.evened.add(moments, gains)
-        }
       }
     }
   }
 
-  var found = List<Score>()
-  for index, across in acrosses {
-    for stop, tally in tallies[index] {
-      if tally.samples < min_shared_pixels * bands.size { continue }
-      found.push(tally.score(Offset { x: across, y: downs[stop] }))
+  tallies
+}
+
+// Tallies one plane's pairs as they were measured. Returns their blocks for each of `acrosses`, by
+// the row of the first strip at which the second starts, at the first stop.
+fn Comparison.add_pairs(
+  self,
+  edit tallies: [List<Tally>],
+  plane: Int,
+  shading: Shading,
+  acrosses: [Int],
+  downs: [Int],
+) -> List<Map<Int, Block>> {
+  (band, stops) = (@bands[plane], downs.size)
+  nominal_stop = (-downs[0]).clamp(0, stops - 1)
+  fixed_plane = @first.side.planes[plane]
+  moving_plane = @second.side.planes[plane]
+  var blocks = acrosses.map(_ => Map<Int, Block>())
+  var moving_covers = @second.wholes[plane].map(part => Covers { part })
+  left = @first.side.strip.x + fixed_plane.first_position - @calibration.bands[band].position_shift
+  for column, fixed_column in fixed_plane.columns {
+    fixed = @first.side.strip.track(@calibration, left + column, band) else continue
+    split = Split.of(fixed_column)
+    var fixed_covers = Covers { part: @first.wholes[plane][column] }
+    for index, across in acrosses {
+      moving = @second.side.strip.track(@calibration, left + column - across, band) else continue
+      moving_column = moving_plane.column(moving.position)
+      partner = moving.position - moving_plane.first_position
+      edit covers = moving_covers[partner]
+      top = moving.top + downs[0] - fixed.top
+      fixed_covers.update(fixed_column, Slide { top, lines: moving_column.size, step: 1, stops })
+      for stop, edit tally in tallies[index] { tally.samples += fixed_covers.at_stops[stop].count }
+
+      if @first.stuck[plane][column] or @second.stuck[plane][partner] { continue }
+
+      covers.update(moving_column, Slide { top: -top, lines: fixed_column.size, step: -1, stops })
+      positions = (fixed.position, moving.position)
+      pair = match shading {
+        :added => Pair { positions }
+        :multiplied => Pair.evened(
+          positions,
+          fixed_covers.level(fixed_column, nominal_stop),
+          covers.level(moving_column, nominal_stop),
+        )
+      }
+
+      edit block =
+        blocks[index].get_or_insert_by(top, () => Block { evened: List.filled(stops, Moments {}) })
+      block.pairs.push(pair)
+
+      // The lower the second strip is moved, the earlier its rows that meet the first's.
+      sums = split.times(moving_column, -top - (stops - 1), stops)
+      for stop, edit tally in tallies[index] {
+        cover = fixed_covers.at_stops[stop]
+        if cover.count == 0 { continue }
+        moments = Moments.of(cover, covers.at_stops[stop], sums[stops - 1 - stop])
+        tally.measured.add(moments)
+        block.evened[stop].add(moments, pair.gains)
+      }
     }
   }
 
-  found
+  blocks
+}
+
+// A lamp or a dim element multiplies the light. But stray light or a dark current adds to it, and
+// would then leave false detail. That's taken to be so if it explains half of what's left.
+fn Comparison.shading(self) -> Shading {
+  left = parallel.map([Shading.multiplied, Shading.added], shading => {
+    detail = @tallies(shading, [0], [0])[0][0].detail()
+    detail.first + detail.second
+  })
+
+  if left[1] < left[0] / 2.0 { :added } else { :multiplied }
 }
 
 // Scores each offset of up to `reach` pixels either way at which the strips share enough pixels.
@@ -270,11 +420,19 @@ pub fn scores(
   downs = moves_within(reach, first.strip.y, first.strip.lines, second.strip.y, second.strip.lines)
   if downs.is_empty() { return [] }
 
-  (fixed, moving) = (Summed.of(first), Summed.of(second))
+  comparison = Comparison { calibration, bands, first: Summed.of(first), second: Summed.of(second) }
+  shading = comparison.shading()
   parallel
-    .map(
-      moves.chunks(moves_at_once).list(),
-      acrosses => scores_at(calibration, bands, fixed, moving, acrosses, downs),
-    )
+    .map(moves.chunks(moves_at_once).list(), acrosses => {
+      var found = List<Score>()
+      for index, tallies in comparison.tallies(shading, acrosses, downs) {
+        for stop, tally in tallies {
+          if tally.samples < min_shared_pixels * bands.size { continue }
+          found.push(tally.score(Offset { x: acrosses[index], y: downs[stop] }))
+        }
+      }
+
+      found
+    })
     .flat_map(found => found)
 }

@@ -1,4 +1,5 @@
 import random
+import ./calibration { Position }
 import ./fixtures { jitter, scanned_planes, speckle }
 
 test "the vector sums match plain ones" (values: List<u16>) {
@@ -147,7 +148,7 @@ test "the scores of a wide search match plain ones too, out to where the strips 
   expect 60 < found.size < 81
 }
 
-test "stuck and dim positions cost the true offset nothing" {
+test "stuck and dim positions cost the true offset nothing but the allowance for leaks" {
   var rng = random.new(1)
   calibration = fixtures.instrument(edit rng, 16, 1, skew: 0)
   strips = [0, 4].map(x => Strip { x, y: 0, lines: 40, sweep: :down })
@@ -160,5 +161,95 @@ test "stuck and dim positions cost the true offset nothing" {
   first = Side { strip: strips[0], planes: planes[0] }
   second = Side { strip: strips[1], planes: planes[1] }
   found = scores(calibration, [0], first, second, reach: 0)[0]
-  expect found.mismatch == 0 and found.as_measured > 0
+
+  // The lines of 10 columns hold about a ninth as much as their detail, and 0.1% of that is noise.
+  expect 90 < found.mismatch < 140 and found.as_measured > 10_000
+}
+
+// Returns what's left of some columns once each is taken about its mean, and each line about the
+// multiple of `levels` that fits it best. The second result is the sum of the squares taken out.
+fn plain_detail(columns: [List<F64>], levels: [F64]) -> (List<F64>, F64) {
+  centered = columns.map(column => column.map(value => value - column.sum() / F64(column.size)))
+  var detail = List<F64>(), lines = 0.0
+  for row in 0..columns[0].size {
+    along = List.filled_by(levels.size, k => levels[k] * centered[k][row]).sum()
+    for k, level in levels {
+      fitted = level * along / levels.sum(other => other * other)
+      detail.push(centered[k][row] - fitted)
+      lines += fitted * fitted
+    }
+  }
+
+  (detail, lines)
+}
+
+// Works out the detail's mismatch sample by sample, for one band that has no stuck position.
+fn plain_mismatch(calibration: Calibration, first: Side, second: Side, offset: Offset) -> F64 {
+  shared = List.filled_by(calibration.positions.size, position => position).filter_map(position => {
+    x = first.strip.x + position - calibration.bands[0].position_shift
+    fixed = try first.strip.track(calibration, x, 0)
+    moving = try second.strip.track(calibration, x - offset.x, 0)
+    (
+      moving.top - fixed.top,
+      first.planes[0].column(fixed.position),
+      second.planes[0].column(moving.position),
+    )
+  })
+
+  var ones = List<F64>(), others = List<F64>(), lines = 0.0
+  for top, pairs in shared.group_by(pair => pair.0) {
+    if pairs.size == 1 { continue }
+    var own = List<List<F64>>(), other = List<List<F64>>(), levels = List<F64>()
+    for (_, fixed, moving) in pairs {
+      (a, b) = (plain_mean(rows_met(fixed, moving, top)), plain_mean(rows_met(moving, fixed, -top)))
+      level = (2.0 / (1.0 / (a * a) + 1.0 / (b * b))).sqrt()
+      own.push(rows_met(fixed, moving, top + offset.y).map(value => value * level / a))
+      other.push(rows_met(moving, fixed, -top - offset.y).map(value => value * level / b))
+      levels.push(level)
+    }
+
+    (one, two) = (plain_detail(own, levels), plain_detail(other, levels))
+    ones.extend(one.0)
+    others.extend(two.0)
+    lines += (one.1 + two.1) / 2.0
+  }
+
+  noise = lines / 1000.0 + F64(ones.size) / 6.0
+  spread = ((ones.sum(v => v * v) + noise) * (others.sum(v => v * v) + noise)).sqrt()
+  1_000_000.0 * (1.0 - List.filled_by(ones.size, i => ones[i] * others[i]).sum() / spread)
+}
+
+// The rows of `column` that `other` covers, if it starts at row `top`.
+fn rows_met(column: [u16], other: [u16], top: Int) -> List<F64> {
+  column[max(top, 0)..min(top + other.size, column.size)].map(value => F64(value))
+}
+
+fn plain_mean(values: [F64]) -> F64 { values.sum() / F64(values.size) }
+
+test "the detail's mismatch is what a plain version makes it, to a few millionths" (seed: u32) {
+  var rng = random.new(seed)
+  calibration = fixtures.instrument(edit rng, 16, 1, skew: 0)
+  tilted = Calibration {
+    ..calibration,
+    positions: calibration.positions.map(shifts => Position {
+      ..shifts,
+      row_shift: jitter(edit rng, 1),
+    }),
+  }
+
+  strips = [
+    Strip { x: 0, y: 0, lines: 50 + rng.below(20), sweep: :down },
+    Strip { x: jitter(edit rng, 4), y: jitter(edit rng, 9), lines: 50 + rng.below(20), sweep: :up },
+  ]
+  planes = strips.map(strip => scanned_planes(tilted, strip, (x, y, _) => {
+    speckle(x, y, 0) / 4 + speckle(x - strip.x, 0, 1) / 4 + speckle(0, y - strip.y, 2) / 16
+  }))
+
+  first = Side { strip: strips[0], planes: planes[0] }
+  second = Side { strip: strips[1], planes: planes[1] }
+  found = scores(tilted, [0], first, second, reach: 1)
+  expect found.size == 9
+  for score in found {
+    expect F64(score.mismatch).is_near(plain_mismatch(tilted, first, second, score.offset), 10.0)
+  }
 }

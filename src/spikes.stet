@@ -4,9 +4,11 @@
 // two of them over each other, or by leaving them just outside the overlap.
 import parallel
 import ./calibration { Calibration }
-import ./correlation { Offset, Side, unrelated }
+import ./correlation { Score, Side, unrelated }
 import ./lines { Span }
 import ./mosaic { Strip, Track }
+import ./planes { Plane }
+import ./sensor
 
 // How far a value is above or below both of the `near` ones, or both of the `far` ones.
 inline fn height(value: i32, near: (i32, i32), far: (i32, i32)) -> i32 {
@@ -42,21 +44,72 @@ simd fn in_column(column: [u16]) -> List<i32> {
   found
 }
 
-// Two strips in one band, at the offset that's in question.
-data Overlap { calibration: read Calibration, plane: Int, band: Int, own: Side, other: Side }
+inline fn median(a: F32, b: F32, c: F32) -> F32 { max(min(a, b), min(max(a, b), c)) }
 
-// Returns the x and the track of each of its own strip's columns that has measurements.
+simd fn medians(a: [F32], b: [F32], c: [F32]) -> List<F32> {
+  require a.size == b.size, a.size == c.size
+
+  List.filled_by(a.size, row => median(a[row], b[row], c[row]))
+}
+
+// A strip's plane, with each column's mean, or none if it's stuck. The scores take no notice of a
+// whole line that stands out, so `flicker` has each line's own spike, as a share of the mean.
+data Sheet { strip: Strip, plane: read Plane, levels: List<F32?>, flicker: List<F32> }
+
+fn Sheet.of(strip: Strip, plane: Plane) -> Sheet {
+  stuck = sensor.stuck_columns(plane)
+  levels: List<F32?> = List.filled_by(stuck.size, column => {
+    if stuck[column] { none } else { F32(max(correlation.mean(plane.columns[column]), 1.0)) }
+  })
+
+  sound = List
+    .filled_by(levels.size, column => levels[column].map(level => (column, level)))
+    .filter_map(found => found)
+  if sound.is_empty() { return Sheet { strip, plane, levels, flicker: [] } }
+
+  // Nine columns across the plane are enough to tell a line's spike from a few samples'.
+  tried = List.filled_by(9, k => {
+    (column, level) = sound[(2 * k + 1) * sound.size / 18]
+    in_column(plane.columns[column]).map(spike => F32(spike) / level)
+  })
+
+  thirds = [0, 1, 2].map(k => medians(tried[k], tried[k + 3], tried[k + 6]))
+  Sheet { strip, plane, levels, flicker: medians(thirds[0], thirds[1], thirds[2]) }
+}
+
+// Returns none if the column at x has no measurements, or is stuck.
+fn Sheet.track(self, calibration: Calibration, x: Int, band: Int) -> Track? {
+  track = try @strip.track(calibration, x, band)
+  if @levels.get(track.position - @plane.first_position) is some(none) { none } else { track }
+}
+
+// Returns the spikes of a sound position, apart from those of whole lines.
+simd fn Sheet.spikes(self, position: Int) -> List<i32> {
+  level = @levels[position - @plane.first_position] else panic("a stuck column has no track")
+  var found = in_column(@plane.column(position))
+  flicker = @flicker[..found.size]
+  for row, edit spike in found {
+    spike = spike -% i32((level * flicker[row]).to_int_clamped(-65_535, 65_535))
+  }
+
+  found
+}
+
+// Two strips in one band, at the offset that's in question.
+data Overlap { calibration: read Calibration, band: Int, own: read Sheet, other: read Sheet }
+
+// Returns the x and the track of each of its own strip's columns that has one.
 fn Overlap.tracks(self) -> List<(Int, Track)> {
-  plane = @own.planes[@plane]
+  plane = @own.plane
   left = @own.strip.x + plane.first_position - @calibration.bands[@band].position_shift
   List
     .filled_by(plane.columns.size, column => left + column)
-    .filter_map(x => @own.strip.track(@calibration, x, @band).map(track => (x, track)))
+    .filter_map(x => @own.track(@calibration, x, @band).map(track => (x, track)))
 }
 
 // Returns the rows of a track that are level with the other strip's column at x.
 fn Overlap.rows_beside(self, track: Track, x: Int, margin: Int = 0) -> Span {
-  other = @other.strip.track(@calibration, x, @band) else return Span { from: 0, to: 0 }
+  other = @other.track(@calibration, x, @band) else return Span { from: 0, to: 0 }
   Span {
     from: (other.top - margin - track.top).clamp(0, @own.strip.lines),
     to: (other.bottom + margin - track.top).clamp(0, @own.strip.lines),
@@ -67,9 +120,9 @@ fn Overlap.rows_beside(self, track: Track, x: Int, margin: Int = 0) -> Span {
 fn Overlap.meetings(self) -> List<Int> {
   var sums = List.filled(@own.strip.lines, 0)
   for (x, track) in @tracks() {
-    other = @other.strip.track(@calibration, x, @band) else continue
-    own_spikes = in_column(@own.planes[@plane].column(track.position))
-    other_spikes = in_column(@other.planes[@plane].column(other.position))
+    other = @other.track(@calibration, x, @band) else continue
+    own_spikes = @own.spikes(track.position)
+    other_spikes = @other.spikes(other.position)
     rows = @rows_beside(track, x)
     for row in rows.from..rows.to {
       sums[row] += Int(own_spikes[row]) * other_spikes[row + track.top - other.top]
@@ -98,8 +151,8 @@ fn Overlap.variance(self) -> Variance {
     var near = inside
     for beside in x - 1..=x + 1 { near = near.joined(@rows_beside(track, beside, margin: 1)) }
 
-    column = @own.planes[@plane].column(track.position)
-    spikes = in_column(column)
+    column = @own.plane.column(track.position)
+    spikes = @own.spikes(track.position)
     if inside.size() == 0 {
       rim.add(spikes[near.from..near.to])
     } else {
@@ -114,28 +167,37 @@ fn Overlap.variance(self) -> Variance {
   Variance { inside: total, rim: max(rim.sum - usual * F64(rim.count), 0.0) }
 }
 
-fn variance_in(overlaps: [Overlap]) -> Variance {
+// Only the detail counts inside, which is `share` millionths of the variance.
+fn variance_in(overlaps: [Overlap], share: Size) -> Variance {
   parts = parallel.map(overlaps, overlap => overlap.variance())
-  Variance { inside: parts.sum(part => part.inside), rim: parts.sum(part => part.rim) }
+  Variance {
+    inside: parts.sum(part => part.inside) * F64(share) / F64(unrelated),
+    rim: parts.sum(part => part.rim),
+  }
 }
 
-// Returns how much of an offset's lead, as a mismatch, it may owe to faults: those in any one line,
+// Returns how much of a score's lead, as a mismatch, it may owe to faults: those in any one line,
 // or any number on the overlap's rim.
 pub fn gain(
   calibration: Calibration,
   bands: [Int],
   first: Side,
   second: Side,
-  offset: Offset,
+  score: Score,
 ) -> Size {
+  offset = score.offset
   strip = Strip { ..second.strip, x: second.strip.x + offset.x, y: second.strip.y + offset.y }
-  moved = Side { ..second, strip }
+  fixed = parallel.map(first.planes, plane => Sheet.of(first.strip, plane))
+  moved = parallel.map(second.planes, plane => Sheet.of(strip, plane))
   overlaps = List.filled_by(bands.size, plane => {
-    Overlap { calibration, plane, band: bands[plane], own: first, other: moved }
+    Overlap { calibration, band: bands[plane], own: fixed[plane], other: moved[plane] }
   })
 
-  one = variance_in(overlaps)
-  other = variance_in(overlaps.map(overlap => Overlap { ..overlap, own: moved, other: first }))
+  one = variance_in(overlaps, score.shares.0)
+  other = variance_in(
+    overlaps.map(overlap => Overlap { ..overlap, own: overlap.other, other: overlap.own }),
+    score.shares.1,
+  )
   if one.inside == 0.0 or other.inside == 0.0 { return 0 }  // A blank has no lead.
 
   var meetings = List.filled(first.strip.lines, 0)

@@ -1,4 +1,5 @@
 import random
+import ./correlation { Offset }
 import ./fixtures { scanned_planes }
 
 test "a spike stands out anywhere in a column, but a slope or an edge doesn't" {
@@ -25,7 +26,14 @@ fn gain_with(x: Int, y: Int, value: u16) -> Int {
     [0],
     Side { strip: first, planes: planes[0] },
     Side { strip: Strip { ..second, x: 2, y: 11 }, planes: planes[1] },
-    Offset { x: 1, y: -3 },
+    Score {
+      offset: Offset { x: 1, y: -3 },
+      mismatch: 0,
+      as_measured: 0,
+      shares: (unrelated, unrelated),  // The bars stand for detail.
+      leftover: 0,
+      rests_on_lines: false,
+    },
   )
 }
 
