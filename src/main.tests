@@ -8,7 +8,7 @@ import math
 import sim
 import unix { SignalKind }
 import ./decoding
-import ./fixtures { painted_scan, speckle, straight_mosaic, tie, with_ties }
+import ./fixtures { gap, painted_scan, speckle, straight_mosaic, tie, with_ties }
 import ./manifest { LineFormat, Tie }
 
 const small_manifest = `{"positions": 3, "bands": 2, "interleave": "bil", "first_sweep": "down",`
@@ -1250,5 +1250,19 @@ test "detail is aligned under a flickering lamp" with scenarios {
     files,
     ["57 x 66 pixels", "strips 0 and 1: aligned, -3,2 from nominal"],
     [`"1","1.raw","up","17","2","aligned","-3","2",""`],
+  )
+}
+
+test "a weave that fits between two pixels doesn't move a strip by a whole thread" with scenarios {
+  nominal = straight_mosaic(positions: 44, bands: 1, lines: 200, corners: [(0, 0), (20, 0)])
+  files = painted_scan(nominal, none, (strip, x, y, _) => {
+    hole = gap(F64(x), 12.0) * gap(F64(y) + 6.5 * F64(strip), 12.5)
+    u16((30_000.0 - 10_000.0 * hole).to_int_clamped(0, 65_535))
+  })
+
+  expect_joins(
+    files,
+    ["64 x 200 pixels", "strips 0 and 1: {ambiguous}"],
+    ["1,1.raw,up,20,0,flagged,0,0,ambiguous"],
   )
 }
