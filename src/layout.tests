@@ -1,7 +1,8 @@
+import math { tau }
 import random
 import system { FakeDisk }
 import unix { FakeProcess }
-import ./fixtures { jitter, painted_scan, speckle }
+import ./fixtures { gap, jitter, painted_scan, speckle }
 
 with Fs, Disk, FileInfo, FileControl = FakeDisk.new(), Process = FakeProcess.new()
 
@@ -41,10 +42,12 @@ fn Pair.narrow(edit rng: random.Rng) -> Pair {
 
 // Scans a painting, which gives the value at each x, y and band, and lays the scan out.
 fn Pair.join(self, painting: fn(Int, Int, Int) -> u16) -> Join {
-  files = painted_scan(@nominal, @radius, (strip, x, y, band) => {
+  join_of(painted_scan(@nominal, @radius, (strip, x, y, band) => {
     painting(x + strip * @error.x, y + strip * @error.y, band)
-  })
+  }))
+}
 
+fn join_of(files: Map<Text, List<u8>>) -> Join {
   for path, contents in files { Fs.files[path] = contents }
   Layout.of(Scan.open("scan")).overlaps[0].found
 }
@@ -105,4 +108,70 @@ test "detail in any one compared band aligns an overlap" {
 
   found = pair.join((x, y, band) => if band == detailed { speckle(x, y, 0) } else { 9000 })
   expect found == :aligned(pair.error)
+}
+
+// Scans two strips that overlap by 26, with some noise. The error needn't be whole pixels.
+fn join_at(error: (F64, F64), noise: Int, painting: fn(F64, F64) -> F64) -> Join {
+  nominal = fixtures.straight_mosaic(positions: 36, bands: 1, lines: 64, corners: [(0, 0), (10, 0)])
+  join_of(painted_scan(nominal, none, (strip, x, y, _) => {
+    light = painting(F64(x) + F64(strip) * error.0, F64(y) + F64(strip) * error.1)
+    u16(light.to_int_clamped(0, 60_000) + Int(speckle(x + 1000 * strip, y, 1)) * noise / 65_536)
+  }))
+}
+
+// What a pixel sees of paint whose every square has a value of its own.
+fn squares(x: F64, y: F64, value: fn(Int, Int) -> u16) -> F64 {
+  (left, top) = (x.floor().to_int_clamped(), y.floor().to_int_clamped())
+  (right, down) = (x - x.floor(), y - y.floor())
+  upper = (1.0 - right) * F64(value(left, top)) + right * F64(value(left + 1, top))
+  lower = (1.0 - right) * F64(value(left, top + 1)) + right * F64(value(left + 1, top + 1))
+  ((1.0 - down) * upper + down * lower) / 2.0
+}
+
+type Weave = holes | waves | printed
+
+// A printed motif has 8 by 8 squares.
+fn Weave.at(self, x: F64, y: F64, across: F64, down: F64) -> F64 {
+  match self {
+    :holes => 30_000.0 - 10_000.0 * gap(x, across) * gap(y, down)
+    :waves => 30_000.0 + 2000.0 * (1.0 + (tau * x / across).sin()) * (1.0 + (tau * y / down).sin())
+    :printed => squares(
+      8.0 * x / across,
+      8.0 * y / down,
+      (i, j) => speckle(i.floor_mod(8), j.floor_mod(8), 0),
+    )
+  }
+}
+
+// Returns a period of 9 to 16 pixels, and an error within the search that's one period away from a
+// whole pixel. So the wrong place fits exactly, and the true one may be anywhere between two
+// pixels.
+fn a_thread_out(edit rng: random.Rng) -> (F64, F64) {
+  (near, far) = (F64(5 + rng.below(4)), 4.0 + F64(rng.below(17)) / 4.0)
+  (near + far, if rng.below(2) == 0 { far } else { -far })
+}
+
+test "a weave that fits twice within the search is flagged, wherever between pixels it fits" (
+  seed: u32,
+  weave: Weave,
+) {
+  var rng = random.new(seed)
+  ((across, x), (down, y)) = (a_thread_out(edit rng), a_thread_out(edit rng))
+  for error in [(x, 0.0), (0.0, y), (x, y)] {
+    expect join_at(error, 100 * rng.below(2), (u, v) => weave.at(u, v, across, down))
+      == :flagged(:ambiguous)
+  }
+}
+
+test "detail that doesn't repeat is aligned at a nearest pixel, whatever the fraction" (seed: u32) {
+  var rng = random.new(seed)
+  whole = F64(jitter(edit rng, 7))
+  for between in [F64(jitter(edit rng, 7)) + 0.5, 14.0 * rng.float() - 7.0] {
+    for error in [(between, whole), (whole, between)] {
+      found = join_at(error, 2000, (x, y) => squares(x, y, (i, j) => speckle(i, j, Int(seed))))
+      expect found is :aligned(offset)
+        and (F64(offset.x) - error.0).abs() <= 0.6
+        and (F64(offset.y) - error.1).abs() <= 0.6
+    }
+  }
 }
