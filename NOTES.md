@@ -29,6 +29,8 @@ None.
     was put there during the run.
 13. A stuck or dim position, or a lamp that flickers, never gets a strip called aligned in the wrong
     place. No match rests on whole lines being brighter or darker.
+14. An overlap that fits two distant places within the search radius equally well is flagged,
+    whether or not they're at whole pixels.
 
 ## Other rules
 - Where strips overlap, a pixel comes from the one whose middle is nearest, among those that

@@ -1,6 +1,7 @@
 // Decides whether an overlap shows where its strips meet.
 import ./calibration { Calibration }
 import ./correlation { Offset, Score, Side, unrelated }
+import ./dips { Dip }
 import ./lines { Span }
 import ./manifest { Distance }
 import ./mosaic { Strip }
@@ -46,6 +47,21 @@ spec fn stands_out(chosen: Score, scores: [Score], spike_gain: Int) -> Bool {
   }
 }
 
+// Whether the strips can't fit about as well between two distant pixels of the search. A dip's
+// bottom is the best that it could be, so the lead over it only has to be half as much.
+spec fn stays_ahead(chosen: Score, scores: [Score], troughs: [Dip], radius: Int) -> Bool {
+  every dip in troughs {
+    (x, y) = (dip.offset.x, dip.offset.y)
+    if max(x.abs(), y.abs()) <= radius
+        and max((x - chosen.offset.x).abs(), (y - chosen.offset.y).abs()) >= 2 {
+      lead = 2 * (dip.bottom - chosen.mismatch)
+      2 * (lead - 1) > chosen.mismatch and every neighbor in scores {
+        if steps_apart(neighbor, chosen) == 1 { 4 * lead > neighbor.mismatch - chosen.mismatch }
+      }
+    }
+  }
+}
+
 // Whether every other place in the search leaves more unexplained, even if it's given the benefit
 // of its samples as they were measured.
 spec fn fits_closest(chosen: Score, scores: [Score], radius: Int) -> Bool {
@@ -75,9 +91,16 @@ spec fn is_hemmed_in(chosen: Score, scores: [Score]) -> Bool {
 }
 
 // Whether an overlap shows that its strips meet at this score's offset.
-spec fn is_clear_match(chosen: Score, scores: [Score], radius: Int, spike_gain: Int) -> Bool {
+spec fn is_clear_match(
+  chosen: Score,
+  scores: [Score],
+  troughs: [Dip],
+  radius: Int,
+  spike_gain: Int,
+) -> Bool {
   chosen.mismatch <= 500_000
     and stands_out(chosen, scores, spike_gain)
+    and stays_ahead(chosen, scores, troughs, radius)
     and not chosen.rests_on_lines
     and fits_closest(chosen, scores, radius)
     and is_hemmed_in(chosen, scores)
@@ -121,6 +144,14 @@ fn required_lead(best: Score, scores: [Score]) -> Int {
 fn has_rival_within(lead: Int, best: Score, scores: [Score]) -> Bool {
   scores.any(score => {
     distance(score.offset, best.offset) >= rival_distance and score.mismatch <= best.mismatch + lead
+  })
+}
+
+fn has_dip_within(lead: Int, best: Score, troughs: [Dip], radius: Int) -> Bool {
+  troughs.any(dip => {
+    distance(dip.offset, Offset {}) <= radius
+      and distance(dip.offset, best.offset) >= rival_distance
+      and 2 * (dip.bottom - best.mismatch) <= lead
   })
 }
 
@@ -174,7 +205,7 @@ fn has_unscored_offset(scores: [Score], radius: Distance) -> Bool {
 }
 
 // `spike_gain` is how much of its lead the best score may owe to faults of the sensor.
-fn judge(scores: [Score], radius: Distance, spike_gain: Size) -> Join {
+fn judge(scores: [Score], troughs: [Dip], radius: Distance, spike_gain: Size) -> Join {
   claim if result is :aligned(offset) {
     -radius <= offset.x <= radius and -radius <= offset.y <= radius
   }
@@ -196,7 +227,7 @@ fn judge(scores: [Score], radius: Distance, spike_gain: Size) -> Join {
   // After a full search it does move to a clear match, unless another offset ties with it, and it
   // moves to no other.
   claim every chosen in scores {
-    if is_clear_match(chosen, scores, radius, spike_gain)
+    if is_clear_match(chosen, scores, troughs, radius, spike_gain)
         and every other in scores { other == chosen or other.mismatch != chosen.mismatch } {
       result
         == if is_fully_searched(scores, radius) {
@@ -209,14 +240,14 @@ fn judge(scores: [Score], radius: Distance, spike_gain: Size) -> Join {
 
   claim if result is :aligned(offset) {
     any chosen in scores {
-      chosen.offset == offset and is_clear_match(chosen, scores, radius, spike_gain)
+      chosen.offset == offset and is_clear_match(chosen, scores, troughs, radius, spike_gain)
     }
   }
 
   // An overlap is only called narrow if nothing else is wrong with it.
   claim if result is :flagged(:narrow) {
     not is_fully_searched(scores, radius)
-      and any chosen in scores { is_clear_match(chosen, scores, radius, spike_gain) }
+      and any chosen in scores { is_clear_match(chosen, scores, troughs, radius, spike_gain) }
   }
 
   best = scores.min_by(score => score.mismatch) else return :flagged(:too_small)
@@ -226,8 +257,10 @@ fn judge(scores: [Score], radius: Distance, spike_gain: Size) -> Join {
     return :flagged(if is_striped { :ambiguous } else { :no_match })
   }
 
+  lead = required_lead(best, scores)
   if best.rests_on_lines
-      or has_rival_within(required_lead(best, scores), best, scores)
+      or has_rival_within(lead, best, scores)
+      or has_dip_within(lead, best, troughs, radius)
       or has_closer_fit(best, scores, radius)
       or is_lopsided(best, scores) {
     return :flagged(:ambiguous)
@@ -270,5 +303,5 @@ pub fn join(
 ) -> Join {
   scores = correlation.scores(calibration, bands, first, second, radius + rival_distance)
   best = scores.min_by(score => score.mismatch) else return :flagged(:too_small)
-  judge(scores, radius, spikes.gain(calibration, bands, first, second, best))
+  judge(scores, dips.among(scores), radius, spikes.gain(calibration, bands, first, second, best))
 }
