@@ -175,3 +175,14 @@ test "detail that doesn't repeat is aligned at a nearest pixel, whatever the fra
     }
   }
 }
+
+test "a weave is flagged too if the strips really share only the bare canvas between its holes" {
+  nominal = fixtures.straight_mosaic(positions: 40, bands: 1, lines: 80, corners: [(0, 0), (28, 0)])
+  (error, noise) = (each(6.0, 6.5), each(0, 100))
+  files = painted_scan(nominal, none, (strip, x, y, _) => {
+    light = Weave.holes.at(F64(x) + 4.0 + F64(strip) * error, F64(y), error + 6.0, 13.0)
+    u16(light.to_int_clamped(0, 60_000) + Int(speckle(x + 1000 * strip, y, 1)) * noise / 65_536)
+  })
+
+  expect join_of(files) == :flagged(:ambiguous)
+}
