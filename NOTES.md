@@ -49,9 +49,12 @@ None.
   with the most contrast count for the most. So an overlap is flagged if its detail only shows in
   others, or if one very noisy band drowns it.
 - A position that's stuck, or nearly, is left out of the comparison in each band where it is. Its
-  pixels still count as shared. Up to three blank columns amid detail are left out in the same way.
+  pixels still count as shared, but an offset that shares no others makes the overlap `narrow`. Up
+  to three blank columns amid detail are left out in the same way.
 - A line that's too bright or too dark as a whole does no harm, but other faulty lines aren't set
   aside. So a large spike can get an overlap flagged that has detail enough.
+- Strips fit wherever they share only blank paint. So a lone mark doesn't align a narrow overlap, if
+  some offset within the search radius would leave it out of both strips' share.
 - An overlap in which it's mostly whole lines that vary is `ambiguous` and not `no_match`, even if
   the two strips' lines are unlike. So is blank paint under flicker.
 - In strips.csv, a flag's reason is `no_match` (blank or unlike), `ambiguous` (several positions

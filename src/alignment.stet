@@ -62,18 +62,12 @@ spec fn stays_ahead(chosen: Score, scores: [Score], troughs: [Dip], radius: Int)
   }
 }
 
-// Whether every other place in the search leaves more unexplained, even if it's given the benefit
-// of its samples as they were measured.
+// Whether every distant place in the search leaves far more unexplained, and no near one far less.
 spec fn fits_closest(chosen: Score, scores: [Score], radius: Int) -> Bool {
   every other in scores {
-    if other.offset.x.abs() <= radius and other.offset.y.abs() <= radius {
-      (own, rival) =
-        (min(chosen.leftover, chosen.as_measured), min(other.leftover, other.as_measured))
-      if steps_apart(other, chosen) >= 2 {
-        2 * (rival - 1) > 3 * own
-      } else {
-        3 * (rival + 1) > 2 * own
-      }
+    if other.basis is not :nothing and max(other.offset.x.abs(), other.offset.y.abs()) <= radius {
+      3 * other.residue >= 2 * chosen.residue
+        and if steps_apart(other, chosen) >= 2 { 2 * other.residue > 3 * chosen.residue }
     }
   }
 }
@@ -101,7 +95,7 @@ spec fn is_clear_match(
   chosen.mismatch <= 500_000
     and stands_out(chosen, scores, spike_gain)
     and stays_ahead(chosen, scores, troughs, radius)
-    and not chosen.rests_on_lines
+    and chosen.basis is :detail
     and fits_closest(chosen, scores, radius)
     and is_hemmed_in(chosen, scores)
     and chosen.offset.x.abs() <= radius
@@ -113,7 +107,7 @@ spec fn is_clear_match(
 spec fn is_fully_searched(scores: [Score], radius: Int) -> Bool {
   every place: Offset {
     if place.x.abs() <= radius and place.y.abs() <= radius {
-      any score in scores { score.offset == place }
+      any score in scores { score.offset == place and score.basis is not :nothing }
     }
   }
 }
@@ -155,18 +149,18 @@ fn has_dip_within(lead: Int, best: Score, troughs: [Dip], radius: Int) -> Bool {
   })
 }
 
-// A place can fit and yet have a poor correlation, if it shares less detail than the best match or
+// A place can fit and yet have a poor correlation, if it has less detail than the best match or
 // its brightness was evened out in the wrong way. What's left unexplained there still shows it.
 fn has_closer_fit(best: Score, scores: [Score], radius: Int) -> Bool {
   claim result == not fits_closest(best, scores, radius)
 
-  own = best.misfit()
   scores.any(score => {
-    distance(score.offset, Offset {}) <= radius
+    score.basis is not :nothing
+      and distance(score.offset, Offset {}) <= radius
       and if distance(score.offset, best.offset) >= rival_distance {
-        2 * (score.misfit() - 1) <= 3 * own
+        2 * score.residue <= 3 * best.residue
       } else {
-        3 * (score.misfit() + 1) <= 2 * own
+        3 * score.residue < 2 * best.residue
       }
   })
 }
@@ -182,11 +176,12 @@ fn is_lopsided(best: Score, scores: [Score]) -> Bool {
   sides.any(one => sides.any(other => other.mismatch > 12 * one.mismatch))
 }
 
-// Where the strips share too few pixels there's no score, and they may really lie just there.
+// Where the strips share too few pixels, or only stuck ones, they can't be compared. But they may
+// really lie just there.
 fn has_unscored_offset(scores: [Score], radius: Distance) -> Bool {
   claim result == not is_fully_searched(scores, radius)
 
-  scored = Set.of(scores.map(score => score.offset))
+  scored = Set.of(scores.filter(score => score.basis is not :nothing).map(score => score.offset))
   for x in -radius..radius + 1 {
     invariant every place: Offset {
       if -radius <= place.x < x and place.y.abs() <= radius { scored.has(place) }
@@ -253,12 +248,12 @@ fn judge(scores: [Score], troughs: [Dip], radius: Distance, spike_gain: Size) ->
   best = scores.min_by(score => score.mismatch) else return :flagged(:too_small)
   if best.mismatch > max_mismatch {
     // If it's mostly whole lines that vary, flicker could make the strips fit anywhere.
-    is_striped = scores.any(score => score.misfit() <= max_mismatch)
+    is_striped = scores.any(score => score.misfit <= max_mismatch)
     return :flagged(if is_striped { :ambiguous } else { :no_match })
   }
 
   lead = required_lead(best, scores)
-  if best.rests_on_lines
+  if best.basis is not :detail
       or has_rival_within(lead, best, scores)
       or has_dip_within(lead, best, troughs, radius)
       or has_closer_fit(best, scores, radius)

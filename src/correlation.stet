@@ -34,20 +34,24 @@ const moves_at_once = 6
 // How far the second strip is moved from its nominal place beside the first.
 pub data Offset { x: Int = 0, y: Int = 0 }
 
+// What there is to compare at an offset. A lone column has no detail apart from its `lines`, so its
+// mismatch is as measured. That can show that the strips may lie there, but not that they do. If
+// every shared column is stuck, there's `nothing`.
+pub type Basis = detail | lines | nothing
+
 pub data Score {
   offset: Offset,
+  basis: Basis,
   mismatch: Size,        // That of the detail.
   as_measured: Size,     // The mismatch with no allowance for uneven brightness.
   shares: (Size, Size),  // How many millionths of each strip's variance are detail.
-  leftover: Size,        // The detail's mismatch, as a part of all the variance.
 
-  // A lone column has no detail apart from its lines. If that's all there is to compare, the
-  // mismatch is as measured. It can show that the strips may lie here, but not that they do.
-  rests_on_lines: Bool,
+  // What's left unexplained, by whichever account of the brightness suits the strips better. The
+  // misfit is in millionths of their variance. The residue is in millionths of a sample's unit
+  // squared, so it's small wherever they fit, even if they have nothing there to match.
+  misfit: Size,
+  residue: Size,
 }
-
-// How much the strips differ, by whichever account of their brightness suits them better.
-pub fn Score.misfit(self) -> Size { min(@leftover, @as_measured) }
 
 // A strip at its nominal position, with a plane for each of the bands that are compared.
 pub data Side { strip: Strip, planes: [Plane] }
@@ -213,7 +217,10 @@ fn Block.profile(self, plane: Plane, lines: Int, pick: fn(Pair) -> (Int, F64)) -
 // Sums over all the pairs of columns that one offset lays over each other.
 data Tally {
   samples: Int = 0,
-  measured: Moments = Moments {},  // This leaves out stuck columns.
+
+  // These leave out stuck columns.
+  sound_samples: Int = 0,
+  measured: Moments = Moments {},
 
   // The rest leave out blocks of one pair too.
   evened: Moments = Moments {},
@@ -256,6 +263,13 @@ fn millionths(fraction: F64) -> Size {
   (fraction * F64(unrelated)).round().to_int(0, Size.largest()) else panic("it's a small fraction")
 }
 
+// The misfit was rounded, so it may be up to 1 more.
+fn Tally.residue(self, misfit: Size) -> Size {
+  if @sound_samples == 0 { return 0 }
+  usual = (@measured.first + @measured.second) / F64(2 * @sound_samples)
+  (F64(misfit + 1) * usual).round().to_int(0, Size.largest()) else panic("a sample has 16 bits")
+}
+
 fn Tally.score(self, offset: Offset) -> Score {
   as_measured = @measured.mismatch()
   if @evened.first == 0.0 or @evened.second == 0.0 {
@@ -265,8 +279,9 @@ fn Tally.score(self, offset: Offset) -> Score {
       mismatch: as_measured,
       as_measured,
       shares,
-      leftover: as_measured,
-      rests_on_lines: true,
+      misfit: as_measured,
+      residue: @residue(as_measured),
+      basis: if @sound_samples == 0 { :nothing } else { :lines },
     }
   }
 
@@ -278,13 +293,15 @@ fn Tally.score(self, offset: Offset) -> Score {
   // Each line's mean takes one sample's worth of the variance, even of pure noise.
   kept = F64(@evened_samples - @line_count) / F64(@evened_samples)
   (first, second) = (detail.first / @evened.first / kept, detail.second / @evened.second / kept)
+  misfit = min(millionths(mismatch * max(first, second)), as_measured)
   Score {
     offset,
     mismatch: millionths(mismatch),
     as_measured,
     shares: (millionths(first), millionths(second)),
-    leftover: millionths(mismatch * max(first, second)),
-    rests_on_lines: false,
+    misfit,
+    residue: @residue(misfit),
+    basis: :detail,
   }
 }
 
@@ -387,6 +404,7 @@ fn Comparison.add_pairs(
         cover = fixed_covers.at_stops[stop]
         if cover.count == 0 { continue }
         moments = Moments.of(cover, covers.at_stops[stop], sums[stops - 1 - stop])
+        tally.sound_samples += cover.count
         tally.measured.add(moments)
         block.evened[stop].add(moments, pair.gains)
       }

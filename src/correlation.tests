@@ -99,7 +99,7 @@ test "only the true offset matches, whatever the skew, exposure and stripes" (se
 
   expect found.size == 9
   for score in found {
-    expect if score.offset == error { score.misfit() == 0 } else { score.misfit() > unrelated / 2 }
+    expect if score.offset == error { score.misfit == 0 } else { score.misfit > unrelated / 2 }
     expect (score.offset == error) == (score.mismatch <= unrelated / 2)
   }
 }

@@ -5,8 +5,9 @@ fn in_column(mismatches: [Size]) -> List<(Int, Int)> {
     mismatch: mismatches[y],
     as_measured: 0,
     shares: (0, 0),
-    leftover: 0,
-    rests_on_lines: false,
+    misfit: 0,
+    residue: 0,
+    basis: :detail,
   })
 
   among(scores).map(dip => (dip.offset.y, dip.bottom))

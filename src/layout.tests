@@ -186,3 +186,14 @@ test "a weave is flagged too if the strips really share only the bare canvas bet
 
   expect join_of(files) == :flagged(:ambiguous)
 }
+
+test "an overlap is too narrow if some offset in the search shares only stuck positions" {
+  nominal =
+    fixtures.straight_mosaic(positions: 40, bands: 1, lines: 200, corners: [(0, 0), (30, 0)])
+  stuck = each(1, 2)
+  files = painted_scan(nominal, none, (strip, x, y, _) => {
+    if x - 30 * strip < stuck { 7 } else { speckle(x, y, 0) }
+  })
+
+  expect join_of(files) == if stuck == 2 { :flagged(:narrow) } else { :aligned(Offset {}) }
+}

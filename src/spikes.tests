@@ -31,8 +31,9 @@ fn gain_with(x: Int, y: Int, value: u16) -> Int {
       mismatch: 0,
       as_measured: 0,
       shares: (unrelated, unrelated),  // The bars stand for detail.
-      leftover: 0,
-      rests_on_lines: false,
+      misfit: 0,
+      residue: 0,
+      basis: :detail,
     },
   )
 }
