@@ -62,10 +62,13 @@ spec fn stays_ahead(chosen: Score, scores: [Score], troughs: [Dip], radius: Int)
   }
 }
 
-// Whether every distant place in the search leaves far more unexplained, and no near one far less.
+// Whether every distant place leaves far more unexplained, and no adjacent one far less. That's of
+// the places in the search, and those around the chosen one.
 spec fn fits_closest(chosen: Score, scores: [Score], radius: Int) -> Bool {
   every other in scores {
-    if other.basis is not :nothing and max(other.offset.x.abs(), other.offset.y.abs()) <= radius {
+    if other.basis is not :nothing
+        and (max(other.offset.x.abs(), other.offset.y.abs()) <= radius
+          or steps_apart(other, chosen) <= 2) {
       3 * other.residue >= 2 * chosen.residue
         and if steps_apart(other, chosen) >= 2 { 2 * other.residue > 3 * chosen.residue }
     }
@@ -155,9 +158,10 @@ fn has_closer_fit(best: Score, scores: [Score], radius: Int) -> Bool {
   claim result == not fits_closest(best, scores, radius)
 
   scores.any(score => {
+    apart = distance(score.offset, best.offset)
     score.basis is not :nothing
-      and distance(score.offset, Offset {}) <= radius
-      and if distance(score.offset, best.offset) >= rival_distance {
+      and (distance(score.offset, Offset {}) <= radius or apart <= rival_distance)
+      and if apart >= rival_distance {
         2 * score.residue <= 3 * best.residue
       } else {
         3 * score.residue < 2 * best.residue

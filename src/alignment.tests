@@ -19,6 +19,7 @@ data Trial {
   seed: u32 = 1,
   error: Offset = Offset { x: 1, y: -2 },
   overlap: Int = 14,
+  lines: Int = 48,
   noise: Int = 0,
   skew: Int = 1,
   glitches: List<Glitch> = [],
@@ -33,8 +34,8 @@ fn Trial.run(self, painting: fn(F64, F64) -> F64, subpixel: F64 = 0.0) -> Join {
   var rng = random.new(@seed)
   calibration = fixtures.instrument(edit rng, 20, @bands + 2, @skew)
   painted = 1 + @plane  // The smile pushes the outermost bands off the sensor.
-  first = Strip { x: 0, y: 0, lines: 48, sweep: :down }
-  second = Strip { x: 20 - @overlap, y: 0, lines: 48, sweep: :up }
+  first = Strip { x: 0, y: 0, lines: @lines, sweep: :down }
+  second = Strip { x: 20 - @overlap, y: 0, lines: @lines, sweep: :up }
   var first_planes = scanned_planes(calibration, first, (x, y, band) => {
     if band != painted { return 0 }
     @record(painting(F64(x), F64(y)), speckle(x, y, 1))
@@ -152,6 +153,10 @@ test "a faulty line in each strip may cost an alignment, but never makes or chan
   ground: Ground,
   value: u16,
 ) {
+  check_faulty_line(seed, ground, value)
+}
+
+fn check_faulty_line(seed: u32, ground: Ground, value: u16) {
   var rng = random.new(seed)
   sound = Trial { seed, noise: rng.below(500), skew: rng.below(2) }
   (row, position, width) = (rng.below(48), 2 + rng.below(7), 1 + rng.below(4))
@@ -163,6 +168,12 @@ test "a faulty line in each strip may cost an alignment, but never makes or chan
 
   found = Trial { ..sound, glitches }.run((x, y) => ground.at(x, y))
   expect found is :flagged(_) or found == sound.run((x, y) => ground.at(x, y))
+}
+
+// With the tilt, one offset left the glitch in a column that met no other's lines.
+test "nor does a faulty line that passes for its own brightness" {
+  (seed, ground, value) = each((1054, Ground.faint_brushwork, 26_226), (1160, Ground.blank, 59_704))
+  check_faulty_line(u32(seed), ground, u16(value))
 }
 
 test "a strip never moves so as to leave a fault just outside the overlap" {
@@ -364,12 +375,21 @@ test "the sound positions' detail is aligned, in whichever band the faulty ones 
 ) {
   var rng = random.new(seed)
   bands = 1 + rng.below(3)
-  trial = Trial { ..Trial.drawn(edit rng), flaws: flaws(edit rng), bands, plane: rng.below(bands) }
+  trial = Trial {
+    ..Trial.drawn(edit rng),
+    flaws: flaws(edit rng),
+    bands,
+    plane: rng.below(bands),
+    lines: 96,
+  }
+
   found = trial.run((x, y) => {
     brushwork(x, y) / 8.0 + if has_edge and y < 24.0 { 10_000.0 } else { 0.0 }
   })
 
+  // With a jagged tilt a level edge isn't whole lines, and can outweigh the rest as any edge can.
   expect found == :aligned(trial.error)
+    or (has_edge and trial.skew > 0 and found == :flagged(:ambiguous))
 }
 
 // The paint is bare but for a patch that ends at x = 13 and has no other side in the overlap.
@@ -423,13 +443,16 @@ test "detail that's fainter than the flicker is aligned" (seed: u32, is_smooth: 
     ..Trial.drawn(edit rng),
     flicker: Flicker.drawn(edit rng),
     flaws: flaws(edit rng),
+    lines: 96,
   }
 
   found = trial.run((x, y) => {
     if is_smooth { Ground.faint_brushwork.at(x, y) } else { Ground.faint_grain.at(x, y) }
   })
 
+  // What's left of flicker that's well over 3% can look like spikes.
   expect found == :aligned(trial.error)
+    or (trial.flicker.depth > 0.03 and found == :flagged(:spikes))
 }
 
 test "an overlap that only has brighter and darker lines to go by is ambiguous" {
@@ -449,4 +472,10 @@ test "the rounding of a gentle slope isn't detail" {
   trial = Trial { skew: each(0, 1), flaws: each([], dim) }
   (across, down) = each((79.03, 0.02), (0.37, 0.0), (0.113, 0.071))
   expect trial.run((x, y) => 20_000.0 + across * x + down * y) is :flagged(_)
+}
+
+test "raised positions don't fix a strip along an edge in the corner of the search" {
+  raised = [11, 16].map(position => Flaw { position, response: :raised(8317) })
+  trial = Trial { error: Offset { x: -2 }, skew: 0, flaws: raised }
+  expect trial.run((x, y) => Sliding.slanted_edge.at(x, y)) == :flagged(:ambiguous)
 }

@@ -291,14 +291,18 @@ fn Tally.score(self, offset: Offset) -> Score {
   mismatch = 1.0 - (detail.covariance / spread).clamp(-1.0, 1.0)  // The profiles were rounded.
 
   // Each line's mean takes one sample's worth of the variance, even of pure noise.
-  kept = F64(@evened_samples - @line_count) / F64(@evened_samples)
-  (first, second) = (detail.first / @evened.first / kept, detail.second / @evened.second / kept)
-  misfit = min(millionths(mismatch * max(first, second)), as_measured)
+  kept = F64(@evened_samples - @line_count)
+  share = max(detail.first / @evened.first, detail.second / @evened.second)
+  misfit = min(millionths(mismatch * share * F64(@evened_samples) / kept), as_measured)
+  restored = F64(@sound_samples) / kept
   Score {
     offset,
     mismatch: millionths(mismatch),
     as_measured,
-    shares: (millionths(first), millionths(second)),
+    shares: (
+      millionths(restored * detail.first / @measured.first),
+      millionths(restored * detail.second / @measured.second),
+    ),
     misfit,
     residue: @residue(misfit),
     basis: :detail,

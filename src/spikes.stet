@@ -140,12 +140,40 @@ fn Squares.add(edit self, spikes: [i32]) {
   @sum += F64(spikes.sum(spike => Int(spike) * spike))
 }
 
-// A strip's variance within the overlap, and what spikes one pixel outside it would add. The
-// painting's own grain is spiky too, so `rim` leaves out as much as is usual within.
-data Variance { inside: F64, rim: F64 }
+// The sum of each row's spikes, over some columns in which the same lines of the two strips meet.
+data Block { rows: Span, columns: Int = 0, sums: List<F32> }
+
+simd fn Block.add(edit self, spikes: [i32]) {
+  @columns += 1
+  inside = spikes[@rows.from..@rows.to]
+  edit sums = @sums[@rows.from..@rows.to]
+  for row, edit sum in sums { sum += F32(inside[row]) }
+}
+
+// The painting's grain seldom makes one line lose more than this many times the average.
+const grain_range = 12.0
+
+// Returns the most that one line's spikes lose by being taken about each block's mean, beyond what
+// grain would. The tilt can leave a column in a block of its own, and then that's all of its spike.
+simd fn most_hidden(blocks: Map<Int, Block>, lines: Int) -> F64 {
+  var hidden = List.filled(lines, F32(0.0)), shared_rows = 1
+  for _, block in blocks {
+    (sums, weight) = (block.sums[..hidden.size], 1.0 / F32(block.columns))
+    for row, edit lost in hidden { lost += weight * sums[row] * sums[row] }
+    shared_rows = max(shared_rows, block.rows.size())
+  }
+
+  most = F64(hidden.max_by(lost => lost) else panic("a strip has a line"))
+  max(most - grain_range * F64(hidden.sum()) / F64(shared_rows), 0.0)
+}
+
+// A strip's variance within the overlap, and what would be added by spikes that the score misses:
+// those one pixel outside it, or those that pass for a line's brightness. The painting's own grain
+// is spiky too, so the rim's leave out as much as is usual within.
+data Variance { inside: F64, dodged: F64 }
 
 fn Overlap.variance(self) -> Variance {
-  var total = 0.0, within = Squares {}, rim = Squares {}
+  var total = 0.0, within = Squares {}, rim = Squares {}, blocks = Map<Int, Block>()
   for (x, track) in @tracks() {
     inside = @rows_beside(track, x)
     var near = inside
@@ -160,11 +188,19 @@ fn Overlap.variance(self) -> Variance {
       within.add(spikes[inside.from..inside.to])
       rim.add(spikes[near.from..inside.from])
       rim.add(spikes[inside.to..near.to])
+      other = @other.track(@calibration, x, @band) else panic("it has rows beside this column")
+      blocks
+        .get_or_insert_by(other.top - track.top, () => Block {
+          rows: inside,
+          sums: List.filled(spikes.size, 0.0),
+        })
+        .add(spikes)
     }
   }
 
   usual = if within.count == 0 { 0.0 } else { within.sum / F64(within.count) }
-  Variance { inside: total, rim: max(rim.sum - usual * F64(rim.count), 0.0) }
+  on_rim = max(rim.sum - usual * F64(rim.count), 0.0)
+  Variance { inside: total, dodged: on_rim + most_hidden(blocks, @own.strip.lines) }
 }
 
 // Only the detail counts inside, which is `share` millionths of the variance.
@@ -172,7 +208,7 @@ fn variance_in(overlaps: [Overlap], share: Size) -> Variance {
   parts = parallel.map(overlaps, overlap => overlap.variance())
   Variance {
     inside: parts.sum(part => part.inside) * F64(share) / F64(unrelated),
-    rim: parts.sum(part => part.rim),
+    dodged: parts.sum(part => part.dodged),
   }
 }
 
@@ -207,7 +243,7 @@ pub fn gain(
 
   by_meeting =
     F64(meetings.max() else panic("a strip has a line")) / (one.inside * other.inside).sqrt()
-  by_dodging = one.rim / one.inside + other.rim / other.inside
+  by_dodging = one.dodged / one.inside + other.dodged / other.inside
 
   // No two mismatches differ by more than this.
   (max(by_meeting, by_dodging) * F64(unrelated)).round().to_int_clamped(0, 2 * unrelated)
