@@ -78,6 +78,11 @@ fn Part.whole(column: [u16]) -> Part {
   Part { from: 0, to: column.size, sum, squares }
 }
 
+// A mean of at least 1, which a column's values can be divided by.
+fn level_of(sum: Int, count: Int) -> F64 { max(F64(sum) / F64(count), 1.0) }
+
+fn Part.level(self) -> F64 { level_of(@sum, @to - @from) }
+
 inline fn Part.include(edit self, value: u16, sign: Int) {
   @sum += sign * Int(value)
   @squares += sign * Int(value) * Int(value)
@@ -104,8 +109,6 @@ pub fn variance(values: [u16]) -> F64 {
   (sum, squares) = sum_and_squares(values)
   about_means(squares, sum, sum, values.size)
 }
-
-pub fn mean(values: [u16]) -> F64 { F64(sum_and_squares(values).0) / F64(values.size) }
 
 // Describes the rows of a column that another one covers.
 data Cover { count: Int = 0, sum: Int = 0, variance: F64 = 0.0 }
@@ -138,21 +141,31 @@ fn Covers.update(edit self, column: [u16], slide: Slide) {
   @part = part
 }
 
-// A side, with the sums over each whole column of each plane, and whether the column is stuck.
-data Summed { side: Side, wholes: List<List<Part>>, stuck: List<List<Bool>> }
+// The sums over each whole column of a plane, and whether the column is stuck.
+pub type Survey { wholes: List<Part>, stuck: List<Bool> }
 
-fn Summed.of(side: Side) -> Summed {
-  Summed {
-    side,
-    wholes: parallel.map(side.planes, plane => plane.columns.map(column => Part.whole(column))),
-    stuck: parallel.map(side.planes, plane => sensor.stuck_columns(plane)),
-  }
+pub fn Survey.of(plane: Plane) -> Survey {
+  wholes = plane.columns.map(column => Part.whole(column))
+  variances = wholes.map(whole => about_means(whole.squares, whole.sum, whole.sum, whole.to))
+  Survey { wholes, stuck: sensor.stuck_columns(plane, variances) }
 }
 
-// The mean of a column at one stop, or of all of it if it isn't covered there. It's at least 1.
-fn Covers.level(self, column: [u16], stop: Int) -> F64 {
+// Returns a column's mean, or none if it's stuck.
+pub fn Survey.level(self, column: Int) -> F64? {
+  if @stuck[column] { none } else { @wholes[column].level() }
+}
+
+// A side, with a survey of each plane.
+data Summed { side: Side, surveys: List<Survey> }
+
+fn Summed.of(side: Side) -> Summed {
+  Summed { side, surveys: parallel.map(side.planes, plane => Survey.of(plane)) }
+}
+
+// The level of a column at one stop, or of the `whole` if it isn't covered there.
+fn Covers.level(self, stop: Int, whole: Part) -> F64 {
   cover = @at_stops[stop]
-  max(if cover.count > 0 { F64(cover.sum) / F64(cover.count) } else { mean(column) }, 1.0)
+  if cover.count > 0 { level_of(cover.sum, cover.count) } else { whole.level() }
 }
 
 // The covariance of some pairs of columns, and their variance in each strip.
@@ -369,13 +382,14 @@ fn Comparison.add_pairs(
   nominal_stop = (-downs[0]).clamp(0, stops - 1)
   fixed_plane = @first.side.planes[plane]
   moving_plane = @second.side.planes[plane]
+  (fixed_survey, moving_survey) = (@first.surveys[plane], @second.surveys[plane])
   var blocks = acrosses.map(_ => Map<Int, Block>())
-  var moving_covers = @second.wholes[plane].map(part => Covers { part })
+  var moving_covers = moving_survey.wholes.map(part => Covers { part })
   left = @first.side.strip.x + fixed_plane.first_position - @calibration.bands[band].position_shift
   for column, fixed_column in fixed_plane.columns {
     fixed = @first.side.strip.track(@calibration, left + column, band) else continue
     split = Split.of(fixed_column)
-    var fixed_covers = Covers { part: @first.wholes[plane][column] }
+    var fixed_covers = Covers { part: fixed_survey.wholes[column] }
     for index, across in acrosses {
       moving = @second.side.strip.track(@calibration, left + column - across, band) else continue
       moving_column = moving_plane.column(moving.position)
@@ -385,7 +399,7 @@ fn Comparison.add_pairs(
       fixed_covers.update(fixed_column, Slide { top, lines: moving_column.size, step: 1, stops })
       for stop, edit tally in tallies[index] { tally.samples += fixed_covers.at_stops[stop].count }
 
-      if @first.stuck[plane][column] or @second.stuck[plane][partner] { continue }
+      if fixed_survey.stuck[column] or moving_survey.stuck[partner] { continue }
 
       covers.update(moving_column, Slide { top: -top, lines: fixed_column.size, step: -1, stops })
       positions = (fixed.position, moving.position)
@@ -393,8 +407,8 @@ fn Comparison.add_pairs(
         :added => Pair { positions }
         :multiplied => Pair.evened(
           positions,
-          fixed_covers.level(fixed_column, nominal_stop),
-          covers.level(moving_column, nominal_stop),
+          fixed_covers.level(nominal_stop, fixed_survey.wholes[column]),
+          covers.level(nominal_stop, moving_survey.wholes[partner]),
         )
       }
 

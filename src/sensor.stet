@@ -1,5 +1,4 @@
 // Finds the positions of a strip that don't respond to the painting.
-import ./correlation
 import ./planes { Plane }
 
 // A column is flat if it has less than this share of the variance of the plane's median one.
@@ -9,8 +8,9 @@ const flat_share = 1.0 / 400.0
 const min_bare_columns = 4
 
 // Returns whether each of a plane's columns is stuck, and so says nothing about where it lies.
-pub fn stuck_columns(plane: Plane) -> List<Bool> {
-  variances = plane.columns.map(column => correlation.variance(column))
+pub fn stuck_columns(plane: Plane, variances: [F64]) -> List<Bool> {
+  require variances.size == plane.columns.size
+
   usual = variances.sorted_by(variance => variance).get(variances.size / 2) else return []
   var stuck = List<Bool>()
   for run in variances.chunks_by(variance => variance <= flat_share * usual) {

@@ -1,3 +1,5 @@
+import ./correlation
+
 // Each letter is a column of four lines: `d` has detail on paint of 100, `b` is that paint left
 // bare, `n` is bare paint with noise, and `s` is stuck at 7. Returns an x for each that's found
 // stuck.
@@ -9,7 +11,10 @@ fn stuck_among(letters: Str) -> Text {
     else => [7, 7, 7, 7]
   })
 
-  stuck_columns(Plane { first_position: 0, columns })
+  stuck_columns(
+    Plane { first_position: 0, columns },
+    columns.map(column => correlation.variance(column)),
+  )
     .map(is_stuck => if is_stuck { "x" } else { "." })
     .join("")
 }

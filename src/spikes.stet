@@ -2,13 +2,13 @@
 //
 // A few wild samples can outweigh all the others in a correlation. An offset then wins by laying
 // two of them over each other, or by leaving them just outside the overlap.
+import math
 import parallel
 import ./calibration { Calibration }
-import ./correlation { Score, Side, unrelated }
+import ./correlation { Score, Side, Survey, unrelated }
 import ./lines { Span }
 import ./mosaic { Strip, Track }
 import ./planes { Plane }
-import ./sensor
 
 // How far a value is above or below both of the `near` ones, or both of the `far` ones.
 inline fn height(value: i32, near: (i32, i32), far: (i32, i32)) -> i32 {
@@ -57,11 +57,8 @@ simd fn medians(a: [F32], b: [F32], c: [F32]) -> List<F32> {
 data Sheet { strip: Strip, plane: read Plane, levels: List<F32?>, flicker: List<F32> }
 
 fn Sheet.of(strip: Strip, plane: Plane) -> Sheet {
-  stuck = sensor.stuck_columns(plane)
-  levels: List<F32?> = List.filled_by(stuck.size, column => {
-    if stuck[column] { none } else { F32(max(correlation.mean(plane.columns[column]), 1.0)) }
-  })
-
+  survey = Survey.of(plane)
+  levels = List.filled_by(plane.columns.size, column => survey.level(column).map(mean => F32(mean)))
   sound = List
     .filled_by(levels.size, column => levels[column].map(level => (column, level)))
     .filter_map(found => found)
@@ -155,7 +152,7 @@ const grain_range = 12.0
 
 // Returns the most that one line's spikes lose by being taken about each block's mean, beyond what
 // grain would. The tilt can leave a column in a block of its own, and then that's all of its spike.
-simd fn most_hidden(blocks: Map<Int, Block>, lines: Int) -> F64 {
+fn most_hidden(blocks: Map<Int, Block>, lines: Int) -> F64 {
   var hidden = List.filled(lines, F32(0.0)), shared_rows = 1
   for _, block in blocks {
     (sums, weight) = (block.sums[..hidden.size], 1.0 / F32(block.columns))
@@ -164,7 +161,7 @@ simd fn most_hidden(blocks: Map<Int, Block>, lines: Int) -> F64 {
   }
 
   most = F64(hidden.max_by(lost => lost) else panic("a strip has a line"))
-  max(most - grain_range * F64(hidden.sum()) / F64(shared_rows), 0.0)
+  max(most - grain_range * F64(math.sum(hidden)) / F64(shared_rows), 0.0)
 }
 
 // A strip's variance within the overlap, and what would be added by spikes that the score misses:
@@ -173,7 +170,7 @@ simd fn most_hidden(blocks: Map<Int, Block>, lines: Int) -> F64 {
 data Variance { inside: F64, dodged: F64 }
 
 fn Overlap.variance(self) -> Variance {
-  var total = 0.0, within = Squares {}, rim = Squares {}, blocks = Map<Int, Block>()
+  var sum = 0.0, within = Squares {}, rim = Squares {}, blocks = Map<Int, Block>()
   for (x, track) in @tracks() {
     inside = @rows_beside(track, x)
     var near = inside
@@ -184,7 +181,7 @@ fn Overlap.variance(self) -> Variance {
     if inside.size() == 0 {
       rim.add(spikes[near.from..near.to])
     } else {
-      total += correlation.variance(column[inside.from..inside.to])
+      sum += correlation.variance(column[inside.from..inside.to])
       within.add(spikes[inside.from..inside.to])
       rim.add(spikes[near.from..inside.from])
       rim.add(spikes[inside.to..near.to])
@@ -200,12 +197,11 @@ fn Overlap.variance(self) -> Variance {
 
   usual = if within.count == 0 { 0.0 } else { within.sum / F64(within.count) }
   on_rim = max(rim.sum - usual * F64(rim.count), 0.0)
-  Variance { inside: total, dodged: on_rim + most_hidden(blocks, @own.strip.lines) }
+  Variance { inside: sum, dodged: on_rim + most_hidden(blocks, @own.strip.lines) }
 }
 
-// Only the detail counts inside, which is `share` millionths of the variance.
-fn variance_in(overlaps: [Overlap], share: Size) -> Variance {
-  parts = parallel.map(overlaps, overlap => overlap.variance())
+// Adds up the bands'. Only the detail counts inside, which is `share` millionths of the variance.
+fn total(parts: [Variance], share: Size) -> Variance {
   Variance {
     inside: parts.sum(part => part.inside) * F64(share) / F64(unrelated),
     dodged: parts.sum(part => part.dodged),
@@ -223,27 +219,29 @@ pub fn gain(
 ) -> Size {
   offset = score.offset
   strip = Strip { ..second.strip, x: second.strip.x + offset.x, y: second.strip.y + offset.y }
-  fixed = parallel.map(first.planes, plane => Sheet.of(first.strip, plane))
-  moved = parallel.map(second.planes, plane => Sheet.of(strip, plane))
-  overlaps = List.filled_by(bands.size, plane => {
-    Overlap { calibration, band: bands[plane], own: fixed[plane], other: moved[plane] }
+  measured = parallel.map(List.filled_by(bands.size, plane => plane), plane => {
+    (own, other) =
+      (Sheet.of(first.strip, first.planes[plane]), Sheet.of(strip, second.planes[plane]))
+    overlap = Overlap { calibration, band: bands[plane], own, other }
+    (
+      overlap.variance(),
+      Overlap { ..overlap, own: other, other: own }.variance(),
+      overlap.meetings(),
+    )
   })
 
-  one = variance_in(overlaps, score.shares.0)
-  other = variance_in(
-    overlaps.map(overlap => Overlap { ..overlap, own: overlap.other, other: overlap.own }),
-    score.shares.1,
-  )
-  if one.inside == 0.0 or other.inside == 0.0 { return 0 }  // A blank has no lead.
+  one = total(measured.map(band => band.0), score.shares.0)
+  two = total(measured.map(band => band.1), score.shares.1)
+  if one.inside == 0.0 or two.inside == 0.0 { return 0 }  // A blank has no lead.
 
   var meetings = List.filled(first.strip.lines, 0)
-  for sums in parallel.map(overlaps, overlap => overlap.meetings()) {
+  for (_, _, sums) in measured {
     for row, sum in sums { meetings[row] += sum }
   }
 
   by_meeting =
-    F64(meetings.max() else panic("a strip has a line")) / (one.inside * other.inside).sqrt()
-  by_dodging = one.dodged / one.inside + other.dodged / other.inside
+    F64(meetings.max() else panic("a strip has a line")) / (one.inside * two.inside).sqrt()
+  by_dodging = one.dodged / one.inside + two.dodged / two.inside
 
   // No two mismatches differ by more than this.
   (max(by_meeting, by_dodging) * F64(unrelated)).round().to_int_clamped(0, 2 * unrelated)
