@@ -257,19 +257,22 @@ fn judge(scores: [Score], troughs: [Dip], radius: Distance, spike_gain: Size) ->
   }
 
   lead = required_lead(best, scores)
-  if best.basis is not :detail
-      or has_rival_within(lead, best, scores)
+  if has_rival_within(lead, best, scores)
       or has_dip_within(lead, best, troughs, radius)
       or has_closer_fit(best, scores, radius)
       or is_lopsided(best, scores) {
     return :flagged(:ambiguous)
   }
 
-  if distance(best.offset, Offset {}) > radius { return :flagged(:out_of_reach) }
+  if distance(best.offset, Offset {}) > radius {
+    return :flagged(if best.basis is :detail { :out_of_reach } else { :ambiguous })
+  }
 
   // The best match has to have met rivals on every side.
   nearby = scores.count(score => distance(score.offset, best.offset) <= rival_distance)
   if nearby < (2 * rival_distance + 1).pow(2) { return :flagged(:too_small) }
+
+  if best.basis is not :detail { return :flagged(:ambiguous) }
 
   // Most of the lead has to come from the painting.
   if has_rival_within(2 * spike_gain, best, scores) { return :flagged(:spikes) }

@@ -2,6 +2,7 @@ import math { tau }
 import random
 import system { FakeDisk }
 import unix { FakeProcess }
+import ./alignment { Flag }
 import ./fixtures { gap, jitter, painted_scan, speckle }
 
 with Fs, Disk, FileInfo, FileControl = FakeDisk.new(), Process = FakeProcess.new()
@@ -196,4 +197,14 @@ test "an overlap is too narrow if some offset in the search shares only stuck po
   })
 
   expect join_of(files) == if stuck == 2 { :flagged(:narrow) } else { :aligned(Offset {}) }
+}
+
+test "one shared column is too little, and its lines don't show a match beyond the search either" {
+  (x, flag) = each((39, Flag.too_small), (29, Flag.ambiguous))
+  nominal = fixtures.straight_mosaic(positions: 40, bands: 1, lines: 300, corners: [(0, 0), (x, 0)])
+  files = painted_scan(nominal, none, (_, across, down, _) => {
+    speckle(if flag is :too_small { across } else { 0 }, down, 0)
+  })
+
+  expect join_of(files) == :flagged(flag)
 }
