@@ -75,7 +75,7 @@ spec fn fits_closest(chosen: Score, scores: [Score], radius: Int) -> Bool {
   }
 }
 
-// Whether a step to one side costs something like what a step to the other does.
+// Whether a step to one side costs something like what a step to the other does, and not nothing.
 spec fn is_hemmed_in(chosen: Score, scores: [Score]) -> Bool {
   every one in scores, other in scores {
     if steps_apart(one, chosen) == 1
@@ -83,6 +83,9 @@ spec fn is_hemmed_in(chosen: Score, scores: [Score]) -> Bool {
         and one.offset.y == chosen.offset.y
         and other.offset.y == chosen.offset.y {
       other.mismatch <= 12 * one.mismatch
+        and if one.offset != other.offset {
+          16 * max(one.residue, other.residue) > 17 * chosen.residue
+        }
     }
   }
 }
@@ -169,15 +172,20 @@ fn has_closer_fit(best: Score, scores: [Score], radius: Int) -> Bool {
   })
 }
 
-// Even if the strips are half a pixel out, a step to one side mismatches at most 9 times as much as
-// a step to the other. If it's far more, a stuck position hides the edge that should tell.
-fn is_lopsided(best: Score, scores: [Score]) -> Bool {
+// Whether stuck positions hide the edges that should tell the best offset from those beside it.
+// Even half a pixel out, a step to one side mismatches at most 9 times as much as a step to the
+// other. And if two steps leave half as much again unexplained, one step leaves about an eighth
+// more.
+fn has_hidden_edge(best: Score, scores: [Score]) -> Bool {
   claim result == not is_hemmed_in(best, scores)
 
   sides = scores.filter(
     score => score.offset.y == best.offset.y and distance(score.offset, best.offset) == 1
   )
-  sides.any(one => sides.any(other => other.mismatch > 12 * one.mismatch))
+  sides.any(one => sides.any(other => {
+    other.mismatch > 12 * one.mismatch
+      or (one.offset != other.offset and 16 * max(one.residue, other.residue) <= 17 * best.residue)
+  }))
 }
 
 // Where the strips share too few pixels, or only stuck ones, they can't be compared. But they may
@@ -260,7 +268,7 @@ fn judge(scores: [Score], troughs: [Dip], radius: Distance, spike_gain: Size) ->
   if has_rival_within(lead, best, scores)
       or has_dip_within(lead, best, troughs, radius)
       or has_closer_fit(best, scores, radius)
-      or is_lopsided(best, scores) {
+      or has_hidden_edge(best, scores) {
     return :flagged(:ambiguous)
   }
 

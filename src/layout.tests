@@ -208,3 +208,19 @@ test "one shared column is too little, and its lines don't show a match beyond t
 
   expect join_of(files) == :flagged(flag)
 }
+
+// Only one of the three offsets that fit has bare paint beside the patch to match.
+test "a patch isn't aligned if stuck positions hide both of its edges" {
+  var nominal =
+    fixtures.straight_mosaic(positions: 44, bands: 1, lines: 64, corners: [(0, 0), (24, 0)])
+  for index, edit position in nominal.calibration.positions {
+    position.row_shift = [7, 17, 26, 35].count(step => step <= index) - 2
+  }
+
+  files = painted_scan(nominal, none, (strip, x, y, _) => {
+    if x - 24 * strip is 13 | 18 | 26 | 27 | 34 | 35 { return 8224 }
+    if 28 <= x - 4 * strip < 36 and 20 <= y + strip < 34 { 28_000 } else { 10_000 }
+  })
+
+  expect join_of(files) == :flagged(:ambiguous)
+}
