@@ -1,7 +1,10 @@
 # Notes
 
 ## Open questions about the spec
-None.
+- Rules 13 and 14 say "never", but some faults give the same overlap as a sound scan of another
+  painting. README.md lists what remains, under "Faulty positions, flicker and weaves".
+- Rule 13 costs some alignments of very smooth paint under steady light, since its level shading no
+  longer counts. Is that the right price, or should a scan be able to say that its lamp is steady?
 
 ## Rules that must always hold
 1. Every value that I get is one that the scanner measured at that place and wavelength. Nothing is
@@ -78,8 +81,8 @@ None.
   bytes.
 - A camera's own header files aren't read.
 - A strip's file has to be exactly the size that scan.json describes, and inside the scan's folder.
-  A link that leads out of the folder is refused. So is a name that's listed twice, but not two names
-  for one file.
+  A link that leads out of the folder is refused. So is a name that's listed twice, but not two
+  names for one file.
 - In strips.csv, a file name that a spreadsheet would take for a formula has a `'` before it.
 - A run is refused if a strip's size or modification time changes before the last result is written.
   A change that keeps both isn't noticed.
@@ -91,8 +94,9 @@ None.
 - A folder inside the scan's is also refused, as denied, if a link of the scan can't be traced: one
   that has `..` in an absolute path, or that leaves the scan's folder and comes back.
 - `--replace` refuses an OUT that the command is run from inside, or whose name ends in `.` or `..`.
-- A replaced folder passes its whole mode on to the new one, whatever the umask, and its group if
-  the user may. The files inside get the permissions of any new file.
+- A replaced folder passes its group on to the new one, if the user may give it. If not, and the
+  group has rights of its own, even an empty one is refused. The files inside get the permissions of
+  any new file.
 - A folder that's another user's is refused, and so is one that holds a read-only or unreadable
   folder, or a mounted disk.
 - A link or a folder named strips.csv doesn't make OUT replaceable, and a hidden file makes it not

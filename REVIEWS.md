@@ -1,4 +1,6 @@
 # Reviews
+Each review describes the program as it was then. Bugs 1 to 3 have since been fixed, and so have the
+gaps about a scan inside OUT and a flickering lamp.
 
 ## 2027-01-08, at 3d8cf0f
 ### What I tried
