@@ -1,8 +1,8 @@
 // Decides whether an overlap shows where its strips meet.
 import ./calibration { Calibration }
-import ./correlation { Offset, Score, Side, unrelated }
+import ./correlation { Score, Side, unrelated }
 import ./dips { Dip }
-import ./lines { Span }
+import ./geometry { Offset, Span }
 import ./manifest { Distance }
 import ./mosaic { Strip }
 import ./spikes

@@ -9,6 +9,7 @@
 // the detail.
 import parallel
 import ./calibration { Calibration }
+import ./geometry { Offset }
 import ./lighting { Profile }
 import ./mosaic { Strip }
 import ./planes { Plane }
@@ -30,9 +31,6 @@ const rounding = 1.0 / 6.0
 
 // A core takes this many sideways moves together, so that it fetches each column once for them all.
 const moves_at_once = 6
-
-// How far the second strip is moved from its nominal place beside the first.
-pub data Offset { x: Int = 0, y: Int = 0 }
 
 // What there is to compare at an offset. A lone column has no detail apart from its `lines`, so its
 // mismatch is as measured. That can show that the strips may lie there, but not that they do. If
@@ -212,11 +210,11 @@ fn Pair.evened(positions: (Int, Int), first_level: F64, second_level: F64) -> Pa
 
 // The pairs of one band in which the same lines of the two strips meet, and their moments at each
 // stop once they're evened. With no tilt, that's all of them.
-data Block { pairs: List<Pair> = [], evened: List<Moments> }
+data PairGroup { pairs: List<Pair> = [], evened: List<Moments> }
 
-// Returns the sum of a block's columns in one strip, each weighted by its level. A line that's too
+// Returns the sum of a group's columns in one strip, each weighted by its level. A line that's too
 // bright adds to each column in that proportion.
-fn Block.profile(self, plane: Plane, lines: Int, pick: fn(Pair) -> (Int, F64)) -> Profile {
+fn PairGroup.profile(self, plane: Plane, lines: Int, pick: fn(Pair) -> (Int, F64)) -> Profile {
   norm = @pairs.sum(pair => pair.level * pair.level).sqrt()
   var sums = List.filled(lines, F32(0.0))
   for pair in @pairs {
@@ -235,15 +233,15 @@ data Tally {
   sound_samples: Int = 0,
   measured: Moments = Moments {},
 
-  // The rest leave out blocks of one pair too.
+  // The rest leave out groups of one pair too.
   evened: Moments = Moments {},
   lines: Moments = Moments {},  // The part of `evened` that's in the brightness of whole lines.
   evened_samples: Int = 0,
   line_count: Int = 0,
 }
 
-// Adds a block to the tally of each stop. At the first, the second strip starts at row `top`.
-fn Block.add_to(self, edit tallies: [Tally], first: Profile, second: Profile, top: Int) {
+// Adds a group to the tally of each stop. At the first, the second strip starts at row `top`.
+fn PairGroup.add_to(self, edit tallies: [Tally], first: Profile, second: Profile, top: Int) {
   stops = tallies.size
   var fixed = Covers { part: Part.whole(first.values) }
   var moving = Covers { part: Part.whole(second.values) }
@@ -344,17 +342,17 @@ fn Comparison.tallies(self, shading: Shading, acrosses: [Int], downs: [Int]) -> 
   (first, second) = (@first.side, @second.side)
   var tallies = acrosses.map(_ => downs.map(_ => Tally {}))
   for plane in 0..@bands.size {
-    for index, blocks in @add_pairs(edit tallies, plane, shading, acrosses, downs) {
-      for top, block in blocks {
-        if block.pairs.size == 1 { continue }
-        block.add_to(
+    for index, groups in @add_pairs(edit tallies, plane, shading, acrosses, downs) {
+      for top, group in groups {
+        if group.pairs.size == 1 { continue }
+        group.add_to(
           edit tallies[index],
-          block.profile(
+          group.profile(
             first.planes[plane],
             first.strip.lines,
             pair => (pair.positions.0, pair.gains.0),
           ),
-          block.profile(
+          group.profile(
             second.planes[plane],
             second.strip.lines,
             pair => (pair.positions.1, pair.gains.1),
@@ -368,7 +366,7 @@ fn Comparison.tallies(self, shading: Shading, acrosses: [Int], downs: [Int]) -> 
   tallies
 }
 
-// Tallies one plane's pairs as they were measured. Returns their blocks for each of `acrosses`, by
+// Tallies one plane's pairs as they were measured. Returns their groups for each of `acrosses`, by
 // the row of the first strip at which the second starts, at the first stop.
 fn Comparison.add_pairs(
   self,
@@ -377,13 +375,13 @@ fn Comparison.add_pairs(
   shading: Shading,
   acrosses: [Int],
   downs: [Int],
-) -> List<Map<Int, Block>> {
+) -> List<Map<Int, PairGroup>> {
   (band, stops) = (@bands[plane], downs.size)
   nominal_stop = (-downs[0]).clamp(0, stops - 1)
   fixed_plane = @first.side.planes[plane]
   moving_plane = @second.side.planes[plane]
   (fixed_survey, moving_survey) = (@first.surveys[plane], @second.surveys[plane])
-  var blocks = acrosses.map(_ => Map<Int, Block>())
+  var groups = acrosses.map(_ => Map<Int, PairGroup>())
   var moving_covers = moving_survey.wholes.map(part => Covers { part })
   left = @first.side.strip.x + fixed_plane.first_position - @calibration.bands[band].position_shift
   for column, fixed_column in fixed_plane.columns {
@@ -412,9 +410,11 @@ fn Comparison.add_pairs(
         )
       }
 
-      edit block =
-        blocks[index].get_or_insert_by(top, () => Block { evened: List.filled(stops, Moments {}) })
-      block.pairs.push(pair)
+      edit group = groups[index].get_or_insert_by(top, () => PairGroup {
+        evened: List.filled(stops, Moments {}),
+      })
+
+      group.pairs.push(pair)
 
       // The lower the second strip is moved, the earlier its rows that meet the first's.
       sums = split.times(moving_column, -top - (stops - 1), stops)
@@ -424,12 +424,12 @@ fn Comparison.add_pairs(
         moments = Moments.of(cover, covers.at_stops[stop], sums[stops - 1 - stop])
         tally.sound_samples += cover.count
         tally.measured.add(moments)
-        block.evened[stop].add(moments, pair.gains)
+        group.evened[stop].add(moments, pair.gains)
       }
     }
   }
 
-  blocks
+  groups
 }
 
 // A lamp or a dim element multiplies the light. But stray light or a dark current adds to it, and

@@ -1,7 +1,7 @@
 // Made-up instruments and scans, which the tests of several modules share.
 import random
 import ./calibration { Band, Calibration, Position }
-import ./lines { Span }
+import ./geometry { Span }
 import ./manifest { Interleave, LineFormat, Pixel, Tie }
 import ./mosaic { Mosaic, Strip }
 import ./planes { Plane }

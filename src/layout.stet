@@ -2,7 +2,8 @@
 // that were asked for, so the results of different runs line up.
 import csv
 import ./alignment { Join }
-import ./correlation { Offset, Side }
+import ./correlation { Side }
+import ./geometry { Offset }
 import ./manifest { StripEntry }
 import ./mosaic { Mosaic, Strip }
 import ./placement { Overlap, Placement }

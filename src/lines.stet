@@ -4,6 +4,7 @@
 part proofs/lines
 
 import ./calibration { Calibration, Position }
+import ./geometry { Span }
 import ./manifest { LineFormat, sample_bytes }
 import ./vectors { tile }
 
@@ -12,45 +13,6 @@ pub const max_skipped_bytes = 4096
 
 // A `bip` line is read and transposed about this much at a time, so that it stays in the cache.
 const block_bytes = 100 << 10
-
-// The numbers from..to.
-pub data Span { from: Int, to: Int }
-
-pub fn Span.size(self) -> Int { @to - @from }
-
-pub spec fn Span.has(self, number: Int) -> Bool { @from <= number < @to }
-
-// Returns the smallest span that holds both.
-pub fn Span.joined(self, other: Span) -> Span {
-  claim every number: Int {
-    if @has(number) or other.has(number) { result.has(number) }
-  }
-
-  if @size() == 0 { return other }
-  if other.size() == 0 { return self }
-  Span { from: min(@from, other.from), to: max(@to, other.to) }
-}
-
-// Returns at most `count` parts, none of them empty, whose sizes differ by at most 1.
-pub fn Span.divided(self, count: Int) -> List<Span> {
-  claim every number in @from..@to {
-    count <= 0 or any part in result { part.has(number) }
-  }
-
-  parts = min(count, @size())
-  found = List.filled_by(parts, i => Span {
-    from: @from + i * @size() / parts,
-    to: @from + (i + 1) * @size() / parts,
-  })
-
-  prove every i in 0..parts {
-    every number in @from..found[i].to {
-      any part in found { part.has(number) }
-    }
-  }
-
-  found
-}
 
 // Some bands at some positions. A line comes out as a row of little-endian samples for each band.
 // Where a wavelength fell off the sensor, the sample is meaningless.

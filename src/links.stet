@@ -1,6 +1,6 @@
 // Which strips are linked, directly or through others. Linked strips make a group, which from then
 // on only moves as a whole.
-import ./correlation { Offset }
+import ./geometry { Offset }
 import ./mosaic { Strip }
 
 // `moves` has how far each strip is from its nominal place. Only the difference between two strips

@@ -8,6 +8,7 @@ import sockets
 import system
 import tasks
 import ./calibration { Calibration }
+import ./geometry { Spot }
 import ./layout { Layout }
 import ./manifest { Count }
 import ./mosaic { Bounds }
@@ -16,7 +17,7 @@ import ./png
 import ./refusal { Refusal }
 import ./results { Results }
 import ./scan { Scan }
-import ./spectrum { Spot }
+import ./spectrum
 import ./ties
 
 // Joins a spectral scanner's strips into one picture per wavelength.

@@ -3,7 +3,8 @@
 // A batch of bands moves down the painting together. Each line is read once for the whole batch,
 // and is only kept until the last row that the tilt puts it in.
 import cores
-import ./lines { Plan, Request, Span }
+import ./geometry { Span }
+import ./lines { Plan, Request }
 import ./manifest { Manifest, sample_bytes }
 import ./mosaic { Mosaic, Source }
 import ./patches { Patch }

@@ -1,7 +1,7 @@
 // Places the strips: by the user's ties, then by the aligned overlaps, and then by the flagged
 // ones.
 import ./alignment { Join }
-import ./correlation { Offset }
+import ./geometry { Offset }
 import ./links { Links, lies_at }
 import ./mosaic { Strip }
 

@@ -1,6 +1,7 @@
 // Turns part of a raw strip, which is stored line by line, into upright columns.
 import ./calibration { Calibration }
-import ./lines { Plan, Request, Span }
+import ./geometry { Span }
+import ./lines { Plan, Request }
 import ./manifest { LineFormat, sample_bytes }
 import ./mosaic { Strip }
 import ./vectors { block_lines, tile }

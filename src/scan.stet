@@ -4,7 +4,8 @@ import file_details
 import io
 import system
 import ./calibration { Calibration }
-import ./lines { Plan, Request, Span }
+import ./geometry { Span }
+import ./lines { Plan, Request }
 import ./manifest { Manifest, sample_bytes }
 import ./mosaic { Mosaic, Source, Strip }
 import ./planes { Plane }

@@ -1,22 +1,7 @@
 // The spectrum at a marked spot.
+import ./geometry { Spot }
 import ./mosaic { Mosaic }
 import ./scan { Scan }
-
-// A pixel of the pictures, counted from their top left corner.
-pub data Spot { x: Int, y: Int }
-
-pub Spot is Shown {
-  fn text(self) -> Text { "{@x},{@y}" }
-}
-
-pub Spot is FromText {
-  misfit = "must be X,Y in whole pixels"
-
-  fn read(text: Str) -> Spot? {
-    (x, y) = text.cut(',')
-    Spot { x: try x.to_int(), y: try (try y).to_int() }
-  }
-}
 
 // Returns a CSV table with a row for every band, which has the value and where it came from.
 pub fn table_at(scan: Scan, mosaic: Mosaic, spot: Spot) -> Text {

@@ -6,7 +6,7 @@ import math
 import parallel
 import ./calibration { Calibration }
 import ./correlation { Score, Side, Survey, unrelated }
-import ./lines { Span }
+import ./geometry { Span }
 import ./mosaic { Strip, Track }
 import ./planes { Plane }
 
@@ -93,10 +93,10 @@ simd fn Sheet.spikes(self, position: Int) -> List<i32> {
 }
 
 // Two strips in one band, at the offset that's in question.
-data Overlap { calibration: read Calibration, band: Int, own: read Sheet, other: read Sheet }
+data SheetPair { calibration: read Calibration, band: Int, own: read Sheet, other: read Sheet }
 
 // Returns the x and the track of each of its own strip's columns that has one.
-fn Overlap.tracks(self) -> List<(Int, Track)> {
+fn SheetPair.tracks(self) -> List<(Int, Track)> {
   plane = @own.plane
   left = @own.strip.x + plane.first_position - @calibration.bands[@band].position_shift
   List
@@ -105,7 +105,7 @@ fn Overlap.tracks(self) -> List<(Int, Track)> {
 }
 
 // Returns the rows of a track that are level with the other strip's column at x.
-fn Overlap.rows_beside(self, track: Track, x: Int, margin: Int = 0) -> Span {
+fn SheetPair.rows_beside(self, track: Track, x: Int, margin: Int = 0) -> Span {
   other = @other.track(@calibration, x, @band) else return Span { from: 0, to: 0 }
   Span {
     from: (other.top - margin - track.top).clamp(0, @own.strip.lines),
@@ -114,7 +114,7 @@ fn Overlap.rows_beside(self, track: Track, x: Int, margin: Int = 0) -> Span {
 }
 
 // Returns, for each row of its own strip, the sum of its spikes' products with the other's.
-fn Overlap.meetings(self) -> List<Int> {
+fn SheetPair.meetings(self) -> List<Int> {
   var sums = List.filled(@own.strip.lines, 0)
   for (x, track) in @tracks() {
     other = @other.track(@calibration, x, @band) else continue
@@ -137,10 +137,11 @@ fn Squares.add(edit self, spikes: [i32]) {
   @sum += F64(spikes.sum(spike => Int(spike) * spike))
 }
 
-// The sum of each row's spikes, over some columns in which the same lines of the two strips meet.
-data Block { rows: Span, columns: Int = 0, sums: List<F32> }
+// The sum of each row's spikes, over a group of columns in which the same lines of the two strips
+// meet.
+data LineSpikes { rows: Span, columns: Int = 0, sums: List<F32> }
 
-simd fn Block.add(edit self, spikes: [i32]) {
+simd fn LineSpikes.add(edit self, spikes: [i32]) {
   @columns += 1
   inside = spikes[@rows.from..@rows.to]
   edit sums = @sums[@rows.from..@rows.to]
@@ -150,14 +151,14 @@ simd fn Block.add(edit self, spikes: [i32]) {
 // The painting's grain seldom makes one line lose more than this many times the average.
 const grain_range = 12.0
 
-// Returns the most that one line's spikes lose by being taken about each block's mean, beyond what
-// grain would. The tilt can leave a column in a block of its own, and then that's all of its spike.
-fn most_hidden(blocks: Map<Int, Block>, lines: Int) -> F64 {
+// Returns the most that one line's spikes lose by being taken about each group's mean, beyond what
+// grain would. The tilt can leave a column in a group of its own, and then that's all of its spike.
+fn most_hidden(groups: Map<Int, LineSpikes>, lines: Int) -> F64 {
   var hidden = List.filled(lines, F32(0.0)), shared_rows = 1
-  for _, block in blocks {
-    (sums, weight) = (block.sums[..hidden.size], 1.0 / F32(block.columns))
+  for _, group in groups {
+    (sums, weight) = (group.sums[..hidden.size], 1.0 / F32(group.columns))
     for row, edit lost in hidden { lost += weight * sums[row] * sums[row] }
-    shared_rows = max(shared_rows, block.rows.size())
+    shared_rows = max(shared_rows, group.rows.size())
   }
 
   most = F64(hidden.max_by(lost => lost) else panic("a strip has a line"))
@@ -169,8 +170,8 @@ fn most_hidden(blocks: Map<Int, Block>, lines: Int) -> F64 {
 // is spiky too, so the rim's leave out as much as is usual within.
 data Variance { inside: F64, dodged: F64 }
 
-fn Overlap.variance(self) -> Variance {
-  var sum = 0.0, within = Squares {}, rim = Squares {}, blocks = Map<Int, Block>()
+fn SheetPair.variance(self) -> Variance {
+  var sum = 0.0, within = Squares {}, rim = Squares {}, groups = Map<Int, LineSpikes>()
   for (x, track) in @tracks() {
     inside = @rows_beside(track, x)
     var near = inside
@@ -186,8 +187,8 @@ fn Overlap.variance(self) -> Variance {
       rim.add(spikes[near.from..inside.from])
       rim.add(spikes[inside.to..near.to])
       other = @other.track(@calibration, x, @band) else panic("it has rows beside this column")
-      blocks
-        .get_or_insert_by(other.top - track.top, () => Block {
+      groups
+        .get_or_insert_by(other.top - track.top, () => LineSpikes {
           rows: inside,
           sums: List.filled(spikes.size, 0.0),
         })
@@ -197,7 +198,7 @@ fn Overlap.variance(self) -> Variance {
 
   usual = if within.count == 0 { 0.0 } else { within.sum / F64(within.count) }
   on_rim = max(rim.sum - usual * F64(rim.count), 0.0)
-  Variance { inside: sum, dodged: on_rim + most_hidden(blocks, @own.strip.lines) }
+  Variance { inside: sum, dodged: on_rim + most_hidden(groups, @own.strip.lines) }
 }
 
 // Adds up the bands'. Only the detail counts inside, which is `share` millionths of the variance.
@@ -222,12 +223,8 @@ pub fn gain(
   measured = parallel.map(List.filled_by(bands.size, plane => plane), plane => {
     (own, other) =
       (Sheet.of(first.strip, first.planes[plane]), Sheet.of(strip, second.planes[plane]))
-    overlap = Overlap { calibration, band: bands[plane], own, other }
-    (
-      overlap.variance(),
-      Overlap { ..overlap, own: other, other: own }.variance(),
-      overlap.meetings(),
-    )
+    pair = SheetPair { calibration, band: bands[plane], own, other }
+    (pair.variance(), SheetPair { ..pair, own: other, other: own }.variance(), pair.meetings())
   })
 
   one = total(measured.map(band => band.0), score.shares.0)

@@ -1,6 +1,6 @@
 import random
-import ./correlation { Offset }
 import ./fixtures { scanned_planes }
+import ./geometry { Offset }
 
 test "a spike stands out anywhere in a column, but a slope or an edge doesn't" {
   expect in_column([5, 5, 5, 5, 9, 5, 5, 0, 5, 5, 5, 5]) == [0, 0, 0, 0, 4, 0, 0, -5, 0, 0, 0, 0]

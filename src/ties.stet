@@ -1,11 +1,10 @@
 // The ties in scan.json. Each says that two pixels, each in its own strip's picture, show one point
 // of the painting.
-import ./correlation { Offset }
+import ./geometry { Offset, Spot }
 import ./links { Links }
 import ./manifest { Pixel, Tie }
 import ./mosaic { Mosaic, Source, Strip }
 import ./refusal { Refusal }
-import ./spectrum { Spot }
 
 // Whether a placement of the strips lays each tie's two pixels on each other. Every strip's own
 // picture has the same margins for the skew, so they cancel.
