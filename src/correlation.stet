@@ -9,12 +9,13 @@
 // the detail.
 import parallel
 import ./calibration { Calibration }
+import ./columns { Covers, Moments, Part, Slide }
 import ./geometry { Offset }
 import ./lighting { Profile }
 import ./mosaic { Strip }
 import ./planes { Plane }
 import ./products { Split }
-import ./sensor
+import ./sensor { Survey }
 
 // With fewer pixels than this in common, noise could pass for a match.
 const min_shared_pixels = 256
@@ -54,105 +55,6 @@ pub data Score {
 // A strip at its nominal position, with a plane for each of the bands that are compared.
 pub data Side { strip: Strip, planes: [Plane] }
 
-// A column has fewer than 2^31 samples, so neither sum can wrap.
-simd fn sum_and_squares(values: [u16]) -> (Int, Int) {
-  require values.size < 1 << 31
-  claim result.0 == values.sum() and result.1 == values.sum(value => Int(value) * value)
-
-  var sum: u64 = 0, squares: u64 = 0
-  for value in values {
-    sum = sum +% u64(value)
-    squares = squares +% u64(u32(value) * u32(value))
-  }
-
-  (Int(sum), Int(squares))
-}
-
-// Sums over the rows from..to of a column.
-data Part { from: Int, to: Int, sum: Int, squares: Int }
-
-fn Part.whole(column: [u16]) -> Part {
-  (sum, squares) = sum_and_squares(column)
-  Part { from: 0, to: column.size, sum, squares }
-}
-
-// A mean of at least 1, which a column's values can be divided by.
-fn level_of(sum: Int, count: Int) -> F64 { max(F64(sum) / F64(count), 1.0) }
-
-fn Part.level(self) -> F64 { level_of(@sum, @to - @from) }
-
-inline fn Part.include(edit self, value: u16, sign: Int) {
-  @sum += sign * Int(value)
-  @squares += sign * Int(value) * Int(value)
-}
-
-// The ends usually move by a row or so, so it's quicker to follow them than to start over.
-inline fn Part.move(edit self, column: [u16], from: Int, to: Int) {
-  for row in from..@from { @include(column[row], 1) }
-  for row in @to..to { @include(column[row], 1) }
-  for row in @from..from { @include(column[row], -1) }
-  for row in to..@to { @include(column[row], -1) }
-  (@from, @to) = (from, to)
-}
-
-// The subtraction is exact, so a column of one value has no variance at all.
-inline fn about_means(product: Int, first_sum: Int, second_sum: Int, count: Int) -> F64 {
-  exact = i128(product) * count - i128(first_sum) * second_sum
-  rounded = if Int.of(exact) is some(narrow) { F64(narrow) } else { F64(exact) }  // For speed.
-  rounded / F64(count)
-}
-
-// The sum of the squares of the values about their mean.
-pub fn variance(values: [u16]) -> F64 {
-  (sum, squares) = sum_and_squares(values)
-  about_means(squares, sum, sum, values.size)
-}
-
-// Describes the rows of a column that another one covers.
-data Cover { count: Int = 0, sum: Int = 0, variance: F64 = 0.0 }
-
-// Another column of `lines` rows, which starts at row `top` of this one and then moves by `step`,
-// for `stops` places in all.
-data Slide { top: Int, lines: Int, step: Int, stops: Size }
-
-// A column's cover at each stop of a slide. It meets most of its neighbors in the same way, since
-// they have the same tilt, so the last slide's are kept.
-type Covers { part: Part, slide: Slide? = none, at_stops: List<Cover> = [] }
-
-fn Covers.update(edit self, column: [u16], slide: Slide) {
-  if @slide == slide { return }
-
-  var part = @part
-  @at_stops = List.filled_by(slide.stops, stop => {
-    top = slide.top + stop * slide.step
-    (from, to) = (max(top, 0), min(top + slide.lines, column.size))
-    if from >= to { return Cover {} }
-    part.move(column, from, to)
-    Cover {
-      count: to - from,
-      sum: part.sum,
-      variance: about_means(part.squares, part.sum, part.sum, to - from),
-    }
-  })
-
-  @slide = slide
-  @part = part
-}
-
-// The sums over each whole column of a plane, and whether the column is stuck.
-pub type Survey { wholes: List<Part>, stuck: List<Bool> }
-
-pub fn Survey.of(plane: Plane) -> Survey {
-  wholes = plane.columns.map(column => Part.whole(column))
-  variances = wholes.map(whole => about_means(whole.squares, whole.sum, whole.sum, whole.to))
-  Survey { wholes, stuck: sensor.stuck_columns(plane, variances) }
-}
-
-// Returns a column's mean, or none if it's stuck.
-pub fn Survey.level(self, column: Int) -> F64? {
-  if @stuck[column] { none } else { @wholes[column].level() }
-}
-
 // A side, with a survey of each plane.
 data Summed { side: Side, surveys: List<Survey> }
 
@@ -160,35 +62,10 @@ fn Summed.of(side: Side) -> Summed {
   Summed { side, surveys: parallel.map(side.planes, plane => Survey.of(plane)) }
 }
 
-// The level of a column at one stop, or of the `whole` if it isn't covered there.
-fn Covers.level(self, stop: Int, whole: Part) -> F64 {
-  cover = @at_stops[stop]
-  if cover.count > 0 { level_of(cover.sum, cover.count) } else { whole.level() }
-}
-
-// The covariance of some pairs of columns, and their variance in each strip.
-data Moments { covariance: F64 = 0.0, first: F64 = 0.0, second: F64 = 0.0 }
-
-// `product` is the sum of the products of the values that lie over each other.
-inline fn Moments.of(first: Cover, second: Cover, product: Int) -> Moments {
-  Moments {
-    covariance: about_means(product, first.sum, second.sum, first.count),
-    first: first.variance,
-    second: second.variance,
-  }
-}
-
-// Adds those of more columns, as they'd be if each strip's values were multiplied by its gain.
-inline fn Moments.add(edit self, more: Moments, gains: (F64, F64) = (1.0, 1.0)) {
-  @covariance += more.covariance * gains.0 * gains.1
-  @first += more.first * gains.0 * gains.0
-  @second += more.second * gains.1 * gains.1
-}
-
-fn Moments.mismatch(self) -> Size {
-  spread = (@first * @second).sqrt()
+fn mismatch_as_is(moments: Moments) -> Size {
+  spread = (moments.first * moments.second).sqrt()
   if spread == 0.0 { return unrelated }
-  ((1.0 - @covariance / spread) * F64(unrelated)).round().to_int(0, 2 * unrelated)
+  ((1.0 - moments.covariance / spread) * F64(unrelated)).round().to_int(0, 2 * unrelated)
     else panic("a correlation is between -1 and 1")
 }
 
@@ -282,7 +159,7 @@ fn Tally.residue(self, misfit: Size) -> Size {
 }
 
 fn Tally.score(self, offset: Offset) -> Score {
-  as_measured = @measured.mismatch()
+  as_measured = mismatch_as_is(@measured)
   if @evened.first == 0.0 or @evened.second == 0.0 {
     shares: (Size, Size) = (unrelated, unrelated)
     return Score {
@@ -397,7 +274,7 @@ fn Comparison.add_pairs(
       fixed_covers.update(fixed_column, Slide { top, lines: moving_column.size, step: 1, stops })
       for stop, edit tally in tallies[index] { tally.samples += fixed_covers.at_stops[stop].count }
 
-      if fixed_survey.stuck[column] or moving_survey.stuck[partner] { continue }
+      if fixed_survey.is_stuck[column] or moving_survey.is_stuck[partner] { continue }
 
       covers.update(moving_column, Slide { top: -top, lines: fixed_column.size, step: -1, stops })
       positions = (fixed.position, moving.position)

@@ -2,11 +2,6 @@ import random
 import ./calibration { Position }
 import ./fixtures { jitter, scanned_planes, speckle }
 
-test "the vector sums match plain ones" (values: List<u16>) {
-  expect sum_and_squares(values)
-    == (values.sum(value => Int(value)), values.sum(value => Int(value) * value))
-}
-
 fn plain_covariance(first: [u16], second: [u16]) -> F64 {
   var product = 0
   for i, value in first { product += Int(value) * second[i] }
@@ -75,7 +70,7 @@ test "a long column of the brightest value has no detail" {
   product = Split.of(values).times(values, -3, 1)[0]
   moments = Moments.of(first.at_stops[0], second.at_stops[0], product)
   expect (first.at_stops[0].count, moments) == (69_997, Moments {})
-  expect moments.mismatch() == unrelated
+  expect mismatch_as_is(moments) == unrelated
 }
 
 test "only the true offset matches, whatever the skew, exposure and stripes" (seed: u32) {

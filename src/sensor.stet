@@ -1,4 +1,5 @@
 // Finds the positions of a strip that don't respond to the painting.
+import ./columns { Part }
 import ./planes { Plane }
 
 // A column is flat if it has less than this share of the variance of the plane's median one.
@@ -7,8 +8,16 @@ const flat_share = 1.0 / 400.0
 // This many flat columns side by side may be bare paint.
 const min_bare_columns = 4
 
-// Returns whether each of a plane's columns is stuck, and so says nothing about where it lies.
-pub fn stuck_columns(plane: Plane, variances: [F64]) -> List<Bool> {
+// The sums over each whole column of a plane, and whether it's stuck, and so says nothing about
+// where it lies.
+pub type Survey { pub readonly wholes: List<Part>, pub readonly is_stuck: List<Bool> }
+
+pub fn Survey.of(plane: Plane) -> Survey {
+  wholes = plane.columns.map(column => Part.whole(column))
+  Survey { wholes, is_stuck: stuck_columns(plane, wholes.map(whole => whole.variance())) }
+}
+
+fn stuck_columns(plane: Plane, variances: [F64]) -> List<Bool> {
   require variances.size == plane.columns.size
 
   usual = variances.sorted_by(variance => variance).get(variances.size / 2) else return []

@@ -1,5 +1,3 @@
-import ./correlation
-
 // Each letter is a column of four lines: `d` has detail on paint of 100, `b` is that paint left
 // bare, `n` is bare paint with noise, and `s` is stuck at 7. Returns an x for each that's found
 // stuck.
@@ -11,10 +9,7 @@ fn stuck_among(letters: Str) -> Text {
     else => [7, 7, 7, 7]
   })
 
-  stuck_columns(
-    Plane { first_position: 0, columns },
-    columns.map(column => correlation.variance(column)),
-  )
+  Survey.of(Plane { first_position: 0, columns }).is_stuck
     .map(is_stuck => if is_stuck { "x" } else { "." })
     .join("")
 }

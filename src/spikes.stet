@@ -5,10 +5,12 @@
 import math
 import parallel
 import ./calibration { Calibration }
-import ./correlation { Score, Side, Survey, unrelated }
+import ./columns { Part }
+import ./correlation { Score, Side, unrelated }
 import ./geometry { Span }
 import ./mosaic { Strip, Track }
 import ./planes { Plane }
+import ./sensor { Survey }
 
 // How far a value is above or below both of the `near` ones, or both of the `far` ones.
 inline fn height(value: i32, near: (i32, i32), far: (i32, i32)) -> i32 {
@@ -52,37 +54,39 @@ simd fn medians(a: [F32], b: [F32], c: [F32]) -> List<F32> {
   List.filled_by(a.size, row => median(a[row], b[row], c[row]))
 }
 
-// A strip's plane, with each column's mean, or none if it's stuck. The scores take no notice of a
-// whole line that stands out, so `flicker` has each line's own spike, as a share of the mean.
-data Sheet { strip: Strip, plane: read Plane, levels: List<F32?>, flicker: List<F32> }
+// A strip's plane and its survey. The scores take no notice of a whole line that stands out, so
+// `flicker` has each line's own spike, as a share of a column's level.
+data Sheet { strip: Strip, plane: read Plane, survey: Survey, flicker: List<F32> }
 
 fn Sheet.of(strip: Strip, plane: Plane) -> Sheet {
   survey = Survey.of(plane)
-  levels = List.filled_by(plane.columns.size, column => survey.level(column).map(mean => F32(mean)))
   sound = List
-    .filled_by(levels.size, column => levels[column].map(level => (column, level)))
-    .filter_map(found => found)
-  if sound.is_empty() { return Sheet { strip, plane, levels, flicker: [] } }
+    .filled_by(plane.columns.size, column => column)
+    .filter(column => not survey.is_stuck[column])
+  if sound.is_empty() { return Sheet { strip, plane, survey, flicker: [] } }
 
   // Nine columns across the plane are enough to tell a line's spike from a few samples'.
   tried = List.filled_by(9, k => {
-    (column, level) = sound[(2 * k + 1) * sound.size / 18]
+    column = sound[(2 * k + 1) * sound.size / 18]
+    level = F32(survey.wholes[column].level())
     in_column(plane.columns[column]).map(spike => F32(spike) / level)
   })
 
   thirds = [0, 1, 2].map(k => medians(tried[k], tried[k + 3], tried[k + 6]))
-  Sheet { strip, plane, levels, flicker: medians(thirds[0], thirds[1], thirds[2]) }
+  Sheet { strip, plane, survey, flicker: medians(thirds[0], thirds[1], thirds[2]) }
 }
 
 // Returns none if the column at x has no measurements, or is stuck.
 fn Sheet.track(self, calibration: Calibration, x: Int, band: Int) -> Track? {
   track = try @strip.track(calibration, x, band)
-  if @levels.get(track.position - @plane.first_position) is some(none) { none } else { track }
+  if @survey.is_stuck.get(track.position - @plane.first_position) == true { none } else { track }
 }
 
 // Returns the spikes of a sound position, apart from those of whole lines.
 simd fn Sheet.spikes(self, position: Int) -> List<i32> {
-  level = @levels[position - @plane.first_position] else panic("a stuck column has no track")
+  require not @survey.is_stuck[position - @plane.first_position]
+
+  level = F32(@survey.wholes[position - @plane.first_position].level())
   var found = in_column(@plane.column(position))
   flicker = @flicker[..found.size]
   for row, edit spike in found {
@@ -182,7 +186,7 @@ fn SheetPair.variance(self) -> Variance {
     if inside.size() == 0 {
       rim.add(spikes[near.from..near.to])
     } else {
-      sum += correlation.variance(column[inside.from..inside.to])
+      sum += Part.whole(column[inside.from..inside.to]).variance()
       within.add(spikes[inside.from..inside.to])
       rim.add(spikes[near.from..inside.from])
       rim.add(spikes[inside.to..near.to])
