@@ -1,10 +1,11 @@
 // Decides whether an overlap shows where its strips meet.
 import ./calibration { Calibration }
-import ./correlation { Score, Side, unrelated }
+import ./correlation { Side }
 import ./dips { Dip }
 import ./geometry { Offset, Span }
 import ./manifest { Distance }
 import ./mosaic { Strip }
+import ./scoring { Score, unrelated }
 import ./spikes
 
 // Why the search couldn't align an overlap.
@@ -69,8 +70,10 @@ spec fn fits_closest(chosen: Score, scores: [Score], radius: Int) -> Bool {
     if other.basis is not :nothing
         and (max(other.offset.x.abs(), other.offset.y.abs()) <= radius
           or steps_apart(other, chosen) <= 2) {
-      3 * other.residue >= 2 * chosen.residue
-        and if steps_apart(other, chosen) >= 2 { 2 * other.residue > 3 * chosen.residue }
+      3 * other.unexplained_variance >= 2 * chosen.unexplained_variance
+        and if steps_apart(other, chosen) >= 2 {
+          2 * other.unexplained_variance > 3 * chosen.unexplained_variance
+        }
     }
   }
 }
@@ -84,7 +87,8 @@ spec fn is_hemmed_in(chosen: Score, scores: [Score]) -> Bool {
         and other.offset.y == chosen.offset.y {
       other.mismatch <= 12 * one.mismatch
         and if one.offset != other.offset {
-          16 * max(one.residue, other.residue) > 17 * chosen.residue
+          16 * max(one.unexplained_variance, other.unexplained_variance)
+            > 17 * chosen.unexplained_variance
         }
     }
   }
@@ -165,9 +169,9 @@ fn has_closer_fit(best: Score, scores: [Score], radius: Int) -> Bool {
     score.basis is not :nothing
       and (distance(score.offset, Offset {}) <= radius or apart <= rival_distance)
       and if apart >= rival_distance {
-        2 * score.residue <= 3 * best.residue
+        2 * score.unexplained_variance <= 3 * best.unexplained_variance
       } else {
-        3 * score.residue < 2 * best.residue
+        3 * score.unexplained_variance < 2 * best.unexplained_variance
       }
   })
 }
@@ -184,7 +188,9 @@ fn has_hidden_edge(best: Score, scores: [Score]) -> Bool {
   )
   sides.any(one => sides.any(other => {
     other.mismatch > 12 * one.mismatch
-      or (one.offset != other.offset and 16 * max(one.residue, other.residue) <= 17 * best.residue)
+      or (one.offset != other.offset
+        and 16 * max(one.unexplained_variance, other.unexplained_variance)
+          <= 17 * best.unexplained_variance)
   }))
 }
 
@@ -260,7 +266,7 @@ fn judge(scores: [Score], troughs: [Dip], radius: Distance, spike_gain: Size) ->
   best = scores.min_by(score => score.mismatch) else return :flagged(:too_small)
   if best.mismatch > max_mismatch {
     // If it's mostly whole lines that vary, flicker could make the strips fit anywhere.
-    is_striped = scores.any(score => score.misfit <= max_mismatch)
+    is_striped = scores.any(score => score.unexplained_share <= max_mismatch)
     return :flagged(if is_striped { :ambiguous } else { :no_match })
   }
 

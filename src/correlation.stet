@@ -1,12 +1,5 @@
-// Scores how well two strips' overlap matches, at each offset near the nominal one.
-//
-// The score is a correlation, so a change of exposure between strips doesn't affect it. Each column
-// is compared about its own mean, since a column comes from one sensor element, and the stripes
-// that uneven elements leave aren't detail of the painting. For the same reason, two columns are
-// brought to one brightness before they're compared, and a stuck one is left out.
-//
-// Each line is compared about its own mean too, since the lamp may flicker. What's left is called
-// the detail.
+// Lays two strips' columns over each other at each offset near the nominal one, and tallies them
+// for a score. Stuck columns are left out, and the others are brought to one brightness.
 import parallel
 import ./calibration { Calibration }
 import ./columns { Covers, Moments, Part, Slide }
@@ -15,42 +8,14 @@ import ./lighting { Profile }
 import ./mosaic { Strip }
 import ./planes { Plane }
 import ./products { Split }
+import ./scoring { Score, Tally }
 import ./sensor { Survey }
 
 // With fewer pixels than this in common, noise could pass for a match.
 const min_shared_pixels = 256
 
-// The mismatch of unrelated pictures. That of identical ones is 0.
-pub const unrelated = 1_000_000
-
-// Faults seldom do just what's allowed for, so some of what's taken out of the lines leaks into the
-// detail. This share of it is counted as noise, so that a leak can't pass for a match.
-const leak = 0.001
-
-// Nor can the pattern that rounding leaves in a smooth slope. This is twice its variance.
-const rounding = 1.0 / 6.0
-
 // A core takes this many sideways moves together, so that it fetches each column once for them all.
 const moves_at_once = 6
-
-// What there is to compare at an offset. A lone column has no detail apart from its `lines`, so its
-// mismatch is as measured. That can show that the strips may lie there, but not that they do. If
-// every shared column is stuck, there's `nothing`.
-pub type Basis = detail | lines | nothing
-
-pub data Score {
-  offset: Offset,
-  basis: Basis,
-  mismatch: Size,        // That of the detail.
-  as_measured: Size,     // The mismatch with no allowance for uneven brightness.
-  shares: (Size, Size),  // How many millionths of each strip's variance are detail.
-
-  // What's left unexplained, by whichever account of the brightness suits the strips better. The
-  // misfit is in millionths of their variance. The residue is in millionths of a sample's unit
-  // squared, so it's small wherever they fit, even if they have nothing there to match.
-  misfit: Size,
-  residue: Size,
-}
 
 // A strip at its nominal position, with a plane for each of the bands that are compared.
 pub data Side { strip: Strip, planes: [Plane] }
@@ -60,13 +25,6 @@ data Summed { side: Side, surveys: List<Survey> }
 
 fn Summed.of(side: Side) -> Summed {
   Summed { side, surveys: parallel.map(side.planes, plane => Survey.of(plane)) }
-}
-
-fn mismatch_as_is(moments: Moments) -> Size {
-  spread = (moments.first * moments.second).sqrt()
-  if spread == 0.0 { return unrelated }
-  ((1.0 - moments.covariance / spread) * F64(unrelated)).round().to_int(0, 2 * unrelated)
-    else panic("a correlation is between -1 and 1")
 }
 
 // How a position or a line that's too bright or too dark differs from the others.
@@ -102,21 +60,6 @@ fn PairGroup.profile(self, plane: Plane, lines: Int, pick: fn(Pair) -> (Int, F64
   Profile.of(sums)
 }
 
-// Sums over all the pairs of columns that one offset lays over each other.
-data Tally {
-  samples: Int = 0,
-
-  // These leave out stuck columns.
-  sound_samples: Int = 0,
-  measured: Moments = Moments {},
-
-  // The rest leave out groups of one pair too.
-  evened: Moments = Moments {},
-  lines: Moments = Moments {},  // The part of `evened` that's in the brightness of whole lines.
-  evened_samples: Int = 0,
-  line_count: Int = 0,
-}
-
 // Adds a group to the tally of each stop. At the first, the second strip starts at row `top`.
 fn PairGroup.add_to(self, edit tallies: [Tally], first: Profile, second: Profile, top: Int) {
   stops = tallies.size
@@ -135,65 +78,6 @@ fn PairGroup.add_to(self, edit tallies: [Tally], first: Profile, second: Profile
     )
     tally.evened_samples += cover.count * @pairs.size
     tally.line_count += cover.count
-  }
-}
-
-// Rounding the profiles can take a variance that should be 0 just below it.
-fn Tally.detail(self) -> Moments {
-  Moments {
-    covariance: @evened.covariance - @lines.covariance,
-    first: max(@evened.first - @lines.first, 0.0),
-    second: max(@evened.second - @lines.second, 0.0),
-  }
-}
-
-fn millionths(fraction: F64) -> Size {
-  (fraction * F64(unrelated)).round().to_int(0, Size.largest()) else panic("it's a small fraction")
-}
-
-// The misfit was rounded, so it may be up to 1 more.
-fn Tally.residue(self, misfit: Size) -> Size {
-  if @sound_samples == 0 { return 0 }
-  usual = (@measured.first + @measured.second) / F64(2 * @sound_samples)
-  (F64(misfit + 1) * usual).round().to_int(0, Size.largest()) else panic("a sample has 16 bits")
-}
-
-fn Tally.score(self, offset: Offset) -> Score {
-  as_measured = mismatch_as_is(@measured)
-  if @evened.first == 0.0 or @evened.second == 0.0 {
-    shares: (Size, Size) = (unrelated, unrelated)
-    return Score {
-      offset,
-      mismatch: as_measured,
-      as_measured,
-      shares,
-      misfit: as_measured,
-      residue: @residue(as_measured),
-      basis: if @sound_samples == 0 { :nothing } else { :lines },
-    }
-  }
-
-  detail = @detail()
-  noise = leak * (@lines.first + @lines.second) / 2.0 + rounding * F64(@evened_samples)
-  spread = ((detail.first + noise) * (detail.second + noise)).sqrt()
-  mismatch = 1.0 - (detail.covariance / spread).clamp(-1.0, 1.0)  // The profiles were rounded.
-
-  // Each line's mean takes one sample's worth of the variance, even of pure noise.
-  kept = F64(@evened_samples - @line_count)
-  share = max(detail.first / @evened.first, detail.second / @evened.second)
-  misfit = min(millionths(mismatch * share * F64(@evened_samples) / kept), as_measured)
-  restored = F64(@sound_samples) / kept
-  Score {
-    offset,
-    mismatch: millionths(mismatch),
-    as_measured,
-    shares: (
-      millionths(restored * detail.first / @measured.first),
-      millionths(restored * detail.second / @measured.second),
-    ),
-    misfit,
-    residue: @residue(misfit),
-    basis: :detail,
   }
 }
 

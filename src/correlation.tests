@@ -1,6 +1,7 @@
 import random
 import ./calibration { Position }
 import ./fixtures { jitter, scanned_planes, speckle }
+import ./scoring { unrelated }
 
 fn plain_covariance(first: [u16], second: [u16]) -> F64 {
   var product = 0
@@ -42,8 +43,24 @@ fn plain_score(
   (offset, millionths.to_int() else panic("it's a number"))
 }
 
-fn as_measured(found: [Score]) -> List<(Offset, Int)> {
-  found.map(score => (score.offset, Int(score.as_measured)))
+// Checks which offsets get a score, and that each is made from a tally that agrees with the plain
+// version. Returns how many there are.
+fn check_scores(calibration: Calibration, first: Side, second: Side, reach: Int) -> Int {
+  bands = List.filled_by(calibration.bands.size, band => band)
+  moves = List.filled_by(2 * reach + 1, i => i - reach)
+  offsets = moves.flat_map(x => moves.map(y => Offset { x, y }))
+  expected = offsets.filter_map(offset => plain_score(calibration, first, second, offset))
+  found = scores(calibration, bands, first, second, reach)
+  expect found.size == expected.size
+
+  comparison = Comparison { calibration, bands, first: Summed.of(first), second: Summed.of(second) }
+  tallies = comparison.tallies(comparison.shading(), moves, moves)
+  for index, (offset, mismatch) in expected {
+    tally = tallies[offset.x + reach][offset.y + reach]
+    expect tally.measured_mismatch() == mismatch and found[index] == tally.score(offset)
+  }
+
+  found.size
 }
 
 test "the scores match ones that are worked out an offset at a time" (seed: u32) {
@@ -56,9 +73,7 @@ test "the scores match ones that are worked out an offset at a time" (seed: u32)
   planes = strips.map(strip => scanned_planes(calibration, strip, speckle))
   first = Side { strip: strips[0], planes: planes[0] }
   second = Side { strip: strips[1], planes: planes[1] }
-  offsets = List.filled_by(9, i => Offset { x: i / 3 - 1, y: i % 3 - 1 })
-  expect as_measured(scores(calibration, [0, 1, 2], first, second, reach: 1))
-    == offsets.filter_map(offset => plain_score(calibration, first, second, offset))
+  _ = check_scores(calibration, first, second, reach: 1)
 }
 
 test "a long column of the brightest value has no detail" {
@@ -70,7 +85,7 @@ test "a long column of the brightest value has no detail" {
   product = Split.of(values).times(values, -3, 1)[0]
   moments = Moments.of(first.at_stops[0], second.at_stops[0], product)
   expect (first.at_stops[0].count, moments) == (69_997, Moments {})
-  expect mismatch_as_is(moments) == unrelated
+  expect Tally { measured: moments }.measured_mismatch() == unrelated
 }
 
 test "only the true offset matches, whatever the skew, exposure and stripes" (seed: u32) {
@@ -94,7 +109,12 @@ test "only the true offset matches, whatever the skew, exposure and stripes" (se
 
   expect found.size == 9
   for score in found {
-    expect if score.offset == error { score.misfit == 0 } else { score.misfit > unrelated / 2 }
+    expect if score.offset == error {
+      score.unexplained_share == 0
+    } else {
+      score.unexplained_share > unrelated / 2
+    }
+
     expect (score.offset == error) == (score.mismatch <= unrelated / 2)
   }
 }
@@ -136,11 +156,7 @@ test "the scores of a wide search match plain ones too, out to where the strips 
   planes = strips.map(strip => scanned_planes(calibration, strip, speckle))
   first = Side { strip: strips[0], planes: planes[0] }
   second = Side { strip: strips[1], planes: planes[1] }
-  offsets = List.filled_by(81, i => Offset { x: i / 9 - 4, y: i % 9 - 4 })
-  found = scores(calibration, [0, 1], first, second, reach: 4)
-  expect as_measured(found)
-    == offsets.filter_map(offset => plain_score(calibration, first, second, offset))
-  expect 60 < found.size < 81
+  expect 60 < check_scores(calibration, first, second, reach: 4) < 81
 }
 
 test "stuck and dim positions cost the true offset nothing but the allowance for leaks" {
@@ -158,7 +174,16 @@ test "stuck and dim positions cost the true offset nothing but the allowance for
   found = scores(calibration, [0], first, second, reach: 0)[0]
 
   // The lines of 10 columns hold about a ninth as much as their detail, and 0.1% of that is noise.
-  expect 90 < found.mismatch < 140 and found.as_measured > 10_000
+  expect 90 < found.mismatch < 140
+
+  comparison = Comparison {
+    calibration,
+    bands: [0],
+    first: Summed.of(first),
+    second: Summed.of(second),
+  }
+
+  expect comparison.tallies(:multiplied, [0], [0])[0][0].measured_mismatch() > 10_000
 }
 
 // Returns what's left of some columns once each is taken about its mean, and each line about the

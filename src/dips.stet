@@ -2,8 +2,8 @@
 //
 // Fine detail that's half a pixel out scores badly at the offsets on both sides. But those are
 // then much better than the next ones, and that gives it away.
-import ./correlation { Score, unrelated }
 import ./geometry { Offset }
+import ./scoring { Score, unrelated }
 
 // An offset that's no worse than any adjacent one, and the least mismatch that may lie near it.
 pub data Dip { offset: Offset, bottom: Int }

@@ -3,10 +3,9 @@ fn in_column(mismatches: [Size]) -> List<(Int, Int)> {
   scores = List.filled_by(mismatches.size, y => Score {
     offset: Offset { y },
     mismatch: mismatches[y],
-    as_measured: 0,
-    shares: (0, 0),
-    misfit: 0,
-    residue: 0,
+    detail_shares: (0, 0),
+    unexplained_share: 0,
+    unexplained_variance: 0,
     basis: :detail,
   })
 

@@ -6,10 +6,11 @@ import math
 import parallel
 import ./calibration { Calibration }
 import ./columns { Part }
-import ./correlation { Score, Side, unrelated }
+import ./correlation { Side }
 import ./geometry { Span }
 import ./mosaic { Strip, Track }
 import ./planes { Plane }
+import ./scoring { Score, unrelated }
 import ./sensor { Survey }
 
 // How far a value is above or below both of the `near` ones, or both of the `far` ones.
@@ -231,8 +232,8 @@ pub fn gain(
     (pair.variance(), SheetPair { ..pair, own: other, other: own }.variance(), pair.meetings())
   })
 
-  one = total(measured.map(band => band.0), score.shares.0)
-  two = total(measured.map(band => band.1), score.shares.1)
+  one = total(measured.map(band => band.0), score.detail_shares.0)
+  two = total(measured.map(band => band.1), score.detail_shares.1)
   if one.inside == 0.0 or two.inside == 0.0 { return 0 }  // A blank has no lead.
 
   var meetings = List.filled(first.strip.lines, 0)

@@ -29,10 +29,9 @@ fn gain_with(x: Int, y: Int, value: u16) -> Int {
     Score {
       offset: Offset { x: 1, y: -3 },
       mismatch: 0,
-      as_measured: 0,
-      shares: (unrelated, unrelated),  // The bars stand for detail.
-      misfit: 0,
-      residue: 0,
+      detail_shares: (unrelated, unrelated),  // The bars stand for detail.
+      unexplained_share: 0,
+      unexplained_variance: 0,
       basis: :detail,
     },
   )
