@@ -1,6 +1,8 @@
 // Exact sums over a column of samples, and over the rows that it shares with another.
 //
 // Variances and covariances here are sums over the rows, and aren't divided by their number.
+import ./geometry { Span }
+import ./products { Split }
 
 // A column has fewer than 2^31 samples, so neither sum can wrap.
 simd fn sum_and_squares(values: [u16]) -> (Int, Int) {
@@ -53,50 +55,95 @@ inline fn about_means(product: Int, first_sum: Int, second_sum: Int, count: Int)
 // The sum of the squares of the values about their mean.
 pub inline fn Part.variance(self) -> F64 { about_means(@squares, @sum, @sum, @to - @from) }
 
+// The rows of a column of `size` that another of `other_size` covers, if it starts at row `top`.
+pub inline fn covered_rows(size: Int, top: Int, other_size: Int) -> Span {
+  from = max(top, 0)
+  Span { from, to: max(min(top + other_size, size), from) }
+}
+
 // Describes the rows of a column that another one covers.
-pub data Cover { count: Int = 0, sum: Int = 0, variance: F64 = 0.0 }
+data Cover { count: Int = 0, sum: Int = 0, variance: F64 = 0.0 }
 
 // Another column of `lines` rows, which starts at row `top` of this one and then moves by `step`,
 // for `stops` places in all.
-pub data Slide { top: Int, lines: Int, step: Int, stops: Size }
+data Slide { top: Int, lines: Int, step: Int, stops: Size }
 
-// A column's cover at each stop of a slide. It meets most of its neighbors in the same way, since
-// they have the same tilt, so the last slide's are kept.
-pub data Covers { part: Part, slide: Slide? = none, at_stops: List<Cover> = [] }
+// A column, with its cover at each stop of a slide. It meets most of its neighbors in the same way,
+// since they have the same tilt, so the last slide's are kept.
+pub type Column {
+  values: [u16],
+  whole: Part,
+  part: Part,  // Where the last slide ended.
+  slide: Slide? = none,
+  covers: List<Cover> = [],
+}
 
-pub fn Covers.update(edit self, column: [u16], slide: Slide) {
+pub fn Column.new(values: [u16], whole: Part) -> Column {
+  from values
+
+  Column { values, whole, part: whole }
+}
+
+pub fn Column.of(values: [u16]) -> Column { Column.new(values, Part.whole(values)) }
+
+fn Column.cover(edit self, slide: Slide) {
   if @slide == slide { return }
 
+  values = @values
   var part = @part
-  @at_stops = List.filled_by(slide.stops, stop => {
-    top = slide.top + stop * slide.step
-    (from, to) = (max(top, 0), min(top + slide.lines, column.size))
-    if from >= to { return Cover {} }
-    part.move(column, from, to)
-    Cover { count: to - from, sum: part.sum, variance: part.variance() }
+  @covers = List.filled_by(slide.stops, stop => {
+    rows = covered_rows(values.size, slide.top + stop * slide.step, slide.lines)
+    if rows.size() == 0 { return Cover {} }
+    part.move(values, rows.from, rows.to)
+    Cover { count: rows.size(), sum: part.sum, variance: part.variance() }
   })
 
   @slide = slide
   @part = part
 }
 
-// The level of a column at one stop, or of the `whole` if it isn't covered there.
-pub fn Covers.level(self, stop: Int, whole: Part) -> F64 {
-  cover = @at_stops[stop]
-  if cover.count > 0 { level_of(cover.sum, cover.count) } else { whole.level() }
+// The level of the rows that are covered at one stop, or of the whole column if there are none.
+fn Column.level(self, stop: Int) -> F64 {
+  cover = @covers[stop]
+  if cover.count > 0 { level_of(cover.sum, cover.count) } else { @whole.level() }
 }
 
-// The covariance of some pairs of columns, and their variance in each strip.
-pub data Moments { covariance: F64 = 0.0, first: F64 = 0.0, second: F64 = 0.0 }
+// Two columns that lie over each other, at each stop as the second moves down a row at a time.
+pub type Meeting { fixed: read Column, moving: read Column, products: List<Int> }
 
-// `product` is the sum of the products of the values that lie over each other.
-pub inline fn Moments.of(first: Cover, second: Cover, product: Int) -> Moments {
+// Passes two columns' meeting to `use`. At the first stop, `moving` starts at row `top` of `fixed`.
+// `split` is that of `fixed`.
+pub inline fn meet(
+  edit fixed: Column,
+  split: Split,
+  edit moving: Column,
+  top: Int,
+  stops: Size,
+  use: fn(Meeting),
+) {
+  fixed.cover(Slide { top, lines: moving.values.size, step: 1, stops })
+  moving.cover(Slide { top: -top, lines: fixed.values.size, step: -1, stops })
+  use(Meeting { fixed, moving, products: split.times(moving.values, -top - (stops - 1), stops) })
+}
+
+pub inline fn Meeting.shared_rows(self, stop: Int) -> Int { @fixed.covers[stop].count }
+
+pub fn Meeting.levels(self, stop: Int) -> (F64, F64) { (@fixed.level(stop), @moving.level(stop)) }
+
+pub inline fn Meeting.moments(self, stop: Int) -> Moments {
+  (first, second) = (@fixed.covers[stop], @moving.covers[stop])
+
+  // The lower the second is moved, the earlier its rows that meet the first's.
+  product = @products[@products.size - 1 - stop]
   Moments {
     covariance: about_means(product, first.sum, second.sum, first.count),
     first: first.variance,
     second: second.variance,
   }
 }
+
+// The covariance of some pairs of columns, and their variance in each strip.
+pub data Moments { covariance: F64 = 0.0, first: F64 = 0.0, second: F64 = 0.0 }
 
 // Adds those of more columns, as they'd be if each strip's values were multiplied by its gain.
 pub inline fn Moments.add(edit self, more: Moments, gains: (F64, F64) = (1.0, 1.0)) {

@@ -2,9 +2,9 @@
 // for a score. Stuck columns are left out, and the others are brought to one brightness.
 import parallel
 import ./calibration { Calibration }
-import ./columns { Covers, Moments, Part, Slide }
+import ./columns { Column, Meeting, Moments }
 import ./geometry { Offset }
-import ./lighting { Profile }
+import ./lighting { Pair, Shading }
 import ./mosaic { Strip }
 import ./planes { Plane }
 import ./products { Split }
@@ -20,67 +20,6 @@ const moves_at_once = 6
 // A strip at its nominal position, with a plane for each of the bands that are compared.
 pub data Side { strip: Strip, planes: [Plane] }
 
-// A side, with a survey of each plane.
-data Summed { side: Side, surveys: List<Survey> }
-
-fn Summed.of(side: Side) -> Summed {
-  Summed { side, surveys: parallel.map(side.planes, plane => Survey.of(plane)) }
-}
-
-// How a position or a line that's too bright or too dark differs from the others.
-type Shading = multiplied | added
-
-// Two sound columns that lie over each other. Their gains bring both to one level.
-data Pair { positions: (Int, Int), gains: (F64, F64) = (1.0, 1.0), level: F64 = 1.0 }
-
-// The gains mostly dim the brighter column, so that the noise of a dark one isn't magnified.
-fn Pair.evened(positions: (Int, Int), first_level: F64, second_level: F64) -> Pair {
-  usual = ((first_level * first_level + second_level * second_level) / 2.0).sqrt()
-  Pair {
-    positions,
-    gains: (second_level / usual, first_level / usual),
-    level: first_level * second_level / usual,
-  }
-}
-
-// The pairs of one band in which the same lines of the two strips meet, and their moments at each
-// stop once they're evened. With no tilt, that's all of them.
-data PairGroup { pairs: List<Pair> = [], evened: List<Moments> }
-
-// Returns the sum of a group's columns in one strip, each weighted by its level. A line that's too
-// bright adds to each column in that proportion.
-fn PairGroup.profile(self, plane: Plane, lines: Int, pick: fn(Pair) -> (Int, F64)) -> Profile {
-  norm = @pairs.sum(pair => pair.level * pair.level).sqrt()
-  var sums = List.filled(lines, F32(0.0))
-  for pair in @pairs {
-    (position, gain) = pick(pair)
-    lighting.add_column(edit sums, plane.column(position), F32(gain * pair.level / norm))
-  }
-
-  Profile.of(sums)
-}
-
-// Adds a group to the tally of each stop. At the first, the second strip starts at row `top`.
-fn PairGroup.add_to(self, edit tallies: [Tally], first: Profile, second: Profile, top: Int) {
-  stops = tallies.size
-  var fixed = Covers { part: Part.whole(first.values) }
-  var moving = Covers { part: Part.whole(second.values) }
-  fixed.update(first.values, Slide { top, lines: second.values.size, step: 1, stops })
-  moving.update(second.values, Slide { top: -top, lines: first.values.size, step: -1, stops })
-  sums = Split.of(first.values).times(second.values, -top - (stops - 1), stops)
-  for stop, edit tally in tallies {
-    cover = fixed.at_stops[stop]
-    if cover.count == 0 { continue }
-    tally.evened.add(@evened[stop])
-    tally.lines.add(
-      Moments.of(cover, moving.at_stops[stop], sums[stops - 1 - stop]),
-      (first.unit, second.unit),
-    )
-    tally.evened_samples += cover.count * @pairs.size
-    tally.line_count += cover.count
-  }
-}
-
 // Returns the moves of at most `reach` after which the second of two intervals meets the first.
 fn moves_within(
   reach: Int,
@@ -94,103 +33,125 @@ fn moves_within(
   List.filled_by(max(most - least + 1, 0), i => least + i)
 }
 
-// Two strips, and the bands that they're compared in.
-data Comparison { calibration: read Calibration, bands: [Int], first: Summed, second: Summed }
+// The pairs of one band in which the same lines of the two strips meet, and their moments at each
+// stop once they're evened. With no tilt, that's all of them.
+data PairGroup { pairs: List<Pair> = [], evened: List<Moments> }
+
+// Keeps the tallies of one sideways move, with one for each stop of the second strip's way down.
+// `groups` has the current band's pairs, by their top: the row of the first strip at which the
+// second starts, at the first stop.
+type Counter { across: Int, tallies: List<Tally>, groups: Map<Int, PairGroup> = Map() }
+
+// If either of two columns is stuck, their samples still count as shared, but for nothing else.
+fn Counter.add_stuck(edit self, top: Int, first_lines: Int, second_lines: Int) {
+  for stop, edit tally in @tallies {
+    tally.stuck_samples += columns.covered_rows(first_lines, top + stop, second_lines).size()
+  }
+}
+
+// Tallies two sound columns as they were measured, and keeps them in their group.
+fn Counter.add_pair(edit self, top: Int, pair: Pair, meeting: Meeting) {
+  stops = @tallies.size
+  edit group =
+    @groups.get_or_insert_by(top, () => PairGroup { evened: List.filled(stops, Moments {}) })
+  group.pairs.push(pair)
+  for stop, edit tally in @tallies {
+    rows = meeting.shared_rows(stop)
+    if rows == 0 { continue }
+    moments = meeting.moments(stop)
+    tally.sound_samples += rows
+    tally.measured.add(moments)
+    group.evened[stop].add(moments, pair.gains)
+  }
+}
+
+// Tallies each group as evened, along with its lines' brightness, which takes all of its pairs to
+// work out. In a lone pair, that would leave no detail.
+fn Counter.finish_band(edit self, first: Plane, second: Plane) {
+  for top, group in replace(edit @groups, Map()) {
+    if group.pairs.size == 1 { continue }
+    (one, other) = lighting.profiles(group.pairs, first, second)
+    var fixed = Column.of(one.values), moving = Column.of(other.values)
+    columns.meet(edit fixed, Split.of(one.values), edit moving, top, @tallies.size, lines => {
+      for stop, edit tally in @tallies {
+        rows = lines.shared_rows(stop)
+        if rows == 0 { continue }
+        tally.evened.add(group.evened[stop])
+        tally.lines.add(lines.moments(stop), (one.unit, other.unit))
+        tally.evened_samples += rows * group.pairs.size
+        tally.line_count += rows
+      }
+    })
+  }
+}
+
+// Two strips, the bands that they're compared in, and a survey of each of their planes.
+data Comparison {
+  calibration: read Calibration,
+  bands: [Int],
+  first: Side,
+  second: Side,
+  first_surveys: List<Survey>,
+  second_surveys: List<Survey>,
+}
+
+fn Comparison.of(calibration: Calibration, bands: [Int], first: Side, second: Side) -> Comparison {
+  first_surveys = parallel.map(first.planes, plane => Survey.of(plane))
+  second_surveys = parallel.map(second.planes, plane => Survey.of(plane))
+  Comparison { calibration, bands, first, second, first_surveys, second_surveys }
+}
 
 // Returns a tally for each move of the second strip right by one of `acrosses`, and down by one of
 // `downs`, which are consecutive.
 fn Comparison.tallies(self, shading: Shading, acrosses: [Int], downs: [Int]) -> List<List<Tally>> {
-  (first, second) = (@first.side, @second.side)
-  var tallies = acrosses.map(_ => downs.map(_ => Tally {}))
+  var counters = acrosses.map(across => Counter { across, tallies: downs.map(_ => Tally {}) })
   for plane in 0..@bands.size {
-    for index, groups in @add_pairs(edit tallies, plane, shading, acrosses, downs) {
-      for top, group in groups {
-        if group.pairs.size == 1 { continue }
-        group.add_to(
-          edit tallies[index],
-          group.profile(
-            first.planes[plane],
-            first.strip.lines,
-            pair => (pair.positions.0, pair.gains.0),
-          ),
-          group.profile(
-            second.planes[plane],
-            second.strip.lines,
-            pair => (pair.positions.1, pair.gains.1),
-          ),
-          top,
-        )
-      }
+    @pair_columns(plane, shading, downs, edit counters)
+    for edit counter in counters {
+      counter.finish_band(@first.planes[plane], @second.planes[plane])
     }
   }
 
-  tallies
+  counters.map(counter => counter.tallies)
 }
 
-// Tallies one plane's pairs as they were measured. Returns their groups for each of `acrosses`, by
-// the row of the first strip at which the second starts, at the first stop.
-fn Comparison.add_pairs(
+// Gives each counter every pair of one plane's columns that its move lays over each other.
+fn Comparison.pair_columns(
   self,
-  edit tallies: [List<Tally>],
   plane: Int,
   shading: Shading,
-  acrosses: [Int],
   downs: [Int],
-) -> List<Map<Int, PairGroup>> {
+  edit counters: [Counter],
+) {
   (band, stops) = (@bands[plane], downs.size)
   nominal_stop = (-downs[0]).clamp(0, stops - 1)
-  fixed_plane = @first.side.planes[plane]
-  moving_plane = @second.side.planes[plane]
-  (fixed_survey, moving_survey) = (@first.surveys[plane], @second.surveys[plane])
-  var groups = acrosses.map(_ => Map<Int, PairGroup>())
-  var moving_covers = moving_survey.wholes.map(part => Covers { part })
-  left = @first.side.strip.x + fixed_plane.first_position - @calibration.bands[band].position_shift
-  for column, fixed_column in fixed_plane.columns {
-    fixed = @first.side.strip.track(@calibration, left + column, band) else continue
-    split = Split.of(fixed_column)
-    var fixed_covers = Covers { part: fixed_survey.wholes[column] }
-    for index, across in acrosses {
-      moving = @second.side.strip.track(@calibration, left + column - across, band) else continue
-      moving_column = moving_plane.column(moving.position)
+  (fixed_plane, fixed_survey) = (@first.planes[plane], @first_surveys[plane])
+  (moving_plane, moving_survey) = (@second.planes[plane], @second_surveys[plane])
+  var moving_columns = List.filled_by(moving_plane.columns.size, column => {
+    Column.new(moving_plane.columns[column], moving_survey.wholes[column])
+  })
+
+  left = @first.strip.x + fixed_plane.first_position - @calibration.bands[band].position_shift
+  for column, values in fixed_plane.columns {
+    fixed = @first.strip.track(@calibration, left + column, band) else continue
+    split = Split.of(values)
+    var fixed_column = Column.new(values, fixed_survey.wholes[column])
+    for edit counter in counters {
+      moving = @second.strip.track(@calibration, left + column - counter.across, band) else continue
       partner = moving.position - moving_plane.first_position
-      edit covers = moving_covers[partner]
       top = moving.top + downs[0] - fixed.top
-      fixed_covers.update(fixed_column, Slide { top, lines: moving_column.size, step: 1, stops })
-      for stop, edit tally in tallies[index] { tally.samples += fixed_covers.at_stops[stop].count }
+      if fixed_survey.is_stuck[column] or moving_survey.is_stuck[partner] {
+        counter.add_stuck(top, @first.strip.lines, @second.strip.lines)
+        continue
+      }
 
-      if fixed_survey.is_stuck[column] or moving_survey.is_stuck[partner] { continue }
-
-      covers.update(moving_column, Slide { top: -top, lines: fixed_column.size, step: -1, stops })
       positions = (fixed.position, moving.position)
-      pair = match shading {
-        :added => Pair { positions }
-        :multiplied => Pair.evened(
-          positions,
-          fixed_covers.level(nominal_stop, fixed_survey.wholes[column]),
-          covers.level(nominal_stop, moving_survey.wholes[partner]),
-        )
-      }
-
-      edit group = groups[index].get_or_insert_by(top, () => PairGroup {
-        evened: List.filled(stops, Moments {}),
+      columns.meet(edit fixed_column, split, edit moving_columns[partner], top, stops, meeting => {
+        pair = Pair.evened(positions, meeting.levels(nominal_stop), shading)
+        counter.add_pair(top, pair, meeting)
       })
-
-      group.pairs.push(pair)
-
-      // The lower the second strip is moved, the earlier its rows that meet the first's.
-      sums = split.times(moving_column, -top - (stops - 1), stops)
-      for stop, edit tally in tallies[index] {
-        cover = fixed_covers.at_stops[stop]
-        if cover.count == 0 { continue }
-        moments = Moments.of(cover, covers.at_stops[stop], sums[stops - 1 - stop])
-        tally.sound_samples += cover.count
-        tally.measured.add(moments)
-        group.evened[stop].add(moments, pair.gains)
-      }
     }
   }
-
-  groups
 }
 
 // A lamp or a dim element multiplies the light. But stray light or a dark current adds to it, and
@@ -217,14 +178,14 @@ pub fn scores(
   downs = moves_within(reach, first.strip.y, first.strip.lines, second.strip.y, second.strip.lines)
   if downs.is_empty() { return [] }
 
-  comparison = Comparison { calibration, bands, first: Summed.of(first), second: Summed.of(second) }
+  comparison = Comparison.of(calibration, bands, first, second)
   shading = comparison.shading()
   parallel
     .map(moves.chunks(moves_at_once).list(), acrosses => {
       var found = List<Score>()
       for index, tallies in comparison.tallies(shading, acrosses, downs) {
         for stop, tally in tallies {
-          if tally.samples < min_shared_pixels * bands.size { continue }
+          if tally.sound_samples + tally.stuck_samples < min_shared_pixels * bands.size { continue }
           found.push(tally.score(Offset { x: acrosses[index], y: downs[stop] }))
         }
       }

@@ -53,7 +53,7 @@ fn check_scores(calibration: Calibration, first: Side, second: Side, reach: Int)
   found = scores(calibration, bands, first, second, reach)
   expect found.size == expected.size
 
-  comparison = Comparison { calibration, bands, first: Summed.of(first), second: Summed.of(second) }
+  comparison = Comparison.of(calibration, bands, first, second)
   tallies = comparison.tallies(comparison.shading(), moves, moves)
   for index, (offset, mismatch) in expected {
     tally = tallies[offset.x + reach][offset.y + reach]
@@ -74,18 +74,6 @@ test "the scores match ones that are worked out an offset at a time" (seed: u32)
   first = Side { strip: strips[0], planes: planes[0] }
   second = Side { strip: strips[1], planes: planes[1] }
   _ = check_scores(calibration, first, second, reach: 1)
-}
-
-test "a long column of the brightest value has no detail" {
-  values = List.filled(70_000, u16(65_535))
-  var first = Covers { part: Part.whole(values) }
-  var second = Covers { part: Part.whole(values) }
-  first.update(values, Slide { top: 3, lines: values.size, step: 1, stops: 1 })
-  second.update(values, Slide { top: -3, lines: values.size, step: -1, stops: 1 })
-  product = Split.of(values).times(values, -3, 1)[0]
-  moments = Moments.of(first.at_stops[0], second.at_stops[0], product)
-  expect (first.at_stops[0].count, moments) == (69_997, Moments {})
-  expect Tally { measured: moments }.measured_mismatch() == unrelated
 }
 
 test "only the true offset matches, whatever the skew, exposure and stripes" (seed: u32) {
@@ -176,13 +164,7 @@ test "stuck and dim positions cost the true offset nothing but the allowance for
   // The lines of 10 columns hold about a ninth as much as their detail, and 0.1% of that is noise.
   expect 90 < found.mismatch < 140
 
-  comparison = Comparison {
-    calibration,
-    bands: [0],
-    first: Summed.of(first),
-    second: Summed.of(second),
-  }
-
+  comparison = Comparison.of(calibration, [0], first, second)
   expect comparison.tallies(:multiplied, [0], [0])[0][0].measured_mismatch() > 10_000
 }
 

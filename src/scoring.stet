@@ -44,7 +44,7 @@ pub data Score {
 
 // Sums over all the pairs of columns that one offset lays over each other.
 pub data Tally {
-  samples: Int = 0,
+  stuck_samples: Int = 0,
 
   // These leave out stuck columns.
   sound_samples: Int = 0,
