@@ -1,4 +1,7 @@
 // Decides whether an overlap shows where its strips meet.
+//
+// Each test such as `has_rival` has a spec function, `has_no_rival`, that the claims use. Those
+// spell out their own numbers, so that a slip in a constant here fails the proof.
 import ./calibration { Calibration }
 import ./correlation { Side }
 import ./dips { Dip }
@@ -27,6 +30,23 @@ const rival_distance = 2
 // A correlation of 0.5.
 const max_mismatch = unrelated / 2
 
+data Ratio { over: Int, under: Int }
+
+// One place fits far better than another if that one leaves half as much again unexplained.
+const far_better = Ratio { over: 3, under: 2 }
+
+// A mismatch grows with the square of the error. So even half a pixel out, a step to one side
+// mismatches at most 9 times as much as a step to the other. This allows a third more.
+const most_lopsided = Ratio { over: 12, under: 1 }
+
+// If two steps leave half as much again unexplained, one step leaves about an eighth more. This
+// asks for half of that, a sixteenth.
+const least_step_cost = Ratio { over: 17, under: 16 }
+
+fn exceeds(amount: Size, other: Size, ratio: Ratio) -> Bool {
+  ratio.under * amount > ratio.over * other
+}
+
 fn distance(one: Offset, other: Offset) -> Int {
   max((one.x - other.x).abs(), (one.y - other.y).abs())
 }
@@ -36,7 +56,7 @@ spec fn steps_apart(one: Score, other: Score) -> Int {
 }
 
 // Whether a score is the best, and so far ahead of its rivals that the strips can't slide to one.
-spec fn stands_out(chosen: Score, scores: [Score], spike_gain: Int) -> Bool {
+spec fn has_no_rival(chosen: Score, scores: [Score], spike_gain: Int) -> Bool {
   every rival in scores {
     lead = rival.mismatch - chosen.mismatch
     lead >= 0
@@ -50,8 +70,8 @@ spec fn stands_out(chosen: Score, scores: [Score], spike_gain: Int) -> Bool {
 
 // Whether the strips can't fit about as well between two distant pixels of the search. A dip's
 // bottom is the best that it could be, so the lead over it only has to be half as much.
-spec fn stays_ahead(chosen: Score, scores: [Score], troughs: [Dip], radius: Int) -> Bool {
-  every dip in troughs {
+spec fn has_no_rival_dip(chosen: Score, scores: [Score], dips: [Dip], radius: Int) -> Bool {
+  every dip in dips {
     (x, y) = (dip.offset.x, dip.offset.y)
     if max(x.abs(), y.abs()) <= radius
         and max((x - chosen.offset.x).abs(), (y - chosen.offset.y).abs()) >= 2 {
@@ -65,7 +85,7 @@ spec fn stays_ahead(chosen: Score, scores: [Score], troughs: [Dip], radius: Int)
 
 // Whether every distant place leaves far more unexplained, and no adjacent one far less. That's of
 // the places in the search, and those around the chosen one.
-spec fn fits_closest(chosen: Score, scores: [Score], radius: Int) -> Bool {
+spec fn has_no_closer_fit(chosen: Score, scores: [Score], radius: Int) -> Bool {
   every other in scores {
     if other.basis is not :nothing
         and (max(other.offset.x.abs(), other.offset.y.abs()) <= radius
@@ -79,7 +99,7 @@ spec fn fits_closest(chosen: Score, scores: [Score], radius: Int) -> Bool {
 }
 
 // Whether a step to one side costs something like what a step to the other does, and not nothing.
-spec fn is_hemmed_in(chosen: Score, scores: [Score]) -> Bool {
+spec fn has_no_hidden_edge(chosen: Score, scores: [Score]) -> Bool {
   every one in scores, other in scores {
     if steps_apart(one, chosen) == 1
         and steps_apart(other, chosen) == 1
@@ -98,23 +118,23 @@ spec fn is_hemmed_in(chosen: Score, scores: [Score]) -> Bool {
 spec fn is_clear_match(
   chosen: Score,
   scores: [Score],
-  troughs: [Dip],
+  dips: [Dip],
   radius: Int,
   spike_gain: Int,
 ) -> Bool {
   chosen.mismatch <= 500_000
-    and stands_out(chosen, scores, spike_gain)
-    and stays_ahead(chosen, scores, troughs, radius)
+    and has_no_rival(chosen, scores, spike_gain)
+    and has_no_rival_dip(chosen, scores, dips, radius)
     and chosen.basis is :detail
-    and fits_closest(chosen, scores, radius)
-    and is_hemmed_in(chosen, scores)
+    and has_no_closer_fit(chosen, scores, radius)
+    and has_no_hidden_edge(chosen, scores)
     and chosen.offset.x.abs() <= radius
     and chosen.offset.y.abs() <= radius
     and scores.count(other => steps_apart(other, chosen) <= 2) >= 25
 }
 
 // Whether the strips were compared at every place where they may really lie.
-spec fn is_fully_searched(scores: [Score], radius: Int) -> Bool {
+spec fn has_no_unscored_offset(scores: [Score], radius: Int) -> Bool {
   every place: Offset {
     if place.x.abs() <= radius and place.y.abs() <= radius {
       any score in scores { score.offset == place and score.basis is not :nothing }
@@ -145,14 +165,14 @@ fn required_lead(best: Score, scores: [Score]) -> Int {
   lead
 }
 
-fn has_rival_within(lead: Int, best: Score, scores: [Score]) -> Bool {
+fn has_rival(lead: Int, best: Score, scores: [Score]) -> Bool {
   scores.any(score => {
     distance(score.offset, best.offset) >= rival_distance and score.mismatch <= best.mismatch + lead
   })
 }
 
-fn has_dip_within(lead: Int, best: Score, troughs: [Dip], radius: Int) -> Bool {
-  troughs.any(dip => {
+fn has_rival_dip(lead: Int, best: Score, dips: [Dip], radius: Int) -> Bool {
+  dips.any(dip => {
     distance(dip.offset, Offset {}) <= radius
       and distance(dip.offset, best.offset) >= rival_distance
       and 2 * (dip.bottom - best.mismatch) <= lead
@@ -162,42 +182,55 @@ fn has_dip_within(lead: Int, best: Score, troughs: [Dip], radius: Int) -> Bool {
 // A place can fit and yet have a poor correlation, if it has less detail than the best match or
 // its brightness was evened out in the wrong way. What's left unexplained there still shows it.
 fn has_closer_fit(best: Score, scores: [Score], radius: Int) -> Bool {
-  claim result == not fits_closest(best, scores, radius)
+  claim result == not has_no_closer_fit(best, scores, radius)
 
   scores.any(score => {
     apart = distance(score.offset, best.offset)
     score.basis is not :nothing
       and (distance(score.offset, Offset {}) <= radius or apart <= rival_distance)
       and if apart >= rival_distance {
-        2 * score.unexplained_variance <= 3 * best.unexplained_variance
+        not exceeds(score.unexplained_variance, best.unexplained_variance, far_better)
       } else {
-        3 * score.unexplained_variance < 2 * best.unexplained_variance
+        exceeds(best.unexplained_variance, score.unexplained_variance, far_better)
       }
   })
 }
 
 // Whether stuck positions hide the edges that should tell the best offset from those beside it.
-// Even half a pixel out, a step to one side mismatches at most 9 times as much as a step to the
-// other. And if two steps leave half as much again unexplained, one step leaves about an eighth
-// more.
+// Then the steps to its two sides cost very different amounts, or both cost next to nothing.
 fn has_hidden_edge(best: Score, scores: [Score]) -> Bool {
-  claim result == not is_hemmed_in(best, scores)
+  claim result == not has_no_hidden_edge(best, scores)
 
   sides = scores.filter(
     score => score.offset.y == best.offset.y and distance(score.offset, best.offset) == 1
   )
   sides.any(one => sides.any(other => {
-    other.mismatch > 12 * one.mismatch
+    worse = max(one.unexplained_variance, other.unexplained_variance)
+    exceeds(other.mismatch, one.mismatch, most_lopsided)
       or (one.offset != other.offset
-        and 16 * max(one.unexplained_variance, other.unexplained_variance)
-          <= 17 * best.unexplained_variance)
+        and not exceeds(worse, best.unexplained_variance, least_step_cost))
   }))
+}
+
+// Whether the strips may fit somewhere else about as well as at the best offset.
+fn has_other_fit(best: Score, scores: [Score], dips: [Dip], radius: Int) -> Bool {
+  lead = required_lead(best, scores)
+  has_rival(lead, best, scores)
+    or has_rival_dip(lead, best, dips, radius)
+    or has_closer_fit(best, scores, radius)
+    or has_hidden_edge(best, scores)
+}
+
+// Whether the best offset has met rivals on every side.
+fn is_surrounded(best: Score, scores: [Score]) -> Bool {
+  nearby = scores.count(score => distance(score.offset, best.offset) <= rival_distance)
+  nearby >= (2 * rival_distance + 1).pow(2)
 }
 
 // Where the strips share too few pixels, or only stuck ones, they can't be compared. But they may
 // really lie just there.
 fn has_unscored_offset(scores: [Score], radius: Distance) -> Bool {
-  claim result == not is_fully_searched(scores, radius)
+  claim result == not has_no_unscored_offset(scores, radius)
 
   scored = Set.of(scores.filter(score => score.basis is not :nothing).map(score => score.offset))
   for x in -radius..radius + 1 {
@@ -217,13 +250,18 @@ fn has_unscored_offset(scores: [Score], radius: Distance) -> Bool {
   false
 }
 
+// An overlap with several faults is flagged for the first, since each question only means anything
+// if those before it have passed: whether the strips match at all, whether they do in one place,
+// whether that's inside the search and the overlap, and whether it's the painting that matches.
+// `narrow` comes last, so that it's only said of a match that's otherwise clear.
+//
 // `spike_gain` is how much of its lead the best score may owe to faults of the sensor.
-fn judge(scores: [Score], troughs: [Dip], radius: Distance, spike_gain: Size) -> Join {
+fn judge(scores: [Score], dips: [Dip], radius: Distance, spike_gain: Size) -> Join {
   claim if result is :aligned(offset) {
     -radius <= offset.x <= radius and -radius <= offset.y <= radius
   }
 
-  claim if result is :aligned(_) { is_fully_searched(scores, radius) }
+  claim if result is :aligned(_) { has_no_unscored_offset(scores, radius) }
 
   // A strip only moves to a good match, which every offset two or more pixels away is worse than.
   claim if result is :aligned(offset) {
@@ -240,10 +278,10 @@ fn judge(scores: [Score], troughs: [Dip], radius: Distance, spike_gain: Size) ->
   // After a full search it does move to a clear match, unless another offset ties with it, and it
   // moves to no other.
   claim every chosen in scores {
-    if is_clear_match(chosen, scores, troughs, radius, spike_gain)
+    if is_clear_match(chosen, scores, dips, radius, spike_gain)
         and every other in scores { other == chosen or other.mismatch != chosen.mismatch } {
       result
-        == if is_fully_searched(scores, radius) {
+        == if has_no_unscored_offset(scores, radius) {
           :aligned(chosen.offset)
         } else {
           :flagged(:narrow)
@@ -253,44 +291,39 @@ fn judge(scores: [Score], troughs: [Dip], radius: Distance, spike_gain: Size) ->
 
   claim if result is :aligned(offset) {
     any chosen in scores {
-      chosen.offset == offset and is_clear_match(chosen, scores, troughs, radius, spike_gain)
+      chosen.offset == offset and is_clear_match(chosen, scores, dips, radius, spike_gain)
     }
   }
 
   // An overlap is only called narrow if nothing else is wrong with it.
   claim if result is :flagged(:narrow) {
-    not is_fully_searched(scores, radius)
-      and any chosen in scores { is_clear_match(chosen, scores, troughs, radius, spike_gain) }
+    not has_no_unscored_offset(scores, radius)
+      and any chosen in scores { is_clear_match(chosen, scores, dips, radius, spike_gain) }
   }
 
   best = scores.min_by(score => score.mismatch) else return :flagged(:too_small)
-  if best.mismatch > max_mismatch {
-    // If it's mostly whole lines that vary, flicker could make the strips fit anywhere.
-    is_striped = scores.any(score => score.unexplained_share <= max_mismatch)
-    return :flagged(if is_striped { :ambiguous } else { :no_match })
+
+  // If it's mostly whole lines that vary, flicker could make the strips fit anywhere. So that's
+  // ambiguous, though no detail matches.
+  is_weak = best.mismatch > max_mismatch
+  if is_weak and scores.all(score => score.unexplained_share > max_mismatch) {
+    return :flagged(:no_match)
   }
 
-  lead = required_lead(best, scores)
-  if has_rival_within(lead, best, scores)
-      or has_dip_within(lead, best, troughs, radius)
-      or has_closer_fit(best, scores, radius)
-      or has_hidden_edge(best, scores) {
+  // A lone column's lines can't show where it belongs. But if that column is all that the strips
+  // share at an offset inside the search, the plainer reason is that they overlap too little.
+  is_in_reach = distance(best.offset, Offset {}) <= radius
+  is_sliver = is_in_reach and not is_surrounded(best, scores)
+  rests_on_lines = best.basis is not :detail and not is_sliver
+  if is_weak or rests_on_lines or has_other_fit(best, scores, dips, radius) {
     return :flagged(:ambiguous)
   }
 
-  if distance(best.offset, Offset {}) > radius {
-    return :flagged(if best.basis is :detail { :out_of_reach } else { :ambiguous })
-  }
-
-  // The best match has to have met rivals on every side.
-  nearby = scores.count(score => distance(score.offset, best.offset) <= rival_distance)
-  if nearby < (2 * rival_distance + 1).pow(2) { return :flagged(:too_small) }
-
-  if best.basis is not :detail { return :flagged(:ambiguous) }
+  if not is_in_reach { return :flagged(:out_of_reach) }
+  if is_sliver { return :flagged(:too_small) }
 
   // Most of the lead has to come from the painting.
-  if has_rival_within(2 * spike_gain, best, scores) { return :flagged(:spikes) }
-
+  if has_rival(2 * spike_gain, best, scores) { return :flagged(:spikes) }
   if has_unscored_offset(scores, radius) { return :flagged(:narrow) }
 
   :aligned(best.offset)
