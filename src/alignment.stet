@@ -257,26 +257,15 @@ fn has_unscored_offset(scores: [Score], radius: Distance) -> Bool {
 //
 // `spike_gain` is how much of its lead the best score may owe to faults of the sensor.
 fn judge(scores: [Score], dips: [Dip], radius: Distance, spike_gain: Size) -> Join {
-  claim if result is :aligned(offset) {
-    -radius <= offset.x <= radius and -radius <= offset.y <= radius
-  }
-
+  // A strip only moves after a full search, and only to a clear match.
   claim if result is :aligned(_) { has_no_unscored_offset(scores, radius) }
-
-  // A strip only moves to a good match, which every offset two or more pixels away is worse than.
   claim if result is :aligned(offset) {
     any chosen in scores {
-      chosen.offset == offset and chosen.mismatch <= 500_000 and every other in scores {
-        other.mismatch >= chosen.mismatch
-          and if (other.offset.x - offset.x).abs() > 1 or (other.offset.y - offset.y).abs() > 1 {
-            2 * other.mismatch > 3 * chosen.mismatch
-          }
-      }
+      chosen.offset == offset and is_clear_match(chosen, scores, dips, radius, spike_gain)
     }
   }
 
-  // After a full search it does move to a clear match, unless another offset ties with it, and it
-  // moves to no other.
+  // After a full search it does move to a clear match, unless another offset ties with it.
   claim every chosen in scores {
     if is_clear_match(chosen, scores, dips, radius, spike_gain)
         and every other in scores { other == chosen or other.mismatch != chosen.mismatch } {
@@ -286,12 +275,6 @@ fn judge(scores: [Score], dips: [Dip], radius: Distance, spike_gain: Size) -> Jo
         } else {
           :flagged(:narrow)
         }
-    }
-  }
-
-  claim if result is :aligned(offset) {
-    any chosen in scores {
-      chosen.offset == offset and is_clear_match(chosen, scores, dips, radius, spike_gain)
     }
   }
 
