@@ -15,6 +15,7 @@ import ./mosaic { Bounds }
 import ./picture
 import ./png
 import ./refusal { Refusal }
+import ./replacing
 import ./results { Results }
 import ./scan { Scan }
 import ./spectrum
@@ -82,21 +83,11 @@ fn write_strip(scan: Scan, strip: Size, bands: [Int], memory: Int, folder: Resul
   picture.write_all(scan.alone(strip), own, shape, bands, memory, folder, lone_strip: strip)
 }
 
-// Fills the folder of results, and returns a summary for the terminal.
-fn assemble(options: Options, edit tree: TreeWriter) -> Text {
-  // Results are only kept if the strips were found unchanged, after the last read.
+// Fills the folder of results and returns it, and sets the summary for the terminal.
+fn assemble(options: Options, scan: Scan, edit tree: TreeWriter, edit summary: Text) -> Results {
+  // Results are only kept if the strips were found unchanged.
   claim if succeeds { Scan.check_unchanged returned _ }
-  claim before Disk.read_at(_, _, _) { Scan.check_unchanged never called }
 
-  // Nothing is replaced unless it has passed both checks.
-  claim if succeeds and options.replace {
-    results.check_replaceable returned _ and results.check_spares returned _
-  }
-
-  out = options.out.path()
-  if options.replace { results.check_replaceable(out) }
-  scan = Scan.open(options.scan.path())
-  if options.replace { results.check_spares(out, scan) }
   bands = chosen_bands(options, scan.calibration)
   check_strips(options.strips, scan.manifest.strips.size)
   layout = Layout.of(scan)
@@ -122,15 +113,8 @@ fn assemble(options: Options, edit tree: TreeWriter) -> Text {
   })
 
   scan.check_unchanged()
-
-  // A run can be long, and OUT may have changed meanwhile.
-  if options.replace {
-    results.check_replaceable(out)
-    results.check_spares(out, scan)
-    folder.take_access_from(out)
-  }
-
-  layout.summary()
+  summary = layout.summary()
+  folder
 }
 
 fn report(exit_code: u8, message: Str) -> u8 {
@@ -139,26 +123,31 @@ fn report(exit_code: u8, message: Str) -> u8 {
 
 // Saves the results, and returns their summary. The folder appears whole or not at all, and an old
 // one is only removed after that.
-// allow(unused-provider): save_tree only guards the swap, which comes after `assemble`.
+// allow(unused-provider): replacing only guards the swap, which comes after `assemble`.
 fn save(options: Options) -> Text {
   claim before file_trees.save_tree_with(_, allowed, _) {
     options.replace or not (allowed.replace_target or allowed.allow_empty_target)
   }
 
-  out = options.out.path()
+  claim if succeeds and options.replace { replacing.save returned _ }
 
-  // The system itself refuses to replace an empty folder that has gained a file, however late.
-  is_empty = options.replace and results.is_empty_folder(out)
-  limits = system.TreeOptions {
-    max_total_bytes: Size.largest(),
-    max_entries: Size.largest(),
-    mode: 0o666,
-    allow_empty_target: is_empty,
-    replace_target: options.replace and not is_empty,
+  // The strips are only checked for changes after the last read.
+  claim before Disk.read_at(_, _, _) { Scan.check_unchanged never called }
+
+  (out, scan_folder) = (options.out.path(), options.scan.path())
+  var summary = ""
+  if options.replace {
+    replacing.save(
+      out,
+      scan_folder,
+      (scan, edit tree) => assemble(options, scan, edit tree, edit summary),
+    )
+  } else {
+    file_trees.save_tree_with(out, results.tree_options(), (edit tree) => {
+      _ = assemble(options, Scan.open(scan_folder), edit tree, edit summary)
+    })
   }
 
-  var summary = ""
-  results.save_tree(out, limits, (edit tree) => summary = assemble(options, edit tree))
   summary
 }
 

@@ -1,4 +1,4 @@
-// The folder of results, which appears whole or not at all, and which folders it may replace.
+// The folder of results, which appears whole or not at all.
 //
 // file_trees locks, syncs and publishes the folder, but its writer only takes one whole file at a
 // time. Pictures are written side by side on all cores, so this opens the unfinished folder itself.
@@ -7,13 +7,12 @@ import error
 import file_details
 import file_trees { TreeWriter }
 import io
-import system { At, FileAccess, FsError, OpenFile, OpenMode }
+import system { At, FileAccess, OpenFile, OpenMode }
 import tasks
 import unix
-import ./scan { Scan }
 
 // Its calls fail with an `error.Error`, as file_trees does, and only reading with an `io.Error`.
-pub type Results { folder: io.Folder }
+pub type Results { pub readonly folder: io.Folder }
 
 // Passes every call on to the disk, and opens the folder in which a file is created.
 type FolderFinder { found: OpenFile? = none }
@@ -45,170 +44,14 @@ pub fn Results.begin(edit tree: TreeWriter, name: Str, contents: [u8]) -> Result
   Results { folder: file_details.folder_of(io.File.of(handle, "")) catch e { fail unsaved(e) } }
 }
 
-fn unsaved(cause: io.Error) -> error.Error { cause.reason.error() }
+pub fn unsaved(cause: io.Error) -> error.Error { cause.reason.error() }
 
 // Every run writes this file, so it marks a folder as one of results.
 pub const strips_file = "strips.csv"
 
-// A link to an empty folder isn't one.
-pub fn is_empty_folder(out: Path) -> Bool {
-  (file_details.metadata(out, follow: false)?.kind == :folder
-      and io.list_names(out).is_empty()) catch e {
-    fail unsaved(e)
-  }
-}
-
-// Whether anything in a folder is named scan.json, at any depth. Links aren't followed.
-fn holds_scan(folder: io.Folder) -> Bool {
-  var is_found = false
-  file_trees.walk_in(folder, entry => {
-    if entry.event is :failed(reason) { fail file_trees.error_at(entry, reason) }
-    if entry.name == "scan.json".bytes { is_found = true }
-    if is_found { :stop } else { :enter }
-  })
-
-  is_found
-}
-
-fn scan_refusal() -> error.Error { error.other("it holds a scan.json, so it can't be replaced") }
-
-// Fails if `out` is a folder that may hold something other than results. file_trees itself refuses
-// a file or a link.
-pub fn check_replaceable(out: Path) {
-  entries = io.list(out) catch e {
-    if e.reason is :missing { return } else { fail unsaved(e) }
-  }
-
-  has_scan = holds_scan(io.Folder.open_to_read(out)) catch e { fail unsaved(e) }
-  if has_scan { fail scan_refusal() }
-
-  has_results = entries.any(entry => entry.name == strips_file and entry.stat.kind is :file)
-  if not entries.is_empty() and not has_results {
-    fail error.other("it isn't empty and has no file named strips.csv, so it can't be replaced")
-  }
-}
-
-// Fails if replacing `out` would harm the scan.
-pub fn check_spares(out: Path, scan: Scan) {
-  is_needed = scan.needs(out) catch e { fail unsaved(e) }
-  if is_needed {
-    fail error.other("it holds the scan or a part of it, so it can't be replaced")
-  }
-}
-
-// Gives this folder the mode and the group of `out`, if there's one to replace. file_trees leaves
-// out the special bits, and those of the umask.
-pub fn Results.take_access_from(self, out: Path) {
-  {
-    last = io.Folder.open_to_read(out)
-    (was, now) = (file_details.metadata_of(last), file_details.metadata_of(@folder))
-    if (was.mode, was.group) == (now.mode, now.group) { return }  // Some disks can't change them.
-    if not file_details.copy_permissions(last, @folder) { fail group_refusal() }
-    file_details.set_metadata(@folder, mode: was.mode)
-  } catch io.Error(e) {
-    if e.reason is not :missing { fail unsaved(e) }
-  }
-}
-
-// Whether `out` gives its group rights of its own, and a new folder there would have another group.
-fn has_special_group(out: Path) -> Bool {
-  last = file_details.metadata(out, follow: false) else return false
-  :ok(handle) = FileInfo.open_parent(out, :read) else return false
-  parent = file_details.metadata_of(handle)
-  usual = if parent.mode & set_group_id == 0 { Process.group() } else { parent.group }
-  last.group != usual and (last.mode >> 3) & 0o7 != last.mode & 0o7
-}
-
-// A folder with this bit in its mode passes its group on to what's made in it.
-const set_group_id = 0o2000
-
-fn group_refusal() -> error.Error {
-  error.other(
-    "its group isn't the one that a new folder would get, so replacing it would lock that group out"
-  )
-}
-
-// A scan can be saved in OUT after any check, for as long as OUT has its name. So this looks again
-// once file_trees has moved the old folder into its private one, and has it put back if need be.
-type ScanKeeper { is_moved_aside: Bool = false, has_found_scan: Bool = false }
-
-fn ScanKeeper.objection(edit self, private: OpenFile) -> FsError? {
-  handle = match Disk.open(:below(private.id(), []), :read, :default) {
-    :ok(opened) => opened
-    :failed(reason) => return reason
-  }
-
-  @has_found_scan = holds_scan(file_details.folder_of(io.File.of(handle, ""))) catch e {
-    return e.reason
-  }
-
-  if @has_found_scan { :not_empty } else { none }
-}
-
-ScanKeeper is FileControl {
-  fn swap_in(
-    edit self,
-    private: OpenFile,
-    tree: [u8],
-    parent: OpenFile,
-    out: [u8],
-  ) -> FileControl.swap_in {
-    swapped = FileControl.swap_in(private, tree, parent, out)
-    @is_moved_aside = swapped is :unsupported
-    if swapped is not :done { return swapped }
-    reason = @objection(private) else return :done
-    if FileControl.swap_in(private, tree, parent, out) is :done { return :failed(reason) }
-
-    // Whatever this returned, file_trees would go on to remove the old folder.
-    if @has_found_scan {
-      panic("OUT gained a scan.json, and can't be put back: move it out of .partial-tree-of-OUT")
-    }
-
-    :done
-  }
-
-  // On a disk that can't swap, file_trees moves the old folder aside and then renames the new one.
-  // If that fails, it puts the old one back with a second call.
-  fn rename_new_in(
-    edit self,
-    private: OpenFile,
-    tree: [u8],
-    parent: OpenFile,
-    out: [u8],
-  ) -> FileControl.rename_new_in {
-    if replace(edit @is_moved_aside, false) and @objection(private) is some(reason) {
-      return :failed(reason)
-    }
-
-    FileControl.rename_new_in(private, tree, parent, out)
-  }
-
-  forward reopen, check_write_access_in, open_append, append, set_crash_log, set_crash_file
-  forward make_pipe_in, remove_in, remove_folder_in, link_in, symlink_in, any_link_in, chmod_in
-  forward chown_in, set_times_in, flock, sync_filesystem, send_to_drive, set_attribute, clone_file
-}
-
-// Does what `file_trees.save_tree_with` does, but never replaces a folder that holds a scan.json.
-// allow(bypassed-provider): the keeper only guards the calls that put the new folder in place.
-pub fn save_tree<E>(
-  out: Path,
-  options: system.TreeOptions,
-  fill: fn(edit TreeWriter) fails E | error.Error,
-) {
-  var keeper = ScanKeeper {}
-  {
-    with FileControl = edit keeper { file_trees.save_tree_with(out, options, fill) }
-  } catch error.Error(unpublished) {
-    if keeper.has_found_scan { fail scan_refusal() }
-
-    // file_trees doesn't say why it denies a replacement. If this can't tell either, that stands.
-    if options.replace_target and unpublished.code == "denied" {
-      if holds_scan(io.Folder.open_to_read(out)) catch _ { false } { fail scan_refusal() }
-      if has_special_group(out) catch _ { false } { fail group_refusal() }
-    }
-
-    fail unpublished
-  }
+// The results may be of any size, and their files get the usual permissions.
+pub fn tree_options() -> system.TreeOptions {
+  system.TreeOptions { max_total_bytes: Size.largest(), max_entries: Size.largest(), mode: 0o666 }
 }
 
 // A file of the results that's still being written.

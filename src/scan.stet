@@ -1,6 +1,5 @@
 // A scan's folder: scan.json, calibration.csv and the raw strips. It's only ever read.
 import cores
-import file_details
 import io
 import system
 import ./calibration { Calibration }
@@ -12,7 +11,7 @@ import ./planes { Plane }
 import ./refusal { Refusal }
 
 pub type Scan {
-  folder: Path,
+  pub readonly folder: Path,
   opened: List<io.Stat> = [],  // Each strip's file, as it was before any was read.
   pub readonly manifest: Manifest,
   pub readonly calibration: Calibration,
@@ -50,44 +49,6 @@ pub fn Scan.check_unchanged(self) {
     now = file.stat()
     if (now.size, now.modified) != (was.size, was.modified) { fail file.error(:changed) }
   }
-}
-
-// Whether removing `folder` would harm the scan.
-pub fn Scan.needs(self, folder: Path) -> Bool {
-  if io.is_within(@folder, folder) { return true }
-
-  // No link can lead out of the scan's folder, so only a folder inside it could hold a file.
-  if not io.exists(folder) or not io.is_within(folder, @folder) { return false }
-  ["scan.json", "calibration.csv"].any(name => @passes_through(name, folder))
-    or @manifest.strips.any(entry => @passes_through(entry.file, folder))
-}
-
-// Whether the way to one of the scan's files goes through `folder`. Where the file ends up isn't
-// enough to tell, since a link in `folder` may lead out of it again.
-fn Scan.passes_through(self, name: Str, folder: Path) -> Bool {
-  var reached = "."
-  for part in name.split('/') {
-    next = file_details.resolve_inside_text(@folder, "{reached}/{part}", :follow)
-    if @folder.inside(next) is some(path) and io.is_same_file(path, folder) { return true }
-    if @link_target(reached, part) is some(target) and @passes_through(target, folder) {
-      return true
-    }
-
-    reached = "./{next}"
-  }
-
-  false
-}
-
-// Returns where `name` in `parent` leads next, or none if it isn't a link. `parent` and the result
-// are relative to the scan's folder.
-fn Scan.link_target(self, parent: Str, name: Str) -> Text? {
-  if name is "" | "." | ".." { return none }
-  path = file_details.resolve_inside(@folder, "{parent}/{name}", :keep_link)
-  if file_details.metadata(path, follow: false)?.kind != :link { return none }
-  target = system.decode_file_name(file_details.link_target(path))
-  if not target.starts_with("/") { return "{parent}/{target}" }
-  @folder.relative_path_of(target) catch _ { fail io.error(path, :denied) }
 }
 
 // Returns the scan that one strip would make alone, with its own sweep. It's that scan's strip 0.
