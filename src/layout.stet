@@ -36,7 +36,10 @@ fn compared_bands(bands: Int) -> List<Int> {
 pub fn Layout.of(scan: Scan) -> Layout {
   claim if succeeds { result.mosaic.starts_in_picture() }
   claim if succeeds { identical(result.mosaic.calibration, scan.calibration) }
-  claim if succeeds { result.mosaic.has_strips_of(scan.manifest) }
+  claim if succeeds {
+    result.mosaic.first_number == 0 and result.mosaic.has_strips_of(scan.manifest)
+  }
+
   claim if succeeds { result.follows(scan.manifest.strips) }
   claim if succeeds and scan.manifest.ties.is_empty() {
     every overlap in result.overlaps { overlap.is_as_found() }

@@ -80,7 +80,7 @@ fn write_strip(scan: Scan, strip: Size, bands: [Int], memory: Int, folder: Resul
   own = scan.nominal_mosaic().alone(strip)
   bounds = own.bounds()
   shape = png.Shape.of(bounds.right, bounds.bottom)
-  picture.write_all(scan.alone(strip), own, shape, bands, memory, folder, lone_strip: strip)
+  picture.write_all(scan, own, shape, bands, memory, folder, suffix: "-strip-{strip}")
 }
 
 // Fills the folder of results and returns it, and sets the summary for the terminal.

@@ -14,13 +14,20 @@ pub fn Strip.flip(self, index: Int) -> Int {
 // A sample's address in the raw files.
 pub data Source { strip: Int, line: Int, position: Int, band: Int }
 
-pub data Mosaic { calibration: Calibration, strips: List<Strip> }
+// Some consecutive strips of a scan, which are usually all of them. A strip always goes by its
+// number in the scan, and `first_number` is that of `strips[0]`.
+pub data Mosaic { calibration: Calibration, strips: List<Strip>, first_number: Size = 0 }
+
+pub fn Mosaic.strip(self, number: Int) -> Strip { @strips[number - @first_number] }
+
+pub spec fn Mosaic.find(self, number: Int) -> Strip? { @strips.get(number - @first_number) }
 
 // Whether its strips have the lengths and the alternating sweeps that scan.json gives.
 pub spec fn Mosaic.has_strips_of(self, manifest: Manifest) -> Bool {
-  @strips.size == manifest.strips.size and every i, strip in @strips {
-    strip.lines == manifest.strips[i].lines
-      and (strip.sweep == manifest.first_sweep) == (i % 2 == 0)
+  @first_number + @strips.size <= manifest.strips.size and every i, strip in @strips {
+    number = @first_number + i
+    strip.lines == manifest.strips[number].lines
+      and (strip.sweep == manifest.first_sweep) == (number % 2 == 0)
   }
 }
 
@@ -30,7 +37,7 @@ pub data Track { position: Int, band: Int, top: Int, bottom: Int }
 // Whether the sample exists, and measured this place at this band's wavelength. This is the meaning
 // of the calibration table. It goes from a sample to its place, while the code goes the other way.
 pub spec fn Mosaic.measured(self, sample: Source, x: Int, y: Int, band: Int) -> Bool {
-  strip = @strips.get(sample.strip) else return false
+  strip = @find(sample.strip) else return false
   position = @calibration.positions.get(sample.position) else return false
   true_band = @calibration.bands.get(band) else return false
   row = if strip.sweep is :down { sample.line } else { strip.lines - 1 - sample.line }
@@ -44,7 +51,7 @@ pub spec fn Mosaic.measured(self, sample: Source, x: Int, y: Int, band: Int) -> 
 // Whether `strip` has the better right to column x: its middle is nearer, or it's earlier and the
 // two are equally near. Every strip is as wide as the calibration table.
 pub spec fn Mosaic.outranks(self, strip: Int, other: Int, x: Int) -> Bool {
-  (some(one), some(two)) = (@strips.get(strip), @strips.get(other)) else return false
+  (some(one), some(two)) = (@find(strip), @find(other)) else return false
   last = @calibration.positions.size - 1
   near = ((x - one.x) - (one.x + last - x)).abs()
   far = ((x - two.x) - (two.x + last - x)).abs()
@@ -73,9 +80,9 @@ fn Mosaic.source_in(self, strip: Int, x: Int, y: Int, band: Int) -> Source? {
     if sample.strip == strip and @measured(sample, x, y, band) { result == sample }
   }
 
-  track = try @strips[strip].track(@calibration, x, band)
+  track = try @strip(strip).track(@calibration, x, band)
   if not (track.top <= y < track.bottom) { return none }
-  line = match @strips[strip].sweep {
+  line = match @strip(strip).sweep {
     :down => y - track.top
     :up => track.bottom - 1 - y
   }
@@ -85,7 +92,7 @@ fn Mosaic.source_in(self, strip: Int, x: Int, y: Int, band: Int) -> Source? {
 
 // How far a column is from the middle of a strip, in half pixels.
 fn Mosaic.off_center(self, strip: Int, x: Int) -> Int {
-  (2 * (x - @strips[strip].x) - (@calibration.positions.size - 1)).abs()
+  (2 * (x - @strip(strip).x) - (@calibration.positions.size - 1)).abs()
 }
 
 // Returns the sample to show, or none if the place is missing at this wavelength. Where strips
@@ -102,7 +109,7 @@ pub fn Mosaic.source(self, x: Int, y: Int, band: Int) -> Source? {
   }
 
   var best: Source? = none
-  for strip in 0..@strips.size {
+  for strip in @first_number..@first_number + @strips.size {
     found = @source_in(strip, x, y, band) else continue
     if best is some(rival) and @off_center(rival.strip, x) <= @off_center(strip, x) { continue }
     best = found
@@ -163,6 +170,7 @@ pub spec fn Mosaic.starts_in_picture(self) -> Bool {
 // Moves all the strips together, so that (0, 0) is the top left pixel of the pictures.
 pub fn Mosaic.move_to_origin(edit self) {
   claim identical(@calibration, old @calibration) and @strips.size == old @strips.size
+  claim @first_number == old @first_number
   claim every i, strip in @strips {
     was = (old @strips)[i]
     strip.lines == was.lines
@@ -184,18 +192,19 @@ pub fn Mosaic.move_to_origin(edit self) {
   }
 }
 
-// Returns the mosaic of a strip's own pictures, in which it's strip 0.
-pub fn Mosaic.alone(self, strip: Int) -> Mosaic {
+// Returns the mosaic of a strip's own pictures.
+pub fn Mosaic.alone(self, strip: Size) -> Mosaic {
   claim identical(result.calibration, @calibration) and result.strips.size == 1
-  claim result.strips[0].lines == @strips[strip].lines
-    and result.strips[0].sweep == @strips[strip].sweep
+  claim result.first_number == strip
+  claim result.strips[0].lines == @strip(strip).lines
+    and result.strips[0].sweep == @strip(strip).sweep
   claim result.starts_in_picture()
 
   // Its place depends on the skew alone, and not on the layout.
   claim result.strips[0].x == @calibration.bands.map(band => Int(band.position_shift)).max()
   claim result.strips[0].y == @calibration.positions.map(position => Int(position.row_shift)).max()
 
-  var own = Mosaic { calibration: @calibration, strips: [@strips[strip]] }
+  var own = Mosaic { calibration: @calibration, strips: [@strip(strip)], first_number: strip }
   own.move_to_origin()
   own
 }

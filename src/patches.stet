@@ -1,5 +1,5 @@
 // Joins a picture's runs into rectangles, so that it can be drawn a row at a time.
-import ./mosaic { Mosaic, Source, Strip }
+import ./mosaic { Mosaic, Source }
 import ./runs { Run }
 
 // Runs that lie side by side, both in the picture and in their strip. The top left pixel is at
@@ -11,8 +11,8 @@ pub spec fn Patch.covers(self, x: Int, y: Int) -> Bool {
 }
 
 // Whether the patch takes pixel (x, y) from this sample's strip, line and position.
-pub spec fn Patch.names(self, strips: [Strip], sample: Source, x: Int, y: Int) -> Bool {
-  strip = strips.get(@strip) else return false
+pub spec fn Patch.names(self, mosaic: Mosaic, sample: Source, x: Int, y: Int) -> Bool {
+  strip = mosaic.find(@strip) else return false
   row = if strip.sweep is :down { sample.line } else { strip.lines - 1 - sample.line }
   sample.strip == @strip and sample.position == @position + x - @left and row == @row + y - @top
 }
@@ -22,7 +22,7 @@ pub spec fn Patch.is_faithful(self, mosaic: Mosaic, band: Int) -> Bool {
   @width > 0 and @top < @bottom and every x: Int, y: Int {
     if @covers(x, y) {
       any sample: Source {
-        mosaic.shows(sample, x, y, band) and @names(mosaic.strips, sample, x, y)
+        mosaic.shows(sample, x, y, band) and @names(mosaic, sample, x, y)
       }
     }
   }
@@ -32,7 +32,7 @@ pub spec fn Patch.spans(self, run: Run) -> Bool {
   @left <= run.x < @left + @width and (@top, @bottom) == (run.top, run.bottom)
 }
 
-fn Patch.of(run: Run, strips: [Strip]) -> Patch {
+fn Patch.of(run: Run, mosaic: Mosaic) -> Patch {
   first = run.first
   Patch {
     left: run.x,
@@ -40,7 +40,7 @@ fn Patch.of(run: Run, strips: [Strip]) -> Patch {
     top: run.top,
     bottom: run.bottom,
     strip: first.strip,
-    row: strips[first.strip].flip(first.line),
+    row: mosaic.strip(first.strip).flip(first.line),
     position: first.position,
   }
 }
@@ -68,7 +68,7 @@ pub fn of_runs(shown: [Run], mosaic: Mosaic, band: ProofOnly<Int>) -> List<Patch
       current.clear()
     }
 
-    patch = Patch.of(run, mosaic.strips)
+    patch = Patch.of(run, mosaic)
     proof column_is_faithful(mosaic, band, run, patch)
     beside = previous.get(previous.partition_point(index => patches[index].top < run.top))
     if beside is some(index) and patches[index].next_column() == patch {
@@ -85,19 +85,19 @@ pub fn of_runs(shown: [Run], mosaic: Mosaic, band: ProofOnly<Int>) -> List<Patch
 
 proof fn column_is_faithful(mosaic: Mosaic, band: Int, run: Run, patch: Patch) {
   require run.is_faithful(mosaic, band), patch.width == 1, patch.spans(run)
-  require patch.names(mosaic.strips, run.first, run.x, run.top)
+  require patch.names(mosaic, run.first, run.x, run.top)
   claim patch.is_faithful(mosaic, band)
 
   prove every x: Int, y: Int {
     if patch.covers(x, y) {
       any sample: Source {
-        mosaic.shows(sample, x, y, band) and patch.names(mosaic.strips, sample, x, y)
+        mosaic.shows(sample, x, y, band) and patch.names(mosaic, sample, x, y)
       }
     }
   } by {
     sample = Source { ..run.first, line: run.first.line + (y - run.top) * run.line_step }
     prove run.names(sample, y)
     prove mosaic.shows(sample, x, y, band)
-    prove patch.names(mosaic.strips, sample, x, y)
+    prove patch.names(mosaic, sample, x, y)
   }
 }

@@ -1,6 +1,6 @@
 import random
 import ./fixtures
-import ./mosaic { Mosaic }
+import ./mosaic { Mosaic, Strip }
 
 test "each row's patches give its pixels their sources, from left to right" (seed: u32) {
   var rng = random.new(seed)

@@ -69,6 +69,11 @@ fn Window.shown_positions(self, rows: Span) -> Span {
   found
 }
 
+// A window for each of a mosaic's strips, in the same order.
+data Windows { first_number: Size, each_strip: List<Window> }
+
+inline fn Windows.at(self, strip: Int) -> edit Window { @each_strip[strip - @first_number] }
+
 // Consecutive rows of a strip for one core to read, with the buffers that they go in.
 data Refill { strip: Int, first: Int, positions: Span, rows: List<HeldRow> }
 
@@ -130,20 +135,21 @@ data Job {
   shape: Shape,
   tilts: Span,
   folder: read Results,
-  lone_strip: Int?,
+  suffix: Str,
 }
 
 // Moves each strip's window to what these rows of the pictures can show.
-fn Job.read_rows(self, plan: Plan, rows: Span, shares: Int, edit windows: [Window]) {
+fn Job.read_rows(self, plan: Plan, rows: Span, shares: Int, edit windows: Windows) {
   worthwhile = min(shares, (rows.size() * plan.line_bytes()).ceil_div(min_share_bytes))
   var refills = Deque<Refill>()
   for index, strip in @mosaic.strips {
+    number = @mosaic.first_number + index
     needed = Span {
       from: (rows.from + @tilts.from - strip.y).clamp(0, strip.lines),
       to: (rows.to + @tilts.to - 1 - strip.y).clamp(0, strip.lines),
     }
 
-    for refill in windows[index].slide(index, needed, worthwhile) { refills.push_back(refill) }
+    for refill in windows.at(number).slide(number, needed, worthwhile) { refills.push_back(refill) }
   }
 
   // Unlike a map, this hands the buffers over to the cores.
@@ -160,20 +166,20 @@ fn Job.read_rows(self, plan: Plan, rows: Span, shares: Int, edit windows: [Windo
   )
 
   for refill in take filled {
-    for row in take refill.rows { windows[refill.strip].rows.push_back(row) }
+    for row in take refill.rows { windows.at(refill.strip).rows.push_back(row) }
   }
 }
 
 // Whether the patch's pixel (x, y) has `value` in the row that was read for it.
-spec fn is_held(windows: [Window], offset: Int, patch: Patch, x: Int, y: Int, value: u16) -> Bool {
-  window = windows.get(patch.strip) else return false
+spec fn is_held(windows: Windows, offset: Int, patch: Patch, x: Int, y: Int, value: u16) -> Bool {
+  window = windows.each_strip.get(patch.strip - windows.first_number) else return false
   row = patch.row + y - patch.top
   held = window.rows.items().get(row - window.first) else return false
   held.sample(patch.strip, row, offset, patch.position + x - patch.left) == value
 }
 
 // Draws row y of a band, whose samples start at `offset` in each row of the windows.
-fn draw_row(visible: [Patch], windows: [Window], offset: Int, y: Int, edit row: Row) {
+fn draw_row(visible: [Patch], windows: Windows, offset: Int, y: Int, edit row: Row) {
   claim every patch in visible {
     every x: Int {
       if patch.covers(x, y) {
@@ -196,7 +202,7 @@ fn draw_row(visible: [Patch], windows: [Window], offset: Int, y: Int, edit row: 
     }
 
     if not (patch.top <= y < patch.bottom) { continue }
-    window = windows[patch.strip]
+    window = windows.at(patch.strip)
     wanted = patch.row + y - patch.top
     positions = Span { from: patch.position, to: patch.position + patch.width }
     samples = window.rows[wanted - window.first].samples(patch.strip, wanted, offset, positions)
@@ -241,10 +247,7 @@ pub proof fn pixels_are_measured(
   }
 }
 
-fn Job.name(self, band: Int) -> Text {
-  wavelength = "{@mosaic.calibration.bands[band].nanometers}nm"
-  if @lone_strip is some(strip) { "{wavelength}-strip-{strip}" } else { wavelength }
-}
+fn Job.name(self, band: Int) -> Text { "{@mosaic.calibration.bands[band].nanometers}nm{@suffix}" }
 
 // Writes a band's table of sources, and returns the patches that draw the same pixels.
 fn Job.write_sources(self, band: Int) -> List<Patch> {
@@ -259,7 +262,7 @@ fn Job.write_sources(self, band: Int) -> List<Patch> {
   }
 
   shown = runs.in_picture(@mosaic, band)
-  @folder.add("{@name(band)}-sources.csv", runs.sources_table(shown, @lone_strip else 0))
+  @folder.add("{@name(band)}-sources.csv", runs.sources_table(shown))
   patches.of_runs(shown, @mosaic, proof_only(band))
 }
 
@@ -271,9 +274,14 @@ fn Job.write_batch(self, bands: [Int], slabs: Int, shares: Int) {
   plan = Plan.of(Request { format, calibration: @mosaic.calibration, bands, positions })
   indexes = List.filled_by(bands.size, index => index)
   outputs = bands.map(band => @folder.create("{@name(band)}.png"))
-  var windows = @mosaic.strips.map(_ => Window {}), encoders = bands.map(_ => Encoder.new(@shape))
+  var windows = Windows {
+    first_number: @mosaic.first_number,
+    each_strip: @mosaic.strips.map(_ => Window {}),
+  }
+
+  var encoders = bands.map(_ => Encoder.new(@shape))
   for of_band in patched {
-    for patch in of_band { windows[patch.strip].show(patch) }
+    for patch in of_band { windows.at(patch.strip).show(patch) }
   }
 
   for top in 0..@shape.height by slabs * @shape.slab_rows {
@@ -299,8 +307,8 @@ fn Job.write_batch(self, bands: [Int], slabs: Int, shares: Int) {
 }
 
 // Writes the picture and the table of sources of each of `bands`. The lines that are held at once
-// take at most about `memory` bytes, unless one band needs more. If the scan is one strip of a
-// larger one, `lone_strip` is its number there, by which the results name it.
+// take at most about `memory` bytes, unless one band needs more. `suffix` follows the wavelength
+// in the files' names.
 pub fn write_all(
   scan: Scan,
   mosaic: Mosaic,
@@ -308,10 +316,13 @@ pub fn write_all(
   bands: [Int],
   memory: Int,
   folder: Results,
-  lone_strip: Int? = none,
+  suffix: Str = "",
 ) {
   proved require mosaic.has_strips_of(scan.manifest)
   proved require identical(mosaic.calibration, scan.calibration)
+
+  // The whole pictures leave out no strip.
+  proved require if suffix.is_empty() { mosaic.strips.size == scan.manifest.strips.size }
 
   // The pictures crop nothing.
   proved require every sample: Source, x: Int, y: Int, band: Int {
@@ -320,7 +331,7 @@ pub fn write_all(
 
   shifts = mosaic.calibration.positions.map(position => Int(position.row_shift))
   (some(least), some(most)) = (shifts.min(), shifts.max()) else panic("a scan has a position")
-  job = Job { scan, mosaic, shape, tilts: Span { from: least, to: most + 1 }, folder, lone_strip }
+  job = Job { scan, mosaic, shape, tilts: Span { from: least, to: most + 1 }, folder, suffix }
 
   held_lines = mosaic.strips.sum(strip => min(Int(strip.lines), shape.slab_rows + most - least))
   band_bytes = held_lines * shifts.size * sample_bytes

@@ -15,7 +15,7 @@ pub spec fn Run.names(self, sample: Source, y: Int) -> Bool {
 
 // Whether each pixel of the run is the sample that belongs at that very place.
 pub spec fn Run.is_faithful(self, mosaic: Mosaic, band: Int) -> Bool {
-  strip = mosaic.strips.get(@first.strip) else return false
+  strip = mosaic.find(@first.strip) else return false
   @top < @bottom
     and @line_step == (if strip.sweep is :down { 1 } else { -1 })
     and mosaic.shows(@first, @x, @top, band)
@@ -49,7 +49,7 @@ spec fn has_no_edge(mosaic: Mosaic, x: Int, top: Int, bottom: Int, band: Int) ->
 proof fn holds_between_edges(mosaic: Mosaic, band: Int, run: Run) {
   require run.top < run.bottom, has_no_edge(mosaic, run.x, run.top, run.bottom, band)
   require mosaic.shows(run.first, run.x, run.top, band)
-  require run.line_step == if mosaic.strips[run.first.strip].sweep is :down { 1 } else { -1 }
+  require run.line_step == if mosaic.strip(run.first.strip).sweep is :down { 1 } else { -1 }
   claim run.is_faithful(mosaic, band)
 
   prove every sample: Source, y: Int {
@@ -57,7 +57,7 @@ proof fn holds_between_edges(mosaic: Mosaic, band: Int, run: Run) {
       run.names(sample, y) or mosaic.outranks(run.first.strip, sample.strip, run.x)
     }
   } by {
-    step = if mosaic.strips[sample.strip].sweep is :down { 1 } else { -1 }
+    step = if mosaic.strip(sample.strip).sweep is :down { 1 } else { -1 }
     prove mosaic.measured(
       Source { ..sample, line: sample.line - (y - run.top) * step },
       run.x,
@@ -103,7 +103,7 @@ pub fn in_column(mosaic: Mosaic, x: Int, band: Int, height: Int) -> List<Run> {
   while top < height {
     bottom = next_edge(mosaic, x, top, band, height)
     if mosaic.source(x, top, band) is some(first) {
-      line_step = if mosaic.strips[first.strip].sweep is :down { 1 } else { -1 }
+      line_step = if mosaic.strip(first.strip).sweep is :down { 1 } else { -1 }
       run = Run { x, top, bottom, first, line_step }
       proof holds_between_edges(mosaic, band, run)
       runs.push(run)
@@ -151,12 +151,10 @@ pub proof fn pictures_agree_with_spectra(mosaic: Mosaic, band: Int, run: Run, y:
   }
 }
 
-// The table numbers the strips from `first_strip`.
-pub fn sources_table(runs: [Run], first_strip: Int = 0) -> Text {
+pub fn sources_table(runs: [Run]) -> Text {
   var rows = "x,y,pixels,strip,line,line_step,position,band\n"
   for run in runs {
-    strip = first_strip + run.first.strip
-    rows.add("{run.x},{run.top},{run.bottom - run.top},{strip},{run.first.line},")
+    rows.add("{run.x},{run.top},{run.bottom - run.top},{run.first.strip},{run.first.line},")
     rows.add("{run.line_step},{run.first.position},{run.first.band}\n")
   }
 

@@ -51,21 +51,6 @@ pub fn Scan.check_unchanged(self) {
   }
 }
 
-// Returns the scan that one strip would make alone, with its own sweep. It's that scan's strip 0.
-pub fn Scan.alone(self, strip: Size) -> Scan {
-  Scan {
-    folder: @folder,
-    opened: [@opened[strip]],
-    manifest: Manifest {
-      ..@manifest,
-      first_sweep: @manifest.sweep(strip),
-      strips: [@manifest.strips[strip]],
-      ties: [],
-    },
-    calibration: @calibration,
-  }
-}
-
 fn Scan.open_strip(self, strip: Int) -> io.File {
   name = @manifest.strips[strip].file
   path = @folder.inside(name) else fail Refusal {

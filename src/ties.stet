@@ -85,23 +85,24 @@ fn landing(pixel: Pixel, mosaic: Mosaic) -> Spot {
   claim every sample: Source, band: Int {
     if sample.strip == pixel.strip and mosaic.alone(pixel.strip) returns own {
       mosaic.measured(sample, result.x, result.y, band)
-        == own.measured(Source { ..sample, strip: 0 }, pixel.x, pixel.y, band)
+        == own.measured(sample, pixel.x, pixel.y, band)
     }
   }
 
-  (placed, own) = (mosaic.strips[pixel.strip], mosaic.alone(pixel.strip).strips[0])
+  (placed, own) = (mosaic.strip(pixel.strip), mosaic.alone(pixel.strip).strip(pixel.strip))
   Spot { x: pixel.x + placed.x - own.x, y: pixel.y + placed.y - own.y }
 }
 
 // Both pixels of a tie land on one pixel of the whole pictures.
 pub proof fn pixels_meet(tie: Tie, mosaic: Mosaic) {
-  require are_kept([tie], mosaic.strips)
+  require mosaic.first_number == 0, are_kept([tie], mosaic.strips)
   claim if landing(tie.a, mosaic) returns a and landing(tie.b, mosaic) returns b { a == b }
 }
 
 // Returns a CSV table of each tie's pixel in the whole pictures.
 pub fn landings_table(ties: [Tie], mosaic: Mosaic) -> Text {
-  proved require are_kept(ties, mosaic.strips)  // So either pixel will do.
+  // So either pixel will do.
+  proved require mosaic.first_number == 0, are_kept(ties, mosaic.strips)
 
   var rows = "tie,x,y\n"
   for index, tie in ties {

@@ -137,7 +137,7 @@ test "at every wavelength, both pixels of a tie show what their strips have wher
   for Tie { a, b } in scene.ties {
     spot = landing(a, whole)
     for pixel in [a, b] {
-      in_place = Mosaic { ..whole, strips: [whole.strips[pixel.strip]] }
+      in_place = Mosaic { ..whole, strips: [whole.strips[pixel.strip]], first_number: pixel.strip }
       for band in 0..3 {
         expect scene.nominal.alone(pixel.strip).source(pixel.x, pixel.y, band)
           == in_place.source(spot.x, spot.y, band)
