@@ -33,17 +33,56 @@ fn small_strip(strip: Int) -> List<u8> {
   )
 }
 
-// Runs a test's commands beside a scan whose pictures are 6 x 4.
-fn with_small_scan(scene: fn()) {
-  files: [(Str, [u8])] = [
-    ("scan/scan.json", small_manifest),
-    ("scan/calibration.csv", small_calibration),
-  ]
-  scenarios.run(main, autostart: false, files: files, () => {
-    write_file("scan/a.raw", small_strip(0))
-    write_file("scan/b.raw", small_strip(1))
-    scene()
-  })
+// A scan whose pictures are 6 x 4.
+fn small_scan() -> Map<Text, List<u8>> {
+  Map.of_pairs([
+    ("scan/scan.json", copy small_manifest.bytes),
+    ("scan/calibration.csv", copy small_calibration.bytes),
+    ("scan/a.raw", small_strip(0)),
+    ("scan/b.raw", small_strip(1)),
+  ])
+}
+
+// Runs a test's commands on a machine that starts with these files.
+fn with_files(files: Map<Text, List<u8>>, scene: fn()) {
+  var listed = List<(Str, [u8])>()
+  for path, contents in files { listed.push((path, contents)) }
+  scenarios.run(main, autostart: false, files: listed, scene)
+}
+
+// The file operation before which a command is to be paused.
+data Pause { operation: Int = 0, is_last: Bool = false }
+
+// Calls `attempt` with a pause at each file operation in turn, until its command ends before that.
+fn at_each_file_operation(attempt: fn(edit Pause)) {
+  var pause = Pause {}
+  while not pause.is_last {
+    pause.operation += 1
+    attempt(edit pause)
+  }
+}
+
+// Runs a command, and calls `meddle` while it's paused. That result is none if it never was.
+fn Pause.run<R>(edit self, command: Str, meddle: concurrent fn() -> R) -> (CommandResult, R?) {
+  @during(() => run_command(command), meddle)
+}
+
+// Signals a command while it's paused, and returns its exit code. It has to end without a message.
+fn Pause.stop(edit self, command: Str, signal: SignalKind) -> Int {
+  process = scenarios.start_command(command)
+  (exit_code, _) = @during(() => process.wait_for_exit(2m), () => process.signal(signal))
+  expect process.stderr() == ""
+  exit_code else panic("it didn't stop")
+}
+
+fn Pause.during<A, B>(
+  edit self,
+  wait: concurrent fn() -> A,
+  meddle: concurrent fn() -> B,
+) -> (A, B?) {
+  (outcome, meddled) = sim.pause_at_file_operation(@operation, 1m, wait, _ => meddle())
+  @is_last = meddled is none
+  (outcome, meddled)
 }
 
 fn expect_refusal(options: Str, message: Str) {
@@ -65,7 +104,7 @@ fn picture_rows(name: Str) -> List<Text> {
 }
 
 test "pictures are straightened and joined" with scenarios {
-  with_small_scan(() => {
+  with_files(small_scan(), () => {
     expect run_command("scan out --all").exit_code == 0
     expect picture_rows("out/500nm.png") == [
       "1000 1010 2200 2210 .... ....",
@@ -89,7 +128,7 @@ test "pictures are straightened and joined" with scenarios {
 }
 
 test "only the chosen wavelengths are drawn, each once" with scenarios {
-  with_small_scan(() => {
+  with_files(small_scan(), () => {
     expect_refusal("-w 700", "700 nm is outside the scan's 500 to 600.5 nm")
     expect run_command("scan out -w 590 --wavelength 601").exit_code == 0
     expect read_file("out/600.5nm-sources.csv") is not none
@@ -99,7 +138,7 @@ test "only the chosen wavelengths are drawn, each once" with scenarios {
 
 test "a strip's own picture has all that it measured, and nothing of its neighbor's"
     with scenarios {
-  with_small_scan(() => {
+  with_files(small_scan(), () => {
     expect run_command("scan out -w 500 --strip 1 --strip 1").exit_code == 0
     expect picture_rows("out/500nm-strip-1.png") == [
       "2200 2210 .... ....",
@@ -122,7 +161,7 @@ test "a strip's own picture has all that it measured, and nothing of its neighbo
 }
 
 test "asking for strips changes no other result" with scenarios {
-  with_small_scan(() => {
+  with_files(small_scan(), () => {
     expect run_command("scan with --all -s 3,0 --strip 1 --strip 0")
       == run_command("scan without --all -s 3,0")
     expect names_in("with").size == names_in("without").size + 8
@@ -133,7 +172,7 @@ test "asking for strips changes no other result" with scenarios {
 }
 
 test "a strip to draw has to be in the scan, and needs a wavelength" with scenarios {
-  with_small_scan(() => {
+  with_files(small_scan(), () => {
     before = names_in(".")
     for strip in [2, 3, -1] {
       expect_refusal(
@@ -150,14 +189,14 @@ test "a strip to draw has to be in the scan, and needs a wavelength" with scenar
 }
 
 test "strips too far apart for one picture are refused" with scenarios {
-  with_small_scan(() => {
+  with_files(small_scan(), () => {
     write_file("scan/scan.json", small_manifest.replace(`"x": 2`, `"x": 2147483647`))
     expect_refusal("--all", "a picture of 2147483651 x 4 is too large for PNG")
   })
 }
 
 test "a flagged overlap is reported on the terminal and in the results" with scenarios {
-  with_small_scan(() => {
+  with_files(small_scan(), () => {
     expect run_command("scan out") == CommandResult {
       stdout: "6 x 4 pixels\n"
         + "strips 0 and 1: FLAGGED and left at nominal, since they overlap too little\n",
@@ -169,17 +208,10 @@ test "a flagged overlap is reported on the terminal and in the results" with sce
   })
 }
 
-fn with_scan(files: Map<Text, List<u8>>, scene: fn()) {
-  scenarios.run(main, autostart: false, () => {
-    for path, contents in files { write_file(path, contents) }
-    scene()
-  })
-}
-
 // Assembles a scan, and checks its summary and the rows of strips.csv after the first strip's.
 // The CSV writer quotes the whole of a row that has a negative number.
 fn expect_joins(files: Map<Text, List<u8>>, summary: [Str], rows: [Str]) {
-  with_scan(files, () => {
+  with_files(files, () => {
     expect run_command("scan out --all") == CommandResult { stdout: summary.join("\n") + "\n" }
     expect (read_file("out/strips.csv") else "").lines()[2..] == rows
   })
@@ -318,7 +350,7 @@ test "a tie moves a flagged strip beyond the search radius, and the next one fol
 }
 
 test "ties.csv has each tie's pixel in the whole pictures" with scenarios {
-  with_scan(three_small_strips(two_ties), () => {
+  with_files(three_small_strips(two_ties), () => {
     expect run_command("scan out -w 400 --strip 0 --strip 1").exit_code == 0
     expect read_file("out/ties.csv") == "tie,x,y\n0,5,6\n1,6,8\n"
     own = [0, 1].map(strip => picture_rows("out/400nm-strip-{strip}.png"))
@@ -327,7 +359,7 @@ test "ties.csv has each tie's pixel in the whole pictures" with scenarios {
 }
 
 test "an empty list of ties is the same as none" with scenarios {
-  with_scan(three_small_strips([]), () => {
+  with_files(three_small_strips([]), () => {
     expect run_command("scan out").exit_code == 0
     expect names_in("out") == ["strips.csv"]
   })
@@ -407,7 +439,7 @@ test "if it ends up at nominal, it was left there" with scenarios {
 }
 
 fn expect_faulty(ties: [Tie], message: Str) {
-  with_scan(three_small_strips(ties), () => {
+  with_files(three_small_strips(ties), () => {
     before = names_in(".")
     expect_refusal("-w 400", "scan.json: {message}")
     expect names_in(".") == before
@@ -446,14 +478,14 @@ test "a tie has to name two of the scan's strips" with scenarios {
 }
 
 test "a single strip has nothing to join" with scenarios {
-  with_small_scan(() => {
+  with_files(small_scan(), () => {
     write_file("scan/scan.json", small_manifest.cut_text(`, {"file": "b.raw"`).0 + `]}`)
     expect run_command("scan out --all") == CommandResult { stdout: "4 x 4 pixels\n" }
   })
 }
 
 test "a spectrum gives each value's source, and marks what's missing" with scenarios {
-  with_small_scan(() => {
+  with_files(small_scan(), () => {
     expect run_command("scan out --spot 3,1 -s 4,1 -s 0,0 -s 3,1").exit_code == 0
     header = "wavelength,status,value,strip,line,position,band\n"
     expect read_file("out/spectrum-3-1.csv")
@@ -466,7 +498,7 @@ test "a spectrum gives each value's source, and marks what's missing" with scena
 }
 
 test "a spot has to be a pixel of the picture" with scenarios {
-  with_small_scan(() => {
+  with_files(small_scan(), () => {
     for spot in ["6,0", "0,4", "-1,0", "0,-1"] {
       expect_refusal("-s {spot}", "spot {spot} is outside the 6 x 4 picture")
     }
@@ -477,7 +509,7 @@ test "a spot has to be a pixel of the picture" with scenarios {
 }
 
 test "a strip of the wrong size is refused" with scenarios {
-  with_small_scan(() => {
+  with_files(small_scan(), () => {
     for size in [0, 24, 35, 48] {
       write_file("scan/b.raw", List.filled(size, u8(0)))
       expect_refusal("", "b.raw has {size} bytes, but scan.json describes 36")
@@ -486,7 +518,7 @@ test "a strip of the wrong size is refused" with scenarios {
 }
 
 test "a strip has to be a file in the scan's folder" with scenarios {
-  with_small_scan(() => {
+  with_files(small_scan(), () => {
     write_file("scan/scan.json", small_manifest.replace("b.raw", "c.raw"))
     expect_refusal("", "scan/c.raw: no such file or folder")
     write_file("scan/scan.json", small_manifest.replace("b.raw", "../b.raw"))
@@ -495,7 +527,7 @@ test "a strip has to be a file in the scan's folder" with scenarios {
 }
 
 test "neither the scan nor an earlier result is ever replaced" with scenarios {
-  with_small_scan(() => {
+  with_files(small_scan(), () => {
     expect run_command("scan out -s 0,0").exit_code == 0
     for taken in ["out", "scan", "scan/a.raw"] {
       expect run_command("scan {taken} -s 1,1") == CommandResult {
@@ -511,17 +543,17 @@ test "neither the scan nor an earlier result is ever replaced" with scenarios {
 }
 
 test "whatever fails, the results appear whole or not at all" with scenarios {
-  with_small_scan(() => check_all_or_nothing("scan out -w 500 -s 0,0 -s 3,1"))
+  with_files(small_scan(), () => check_all_or_nothing("scan out -w 500 -s 0,0 -s 3,1"))
 }
 
 test "so they do when several pictures are written side by side" with scenarios {
   set_time_limit(120s)
-  with_small_scan(() => check_all_or_nothing("scan out --all"))
+  with_files(small_scan(), () => check_all_or_nothing("scan out --all"))
 }
 
 test "and when a strip's own pictures follow the whole ones" with scenarios {
   set_time_limit(120s)
-  with_small_scan(() => check_all_or_nothing("scan out -w 500 --strip 1"))
+  with_files(small_scan(), () => check_all_or_nothing("scan out -w 500 --strip 1"))
 }
 
 fn results_in(folder: Str) -> List<List<u8>?> {
@@ -532,28 +564,24 @@ fn results_in(folder: Str) -> List<List<u8>?> {
 
 test "a strip that shrinks during a run is refused, unless it has been read" with scenarios {
   set_time_limit(120s)
-  with_small_scan(() => {
+  with_files(small_scan(), () => {
     expect run_command("scan whole --all -s 3,0").exit_code == 0
     size = each(0, 35)
-    var messages = Set<Text>(), operation = 0, was_paused = true
-    while was_paused {
-      operation += 1
+    var messages = Set<Text>()
+    at_each_file_operation((edit pause) => {
+      out = "out{pause.operation}"
       write_file("scan/b.raw", small_strip(1))
-      (outcome, shrunk) = sim.pause_at_file_operation(
-        operation,
-        1m,
-        () => run_command("scan out{operation} --all -s 3,0"),
-        _ => write_file("scan/b.raw", small_strip(1)[..size]),
-      )
+      (outcome, _) = pause.run("scan {out} --all -s 3,0", () => {
+        write_file("scan/b.raw", small_strip(1)[..size])
+      })
 
-      was_paused = shrunk is not none
       messages.add(outcome.stderr)
       if outcome.stderr.is_empty() {
-        expect outcome.exit_code == 0 and results_in("out{operation}") == results_in("whole")
+        expect outcome.exit_code == 0 and results_in(out) == results_in("whole")
       } else {
-        expect outcome.exit_code == 1 and results_in("out{operation}").all(file => file is none)
+        expect outcome.exit_code == 1 and results_in(out).all(file => file is none)
       }
-    }
+    })
 
     expect messages.keys() == [
       "assemble: b.raw has {size} bytes, but scan.json describes 36\n",
@@ -570,28 +598,23 @@ fn check_change(strip: Int, change: fn(Str)) {
   expect run_command("scan before --all -s 3,0").exit_code == 0
   change(file)
   _ = run_command("scan after --all -s 3,0")
-  var operation = 0, was_paused = true
-  while was_paused {
-    operation += 1
+  at_each_file_operation((edit pause) => {
+    out = "out{pause.operation}"
     write_file(file, small_strip(strip))
-    (outcome, changed) = sim.pause_at_file_operation(
-      operation,
-      1m,
-      () => run_command("scan out{operation} --all -s 3,0"),
-      _ => {
-        scenarios.wait(1s)
-        change(file)
-      },
-    )
+    (outcome, changed) = pause.run("scan {out} --all -s 3,0", () => {
+      scenarios.wait(1s)
+      change(file)
+    })
 
-    was_paused = changed is not none
-    found = results_in("out{operation}")
+    found = results_in(out)
     if outcome.exit_code == 0 {
       expect found == results_in("before") or found == results_in("after")
     } else {
-      expect was_paused and outcome.exit_code == 1 and found.all(contents => contents is none)
+      expect changed is not none
+        and outcome.exit_code == 1
+        and found.all(contents => contents is none)
     }
-  }
+  })
 }
 
 type Change = rewritten | replaced | lengthened | removed
@@ -599,7 +622,7 @@ type Change = rewritten | replaced | lengthened | removed
 test "the results never mix two versions of a strip" with scenarios {
   set_time_limit(120s)
   (strip, change) = (each(0, 1), each(Change.all))
-  with_small_scan(() => check_change(strip, file => match change {
+  with_files(small_scan(), () => check_change(strip, file => match change {
     :rewritten => write_file(file, small_strip(5))
     :replaced => {
       scenarios.remove_file(file)
@@ -612,31 +635,23 @@ test "the results never mix two versions of a strip" with scenarios {
 
 test "a run that's asked to stop, at any point, leaves whole results or nothing" with scenarios {
   set_time_limit(120s)
-  with_small_scan(() => {
+  with_files(small_scan(), () => {
     expect run_command("scan whole --all -s 3,0").exit_code == 0
     stop = each(SignalKind.int, SignalKind.term, SignalKind.hup)
-    var operation = 0, was_paused = true
-    while was_paused {
-      operation += 1
-      process = scenarios.start_command("scan out{operation} --all -s 3,0")
-      (exit_code, sent) = sim.pause_at_file_operation(
-        operation,
-        1m,
-        () => process.wait_for_exit(2m),
-        _ => process.signal(stop),
-      )
-
-      was_paused = sent is not none
-      found = results_in("out{operation}")
-      expect exit_code is not none and process.stderr() == ""
+    at_each_file_operation((edit pause) => {
+      out = "out{pause.operation}"
+      exit_code = pause.stop("scan {out} --all -s 3,0", stop)
+      found = results_in(out)
       expect found == results_in("whole") or (exit_code != 0 and found.all(file => file is none))
       expect not names_in(".").any(name => name.starts_with("."))
-    }
+    })
   })
 }
 
 test "two runs at once don't mix their results" with scenarios {
-  with_small_scan(() => check_concurrent("scan out -s 0,0", "scan out -s 3,1", busy: ["busy"]))
+  with_files(small_scan(), () => check_concurrent("scan out -s 0,0", "scan out -s 3,1", busy: [
+    "busy",
+  ]))
 }
 
 test "a damaged description is used or refused, and never crashes" (
@@ -653,7 +668,7 @@ test "a damaged description is used or refused, and never crashes" (
     text.truncate(at)
   }
 
-  with_small_scan(() => {
+  with_files(small_scan(), () => {
     write_file(if is_manifest { "scan/scan.json" } else { "scan/calibration.csv" }, text)
     outcome = run_command("scan out --all")
     has_results = read_file("out/strips.csv") is not none
@@ -676,25 +691,20 @@ const no_skew = """
   position,3,,,0,0
   """
 
-// Runs a test's commands beside two tries at one scan, in scan/ and tied/.
-fn with_two_tries(scene: fn()) {
+// Two tries at one scan, in scan/ and tied/.
+fn two_tries() -> Map<Text, List<u8>> {
   tied = `, "ties": [{"a": {"strip": 0, "x": 3, "y": 2}, "b": {"strip": 1, "x": 1, "y": 0}}]`
-  scenarios.run(main, autostart: false, () => {
-    for (folder, more) in [("scan", ""), ("tied", tied)] {
-      write_file("{folder}/scan.json", "{two_strips}{more}}")
-      write_file("{folder}/calibration.csv", no_skew)
-      write_file(
-        "{folder}/s0.raw",
-        "T0I0X0L0Z0W0X0U0Q0A0O0Y0H0U0B0F0D0L0P0H0M0R0D0S0H0A0X0G0N0I0F0Y0M0F0Y0Z0C0E0T0T0",
-      )
-      write_file(
-        "{folder}/s1.raw",
-        "O0E0E0A0A0G0Y0G0F0F0J0K0G0R0V0U0G0F0W0G0M0J0A0L0N0F0E0I0C0K0J0T0S0A0T0V0W0K0C0J0",
-      )
-    }
+  first = "T0I0X0L0Z0W0X0U0Q0A0O0Y0H0U0B0F0D0L0P0H0M0R0D0S0H0A0X0G0N0I0F0Y0M0F0Y0Z0C0E0T0T0"
+  second = "O0E0E0A0A0G0Y0G0F0F0J0K0G0R0V0U0G0F0W0G0M0J0A0L0N0F0E0I0C0K0J0T0S0A0T0V0W0K0C0J0"
+  var files = Map<Text, List<u8>>()
+  for (folder, more) in [("scan", ""), ("tied", tied)] {
+    files["{folder}/scan.json"] = concat([two_strips, more, "}"])
+    files["{folder}/calibration.csv"] = no_skew.bytes
+    files["{folder}/s0.raw"] = first.bytes
+    files["{folder}/s1.raw"] = second.bytes
+  }
 
-    scene()
-  })
+  files
 }
 
 const untied_summary = "7 x 5 pixels\nstrips 0 and 1: {flagged}they overlap too little\n"
@@ -708,7 +718,7 @@ fn tree_of(folder: Path) -> List<(Text, system.FileKind, List<u8>)> {
 }
 
 test "--replace leaves just what a run into a new folder would" with scenarios {
-  with_two_tries(() => {
+  with_files(two_tries(), () => {
     expect run_command("scan out -w 500 --strip 1 -s 1,1 --replace")
       == CommandResult { stdout: untied_summary }
     expect run_command("scan first -w 500 --strip 1 -s 1,1").stdout == untied_summary
@@ -725,7 +735,7 @@ test "--replace leaves just what a run into a new folder would" with scenarios {
 }
 
 test "nothing that OUT held is kept, and its links aren't followed" with scenarios {
-  with_two_tries(() => {
+  with_files(two_tries(), () => {
     for name in ["strips.csv", "ties.csv", "500nm.png", "crops/hand.png", ".hidden"] {
       write_file("out/{name}", "old")
     }
@@ -739,7 +749,7 @@ test "nothing that OUT held is kept, and its links aren't followed" with scenari
 }
 
 test "an empty folder can be replaced, but only with --replace" with scenarios {
-  with_two_tries(() => {
+  with_files(two_tries(), () => {
     on_disk(() => io.make_folders("out"))
     expect run_command("scan out").exit_code == 3
     expect run_command("scan out/ --replace") == CommandResult { stdout: untied_summary }
@@ -759,7 +769,7 @@ const holds_manifest = "it holds a scan.json, so it can't be replaced"
 const holds_scan = "it holds the scan or a part of it, so it can't be replaced"
 
 test "a folder without a file named strips.csv directly inside isn't replaced" with scenarios {
-  with_two_tries(() => {
+  with_files(two_tries(), () => {
     write_file("letters/loan.txt", "Dear registrar\n")
     write_file("tries/first/strips.csv", "old")
     write_file("hidden/.notes", "old")
@@ -781,7 +791,7 @@ test "a folder without a file named strips.csv directly inside isn't replaced" w
 }
 
 test "nor is a file or a link, wherever it leads" with scenarios {
-  with_two_tries(() => {
+  with_files(two_tries(), () => {
     write_file("out", "a file\n")
     write_file("results/strips.csv", "old")
     on_disk(() => {
@@ -797,7 +807,7 @@ test "nor is a file or a link, wherever it leads" with scenarios {
 }
 
 test "nor is the scan's folder or one above it, even with a strips.csv" with scenarios {
-  with_two_tries(() => {
+  with_files(two_tries(), () => {
     write_file("scan/strips.csv", "old")
     write_file("out/strips.csv", "old")
     on_disk(() => {
@@ -817,7 +827,7 @@ test "nor is the scan's folder or one above it, even with a strips.csv" with sce
 
 test "results inside the scan's folder can be replaced, if the scan doesn't need them"
     with scenarios {
-  with_two_tries(() => {
+  with_files(two_tries(), () => {
     on_disk(() => {
       io.make_folders("scan/output")
       io.rename("scan/s1.raw", "scan/output/s1.raw")
@@ -839,7 +849,7 @@ test "results inside the scan's folder can be replaced, if the scan doesn't need
 }
 
 test "a folder that holds a listed strip isn't replaced" with scenarios {
-  with_two_tries(() => {
+  with_files(two_tries(), () => {
     write_file("scan/scan.json", two_strips.replace("s1.raw", "out/raw/s1.raw") + "}")
     write_file("scan/out/strips.csv", "old")
     write_file("scan/out/raw/strips.csv", "old")
@@ -858,7 +868,7 @@ test "nor is one that a link of the scan leads into, or through" with scenarios 
     ("file", "/here/scan/alias/back"),
     ("file", "alias/../file"),
   )
-  with_two_tries(() => {
+  with_files(two_tries(), () => {
     write_file("scan/out/strips.csv", "old")
     on_disk(() => {
       io.rename("scan/{name}", Path.inside("scan", moved) else panic("it's a plain path"))
@@ -875,7 +885,7 @@ test "nor is one that a link of the scan leads into, or through" with scenarios 
 }
 
 test "a run that's refused for its scan or its options keeps the last results" with scenarios {
-  with_small_scan(() => {
+  with_files(small_scan(), () => {
     expect run_command("scan out --all").exit_code == 0
     before = tree_of(".")
     expect_refusal("--replace -s 6,0", "spot 6,0 is outside the 6 x 4 picture")
@@ -887,14 +897,14 @@ test "a run that's refused for its scan or its options keeps the last results" w
 }
 
 test "--help lists --replace" with scenarios {
-  with_small_scan(() => {
+  with_files(small_scan(), () => {
     expect run_command("--help").stdout.contains("\n  --replace ")
   })
 }
 
 // Runs a test's commands beside the small scan, and the results of an earlier try in out/.
 fn with_last_try(scene: fn()) {
-  with_small_scan(() => {
+  with_files(small_scan(), () => {
     expect run_command("scan out -s 1,1").exit_code == 0
     write_file("out/crops/hand.png", "old")
     scene()
@@ -912,7 +922,7 @@ test "two runs that replace one folder don't mix their results" with scenarios {
   if each(true, false) {
     with_last_try(() => check_concurrent(first, second, busy: ["busy"]))
   } else {
-    with_small_scan(() => check_concurrent(first, second, busy: ["busy"]))
+    with_files(small_scan(), () => check_concurrent(first, second, busy: ["busy"]))
   }
 }
 
@@ -922,47 +932,29 @@ test "a replacement that's asked to stop leaves the old results or the new, and 
   with_last_try(() => {
     expect run_command("scan whole -w 500").exit_code == 0
     (last, whole, beside) = (tree_of("out"), tree_of("whole"), names_in("."))
-    var operation = 0, was_paused = true
-    while was_paused {
-      operation += 1
-      process = scenarios.start_command("scan out -w 500 --replace")
-      (exit_code, sent) = sim.pause_at_file_operation(
-        operation,
-        1m,
-        () => process.wait_for_exit(2m),
-        _ => process.signal(:int),
-      )
-
-      was_paused = sent is not none
-      expect exit_code is not none and process.stderr() == ""
+    at_each_file_operation((edit pause) => {
+      exit_code = pause.stop("scan out -w 500 --replace", :int)
       expect tree_of("out") == whole or (exit_code != 0 and tree_of("out") == last)
       expect names_in(".") == beside
       expect run_command("scan out -s 1,1 --replace").exit_code == 0
       write_file("out/crops/hand.png", "old")
-    }
+    })
   })
 }
 
 test "a document that appears in a new or empty OUT is kept, whenever it comes" with scenarios {
   set_time_limit(120s)
   was_empty = each(true, false)
-  with_small_scan(() => {
-    var operation = 0, was_paused = true
-    while was_paused {
-      operation += 1
-      out = "out{operation}"
+  with_files(small_scan(), () => {
+    at_each_file_operation((edit pause) => {
+      out = "out{pause.operation}"
       if was_empty { on_disk(() => io.make_folders("./{out}")) }
-      (outcome, saved) = sim.pause_at_file_operation(
-        operation,
-        1m,
-        () => run_command("scan {out} --replace"),
-        _ => write_file("{out}/loan.txt", "Dear registrar"),
-      )
+      (outcome, saved) =
+        pause.run("scan {out} --replace", () => { write_file("{out}/loan.txt", "Dear registrar") })
 
-      was_paused = saved is not none
-      expect (read_file("{out}/loan.txt") is not none) == was_paused
+      expect (read_file("{out}/loan.txt") is not none) == (saved is not none)
       expect outcome.exit_code == if read_file("{out}/strips.csv") is none { 3 } else { 0 }
-    }
+    })
   })
 }
 
@@ -974,23 +966,16 @@ test "a folder that stops being one of results before the pictures are drawn is 
     with scenarios {
   set_time_limit(120s)
   with_last_try(() => {
-    var operation = 0, was_begun = false
-    while not was_begun {
-      operation += 1
+    at_each_file_operation((edit pause) => {
       write_file("out/strips.csv", "old")
-      (outcome, begun) = sim.pause_at_file_operation(
-        operation,
-        1m,
-        () => run_command("scan out -w 500 --replace"),
-        _ => {
-          scenarios.remove_file("out/strips.csv")
-          is_picture_begun()
-        },
-      )
+      (outcome, was_begun) = pause.run("scan out -w 500 --replace", () => {
+        scenarios.remove_file("out/strips.csv")
+        is_picture_begun()
+      })
 
-      was_begun = begun == true
       expect outcome.exit_code == 3 and names_in("out") == ["crops", "spectrum-1-1.csv"]
-    }
+      pause.is_last = was_begun == true
+    })
   })
 }
 
@@ -1004,7 +989,7 @@ test "results are replaced on a disk that can't swap two folders, as exFAT can't
 }
 
 test "a folder that couldn't all be removed is left whole" with scenarios {
-  with_small_scan(() => {
+  with_files(small_scan(), () => {
     scenarios.main_host().edit_disk(disk => disk.user = 1000)
     write_file("out/strips.csv", "old")
     write_file("out/crops/hand.png", "old")
@@ -1015,7 +1000,7 @@ test "a folder that couldn't all be removed is left whole" with scenarios {
 
 test "a folder that holds another scan isn't replaced" with scenarios {
   (out, verso) = each(("out", "out/back/verso"), ("verso", "verso"))
-  with_two_tries(() => {
+  with_files(two_tries(), () => {
     for name in names_in("tied") {
       write_file("{verso}/{name}", read_file("tied/{name}") else panic("it was listed"))
     }
@@ -1030,7 +1015,7 @@ type Thing = file | folder | broken_link
 
 test "nor is one that holds anything named scan.json, however deep" with scenarios {
   (thing, depth, has_results) = (each(Thing.all), each(0, 1, 70), each(true, false))
-  with_two_tries(() => {
+  with_files(two_tries(), () => {
     if has_results { write_file("out/strips.csv", "old") }
     parent = Path.inside(".", "out" + "/.in".repeat(depth)) else panic("it's a plain path")
     on_disk(() => {
@@ -1047,7 +1032,7 @@ test "nor is one that holds anything named scan.json, however deep" with scenari
 }
 
 test "a scan that's been made read-only is named as the reason too" with scenarios {
-  with_small_scan(() => {
+  with_files(small_scan(), () => {
     scenarios.main_host().edit_disk(disk => disk.user = 1000)
     write_file("out/strips.csv", "old")
     write_file("out/verso/scan.json", "old")
@@ -1072,25 +1057,17 @@ test "names that are only like scan.json don't keep a folder" with scenarios {
 test "a scan that's saved in OUT is kept, whenever it comes" with scenarios {
   set_time_limit(120s)
   can_swap = each(true, false)
-  with_small_scan(() => {
+  with_files(small_scan(), () => {
     scenarios.main_host().edit_disk(disk => disk.supports_swaps = can_swap)
-    var operation = 0, was_paused = true
-    while was_paused {
-      operation += 1
-      out = "out{operation}"
+    at_each_file_operation((edit pause) => {
+      out = "out{pause.operation}"
       write_file("{out}/strips.csv", "old")
-      (outcome, saved) = sim.pause_at_file_operation(
-        operation,
-        1m,
-        () => run_command("scan {out} --replace"),
-        _ => {
-          is_there = read_file("{out}/strips.csv") is not none  // Without swaps, it's briefly gone.
-          if is_there { write_file("{out}/back/scan.json", "verso") }
-          is_there
-        },
-      )
+      (outcome, saved) = pause.run("scan {out} --replace", () => {
+        is_there = read_file("{out}/strips.csv") is not none  // Without swaps, it's briefly gone.
+        if is_there { write_file("{out}/back/scan.json", "verso") }
+        is_there
+      })
 
-      was_paused = saved is not none
       expect (read_file("{out}/back/scan.json") is not none) == (saved == true)
       if read_file("{out}/strips.csv") == "old" {
         expect outcome == CommandResult {
@@ -1104,7 +1081,7 @@ test "a scan that's saved in OUT is kept, whenever it comes" with scenarios {
       }
 
       expect not names_in(".").any(name => name.starts_with("."))
-    }
+    })
   })
 }
 
@@ -1144,7 +1121,7 @@ test "nobody's access to OUT changes, whatever its mode, its group and the umask
   has_other_group: Bool,
 ) with scenarios {
   (mode, group) = (Int(bits & 0o7777) | 0o700, if has_other_group { 100 } else { 0 })
-  with_small_scan(() => {
+  with_files(small_scan(), () => {
     scenarios.main_host().edit_disk(disk => disk.default_umask = umask & 0o77)
     if not is_empty { write_file("out/strips.csv", "old") }
     on_disk(() => {
@@ -1164,7 +1141,7 @@ test "nobody's access to OUT changes, whatever its mode, its group and the umask
 }
 
 test "the group isn't blamed if OUT's parent passes it on" with scenarios {
-  with_small_scan(() => {
+  with_files(small_scan(), () => {
     write_file("lab/out/strips.csv", "old")
     on_disk(() => {
       file_details.chown("lab/out", none, 100)
@@ -1178,7 +1155,7 @@ test "the group isn't blamed if OUT's parent passes it on" with scenarios {
 }
 
 test "results are replaced on a disk that has one mode for everything" with scenarios {
-  with_small_scan(() => {
+  with_files(small_scan(), () => {
     scenarios.main_host().edit_disk(disk => disk.fixed_mode = 0o777)
     for _ in 0..2 { expect run_command("scan out --replace").exit_code == 0 }
   })
@@ -1218,7 +1195,7 @@ test "a stuck position doesn't push a strip off its detail, and is drawn as meas
     (if y < 32.0 { 28_000.0 } else { 18_000.0 }) + 3000.0 * (x / 5.0 + 2.0 * (y / 5.0).sin()).sin()
   })
 
-  with_scan(files, () => {
+  with_files(files, () => {
     expect run_command("scan out --all")
       == CommandResult { stdout: "61 x 66 pixels\nstrips 0 and 1: aligned, 1,-2 from nominal\n" }
     expect picture_rows("out/400nm.png")[2..].all(row => row.words().get(22) == "8224")
