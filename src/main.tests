@@ -1,106 +1,24 @@
-// These tests run the real main on a simulated machine.
+// The tests in command/ run the real main through `with_files`.
+import math
+import unix { SignalKind }
 import server/scenarios {
   CommandResult, check_all_or_nothing, check_concurrent, read_file, run_command, write_file,
 }
-import file_details
-import io
-import math
-import sim
-import unix { SignalKind }
-import ./decoding
 import ./fixtures { gap, painted_scan, speckle, straight_mosaic, tie, with_ties }
-import ./manifest { LineFormat, Tie }
-
-const small_manifest = `{"positions": 3, "bands": 2, "interleave": "bil", "first_sweep": "down",`
-  + `"strips": [{"file": "a.raw", "lines": 3, "x": 0}, {"file": "b.raw", "lines": 3, "x": 2}]}`
-
-const small_calibration = """
-  kind,index,wavelength,position_shift,band_shift,row_shift
-  band,0,500,0,,
-  band,1,600.5,-1,,
-  position,0,,,0,0
-  position,1,,,0,0
-  position,2,,,1,-1
-  """
-
-// The digits of each value are its strip plus one, and then its line, position and band.
-fn small_strip(strip: Int) -> List<u8> {
-  format = LineFormat { positions: 3, bands: 2, interleave: :bil }
-  fixtures.raw_strip(
-    format,
-    3,
-    (line, position, band) => u16(1000 * (strip + 1) + 100 * line + 10 * position + band),
-  )
+import ./manifest { Tie }
+import ./command/machine {
+  at_each_file_operation, expect_joins, expect_refusal, flagged, holds_manifest, names_in, on_disk,
+  picture_rows, tree_of, unmatched,
 }
-
-// A scan whose pictures are 6 x 4.
-fn small_scan() -> Map<Text, List<u8>> {
-  Map.of_pairs([
-    ("scan/scan.json", copy small_manifest.bytes),
-    ("scan/calibration.csv", copy small_calibration.bytes),
-    ("scan/a.raw", small_strip(0)),
-    ("scan/b.raw", small_strip(1)),
-  ])
+import ./command/small_scans {
+  small_calibration, small_manifest, small_scan, small_strip, with_last_try,
 }
 
 // Runs a test's commands on a machine that starts with these files.
-fn with_files(files: Map<Text, List<u8>>, scene: fn()) {
+pub fn with_files(files: Map<Text, List<u8>>, scene: fn()) {
   var listed = List<(Str, [u8])>()
   for path, contents in files { listed.push((path, contents)) }
   scenarios.run(main, autostart: false, files: listed, scene)
-}
-
-// The file operation before which a command is to be paused.
-data Pause { operation: Int = 0, is_last: Bool = false }
-
-// Calls `attempt` with a pause at each file operation in turn, until its command ends before that.
-fn at_each_file_operation(attempt: fn(edit Pause)) {
-  var pause = Pause {}
-  while not pause.is_last {
-    pause.operation += 1
-    attempt(edit pause)
-  }
-}
-
-// Runs a command, and calls `meddle` while it's paused. That result is none if it never was.
-fn Pause.run<R>(edit self, command: Str, meddle: concurrent fn() -> R) -> (CommandResult, R?) {
-  @during(() => run_command(command), meddle)
-}
-
-// Signals a command while it's paused, and returns its exit code. It has to end without a message.
-fn Pause.stop(edit self, command: Str, signal: SignalKind) -> Int {
-  process = scenarios.start_command(command)
-  (exit_code, _) = @during(() => process.wait_for_exit(2m), () => process.signal(signal))
-  expect process.stderr() == ""
-  exit_code else panic("it didn't stop")
-}
-
-fn Pause.during<A, B>(
-  edit self,
-  wait: concurrent fn() -> A,
-  meddle: concurrent fn() -> B,
-) -> (A, B?) {
-  (outcome, meddled) = sim.pause_at_file_operation(@operation, 1m, wait, _ => meddle())
-  @is_last = meddled is none
-  (outcome, meddled)
-}
-
-fn expect_refusal(options: Str, message: Str) {
-  expect run_command("scan out {options}")
-    == CommandResult { exit_code: 1, stderr: "assemble: {message}\n" }
-}
-
-fn on_disk<R>(work: fn() -> R fails io.Error) -> R {
-  scenarios.main_host().run_function(() => work() catch e { panic("{e}") })
-}
-
-fn names_in(folder: Path) -> List<Text> { on_disk(() => io.list_names(folder)) }
-
-// Returns the rows of one of the small scan's pictures, with dots for a missing pixel.
-fn picture_rows(name: Str) -> List<Text> {
-  file = scenarios.read_file_bytes(name) else panic("there's no such picture")
-  decoding.pixels(file)
-    .map(row => row.map(pixel => pixel.map(value => "{value}") else "....").join(" "))
 }
 
 test "pictures are straightened and joined" with scenarios {
@@ -208,16 +126,6 @@ test "a flagged overlap is reported on the terminal and in the results" with sce
   })
 }
 
-// Assembles a scan, and checks its summary and the rows of strips.csv after the first strip's.
-// The CSV writer quotes the whole of a row that has a negative number.
-fn expect_joins(files: Map<Text, List<u8>>, summary: [Str], rows: [Str]) {
-  with_files(files, () => {
-    expect run_command("scan out --all") == CommandResult { stdout: summary.join("\n") + "\n" }
-    expect (read_file("out/strips.csv") else "").lines()[2..] == rows
-  })
-}
-
-const flagged = "FLAGGED and left at nominal, since "
 const too_narrow = flagged + "their overlap is too narrow for the search radius"
 
 test "strips that miss each other aren't aligned by a weave, side by side" with scenarios {
@@ -248,8 +156,6 @@ fn three_narrow_strips(radius: Int?) -> Map<Text, List<u8>> {
     else => 9000
   })
 }
-
-const unmatched = flagged + "their overlap has no detail that matches"
 
 test "a narrow overlap that has another fault is flagged for that one" with scenarios {
   expect_joins(
@@ -526,22 +432,6 @@ test "a strip has to be a file in the scan's folder" with scenarios {
   })
 }
 
-test "neither the scan nor an earlier result is ever replaced" with scenarios {
-  with_files(small_scan(), () => {
-    expect run_command("scan out -s 0,0").exit_code == 0
-    for taken in ["out", "scan", "scan/a.raw"] {
-      expect run_command("scan {taken} -s 1,1") == CommandResult {
-        exit_code: 3,
-        stderr: "assemble: can't create {taken}: it already exists\n",
-      }
-    }
-
-    expect read_file("out/spectrum-0-0.csv") is not none
-    expect read_file("out/spectrum-1-1.csv") is none
-    expect scenarios.read_file_bytes("scan/a.raw") == small_strip(0)
-  })
-}
-
 test "whatever fails, the results appear whole or not at all" with scenarios {
   with_files(small_scan(), () => check_all_or_nothing("scan out -w 500 -s 0,0 -s 3,1"))
 }
@@ -677,237 +567,9 @@ test "a damaged description is used or refused, and never crashes" (
   })
 }
 
-const two_strips = `{"positions": 4, "bands": 2, "interleave": "bil", "first_sweep": "down",`
-  + `"strips": [{"file": "s0.raw", "lines": 5, "x": 0, "y": 0},`
-  + `{"file": "s1.raw", "lines": 5, "x": 3, "y": 0}], "search_radius": 2`
-
-const no_skew = """
-  kind,index,wavelength,position_shift,band_shift,row_shift
-  band,0,500,0,,
-  band,1,600,0,,
-  position,0,,,0,0
-  position,1,,,0,0
-  position,2,,,0,0
-  position,3,,,0,0
-  """
-
-// Two tries at one scan, in scan/ and tied/.
-fn two_tries() -> Map<Text, List<u8>> {
-  tied = `, "ties": [{"a": {"strip": 0, "x": 3, "y": 2}, "b": {"strip": 1, "x": 1, "y": 0}}]`
-  first = "T0I0X0L0Z0W0X0U0Q0A0O0Y0H0U0B0F0D0L0P0H0M0R0D0S0H0A0X0G0N0I0F0Y0M0F0Y0Z0C0E0T0T0"
-  second = "O0E0E0A0A0G0Y0G0F0F0J0K0G0R0V0U0G0F0W0G0M0J0A0L0N0F0E0I0C0K0J0T0S0A0T0V0W0K0C0J0"
-  var files = Map<Text, List<u8>>()
-  for (folder, more) in [("scan", ""), ("tied", tied)] {
-    files["{folder}/scan.json"] = concat([two_strips, more, "}"])
-    files["{folder}/calibration.csv"] = no_skew.bytes
-    files["{folder}/s0.raw"] = first.bytes
-    files["{folder}/s1.raw"] = second.bytes
-  }
-
-  files
-}
-
-const untied_summary = "7 x 5 pixels\nstrips 0 and 1: {flagged}they overlap too little\n"
-
-// Returns the name, kind and bytes of everything below a folder.
-fn tree_of(folder: Path) -> List<(Text, system.FileKind, List<u8>)> {
-  on_disk(() => io.walk(folder, _ => true).map(entry => {
-    path = folder.inside(entry.name) else panic("a walk stays inside its folder")
-    (entry.name, entry.stat.kind, if entry.stat.kind is :file { io.read(path) } else { [] })
-  }))
-}
-
-test "--replace leaves just what a run into a new folder would" with scenarios {
-  with_files(two_tries(), () => {
-    expect run_command("scan out -w 500 --strip 1 -s 1,1 --replace")
-      == CommandResult { stdout: untied_summary }
-    expect run_command("scan first -w 500 --strip 1 -s 1,1").stdout == untied_summary
-    expect tree_of("out") == tree_of("first")
-
-    expect run_command("tied out -w 600 --replace")
-      == CommandResult { stdout: "6 x 7 pixels\nstrips 0 and 1: tied, -1,2 from nominal\n" }
-    expect names_in("out") == ["600nm-sources.csv", "600nm.png", "strips.csv", "ties.csv"]
-    expect run_command("tied out -w 600")
-      == CommandResult { exit_code: 3, stderr: "assemble: can't create out: it already exists\n" }
-    expect run_command("tied second -w 600").exit_code == 0
-    expect tree_of("out") == tree_of("second")
-  })
-}
-
-test "nothing that OUT held is kept, and its links aren't followed" with scenarios {
-  with_files(two_tries(), () => {
-    for name in ["strips.csv", "ties.csv", "500nm.png", "crops/hand.png", ".hidden"] {
-      write_file("out/{name}", "old")
-    }
-
-    on_disk(() => file_details.make_symlink("../scan", "out/crops/source"))
-    (beside, scan) = (names_in("."), tree_of("scan"))
-    expect run_command("--replace scan out -s 2,3") == CommandResult { stdout: untied_summary }
-    expect names_in("out") == ["spectrum-2-3.csv", "strips.csv"]
-    expect names_in(".") == beside and tree_of("scan") == scan
-  })
-}
-
-test "an empty folder can be replaced, but only with --replace" with scenarios {
-  with_files(two_tries(), () => {
-    on_disk(() => io.make_folders("out"))
-    expect run_command("scan out").exit_code == 3
-    expect run_command("scan out/ --replace") == CommandResult { stdout: untied_summary }
-    expect names_in("out") == ["strips.csv"]
-  })
-}
-
-fn expect_kept(scan: Str, out: Str, reason: Str) {
-  before = tree_of(".")
-  expect run_command("{scan} {out} --all --replace")
-    == CommandResult { exit_code: 3, stderr: "assemble: can't create {out}: {reason}\n" }
-  expect tree_of(".") == before
-}
-
-const not_results = "it isn't empty and has no file named strips.csv, so it can't be replaced"
-const holds_manifest = "it holds a scan.json, so it can't be replaced"
-const holds_scan = "it holds the scan or a part of it, so it can't be replaced"
-
-test "a folder without a file named strips.csv directly inside isn't replaced" with scenarios {
-  with_files(two_tries(), () => {
-    write_file("letters/loan.txt", "Dear registrar\n")
-    write_file("tries/first/strips.csv", "old")
-    write_file("hidden/.notes", "old")
-    write_file("nested/strips.csv/strips.csv", "old")
-    write_file("alike/Strips.csv", "old")
-    on_disk(() => {
-      io.make_folders("hollow/empty")
-      io.make_folders("linked")
-      file_details.make_symlink("../tries/first/strips.csv", "linked/strips.csv")
-    })
-
-    for out in ["letters", "tries", "hidden", "nested", "alike", "hollow", "linked"] {
-      expect_kept("scan", out, not_results)
-    }
-
-    expect_kept("scan", "scan", holds_manifest)
-    expect_kept("letters", "scan", holds_manifest)  // The two names are the wrong way round.
-  })
-}
-
-test "nor is a file or a link, wherever it leads" with scenarios {
-  with_files(two_tries(), () => {
-    write_file("out", "a file\n")
-    write_file("results/strips.csv", "old")
-    on_disk(() => {
-      file_details.make_symlink("results", "latest")
-      file_details.make_symlink("nowhere", "broken")
-    })
-
-    expect_kept("scan", "out", "it's a file, and only a folder can be replaced")
-    for out in ["latest", "latest/", "broken"] {
-      expect_kept("scan", out, "it's a link, and only a folder can be replaced")
-    }
-  })
-}
-
-test "nor is the scan's folder or one above it, even with a strips.csv" with scenarios {
-  with_files(two_tries(), () => {
-    write_file("scan/strips.csv", "old")
-    write_file("out/strips.csv", "old")
-    on_disk(() => {
-      io.make_folders("out/saved")
-      io.rename("tied", "out/saved/tied")
-      file_details.make_symlink("out/saved/tied", "shortcut")
-      file_details.make_symlink(".", "here")
-    })
-
-    for out in ["scan", "./scan/", "out/../scan", "here/scan"] {
-      expect_kept("scan", out, holds_manifest)
-    }
-
-    for scan in ["out/saved/tied", "shortcut"] { expect_kept(scan, "out", holds_manifest) }
-  })
-}
-
-test "results inside the scan's folder can be replaced, if the scan doesn't need them"
-    with scenarios {
-  with_files(two_tries(), () => {
-    on_disk(() => {
-      io.make_folders("scan/output")
-      io.rename("scan/s1.raw", "scan/output/s1.raw")
-      file_details.make_symlink("output/s1.raw", "scan/s1.raw")
-    })
-
-    scan = tree_of("scan")
-    expect run_command("scan scan/out --all --replace").exit_code == 0
-    on_disk(() => {
-      file_details.make_symlink("../s0.raw", "scan/out/shortcut")
-      file_details.make_hard_link("scan/s0.raw", "scan/out/backup")
-    })
-
-    expect run_command("scan scan/out --replace") == CommandResult { stdout: untied_summary }
-    expect names_in("scan/out") == ["strips.csv"]
-    on_disk(() => io.remove_tree("scan/out"))
-    expect tree_of("scan") == scan
-  })
-}
-
-test "a folder that holds a listed strip isn't replaced" with scenarios {
-  with_files(two_tries(), () => {
-    write_file("scan/scan.json", two_strips.replace("s1.raw", "out/raw/s1.raw") + "}")
-    write_file("scan/out/strips.csv", "old")
-    write_file("scan/out/raw/strips.csv", "old")
-    on_disk(() => io.rename("scan/s1.raw", "scan/out/raw/s1.raw"))
-    for out in ["scan/out", "scan/out/raw"] { expect_kept("scan", out, holds_scan) }
-  })
-}
-
-test "nor is one that a link of the scan leads into, or through" with scenarios {
-  name = each("scan.json", "calibration.csv", "s1.raw")
-  (moved, link) = each(
-    ("out/file", "out/file"),
-    ("out/file", "/here/scan/out/file"),
-    ("out/file", "./alias//file"),
-    ("file", "out/back"),
-    ("file", "/here/scan/alias/back"),
-    ("file", "alias/../file"),
-  )
-  with_files(two_tries(), () => {
-    write_file("scan/out/strips.csv", "old")
-    on_disk(() => {
-      io.rename("scan/{name}", Path.inside("scan", moved) else panic("it's a plain path"))
-      file_details.make_symlink(system.any_path(link), "scan/{name}")
-      file_details.make_symlink("out", "scan/alias")
-      file_details.make_symlink("../file", "scan/out/back")
-    })
-
-    expect_kept("scan", "scan/out", holds_scan)
-    for _ in 0..2 {
-      expect run_command("scan scan/other --replace").exit_code == 0
-    }
-  })
-}
-
-test "a run that's refused for its scan or its options keeps the last results" with scenarios {
-  with_files(small_scan(), () => {
-    expect run_command("scan out --all").exit_code == 0
-    before = tree_of(".")
-    expect_refusal("--replace -s 6,0", "spot 6,0 is outside the 6 x 4 picture")
-    write_file("scan/b.raw", "")
-    expect_refusal("--replace", "b.raw has 0 bytes, but scan.json describes 36")
-    write_file("scan/b.raw", small_strip(1))
-    expect tree_of(".") == before
-  })
-}
-
 test "--help lists --replace" with scenarios {
   with_files(small_scan(), () => {
     expect run_command("--help").stdout.contains("\n  --replace ")
-  })
-}
-
-// Runs a test's commands beside the small scan, and the results of an earlier try in out/.
-fn with_last_try(scene: fn()) {
-  with_files(small_scan(), () => {
-    expect run_command("scan out -s 1,1").exit_code == 0
-    write_file("out/crops/hand.png", "old")
-    scene()
   })
 }
 
@@ -979,81 +641,6 @@ test "a folder that stops being one of results before the pictures are drawn is 
   })
 }
 
-test "results are replaced on a disk that can't swap two folders, as exFAT can't" with scenarios {
-  with_last_try(() => {
-    scenarios.main_host().edit_disk(disk => disk.supports_swaps = false)
-    beside = names_in(".")
-    expect run_command("scan out --replace").exit_code == 0
-    expect names_in("out") == ["strips.csv"] and names_in(".") == beside
-  })
-}
-
-test "a folder that couldn't all be removed is left whole" with scenarios {
-  with_files(small_scan(), () => {
-    scenarios.main_host().edit_disk(disk => disk.user = 1000)
-    write_file("out/strips.csv", "old")
-    write_file("out/crops/hand.png", "old")
-    on_disk(() => file_details.chmod("out/crops", 0o555))
-    expect_kept("scan", "out", "access is denied")
-  })
-}
-
-test "a folder that holds another scan isn't replaced" with scenarios {
-  (out, verso) = each(("out", "out/back/verso"), ("verso", "verso"))
-  with_files(two_tries(), () => {
-    for name in names_in("tied") {
-      write_file("{verso}/{name}", read_file("tied/{name}") else panic("it was listed"))
-    }
-
-    write_file("{out}/strips.csv", "old")
-    expect_kept("scan", out, holds_manifest)
-    expect run_command("{verso} again --all").exit_code == 0
-  })
-}
-
-type Thing = file | folder | broken_link
-
-test "nor is one that holds anything named scan.json, however deep" with scenarios {
-  (thing, depth, has_results) = (each(Thing.all), each(0, 1, 70), each(true, false))
-  with_files(two_tries(), () => {
-    if has_results { write_file("out/strips.csv", "old") }
-    parent = Path.inside(".", "out" + "/.in".repeat(depth)) else panic("it's a plain path")
-    on_disk(() => {
-      io.make_folders(parent)
-      match thing {
-        :file => io.save("{parent}/scan.json", "")
-        :folder => io.make_folders("{parent}/scan.json")
-        :broken_link => file_details.make_symlink("nowhere", "{parent}/scan.json")
-      }
-    })
-
-    expect_kept("scan", "out", holds_manifest)
-  })
-}
-
-test "a scan that's been made read-only is named as the reason too" with scenarios {
-  with_files(small_scan(), () => {
-    scenarios.main_host().edit_disk(disk => disk.user = 1000)
-    write_file("out/strips.csv", "old")
-    write_file("out/verso/scan.json", "old")
-    on_disk(() => {
-      file_details.chmod("out/verso", 0o555)
-      file_details.chmod("out", each(0o755, 0o555))
-    })
-
-    expect_kept("scan", "out", holds_manifest)
-    scenarios.main_host().edit_disk(disk => disk.user = 1001)
-    expect_kept("scan", "out", holds_manifest)
-  })
-}
-
-test "names that are only like scan.json don't keep a folder" with scenarios {
-  with_last_try(() => {
-    for name in ["scan.json.bak", "crops/old-scan.json"] { write_file("out/{name}", "old") }
-    expect run_command("scan out --replace").exit_code == 0
-  })
-}
-
 test "a scan that's saved in OUT is kept, whenever it comes" with scenarios {
   set_time_limit(120s)
   can_swap = each(true, false)
@@ -1082,82 +669,6 @@ test "a scan that's saved in OUT is kept, whenever it comes" with scenarios {
 
       expect not names_in(".").any(name => name.starts_with("."))
     })
-  })
-}
-
-// Returns a folder's mode and group.
-fn access_to(folder: Path) -> (Int, Int) {
-  details = on_disk(() => file_details.metadata(folder, follow: false)) else panic("it's missing")
-  (details.mode, details.group)
-}
-
-test "a shared folder is still shared after it's replaced" with scenarios {
-  mode = each(0o770, 0o2775)
-  with_last_try(() => {
-    on_disk(() => file_details.chmod("out", mode))
-    expect run_command("scan out --replace").exit_code == 0
-    expect access_to("out") == (mode, 0)
-  })
-}
-
-const other_group =
-  "its group isn't the one that a new folder would get, so replacing it would lock that group out"
-
-test "a folder that's refused for its group is said to be" with scenarios {
-  with_last_try(() => {
-    on_disk(() => {
-      file_details.chown("out", none, 100)
-      file_details.chmod("out", 0o775)
-    })
-
-    for out in ["out", "out/", "/here/out"] { expect_kept("scan", out, other_group) }
-  })
-}
-
-test "nobody's access to OUT changes, whatever its mode, its group and the umask" (
-  bits: u16,
-  umask: u8,
-  is_empty: Bool,
-  has_other_group: Bool,
-) with scenarios {
-  (mode, group) = (Int(bits & 0o7777) | 0o700, if has_other_group { 100 } else { 0 })
-  with_files(small_scan(), () => {
-    scenarios.main_host().edit_disk(disk => disk.default_umask = umask & 0o77)
-    if not is_empty { write_file("out/strips.csv", "old") }
-    on_disk(() => {
-      io.make_folders("out")
-      file_details.chown("out", none, group)
-      file_details.chmod("out", mode)
-    })
-
-    if has_other_group and not is_empty and (mode >> 3) & 7 != mode & 7 {
-      expect_kept("scan", "out", other_group)
-    } else {
-      expect run_command("scan out --replace").exit_code == 0
-    }
-
-    expect access_to("out") == (mode, group)
-  })
-}
-
-test "the group isn't blamed if OUT's parent passes it on" with scenarios {
-  with_files(small_scan(), () => {
-    write_file("lab/out/strips.csv", "old")
-    on_disk(() => {
-      file_details.chown("lab/out", none, 100)
-      file_details.chmod("lab/out", 0o2770)
-      file_details.chown("lab", none, 100)
-      file_details.chmod("lab", 0o2550)
-    })
-
-    expect_kept("scan", "lab/out", "access is denied")
-  })
-}
-
-test "results are replaced on a disk that has one mode for everything" with scenarios {
-  with_files(small_scan(), () => {
-    scenarios.main_host().edit_disk(disk => disk.fixed_mode = 0o777)
-    for _ in 0..2 { expect run_command("scan out --replace").exit_code == 0 }
   })
 }
 
