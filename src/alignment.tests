@@ -171,7 +171,7 @@ fn check_faulty_line(seed: u32, ground: Ground, value: u16) {
 }
 
 // With the tilt, one offset left the glitch in a column that met no other's lines.
-test "nor does a faulty line that passes for its own brightness" {
+test "a faulty line that passes for its own brightness doesn't make or change an alignment" {
   (seed, ground, value) = each((1054, Ground.faint_brushwork, 26_226), (1160, Ground.blank, 59_704))
   check_faulty_line(u32(seed), ground, u16(value))
 }
@@ -248,7 +248,7 @@ test "strong detail is aligned in spite of spikes that don't meet" {
   expect trial.run(brushwork) == :aligned(trial.error)
 }
 
-test "so are cracks that are only a pixel wide" {
+test "cracks that are only a pixel wide are aligned" {
   found = Trial { noise: 500 }.run((x, y) => {
     if y == x + 5.0 or y == 45.0 - x or y == 40.0 { 9000.0 } else { 30_000.0 }
   })
@@ -361,7 +361,10 @@ test "faulty positions never fix a strip that could slide" (seed: u32, painting:
   expect trial.run((x, y) => painting.at(x, y)) is :flagged(_)
 }
 
-test "nor do positions that read too much by a fixed amount" (seed: u32, painting: Sliding) {
+test "positions that read too much by a fixed amount never fix a strip that could slide" (
+  seed: u32,
+  painting: Sliding,
+) {
   var rng = random.new(seed)
   response = Response.raised(rng.below(20_000))
   raised = flaws(edit rng).map(flaw => Flaw { ..flaw, response })
@@ -426,7 +429,10 @@ test "flicker never fixes a strip that could slide" (seed: u32, painting: Slidin
   expect trial.run((x, y) => painting.at(x, y)) is :flagged(_)
 }
 
-test "nor does it together with faulty positions" (seed: u32, painting: Sliding) {
+test "flicker together with faulty positions never fixes a strip that could slide" (
+  seed: u32,
+  painting: Sliding,
+) {
   var rng = random.new(seed)
   trial = Trial {
     ..Trial.drawn(edit rng),

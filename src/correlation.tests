@@ -133,7 +133,7 @@ test mismatch_of {
   [0, 65_535, 0, 65_535], [65_535, 0, 65_535, 0] => 2_000_000
 }
 
-test "the scores of a wide search match plain ones too, out to where the strips barely meet" {
+test "the scores of a wide search match plain ones, out to where the strips barely meet" {
   var rng = random.new(1)
   var calibration = fixtures.instrument(edit rng, 12, 2, skew: 0)
   calibration.positions[5].row_shift = 2

@@ -17,7 +17,7 @@ test "any counts give a complete code" (powers: List<(u8, u8)>) {
   expect_complete(Code.fit(counts))
 }
 
-test "so do no counts, and the most uneven ones" {
+test "no counts at all, and the most uneven ones, give a complete code" {
   var counts = [0; symbols]
   for byte in 0..each(0, 2, 40) { counts[byte] = 1 << byte }
   expect_complete(Code.fit(counts))

@@ -177,7 +177,7 @@ test "detail that doesn't repeat is aligned at a nearest pixel, whatever the fra
   }
 }
 
-test "a weave is flagged too if the strips really share only the bare canvas between its holes" {
+test "a weave is flagged if the strips really share only the bare canvas between its holes" {
   nominal = fixtures.straight_mosaic(positions: 40, bands: 1, lines: 80, corners: [(0, 0), (28, 0)])
   (error, noise) = (each(6.0, 6.5), each(0, 100))
   files = painted_scan(nominal, none, (strip, x, y, _) => {

@@ -26,7 +26,9 @@ test "the vector code packs the same bits as a symbol at a time" (seed: u32, pix
   check_grays(seed, pixels)
 }
 
-test "so it does over several pieces" { check_grays(each(1, 2, 3), each(512, 1100)) }
+test "the vector code packs the same bits over several pieces" {
+  check_grays(each(1, 2, 3), each(512, 1100))
+}
 
 test "every byte is looked up in every lane" {
   var entries = [u16(0); 256], found = List.filled(257 * 64, u16(0))

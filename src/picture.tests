@@ -103,7 +103,10 @@ fn wide_mosaic(edit rng: random.Rng, positions: Int, bands: Int, lines: Int) -> 
   scene
 }
 
-test "so do wider ones, whose bands are transposed in tiles" (seed: u32, interleave: Interleave) {
+test "wide pictures, whose bands are transposed in tiles, match plain ones" (
+  seed: u32,
+  interleave: Interleave,
+) {
   var rng = random.new(seed)
   (positions, bands) = (8 + rng.below(30), 9 + rng.below(4))
   scene = wide_mosaic(edit rng, positions, bands, lines: 4)
@@ -111,7 +114,7 @@ test "so do wider ones, whose bands are transposed in tiles" (seed: u32, interle
   check_pictures(scene, interleave, chosen, slab_rows: 1 + rng.below(3), memory: 1 << 20)
 }
 
-test "so do those of a bip line that's read in several blocks" {
+test "pictures match plain ones if a bip line is read in several blocks" {
   set_time_limit(120s)
   var rng = random.new(each(1, 2))
 

@@ -12,12 +12,14 @@ test "whatever fails, the results appear whole or not at all" with scenarios {
   with_files(small_scan(), () => check_all_or_nothing("scan out -w 500 -s 0,0 -s 3,1"))
 }
 
-test "so they do when several pictures are written side by side" with scenarios {
+test "whatever fails, pictures that are written side by side appear whole or not at all"
+    with scenarios {
   set_time_limit(120s)
   with_files(small_scan(), () => check_all_or_nothing("scan out --all"))
 }
 
-test "and when a strip's own pictures follow the whole ones" with scenarios {
+test "whatever fails, results with a strip's own pictures appear whole or not at all"
+    with scenarios {
   set_time_limit(120s)
   with_files(small_scan(), () => check_all_or_nothing("scan out -w 500 --strip 1"))
 }

@@ -38,7 +38,7 @@ test "strips that miss each other aren't aligned by a weave, side by side" with 
   )
 }
 
-test "nor are they with one below the other" with scenarios {
+test "strips that miss each other aren't aligned by a weave, one below the other" with scenarios {
   nominal = straight_mosaic(positions: 32, bands: 1, lines: 60, corners: [(0, 0), (0, 54)])
   expect_joins(
     painted_scan(nominal, none, (strip, x, y, _) => speckle(x, (y + 7 * strip) % 12, 0)),
@@ -88,7 +88,7 @@ test "256 shared pixels at the corners of the search are enough" with scenarios 
   )
 }
 
-test "a line fewer is too narrow" with scenarios {
+test "252 shared pixels at the corners of the search are too few" with scenarios {
   expect_joins(
     two_narrow_strips(lines: 71),
     ["20 x 71 pixels", "strips 0 and 1: {too_narrow}"],

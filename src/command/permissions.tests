@@ -24,7 +24,7 @@ test "a shared folder is still shared after it's replaced" with scenarios {
 const other_group =
   "its group isn't the one that a new folder would get, so replacing it would lock that group out"
 
-test "a folder that's refused for its group is said to be" with scenarios {
+test "the refusal of a folder for its group gives that reason" with scenarios {
   with_last_try(() => {
     on_disk(() => {
       file_details.chown("out", none, 100)

@@ -9,7 +9,7 @@ import ./small_scans {
   small_scan, small_strip, two_strips, two_tries, untied_summary, with_last_try,
 }
 
-test "neither the scan nor an earlier result is ever replaced" with scenarios {
+test "without --replace, neither the scan nor an earlier result is ever replaced" with scenarios {
   with_files(small_scan(), () => {
     expect run_command("scan out -s 0,0").exit_code == 0
     for taken in ["out", "scan", "scan/a.raw"] {
@@ -111,7 +111,7 @@ test "a folder without a file named strips.csv directly inside isn't replaced" w
   })
 }
 
-test "nor is a file or a link, wherever it leads" with scenarios {
+test "a file or a link isn't replaced, wherever it leads" with scenarios {
   with_files(two_tries(), () => {
     write_file("out", "a file\n")
     write_file("results/strips.csv", "old")
@@ -152,7 +152,8 @@ test "a folder that holds another scan isn't replaced" with scenarios {
 
 type Thing = file | folder | broken_link
 
-test "nor is one that holds anything named scan.json, however deep" with scenarios {
+test "a folder that holds anything named scan.json isn't replaced, however deep that is"
+    with scenarios {
   (thing, depth, has_results) = (each(Thing.all), each(0, 1, 70), each(true, false))
   with_files(two_tries(), () => {
     if has_results { write_file("out/strips.csv", "old") }
@@ -170,7 +171,7 @@ test "nor is one that holds anything named scan.json, however deep" with scenari
   })
 }
 
-test "a scan that's been made read-only is named as the reason too" with scenarios {
+test "a scan in OUT is named as the reason for a refusal, even if it's read-only" with scenarios {
   with_files(small_scan(), () => {
     scenarios.main_host().edit_disk(disk => disk.user = 1000)
     write_file("out/strips.csv", "old")
@@ -193,7 +194,7 @@ test "names that are only like scan.json don't keep a folder" with scenarios {
   })
 }
 
-test "nor is the scan's folder or one above it, even with a strips.csv" with scenarios {
+test "the scan's folder or one above it isn't replaced, even with a strips.csv" with scenarios {
   with_files(two_tries(), () => {
     write_file("scan/strips.csv", "old")
     write_file("out/strips.csv", "old")
@@ -245,7 +246,7 @@ test "a folder that holds a listed strip isn't replaced" with scenarios {
   })
 }
 
-test "nor is one that a link of the scan leads into, or through" with scenarios {
+test "a folder that a link of the scan leads into, or through, isn't replaced" with scenarios {
   name = each("scan.json", "calibration.csv", "s1.raw")
   (moved, link) = each(
     ("out/file", "out/file"),

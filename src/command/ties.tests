@@ -112,7 +112,7 @@ test "an overlap that rests on a nominal position stays flagged, and says if it 
   )
 }
 
-test "if it ends up at nominal, it was left there" with scenarios {
+test "a flagged overlap that ties don't pull is said to be left at nominal" with scenarios {
   expect_joins(
     tied_across_a_blank(4, 20),
     ["24 x 40 pixels", "strips 0 and 1: {unmatched}", "strips 1 and 2: {unmatched}"],
