@@ -1,111 +1,8 @@
 import random
 import ./fixtures { jitter, scanned_planes, speckle }
+import ./paintings { Ground, Sliding, brushwork, grain }
 import ./planes { Plane }
-
-// A fault in one line of a strip, which records `value` at some positions, whatever is there.
-data Glitch { strip: Int, row: Int, positions: Span, value: u16 = 65_535 }
-
-// What a faulty sensor element makes of the light, in every line of both strips.
-type Response = stuck(u16) | percent(Int) | raised(Int)
-data Flaw { position: Int, response: Response }
-
-// Each line is up to `depth` too bright or too dark. The second strip's lines repeat the first's
-// `lag` rows lower, so that they match at that offset. If `adds`, it adds the same light
-// everywhere.
-data Flicker { depth: F64 = 0.0, lag: Int = 0, adds: Bool = false }
-
-// A scan of two strips. The second really lies `error` away from its nominal place.
-data Trial {
-  seed: u32 = 1,
-  error: Offset = Offset { x: 1, y: -2 },
-  overlap: Int = 14,
-  lines: Int = 48,
-  noise: Int = 0,
-  skew: Int = 1,
-  glitches: List<Glitch> = [],
-  flaws: List<Flaw> = [],
-  flicker: Flicker = Flicker {},
-  bands: Int = 1,  // How many are compared. The painting is blank in all but one.
-  plane: Int = 0,  // That one, which has the glitches and flaws too.
-}
-
-// Scans a painting whose values are at most 40,000, and searches 2 pixels each way.
-fn Trial.run(self, painting: fn(F64, F64) -> F64, subpixel: F64 = 0.0) -> Join {
-  var rng = random.new(@seed)
-  calibration = fixtures.instrument(edit rng, 20, @bands + 2, @skew)
-  painted = 1 + @plane  // The smile pushes the outermost bands off the sensor.
-  first = Strip { x: 0, y: 0, lines: @lines, sweep: :down }
-  second = Strip { x: 20 - @overlap, y: 0, lines: @lines, sweep: :up }
-  var first_planes = scanned_planes(calibration, first, (x, y, band) => {
-    if band != painted { return 0 }
-    @record(painting(F64(x), F64(y)), speckle(x, y, 1))
-  })
-
-  var second_planes = scanned_planes(calibration, second, (x, y, band) => {
-    if band != painted { return 0 }
-    @record(
-      painting(F64(x + @error.x) + subpixel, F64(y + @error.y)),
-      speckle(x + 1000, y, 2 + Int(@seed)),  // A seed alone can just slide the first's noise.
-    )
-  })
-
-  @flicker.light(edit first_planes[painted], lag: 0, seed: @seed)
-  @flicker.light(edit second_planes[painted], lag: @flicker.lag, seed: @seed)
-  for glitch in @glitches {
-    edit plane = if glitch.strip == 0 { first_planes[painted] } else { second_planes[painted] }
-    for position in glitch.positions.from..glitch.positions.to {
-      plane.columns[position][glitch.row] = glitch.value
-    }
-  }
-
-  for flaw in @flaws {
-    flaw.spoil(edit first_planes[painted])
-    flaw.spoil(edit second_planes[painted])
-  }
-
-  join(
-    calibration,
-    List.filled_by(@bands, plane => 1 + plane),
-    Side { strip: first, planes: first_planes[1..1 + @bands] },
-    Side { strip: second, planes: second_planes[1..1 + @bands] },
-    radius: 2,
-  )
-}
-
-fn Trial.record(self, light: F64, chance: u16) -> u16 {
-  u16(light.to_int_clamped(0, 40_000) + Int(chance) * @noise / 65_536)
-}
-
-fn Flicker.light(self, edit plane: Plane, lag: Int, seed: Int) {
-  if @depth == 0.0 { return }
-  for edit column in plane.columns {
-    for row, edit value in column {
-      change = @depth * (F64(speckle(3, row + lag, seed)) / 32_768.0 - 1.0)
-      lit = F64(value) + change * if @adds { 20_000.0 } else { F64(value) }
-      value = u16(lit.round().to_int_clamped(0, 65_535))
-    }
-  }
-}
-
-fn Flaw.spoil(self, edit plane: Plane) {
-  for edit value in plane.columns[@position] {
-    value = match @response {
-      :stuck(always) => always
-      :percent(share) => u16(Int(value) * share / 100)
-      :raised(extra) => u16(Int(value) + extra)
-    }
-  }
-}
-
-fn grain(x: F64, y: F64) -> F64 {
-  F64(speckle(x.to_int_clamped(-99, 99), y.to_int_clamped(-99, 99), 0) / 2)
-}
-
-fn brushwork(x: F64, y: F64) -> F64 {
-  20_000.0
-    + 8000.0 * (0.6 * x + 2.0 * (0.21 * y).sin()).sin()
-    + 8000.0 * (0.5 * y + (0.3 * x).sin()).sin()
-}
+import ./trials { Flaw, Flicker, Glitch, Response, Trial, drawn_flaws }
 
 test "an overlap with detail is aligned exactly, through noise" (seed: u32, is_smooth: Bool) {
   var rng = random.new(seed)
@@ -115,17 +12,17 @@ test "an overlap with detail is aligned exactly, through noise" (seed: u32, is_s
     noise: 4000,
   }
 
-  expect trial.run((x, y) => if is_smooth { brushwork(x, y) } else { grain(x, y) })
+  expect trial.search((x, y) => if is_smooth { brushwork(x, y) } else { grain(x, y) })
     == :aligned(trial.error)
 }
 
 test "strips that are half a pixel out go to one of the two nearest pixels" {
-  expect Trial {}.run(brushwork, subpixel: 0.5) is :aligned(Offset { x: 1 | 2, y: -2 })
+  expect Trial { subpixel: (0.5, 0.0) }.search(brushwork) is :aligned(Offset { x: 1 | 2, y: -2 })
 }
 
 test "a blank overlap is flagged" (seed: u32, is_noisy: Bool) {
   trial = Trial { seed, noise: if is_noisy { 500 } else { 0 } }
-  expect trial.run((_, _) => 9000.0) == :flagged(:no_match)
+  expect trial.search((_, _) => 9000.0) == :flagged(:no_match)
 }
 
 test "one spike in each strip isn't detail" {
@@ -133,19 +30,7 @@ test "one spike in each strip isn't detail" {
     Glitch { strip: 0, row: 20, positions: Span { from: 10, to: 11 } },
     Glitch { strip: 1, row: 18, positions: Span { from: 6, to: 7 } },
   ]
-  expect Trial { noise: 500, skew: 0, glitches }.run((_, _) => 9000.0) == :flagged(:spikes)
-}
-
-type Ground = blank | gradient | edge | faint_grain | faint_brushwork
-
-fn Ground.at(self, x: F64, y: F64) -> F64 {
-  30_000.0 + match self {
-    :blank => 0.0
-    :gradient => 7.3 * x + 21.7 * y
-    :edge => 900.0 * (y - 24.0 - 0.4 * (x - 13.0)).tanh()
-    :faint_grain => grain(x, y) / 20.0
-    :faint_brushwork => brushwork(x, y) / 20.0
-  }
+  expect Trial { noise: 500, skew: 0, glitches }.search((_, _) => 9000.0) == :flagged(:spikes)
 }
 
 test "a faulty line in each strip may cost an alignment, but never makes or changes one" (
@@ -161,13 +46,13 @@ fn check_faulty_line(seed: u32, ground: Ground, value: u16) {
   sound = Trial { seed, noise: rng.below(500), skew: rng.below(2) }
   (row, position, width) = (rng.below(48), 2 + rng.below(7), 1 + rng.below(4))
   glitches = List.filled_by(2, strip => {
-    from = position + if strip == 0 { 20 - sound.overlap } else { jitter(edit rng, 2) }
+    from = position + if strip == 0 { sound.corner.0 } else { jitter(edit rng, 2) }
     positions = Span { from, to: from + width }
     Glitch { strip, row: (row + jitter(edit rng, 1)).clamp(0, 47), positions, value }
   })
 
-  found = Trial { ..sound, glitches }.run((x, y) => ground.at(x, y))
-  expect found is :flagged(_) or found == sound.run((x, y) => ground.at(x, y))
+  found = Trial { ..sound, glitches }.search((x, y) => ground.at(x, y))
+  expect found is :flagged(_) or found == sound.search((x, y) => ground.at(x, y))
 }
 
 // With the tilt, one offset left the glitch in a column that met no other's lines.
@@ -184,7 +69,7 @@ test "a strip never moves so as to leave a fault just outside the overlap" {
     glitches: [Glitch { strip: 0, row, positions: Span { from, to }, value }],
   }
 
-  found = trial.run((x, y) => Ground.faint_brushwork.at(x, y))
+  found = trial.search((x, y) => Ground.faint_brushwork.at(x, y))
   expect found is :flagged(_) or found == :aligned(trial.error)
 }
 
@@ -206,7 +91,7 @@ test "faults along any side of an overlap may cost an alignment, but never chang
     }
   })
 
-  found = Trial { ..sound, glitches }.run((x, y) => Ground.faint_brushwork.at(x, y))
+  found = Trial { ..sound, glitches }.search((x, y) => Ground.faint_brushwork.at(x, y))
   expect found is :flagged(_) or found == :aligned(sound.error)
 }
 
@@ -215,26 +100,29 @@ test "two faults that are close together don't hide each other" {
     Glitch { strip: 0, row, positions: Span { from: 7, to: 8 }, value: 21_600 }
   })
 
-  expect Trial { skew: 0, glitches }.run((x, y) => Ground.faint_brushwork.at(x, y))
+  expect Trial { skew: 0, glitches }.search((x, y) => Ground.faint_brushwork.at(x, y))
     == :flagged(:spikes)
 }
 
 test "faults are found in whichever compared band they are" {
   bands = each(2, 3, 8)
-  trial = Trial { skew: 0, bands, plane: each(0..bands) }
+  (trial, plane) = (Trial { skew: 0, bands }, each(0..bands))
   meeting: List<Glitch> = [
     Glitch { strip: 0, row: 20, positions: Span { from: 10, to: 11 } },
     Glitch { strip: 1, row: 18, positions: Span { from: 6, to: 7 } },
   ]
-  expect Trial { ..trial, noise: 500, glitches: meeting }.run((_, _) => 9000.0) == :flagged(:spikes)
+  expect Trial { ..trial, noise: 500, glitches: meeting }.search((_, _) => 9000.0, plane)
+    == :flagged(:spikes)
 
   for (strip, position) in [(0, 7), (1, 12)] {
     on_rim = [27, 28].map(row => {
       Glitch { strip, row, positions: Span { from: position, to: position + 1 }, value: 21_600 }
     })
 
-    expect Trial { ..trial, glitches: on_rim }.run((x, y) => Ground.faint_brushwork.at(x, y))
-      == :flagged(:spikes)
+    expect Trial { ..trial, glitches: on_rim }.search(
+      (x, y) => Ground.faint_brushwork.at(x, y),
+      plane,
+    ) == :flagged(:spikes)
   }
 }
 
@@ -244,12 +132,12 @@ test "strong detail is aligned in spite of spikes that don't meet" {
     Glitch { strip: 1, row: 30, positions: Span { from: 6, to: 7 } },
   ]
   trial = Trial { noise: 500, skew: 0, glitches }
-  expect trial.run(grain) == :aligned(trial.error)
-  expect trial.run(brushwork) == :aligned(trial.error)
+  expect trial.search(grain) == :aligned(trial.error)
+  expect trial.search(brushwork) == :aligned(trial.error)
 }
 
 test "cracks that are only a pixel wide are aligned" {
-  found = Trial { noise: 500 }.run((x, y) => {
+  found = Trial { noise: 500 }.search((x, y) => {
     if y == x + 5.0 or y == 45.0 - x or y == 40.0 { 9000.0 } else { 30_000.0 }
   })
 
@@ -257,33 +145,32 @@ test "cracks that are only a pixel wide are aligned" {
 }
 
 test "stripes along the sweep aren't detail" {
-  expect Trial { noise: each(0, 500) }.run((x, _) => grain(x, 0.0)) == :flagged(:no_match)
+  expect Trial { noise: each(0, 500) }.search((x, _) => grain(x, 0.0)) == :flagged(:no_match)
 }
 
 test "stripes across the sweep, a gradient and a regular weave fit many positions" {
   trial = Trial { noise: each(0, 500) }
-  expect trial.run((_, y) => grain(0.0, y)) == :flagged(:ambiguous)
-  expect trial.run((x, y) => 9000.0 + 70.3 * x + 210.7 * y) == :flagged(:ambiguous)
-  expect trial.run((x, y) => grain((x + 30.0) % 3.0, (y + 30.0) % 4.0)) == :flagged(:ambiguous)
+  expect trial.search((_, y) => grain(0.0, y)) == :flagged(:ambiguous)
+  expect trial.search((x, y) => 9000.0 + 70.3 * x + 210.7 * y) == :flagged(:ambiguous)
+  expect trial.search((x, y) => grain((x + 30.0) % 3.0, (y + 30.0) % 4.0)) == :flagged(:ambiguous)
 }
 
 test "strips could slide along one straight edge" {
   slope = each(0.0, 0.15, 0.4, 1.0, -1.7)
-  found = Trial { noise: 50 }.run(
-    (x, y) => 20_000.0 + 9000.0 * (y - 24.0 - slope * (x - 13.0)).tanh(),
-    subpixel: 0.4,
-  )
+  trial = Trial { noise: 50, subpixel: (0.4, 0.0) }
+  found = trial.search((x, y) => 20_000.0 + 9000.0 * (y - 24.0 - slope * (x - 13.0)).tanh())
   expect found == :flagged(:ambiguous)
 }
 
 test "a strip that's farther out than the search radius isn't moved" {
-  expect Trial { error: Offset { y: each(3, -4) } }.run(grain) == :flagged(:out_of_reach)
-  expect Trial { error: Offset { y: 6 } }.run(grain) == :flagged(:no_match)
-  expect Trial { error: Offset { y: 6 } }.run(brushwork) is :flagged(_)
+  expect Trial { error: Offset { y: each(3, -4) } }.search(grain) == :flagged(:out_of_reach)
+  expect Trial { error: Offset { y: 6 } }.search(grain) == :flagged(:no_match)
+  expect Trial { error: Offset { y: 6 } }.search(brushwork) is :flagged(_)
 }
 
 test "a gap or a sliver of an overlap is flagged" {
-  expect Trial { overlap: each(-9, 0, 7), error: Offset {} }.run(grain) == :flagged(:too_small)
+  expect Trial { corner: (20 - each(-9, 0, 7), 0), error: Offset {} }.search(grain)
+    == :flagged(:too_small)
 }
 
 test "the compared positions are all that the scores depend on" {
@@ -312,53 +199,10 @@ test "the compared positions are all that the scores depend on" {
   expect found[0] == found[1]
 }
 
-test "the two strips of a trial never share their noise" {
-  expect Trial { seed: 100_002, noise: 500 }.run((_, _) => 9000.0) == :flagged(:no_match)
-}
-
-// One faulty element on each side of the sensor, which some offset lays over each other. They may
-// be stuck at the very value of the paint.
-fn flaws(edit rng: random.Rng) -> List<Flaw> {
-  left = rng.below(12)
-  [left, left + 6 + jitter(edit rng, 2)].map(position => Flaw {
-    position,
-    response: match rng.below(4) {
-      0 => :stuck(u16(10_000 * rng.below(4)))
-      1 => :stuck(u16(rng.below(65_536)))
-      2 => :percent(50)
-      else => :percent(rng.below(100))
-    },
-  })
-}
-
-// Paintings along which a strip could slide.
-type Sliding = level_edge | level_stripes | slanted_edge | upright_edge | upright_stripes | gradient
-
-fn Sliding.at(self, x: F64, y: F64) -> F64 {
-  match self {
-    :level_edge => if y < 24.0 { 30_000.0 } else { 10_000.0 }
-    :level_stripes => 5000.0 + grain(0.0, y)
-    :slanted_edge => 20_000.0 + 9000.0 * ((y - 11.0 - x) / 4.0).tanh()
-    :upright_edge => if x < 13.0 { 30_000.0 } else { 10_000.0 }
-    :upright_stripes => 5000.0 + grain(x, 0.0)
-    :gradient => 9000.0 + 70.3 * x + 210.7 * y
-  }
-}
-
-// A trial with any error that the search covers, some noise or none, and perhaps skew.
-fn Trial.drawn(edit rng: random.Rng) -> Trial {
-  Trial {
-    seed: u32(rng.below(1 << 32)),
-    error: Offset { x: jitter(edit rng, 2), y: jitter(edit rng, 2) },
-    noise: 200 * rng.below(2),
-    skew: rng.below(2),
-  }
-}
-
 test "faulty positions never fix a strip that could slide" (seed: u32, painting: Sliding) {
   var rng = random.new(seed)
-  trial = Trial { ..Trial.drawn(edit rng), flaws: flaws(edit rng) }
-  expect trial.run((x, y) => painting.at(x, y)) is :flagged(_)
+  trial = Trial { ..Trial.drawn(edit rng), flaws: drawn_flaws(edit rng) }
+  expect trial.search((x, y) => painting.at(x, y)) is :flagged(_)
 }
 
 test "positions that read too much by a fixed amount never fix a strip that could slide" (
@@ -367,9 +211,9 @@ test "positions that read too much by a fixed amount never fix a strip that coul
 ) {
   var rng = random.new(seed)
   response = Response.raised(rng.below(20_000))
-  raised = flaws(edit rng).map(flaw => Flaw { ..flaw, response })
+  raised = drawn_flaws(edit rng).map(flaw => Flaw { ..flaw, response })
   trial = Trial { ..Trial.drawn(edit rng), flaws: raised }
-  expect trial.run((x, y) => painting.at(x, y)) is :flagged(_)
+  expect trial.search((x, y) => painting.at(x, y)) is :flagged(_)
 }
 
 test "the sound positions' detail is aligned, in whichever band the faulty ones are" (
@@ -378,17 +222,11 @@ test "the sound positions' detail is aligned, in whichever band the faulty ones 
 ) {
   var rng = random.new(seed)
   bands = 1 + rng.below(3)
-  trial = Trial {
-    ..Trial.drawn(edit rng),
-    flaws: flaws(edit rng),
-    bands,
-    plane: rng.below(bands),
-    lines: 96,
-  }
+  trial = Trial { ..Trial.drawn(edit rng), flaws: drawn_flaws(edit rng), bands, lines: 96 }
 
-  found = trial.run((x, y) => {
+  found = trial.search((x, y) => {
     brushwork(x, y) / 8.0 + if has_edge and y < 24.0 { 10_000.0 } else { 0.0 }
-  })
+  }, plane: rng.below(bands))
 
   // With a jagged tilt a level edge isn't whole lines, and can outweigh the rest as any edge can.
   expect found == :aligned(trial.error)
@@ -402,7 +240,7 @@ fn corner(x: F64, y: F64) -> F64 {
 
 test "bare paint isn't taken for stuck positions" {
   trial = Trial { skew: 0, flaws: each([], [Flaw { position: 17, response: :percent(50) }]) }
-  expect trial.run(corner) == :aligned(trial.error)
+  expect trial.search(corner) == :aligned(trial.error)
 }
 
 test "a strip isn't moved on a guess at an edge that a stuck position hides" {
@@ -410,23 +248,14 @@ test "a strip isn't moved on a guess at an edge that a stuck position hides" {
   (noise, value) = (each(0, 200), u16(each(0, 10_000, 10_001, 28_000)))
   if (noise, value) == (0, 10_000) { return }
   trial = Trial { skew: 0, noise, flaws: [Flaw { position: each(0..20), response: :stuck(value) }] }
-  found = trial.run(corner)
+  found = trial.search(corner)
   expect found is :flagged(_) or found == :aligned(trial.error)
-}
-
-// Flicker of 1%, 3% or 10%, which may match within the search or not at all.
-fn Flicker.drawn(edit rng: random.Rng) -> Flicker {
-  depths = [0.01, 0.03, 0.1]
-  Flicker {
-    depth: depths[rng.below(3)],
-    lag: if rng.below(4) == 0 { 99 } else { jitter(edit rng, 2) },
-  }
 }
 
 test "flicker never fixes a strip that could slide" (seed: u32, painting: Sliding, adds: Bool) {
   var rng = random.new(seed)
   trial = Trial { ..Trial.drawn(edit rng), flicker: Flicker { ..Flicker.drawn(edit rng), adds } }
-  expect trial.run((x, y) => painting.at(x, y)) is :flagged(_)
+  expect trial.search((x, y) => painting.at(x, y)) is :flagged(_)
 }
 
 test "flicker together with faulty positions never fixes a strip that could slide" (
@@ -437,10 +266,10 @@ test "flicker together with faulty positions never fixes a strip that could slid
   trial = Trial {
     ..Trial.drawn(edit rng),
     flicker: Flicker.drawn(edit rng),
-    flaws: flaws(edit rng),
+    flaws: drawn_flaws(edit rng),
   }
 
-  expect trial.run((x, y) => painting.at(x, y)) is :flagged(_)
+  expect trial.search((x, y) => painting.at(x, y)) is :flagged(_)
 }
 
 test "detail that's fainter than the flicker is aligned" (seed: u32, is_smooth: Bool) {
@@ -448,11 +277,11 @@ test "detail that's fainter than the flicker is aligned" (seed: u32, is_smooth: 
   trial = Trial {
     ..Trial.drawn(edit rng),
     flicker: Flicker.drawn(edit rng),
-    flaws: flaws(edit rng),
+    flaws: drawn_flaws(edit rng),
     lines: 96,
   }
 
-  found = trial.run((x, y) => {
+  found = trial.search((x, y) => {
     if is_smooth { Ground.faint_brushwork.at(x, y) } else { Ground.faint_grain.at(x, y) }
   })
 
@@ -462,14 +291,14 @@ test "detail that's fainter than the flicker is aligned" (seed: u32, is_smooth: 
 }
 
 test "an overlap that only has brighter and darker lines to go by is ambiguous" {
-  flicker = Flicker { depth: 0.03, lag: each(1, 99) }
+  flicker = Flicker { depth: 0.03, rhythm: :repeated(each(1, 99)) }
   trial = Trial { noise: each(0, 100), skew: 0, flicker }
-  expect trial.run((_, _) => 20_000.0) == :flagged(:ambiguous)
-  expect trial.run((x, y) => Sliding.upright_stripes.at(x, y)) == :flagged(:ambiguous)
+  expect trial.search((_, _) => 20_000.0) == :flagged(:ambiguous)
+  expect trial.search((x, y) => Sliding.upright_stripes.at(x, y)) == :flagged(:ambiguous)
 
   // Under steady light, level stripes over upright ones would give the very same files.
   steady = Trial { ..trial, flicker: Flicker {} }
-  expect steady.run((x, y) => (9000.0 + grain(x, 0.0) / 2.0) * (0.9 + grain(0.0, y) / 2e5))
+  expect steady.search((x, y) => (9000.0 + grain(x, 0.0) / 2.0) * (0.9 + grain(0.0, y) / 2e5))
     == :flagged(:ambiguous)
 }
 
@@ -477,11 +306,11 @@ test "the rounding of a gentle slope isn't detail" {
   dim = [3, 11].map(position => Flaw { position, response: :percent(50) })
   trial = Trial { skew: each(0, 1), flaws: each([], dim) }
   (across, down) = each((79.03, 0.02), (0.37, 0.0), (0.113, 0.071))
-  expect trial.run((x, y) => 20_000.0 + across * x + down * y) is :flagged(_)
+  expect trial.search((x, y) => 20_000.0 + across * x + down * y) is :flagged(_)
 }
 
 test "raised positions don't fix a strip along an edge in the corner of the search" {
   raised = [11, 16].map(position => Flaw { position, response: :raised(8317) })
   trial = Trial { error: Offset { x: -2 }, skew: 0, flaws: raised }
-  expect trial.run((x, y) => Sliding.slanted_edge.at(x, y)) == :flagged(:ambiguous)
+  expect trial.search((x, y) => Sliding.slanted_edge.at(x, y)) == :flagged(:ambiguous)
 }

@@ -61,12 +61,6 @@ pub fn speckle(a: Int, b: Int, c: Int) -> u16 {
   u16(((mixed ^ (mixed >> 31)) *% 0xbf58_476d_1ce4_e5b9) >> 48)
 }
 
-// How much of the pixel at t is in a gap a pixel wide, between threads that repeat every `period`.
-pub fn gap(t: F64, period: F64) -> F64 {
-  phase = t.floor_mod(period)
-  max(0.0, 1.0 - phase) + max(0.0, phase + 1.0 - period)
-}
-
 pub fn line_format(calibration: Calibration, interleave: Interleave) -> LineFormat {
   LineFormat { positions: calibration.positions.size, bands: calibration.bands.size, interleave }
 }

@@ -1,8 +1,10 @@
 // What the summary and strips.csv say of each overlap.
-import math
 import server/scenarios { CommandResult, read_file, run_command, write_file }
-import ../fixtures { gap, painted_scan, speckle, straight_mosaic, tie, with_ties }
+import ../fixtures { painted_scan, speckle, straight_mosaic, tie, with_ties }
+import ../geometry { Offset }
 import ../main { with_files }
+import ../paintings { Weave, speckled }
+import ../trials { Flaw, Flicker, Response, Trial }
 import ./machine { expect_joins, flagged, picture_rows, unmatched }
 import ./small_scans { small_manifest, small_scan }
 
@@ -30,18 +32,26 @@ const too_narrow = flagged + "their overlap is too narrow for the search radius"
 const ambiguous = flagged + "their overlap's detail fits more than one position"
 
 test "strips that miss each other aren't aligned by a weave, side by side" with scenarios {
-  nominal = straight_mosaic(positions: 16, bands: 1, lines: 100, corners: [(0, 0), (10, 0)])
+  trial = Trial {
+    ..Trial.straight(positions: 16, lines: 100, corner: (10, 0)),
+    error: Offset { x: 7 },
+  }
+
   expect_joins(
-    painted_scan(nominal, none, (strip, x, y, _) => speckle((x + 7 * strip) % 12, y, 0)),
+    trial.files((x, y, _) => speckled(x % 12.0, y, 0)),
     ["26 x 100 pixels", "strips 0 and 1: {too_narrow}"],
     ["1,1.raw,up,10,0,flagged,0,0,narrow"],
   )
 }
 
 test "strips that miss each other aren't aligned by a weave, one below the other" with scenarios {
-  nominal = straight_mosaic(positions: 32, bands: 1, lines: 60, corners: [(0, 0), (0, 54)])
+  trial = Trial {
+    ..Trial.straight(positions: 32, lines: 60, corner: (0, 54)),
+    error: Offset { y: 7 },
+  }
+
   expect_joins(
-    painted_scan(nominal, none, (strip, x, y, _) => speckle(x, (y + 7 * strip) % 12, 0)),
+    trial.files((x, y, _) => speckled(x, y % 12.0, 0)),
     ["32 x 114 pixels", "strips 0 and 1: {too_narrow}"],
     ["1,1.raw,up,0,54,flagged,0,0,narrow"],
   )
@@ -76,8 +86,7 @@ test "a smaller search radius lets a narrow overlap align" with scenarios {
 
 // At the corners of the search, these share 4 columns of `lines` - 8 rows.
 fn two_narrow_strips(lines: Int) -> Map<Text, List<u8>> {
-  nominal = straight_mosaic(positions: 16, bands: 1, lines: lines, corners: [(0, 0), (4, 0)])
-  painted_scan(nominal, none, (strip, x, y, _) => speckle(x + strip, y - 2 * strip, 0))
+  Trial { positions: 16, lines, skew: 0, radius: 8, corner: (4, 0) }.files(speckled)
 }
 
 test "256 shared pixels at the corners of the search are enough" with scenarios {
@@ -96,26 +105,18 @@ test "252 shared pixels at the corners of the search are too few" with scenarios
   )
 }
 
-// Two strips that overlap widely, in three bands, with a search radius of 2.
-fn three_bands(seen: fn(Int, Int, Int, Int) -> u16) -> Map<Text, List<u8>> {
-  nominal = straight_mosaic(positions: 16, bands: 3, lines: 40, corners: [(0, 0), (4, 0)])
-  painted_scan(nominal, 2, seen)
-}
+const three_bands = Trial { positions: 16, lines: 40, bands: 3, skew: 0, corner: (4, 0) }
 
 test "detail that only shows in the last band aligns an overlap" with scenarios {
   expect_joins(
-    three_bands((strip, x, y, band) => if band == 2 {
-      speckle(x + strip, y - 2 * strip, 0)
-    } else {
-      9000
-    }),
+    three_bands.files((x, y, band) => if band == 2 { speckled(x, y, 0) } else { 9000.0 }),
     ["21 x 42 pixels", "strips 0 and 1: aligned, 1,-2 from nominal"],
     [`"1","1.raw","up","5","0","aligned","1","-2",""`],
   )
 }
 
 test "spikes in the last band don't move a strip" with scenarios {
-  files = three_bands((strip, x, y, band) => {
+  files = painted_scan(three_bands.nominal(), three_bands.radius, (strip, x, y, band) => {
     is_spike = band == 2 and (x, y) == (10 + strip, 20 + strip)
     if is_spike { 32_382 } else { 12_353 + speckle(x + 1000 * strip, y, band) % 26 }
   })
@@ -130,26 +131,13 @@ test "spikes in the last band don't move a strip" with scenarios {
   )
 }
 
-// Two strips of 40 x 64 that nominally overlap by 20, for the default search radius. `seen` gives a
-// value from its position and line, and its place on the painting.
-fn two_wide_strips(error: (Int, Int), seen: fn(Int, Int, F64, F64) -> F64) -> Map<Text, List<u8>> {
-  nominal = straight_mosaic(positions: 40, bands: 1, lines: 64, corners: [(0, 0), (20, 0)])
-  painted_scan(nominal, none, (strip, x, y, _) => {
-    (position, line) = (x - nominal.strips[strip].x, nominal.strips[strip].flip(y))
-    value = seen(position, line, F64(x + strip * error.0), F64(y + strip * error.1))
-    u16(value.round().to_int_clamped(0, 65_535))
-  })
-}
+const wide = Trial.straight(positions: 40, lines: 64, corner: (20, 0))
 
 test "stuck or dim positions don't fix a strip's place along a level edge" with scenarios {
-  is_stuck = each(true, false)
-  files = two_wide_strips((0, 0), (position, _, _, y) => {
-    paint = if y < 32.0 { 28_000.0 } else { 13_950.0 }
-    if position is not 8 | 33 { paint } else if is_stuck { 8224.0 } else { paint / 2.0 }
-  })
-
+  response = each(Response.stuck(8224), Response.percent(50))
+  trial = Trial { ..wide, flaws: [8, 33].map(position => Flaw { position, response }) }
   expect_joins(
-    files,
+    trial.files((_, y, _) => if y < 32.0 { 28_000.0 } else { 13_950.0 }),
     ["60 x 64 pixels", "strips 0 and 1: {ambiguous}"],
     ["1,1.raw,up,20,0,flagged,0,0,ambiguous"],
   )
@@ -157,8 +145,8 @@ test "stuck or dim positions don't fix a strip's place along a level edge" with 
 
 test "a stuck position doesn't push a strip off its detail, and is drawn as measured"
     with scenarios {
-  files = two_wide_strips((1, -2), (position, _, x, y) => {
-    if position == 22 { return 8224.0 }
+  flaw = Flaw { position: 22, response: :stuck(8224) }
+  files = Trial { ..wide, error: Offset { x: 1, y: -2 }, flaws: [flaw] }.files((x, y, _) => {
     (if y < 32.0 { 28_000.0 } else { 18_000.0 }) + 3000.0 * (x / 5.0 + 2.0 * (y / 5.0).sin()).sin()
   })
 
@@ -169,12 +157,11 @@ test "a stuck position doesn't push a strip off its detail, and is drawn as meas
   })
 }
 
-// How bright a lamp is in each line, if it flickers by 3% every ten.
-fn flicker(line: Int) -> F64 { 1.0 + 0.03 * (math.tau * F64(line) / 10.0).sin() }
+const flicker = Flicker { depth: 0.03, rhythm: :wave(10.0) }
 
 test "a flickering lamp doesn't pull the match away from where a tie puts it" with scenarios {
-  files = two_wide_strips((1, -2), (_, line, x, y) => {
-    flicker(line) * (20_000.0 + 3000.0 * (x / 5.0 + 2.0 * (y / 21.0).sin()).sin())
+  files = Trial { ..wide, error: Offset { x: 1, y: -2 }, flicker }.files((x, y, _) => {
+    20_000.0 + 3000.0 * (x / 5.0 + 2.0 * (y / 21.0).sin()).sin()
   })
 
   expect_joins(
@@ -185,9 +172,9 @@ test "a flickering lamp doesn't pull the match away from where a tie puts it" wi
 }
 
 test "detail is aligned under a flickering lamp" with scenarios {
-  files = two_wide_strips((-3, 2), (_, line, x, y) => {
+  files = Trial { ..wide, error: Offset { x: -3, y: 2 }, flicker }.files((x, y, _) => {
     waves = (0.6 * x + 2.0 * (0.21 * y).sin()).sin() + (0.5 * y + (0.3 * x).sin()).sin()
-    flicker(line) * (20_000.0 + 3000.0 * waves)
+    20_000.0 + 3000.0 * waves
   })
 
   expect_joins(
@@ -198,14 +185,13 @@ test "detail is aligned under a flickering lamp" with scenarios {
 }
 
 test "a weave that fits between two pixels doesn't move a strip by a whole thread" with scenarios {
-  nominal = straight_mosaic(positions: 44, bands: 1, lines: 200, corners: [(0, 0), (20, 0)])
-  files = painted_scan(nominal, none, (strip, x, y, _) => {
-    hole = gap(F64(x), 12.0) * gap(F64(y) + 6.5 * F64(strip), 12.5)
-    u16((30_000.0 - 10_000.0 * hole).to_int_clamped(0, 65_535))
-  })
+  trial = Trial {
+    ..Trial.straight(positions: 44, lines: 200, corner: (20, 0)),
+    subpixel: (0.0, 6.5),
+  }
 
   expect_joins(
-    files,
+    trial.files((x, y, _) => Weave.holes.at(x, y, 12.0, 12.5)),
     ["64 x 200 pixels", "strips 0 and 1: {ambiguous}"],
     ["1,1.raw,up,20,0,flagged,0,0,ambiguous"],
   )
