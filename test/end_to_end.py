@@ -7,7 +7,7 @@ import struct
 from itertools import product
 from pathlib import Path
 
-from make_scan import DEMO_SCANNER as scanner, DEMO_STRIPS as strips, MAX_NOISE, landscape
+from make_scan import DEMO_SCANNER as scanner, DEMO_STRIPS as strips, MAX_NOISE, edit_manifest, landscape
 from results import Picture, assemble, read_csv
 
 SPOTS = [(0, 0), (3, 20), (75, 60), (140, 153), (250, 10)]
@@ -84,8 +84,7 @@ for scan, first_sweep in [("demo", 0), ("demo-bip", 0), ("demo-up", 1)]:
     for index in [1, 2, 3]:
         lone = shutil.copytree(scan, Path(f"{scan}-only-{index}"))
         sweep = ["down", "up"][(first_sweep + index) % 2]
-        only = {**whole, "first_sweep": sweep, "strips": [whole["strips"][index]]}
-        (lone / "scan.json").write_text(json.dumps(only))
+        edit_manifest(lone, first_sweep=sweep, strips=[whole["strips"][index]])
         assemble(lone, f"{lone}-out", "--all")
         for wavelength in scanner.wavelengths:
             own, plain = f"{scan}-strips/{wavelength}nm-strip-{index}", f"{lone}-out/{wavelength}nm"
@@ -94,9 +93,8 @@ for scan, first_sweep in [("demo", 0), ("demo-bip", 0), ("demo-up", 1)]:
             assert read_csv(f"{own}-sources.csv") == renamed, own
 
 # The second overlap is 5 pixels out, so scan.json's search radius decides whether it's aligned.
-described = Path("demo-up/scan.json")
 for radius, join in [(5, ["aligned", "-1", "5", ""]), (4, ["flagged", "0", "0", "out_of_reach"])]:
-    described.write_text(json.dumps({**json.loads(described.read_text()), "search_radius": radius}))
+    edit_manifest("demo-up", search_radius=radius)
     assemble("demo-up", f"within-{radius}")
     assert list(read_csv(f"within-{radius}/strips.csv")[2].values())[-4:] == join
 

@@ -6,6 +6,7 @@ import subprocess
 from pathlib import Path
 
 from make_scan import Scanner, Strip, speckle
+from results import contents
 
 scanner = Scanner(positions=12, bands=150)
 strips = [Strip(0, 0, 10, nominal_x=0), Strip(9, 0, 10, nominal_x=9)]
@@ -19,10 +20,6 @@ def run(scan, out, limit):
         capture_output=True,
         text=True,
     )
-
-
-def contents(folder):
-    return {path.name: path.read_bytes() for path in Path(folder).iterdir()}
 
 
 for scan in ["bil", "bip"]:

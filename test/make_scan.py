@@ -65,6 +65,12 @@ class Scanner:
             (folder / f"strip{index}.raw").write_bytes(struct.pack(f"<{len(values)}H", *values))
 
 
+def edit_manifest(folder, **fields):
+    """Sets some fields of a scan's scan.json."""
+    path = Path(folder, "scan.json")
+    path.write_text(json.dumps({**json.loads(path.read_text()), **fields}))
+
+
 MAX_NOISE = 400
 
 

@@ -1,12 +1,11 @@
 #!/usr/bin/env python3
 """Places many tiny strips by ties in no order. For more of them, pass STRIPS."""
-import json
 import random
 import sys
 import time
 from pathlib import Path
 
-from make_scan import Scanner, Strip
+from make_scan import Scanner, Strip, edit_manifest
 from results import assemble, read_csv
 
 count = int(sys.argv[1]) if sys.argv[1:] else 5000
@@ -24,8 +23,7 @@ pairs = [chance.sample([i, i + step], 2) for step in [1, 2] for i in range(count
 chance.shuffle(pairs)
 points = [(2 * max(pair) + chance.randrange(2), chance.randint(2, 5)) for pair in pairs]
 ties = [{"a": pixel(a, *point), "b": pixel(b, *point)} for (a, b), point in zip(pairs, points)]
-described = Path("scan/scan.json")
-described.write_text(json.dumps({**json.loads(described.read_text()), "ties": ties}))
+edit_manifest("scan", ties=ties)
 
 start = time.monotonic()
 assemble("scan", "out")

@@ -1,27 +1,16 @@
 #!/usr/bin/env python3
 """Mends a flagged overlap of the demo scan with a tie, as README.md shows."""
-import json
 import shutil
 from pathlib import Path
 
-from make_scan import DEMO_SCANNER as scanner, DEMO_STRIPS as strips, landscape
-from results import Picture, assemble, read_csv
-
-
-def describe(**fields):
-    described = Path("demo/scan.json")
-    described.write_text(json.dumps({**json.loads(described.read_text()), **fields}))
-
-
-def contents(folder, pattern):
-    return {path.name: path.read_bytes() for path in Path(folder).glob(pattern)}
-
+from make_scan import DEMO_SCANNER as scanner, DEMO_STRIPS as strips, edit_manifest, landscape
+from results import Picture, assemble, contents, read_csv
 
 scanner.scan(Path("demo"), strips, landscape)
 assemble("demo", "sound", "--all")
 assemble("demo", "results", "--wavelength", "550", "--wavelength", "850", "--spot", "75,60")
 
-describe(search_radius=4)
+edit_manifest("demo", search_radius=4)
 summary = assemble("demo", "results", "--replace", "--all", "--strip", "1", "--strip", "2")
 assert summary.splitlines()[2] == (
     "strips 1 and 2: FLAGGED and left at nominal, since their best match is beyond the search radius"
@@ -39,7 +28,8 @@ assert is_bottom_right_corner("results/850nm-strip-1.png", 76, 141)
 assert is_bottom_right_corner("results/850nm-strip-2.png", 13, 136)
 shutil.copytree("results", "flagged")
 
-describe(ties=[{"a": {"strip": 1, "x": 76, "y": 141}, "b": {"strip": 2, "x": 13, "y": 136}}])
+tie = {"a": {"strip": 1, "x": 76, "y": 141}, "b": {"strip": 2, "x": 13, "y": 136}}
+edit_manifest("demo", ties=[tie])
 summary = assemble("demo", "results", "--replace", "--all", "--strip", "1", "--strip", "2")
 assert summary.splitlines() == [
     "277 x 161 pixels",
@@ -58,5 +48,5 @@ assert len(contents("results", "*-strip-*")) == 4 * scanner.bands
 
 # Nothing is left of the earlier tries, such as the first one's spectrum.
 assert assemble("demo", "new", "--all", "--strip", "1", "--strip", "2") == summary
-assert contents("results", "*") == contents("new", "*")
+assert contents("results") == contents("new")
 assert not list(Path().glob(".*"))

@@ -17,6 +17,10 @@ def read_csv(path):
     return list(csv.DictReader(Path(path).read_text().splitlines()))
 
 
+def contents(folder, pattern="*"):
+    return {path.name: path.read_bytes() for path in Path(folder).glob(pattern)}
+
+
 class Picture:
     def __init__(self, path):
         data = Path(path).read_bytes()
