@@ -1,0 +1,1 @@
+V\`rZVxV^zHXT^|RvfbrpRTPbPtVXFFd`bptdNJpVJtDtVL|nd`rbvRr\NVhhvBztbBh\HZt\VzH~XnJ

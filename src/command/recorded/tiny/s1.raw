@@ -1,0 +1,1 @@
+ZtLr`V~DnJZjzTJDRrjtftPPBzV|F|`dJpp\|~JjL|VhPTHZTPDtVrVzFdx@jtxdxVhhPPpr|RbRhBFD
