@@ -74,20 +74,24 @@ pub fn Strip.track(self, calibration: Calibration, x: Int, band: Int) -> Track? 
   Track { position, band: raw_band, top, bottom: top + @lines }
 }
 
-fn Mosaic.source_in(self, strip: Int, x: Int, y: Int, band: Int) -> Source? {
-  claim if result is some(sample) { sample.strip == strip and @measured(sample, x, y, band) }
-  claim every sample: Source {
-    if sample.strip == strip and @measured(sample, x, y, band) { result == sample }
+// This runs for every strip and column, so it takes an index, which is quicker than a number.
+fn Mosaic.source_in(self, index: Int, x: Int, y: Int, band: Int) -> Source? {
+  claim if result is some(sample) {
+    sample.strip == @first_number + index and @measured(sample, x, y, band)
   }
 
-  track = try @strip(strip).track(@calibration, x, band)
+  claim every sample: Source {
+    if sample.strip == @first_number + index and @measured(sample, x, y, band) { result == sample }
+  }
+
+  track = try @strips[index].track(@calibration, x, band)
   if not (track.top <= y < track.bottom) { return none }
-  line = match @strip(strip).sweep {
+  line = match @strips[index].sweep {
     :down => y - track.top
     :up => track.bottom - 1 - y
   }
 
-  Source { strip, line, position: track.position, band: track.band }
+  Source { strip: @first_number + index, line, position: track.position, band: track.band }
 }
 
 // How far a column is from the middle of a strip, in half pixels.
@@ -109,9 +113,12 @@ pub fn Mosaic.source(self, x: Int, y: Int, band: Int) -> Source? {
   }
 
   var best: Source? = none
-  for strip in @first_number..@first_number + @strips.size {
-    found = @source_in(strip, x, y, band) else continue
-    if best is some(rival) and @off_center(rival.strip, x) <= @off_center(strip, x) { continue }
+  for index in 0..@strips.size {
+    found = @source_in(index, x, y, band) else continue
+    if best is some(rival) and @off_center(rival.strip, x) <= @off_center(found.strip, x) {
+      continue
+    }
+
     best = found
   }
 
